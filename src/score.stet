@@ -1,0 +1,167 @@
+// Reads a score, whose notation README.md describes, into notes with times.
+import ./pitch { Pitch }
+import ./words { Line, Mistake }
+
+// A time from the start of the tune, or a length of time, in microseconds.
+pub type Micros = Int where 0 <= it <= 1 << 60
+
+// A louder note needs a faster bow. The speeds are those of the wheel's rim, in mm/s.
+pub table Loudness | rim_speed: u16 {
+  pp               | 100
+  p                | 160
+  mp               | 240
+  mf               | 320
+  f                | 440
+  ff               | 600
+}
+
+pub data Note {
+  from: Pitch,
+  to: Pitch,  // This differs from `from` only if a slide is written.
+  loudness: Loudness,
+  start: Micros,
+  release: Micros,  // the earliest that the bow may lift
+  end: Micros,
+  bar: Int,
+  line: Int,
+} where start < release <= end and end - start <= 2 * (release - start)
+
+pub fn Note.is_slide(self) -> Bool { @from != @to }
+
+pub fn Note.name(self) -> Text {
+  if @is_slide() { "{pitch.name(@from)}~{pitch.name(@to)}" } else { pitch.name(@to) }
+}
+
+pub data Score {
+  notes: List<Note>,  // in the order of their starts
+  end: Micros,        // when the last note or rest ends
+}
+
+// Lengths are counted in ticks, so that triplets in one voice never drift from another's beats.
+const ticks_per_whole = 512 * 9 * 5 * 7
+
+// At a tempo of 1, a whole note takes 240 seconds, so a tick takes this fraction of microseconds.
+const tick_numerator = 31_250
+const tick_denominator = 21
+
+expect ticks_per_whole * tick_numerator == 240_000_000 * tick_denominator
+
+type Tempo = Int where 1 <= it <= 1000  // quarter notes a minute
+type Hold = Int where 50 <= it <= 100   // percent of a note's length
+
+const default_tempo = 120
+
+// Where a voice has got to, and the marks that are in force there.
+data Voice {
+  tick: Int = 0,
+  bar: Int = 1,
+  bar_start: Int = 0,
+  length: Int = ticks_per_whole / 4,
+  loudness: Loudness = :mf,
+  hold: Hold = 60,
+}
+
+// A note whose times aren't known yet, since a later voice may still change the tempo.
+data Written { from: Pitch, to: Pitch, voice: Voice, line: Int }
+
+type Reader {
+  voice: Voice = Voice {},
+  written: List<Written> = [],
+  tempos: Map<Int, Tempo> = Map(),  // by tick
+  last_tick: Int = 0,
+}
+
+pub fn parse(text: Str) -> Score {
+  var reader = Reader {}, lines = words.lines(text)
+  for edit line in lines {
+    while line.next() is some(word) { reader.read_word(word, edit line) }
+  }
+
+  clock = tempo_map(reader.tempos)
+  var notes = reader.written.map(written => timed(written, clock))
+  notes.sort_by_int(note => note.start)
+  Score { notes, end: time_at(reader.last_tick, clock) }
+}
+
+fn Reader.read_word(edit self, word: Str, edit line: Line) {
+  if Loudness.from_name(word) is some(loudness) {
+    @voice.loudness = loudness
+    return
+  }
+
+  match word {
+    "voice" => @voice = Voice {}
+    "hold" => @voice.hold = line.number_for(word, 50, 100)
+    "tempo" => {
+      tempo = line.number_for(word, 1, 1000)
+      if @tempos.get_or_insert(@voice.tick, tempo) != tempo {
+        fail line.mistake("a different tempo is already set for this beat")
+      }
+    }
+    "|" => if @voice.tick > @voice.bar_start {
+      @voice.bar += 1
+      @voice.bar_start = @voice.tick
+    }
+    else => @read_chord(word, line)
+  }
+}
+
+// Reads a rest, a note or a chord, with its length if it has one.
+fn Reader.read_chord(edit self, word: Str, line: Line) {
+  (sounds, written_length) = word.cut('/')
+  if written_length is some(length) {
+    @voice.length = parse_length(length)
+      else fail line.mistake("'/{length}' isn't a length, such as /4, /8. or /2+8")
+  }
+
+  if sounds != "r" {
+    for sound in sounds.split('+') {
+      (first, slid_to) = sound.cut('~')
+      from = line.pitch(first)
+      to = line.pitch(slid_to else first)
+      @written.push(Written { from, to, voice: @voice, line: line.number })
+    }
+  }
+
+  @voice.tick += @voice.length
+  @last_tick = max(@last_tick, @voice.tick)
+}
+
+// Returns the ticks in fractions of a whole note that may be dotted and tied, such as "2+8.".
+fn parse_length(text: Str) -> Int? {
+  var total = 0
+  for tied in text.split('+') {
+    digits = tied.trim_suffix(".").trim_suffix(".")
+    divisor = try digits.parse_digits(10)
+    if not (1 <= divisor <= 128) or (ticks_per_whole / 4) % divisor != 0 { return none }
+    plain = ticks_per_whole / divisor
+    total += 2 * plain - (plain >> (tied.size - digits.size))
+  }
+
+  total
+}
+
+// The part of the tune from one tempo mark to the next.
+data Stretch { tick: Int, time: Micros, tempo: Tempo }
+
+fn tempo_map(tempos: Map<Int, Tempo>) -> List<Stretch> {
+  var stretches: List<Stretch> = [Stretch { tick: 0, time: 0, tempo: default_tempo }]
+  for tick in tempos.keys().sorted() {
+    stretches.push(Stretch { tick, time: time_at(tick, stretches), tempo: tempos[tick] })
+  }
+
+  stretches
+}
+
+fn time_at(tick: Int, stretches: [Stretch]) -> Micros {
+  stretch = stretches[stretches.partition_point(each => each.tick <= tick) - 1]
+  stretch.time + (tick - stretch.tick) * tick_numerator / (tick_denominator * stretch.tempo)
+}
+
+fn timed(written: Written, stretches: [Stretch]) -> Note {
+  Written { from, to, voice, line } = written
+  start = time_at(voice.tick, stretches)
+  end = time_at(voice.tick + voice.length, stretches)
+  release = start + ((end - start) * voice.hold).ceil_div(100)
+  Note { from, to, loudness: voice.loudness, start, release, end, bar: voice.bar, line }
+}

@@ -1,0 +1,76 @@
+// Each note as its name and its times in milliseconds.
+fn summary(text: Str) -> Text {
+  parse(text).notes.map(note => "{note.name()} {note.start / 1000}-{note.end / 1000}").join(", ")
+}
+
+test "a length lasts until the next one, and a quarter note is the first" {
+  expect summary("C4 D4/8 E4 r F4/2") == "C4 0-500, D4 500-750, E4 750-1000, F4 1250-2250"
+}
+
+test "dots, ties and triplets" {
+  expect summary("C4/4. D4/4.. E4/2+8") == "C4 0-750, D4 750-1625, E4 1625-2875"
+  expect summary("C4/12 D4 E4 F4/4") == "C4 0-166, D4 166-333, E4 333-500, F4 500-1000"
+}
+
+test "chords and slides" {
+  expect summary("G3+D4~E4/2 A4") == "G3 0-1000, D4~E4 0-1000, A4 1000-2000"
+}
+
+test "voices start together, and a tempo in any of them is for all" {
+  expect summary("C4/1 D4\nvoice E4/2 tempo 60 F4")
+    == "C4 0-3000, E4 0-1000, F4 1000-3000, D4 3000-7000"
+}
+
+test "marks last to the end of their voice" {
+  notes = parse("ff hold 100 C4 D4\nvoice r r E4").notes
+  expect notes.map(note => note.loudness) == [:ff, :ff, :mf]
+  expect notes.map(note => note.release - note.start) == [500_000, 500_000, 300_000]
+}
+
+test "bar lines with nothing between them count as one" {
+  notes = parse("| C4 | D4 |\n| E4 F4 | r | G4").notes
+  expect notes.map(note => (note.bar, note.line)) == [(1, 1), (2, 1), (3, 2), (3, 2), (5, 2)]
+}
+
+test "a score may be empty, or end with a rest" {
+  expect parse("") == Score { notes: [], end: 0 }
+  expect parse("C4 r/1 voice D4").end == 2_500_000
+}
+
+test "the shortest and the longest notes" {
+  expect parse("tempo 1000 C4/128").end == 1875
+  expect parse("tempo 1 C4/1..").end == 420_000_000
+}
+
+test "a mistake names its line" {
+  expect parse("C4\nH4") fails Mistake {
+    line: 2,
+    message: "'H4' isn't a pitch, such as C4, F#5 or Bb3",
+  }
+
+  expect parse("tempo 60 voice tempo 61") fails Mistake {
+    line: 1,
+    message: "a different tempo is already set for this beat",
+  }
+
+  length = each("", "0", "11", "256", "4...", "4+", "-4", "4/4", "99999999999999999999")
+  expect parse("C4/{length}") fails Mistake { line: 1, .. }
+}
+
+test "what isn't notation is refused" {
+  text =
+    each("tempo", "tempo 0", "tempo 1001", "hold 49", "C4+", "C4~", "~C4", "C4~D4~E4", "r+C4", "/4")
+  expect parse(text) fails Mistake { line: 1, .. }
+}
+
+const fragments: List<Text> = [
+  "C4", "B#9", "r", "/", "1", "128", "7", ".", "+", "~", " ", " ", "\n", " | ", " voice ",
+  " tempo 1 ", " tempo 1000 ", " hold 50 ", "é",
+]
+
+test "any text is either refused or read in order" (picks: List<u8>) {
+  text = picks.map(pick => fragments[Int(pick) % fragments.size]).join("")
+  score = parse(text) catch Mistake(_) { return }
+  expect score.notes.map(note => note.start).is_sorted()
+  expect score.notes.all(note => note.end <= score.end)
+}
