@@ -1,7 +1,10 @@
 // What a score and a machine file have in common: both are lines of words, with comments.
 import ./pitch { Pitch }
 
-pub data Mistake { line: Int, message: Text }
+pub data Mistake {
+  line: Int?,  // none if the whole file is at fault
+  message: Text,
+}
 
 // The words of one line that haven't been read yet.
 pub type Line { pub readonly number: Int, words: List<Str>, at: Size = 0 }
@@ -25,6 +28,10 @@ pub fn Line.next(edit self) -> Text? {
 }
 
 pub fn Line.mistake(self, message: Str) -> Mistake { Mistake { line: @number, message } }
+
+pub fn Line.skip_word(edit self, wanted: Str) {
+  if @next() != wanted { fail @mistake("expected '{wanted}' next") }
+}
 
 // Reads the value that follows the word `setting`.
 pub fn Line.number_for(edit self, setting: Str, low: Int, high: Int) -> Int {
