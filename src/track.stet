@@ -1,0 +1,216 @@
+// What one string does in a tune, and the rules of what it can do.
+//
+// Between two notes the bow lifts, the finger slides while the wheel changes speed, and once both
+// are ready the wheel drops, to touch the string just as the note is due.
+import ./machine { Mechanism, Place }
+import ./score { Note }
+
+// The same range as a score's times, but a first bow begins to drop before the tune starts.
+type Time = Int where -(1 << 60) <= it <= 1 << 60
+
+// A finger's place or a wheel's rim speed, changing at a steady rate.
+pub data Move { from: Place, to: Place, starts: Time, ends: Time }
+
+pub fn Move.at(self, time: Int) -> Place {
+  claim if time >= @ends { result == @to }
+
+  if time >= @ends { return @to }
+  if time <= @starts { return @from }
+  @from + Int(i128(@to - @from) * (time - @starts) / (@ends - @starts))
+}
+
+// One note, with the movements that prepare and play it.
+pub data Stroke {
+  index: Size,  // the note's position in the score
+  note: Note,
+  approach: Move,  // the finger's, before the bow touches down
+  spin: Move,
+  slide: Move,  // the finger's, once the bow is down. It goes nowhere unless a slide is written.
+  lifts: Time,
+}
+
+pub data Pose { finger: Place, rim_speed: Place, is_bowing: Bool }
+
+// Says where things are at a time before the string's next stroke begins its approach.
+pub fn Stroke.pose_at(self, time: Int) -> Pose {
+  Pose {
+    finger: if time < @note.start { @approach.at(time) } else { @slide.at(time) },
+    rim_speed: @spin.at(time),
+    is_bowing: @note.start <= time < @lifts,
+  }
+}
+
+// Why a string can't play a note, however long it has to prepare.
+pub type Inability = out_of_range | too_loud | slide_too_long
+
+pub fn inability(string: Mechanism, note: Note) -> Inability? {
+  if not (string.reaches(note.from) and string.reaches(note.to)) { return :out_of_range }
+  if note.loudness.rim_speed > string.wheel_speed { return :too_loud }
+  if slide_time(string, note) > slide_allowance(note) { return :slide_too_long }
+  none
+}
+
+// The least time in which the finger can make the note's slide.
+pub fn slide_time(string: Mechanism, note: Note) -> Int {
+  string.travel_time(string.place_of(note.from), string.place_of(note.to))
+}
+
+// A slide has to arrive in time for its second pitch to be heard.
+pub fn slide_allowance(note: Note) -> Int { (note.end - note.start) / 2 }
+
+// The bow stays down for a slide that carries straight on from the note before.
+fn is_joined(before: Note, note: Note) -> Bool {
+  note.is_slide()
+    and before.end == note.start
+    and before.to == note.from
+    and before.loudness == note.loudness
+}
+
+pub fn approach_time(string: Mechanism, before: Note, note: Note) -> Int {
+  string.travel_time(string.place_of(before.to), string.place_of(note.from))
+}
+
+pub fn spin_time(string: Mechanism, before: Note, note: Note) -> Int {
+  string.spin_time(before.loudness.rim_speed, note.loudness.rim_speed)
+}
+
+// How long the bow has to be off the string between two notes.
+pub fn preparation_time(string: Mechanism, before: Note, note: Note) -> Int {
+  if is_joined(before, note) { return 0 }
+  max(approach_time(string, before, note), spin_time(string, before, note)) + string.drop_time
+}
+
+// Returns how much of `before` is lost if `note` comes next on its string, or none if that's more
+// than the score allows.
+pub fn time_cut(string: Mechanism, before: Note, note: Note) -> Int? {
+  lifts = min(before.end, note.start - preparation_time(string, before, note))
+  if lifts >= before.release { before.end - lifts } else { none }
+}
+
+pub type Track { pub readonly string: Mechanism, pub readonly strokes: List<Stroke> }
+  claim every stroke in @strokes { is_in_range(@string, stroke) }
+  claim every stroke in @strokes { is_prepared(@string, stroke) }
+  claim every stroke in @strokes { is_within_speeds(@string, stroke) }
+  claim every stroke in @strokes { stroke.note.release <= stroke.lifts <= stroke.note.end }
+  claim if @strokes.last() is some(last) { last.lifts == last.note.end }
+  claim every i in 1..@strokes.size { carries_on(@string, @strokes[i - 1], @strokes[i]) }
+  // The string never plays two notes at once.
+  claim every later in 0..@strokes.size {
+    every earlier in 0..later { @strokes[earlier].lifts <= @strokes[later].note.start }
+  }
+
+pub fn Track.new(string: Mechanism) -> Track { Track { string, strokes: [] } }
+
+pub fn Track.accepts(self, note: Note) -> Bool {
+  if inability(@string, note) is not none { return false }
+  last = @strokes.last() else return true
+  time_cut(@string, last.note, note) is not none
+}
+
+// Adds a note after the others, and cuts the last of them short if that's needed.
+pub fn Track.add(edit self, index: Size, note: Note) {
+  require @accepts(note)
+
+  place = @string.place_of(note.from)
+  rim_speed = note.loudness.rim_speed
+
+  // Before the tune, the finger is parked at its first note, and the wheel is up to speed.
+  var prepares = note.start - @string.drop_time, last_place = place, last_rim_speed = rim_speed
+  if edit @strokes.last() is some(last) {
+    prepares = note.start - preparation_time(@string, last.note, note)
+    last.lifts = min(last.lifts, prepares)
+    last_place = last.slide.to
+    last_rim_speed = last.note.loudness.rim_speed
+  }
+
+  arrives = prepares + @string.travel_time(last_place, place)
+  is_up_to_speed = prepares + @string.spin_time(last_rim_speed, rim_speed)
+  @strokes.push(Stroke {
+    index,
+    note,
+    approach: Move { from: last_place, to: place, starts: prepares, ends: arrives },
+    spin: Move { from: last_rim_speed, to: rim_speed, starts: prepares, ends: is_up_to_speed },
+    slide: slide_of(@string, note),
+    lifts: note.end,
+  })
+}
+
+// A slide takes a quarter of its note, unless the carriage needs longer.
+fn slide_of(string: Mechanism, note: Note) -> Move {
+  claim is_no_faster(result, 1000, string.finger_speed)
+
+  time = if note.is_slide() {
+    max(slide_time(string, note), (note.end - note.start) / 4)
+  } else {
+    0
+  }
+
+  Move {
+    from: string.place_of(note.from),
+    to: string.place_of(note.to),
+    starts: note.start,
+    ends: note.start + time,
+  }
+}
+
+// The finger stops the string at the note's pitches, which are in the string's range.
+spec fn is_in_range(string: Mechanism, stroke: Stroke) -> Bool {
+  string.open <= stroke.note.from <= string.highest
+    and string.open <= stroke.note.to <= string.highest
+    and stroke.slide.from == string.place_of(stroke.note.from)
+    and stroke.slide.to == string.place_of(stroke.note.to)
+}
+
+// The finger and the wheel are ready before the bow starts to drop. Only in a slide may the bow
+// skip its drop, or the finger move while the bow is down.
+spec fn is_prepared(string: Mechanism, stroke: Stroke) -> Bool {
+  Stroke { note, approach, spin, slide, .. } = stroke
+  ready = max(approach.ends, spin.ends)
+  approach.to == slide.from
+    and spin.to == note.loudness.rim_speed
+    and spin.starts == approach.starts
+    and approach.starts <= approach.ends
+    and ready <= note.start
+    and slide.starts == note.start
+    and 2 * (slide.ends - note.start) <= note.end - note.start
+    and (note.from != note.to
+      or (ready + string.drop_time <= note.start and slide.ends == note.start))
+}
+
+// `scale` makes the move's units those of `rate` times a microsecond.
+spec fn is_no_faster(move: Move, scale: Int, rate: Int) -> Bool {
+  (move.to - move.from).abs() * scale <= (move.ends - move.starts) * rate
+}
+
+spec fn is_within_speeds(string: Mechanism, stroke: Stroke) -> Bool {
+  is_no_faster(stroke.approach, 1000, string.finger_speed)
+    and is_no_faster(stroke.slide, 1000, string.finger_speed)
+    and is_no_faster(stroke.spin, 1_000_000, string.wheel_acceleration)
+    and stroke.spin.to <= string.wheel_speed
+}
+
+// Nothing jumps between two strokes, or moves before the bow has lifted. A bow that lifts at all
+// has the time to drop again.
+spec fn carries_on(string: Mechanism, before: Stroke, after: Stroke) -> Bool {
+  after.approach.from == before.slide.to
+    and after.spin.from == before.spin.to
+    and before.lifts <= after.approach.starts
+    and (before.lifts == after.note.start
+      or max(after.approach.ends, after.spin.ends) + string.drop_time <= after.note.start)
+}
+
+// The second rule as a listener would put it: whenever the bow is on the string, and isn't partway
+// through a written slide, the finger is at the note and the wheel is at its speed.
+pub proof fn bows_only_the_written_note(track: Track, at: Size, time: Int) {
+  require at < track.strokes.size
+
+  spec stroke = track.strokes[at]
+  spec note = stroke.note
+  spec pose = stroke.pose_at(time)
+  claim if note.start <= time < note.release { pose.is_bowing }
+  claim if pose.is_bowing { note.start <= time < note.end }
+  claim if pose.is_bowing { pose.rim_speed == note.loudness.rim_speed }
+  claim if pose.is_bowing and (note.from == note.to or 2 * time >= note.start + note.end) {
+    pose.finger == track.string.place_of(note.to)
+  }
+}
