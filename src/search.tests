@@ -1,0 +1,118 @@
+import random
+import ./samples
+import ./score
+
+const any_width = 1_000_000
+
+// Names each note's string in the usual tuning, with - for a note that's left out.
+fn strings_for(text: Str, violin: Machine = samples.standard()) -> Text {
+  strings = assign(violin, score.parse(text).notes, any_width).strings
+  strings.map(string => if string is some(s) { "GDAE"[s..s + 1] } else { "-" }).join("")
+}
+
+test "with time to spare, each note takes the lowest position" {
+  expect strings_for("") == ""
+  expect strings_for("G3 r C4 r D4 r G4 r A4 r E5 r E7") == "GGDDAEE"
+}
+
+test "a chord takes a string for each note, and a fifth note is left out" {
+  expect strings_for("G3+D4+B4+G5") == "GDAE"
+  expect strings_for("E5+F5+F#5+G5+G#5").count("-") == 1
+}
+
+test "it looks ahead, and keeps a string for the note that has no other" {
+  expect strings_for("E5/1 voice r E7") == "AE"
+}
+
+test "one long note is left out sooner than two short ones, and one short sooner than one long" {
+  expect strings_for("G3/1 voice r A3 B3") == "-GG"
+  expect strings_for("G3/1 voice r A3") == "G-"
+}
+
+test "a trill that's too quick for one finger is shared by two strings" {
+  expect strings_for("A4/32 B4 A4 B4 A4", samples.standard_but("finger 1000", "finger 100"))
+    == "ADADA"
+}
+
+// A model of the mechanisms, from README.md, which calls nothing of the program's.
+fn model_travel(string: Mechanism, from: Int, to: Int) -> Int {
+  places = [from, to].map(pitch => {
+    left = F64(0.5).pow(F64(pitch - string.open) / 12.0)
+    (F64(string.length * 1000) * (1.0 - left)).floor().to_int() else panic("it's small")
+  })
+
+  ((places[0] - places[1]).abs() * 1000).ceil_div(string.finger_speed)
+}
+
+fn model_rim_speed(note: Note) -> Int { [100, 160, 240, 320, 440, 600][Int(note.loudness)] }
+
+// Returns the time that's cut from `before`, or none if the string can't play `note` after it.
+fn model_cut(string: Mechanism, before: Note?, note: Note) -> Int? {
+  if min(note.from, note.to) < string.open or max(note.from, note.to) > string.highest {
+    return none
+  }
+
+  if model_rim_speed(note) > string.wheel_speed { return none }
+  if 2 * model_travel(string, note.from, note.to) > note.end - note.start { return none }
+  last = before else return 0
+  change = (model_rim_speed(note) - model_rim_speed(last)).abs()
+  if note.from != note.to and last.end == note.start and last.to == note.from and change == 0 {
+    return 0
+  }
+
+  spin = (change * 1_000_000).ceil_div(string.wheel_acceleration)
+  leaves = note.start - string.drop_time - max(spin, model_travel(string, last.to, note.from))
+  if leaves < last.release { none } else { max(last.end - leaves, 0) }
+}
+
+type ModelCost = (Int, Int, Int)
+
+// Returns the least cost of every assignment, or of `only` that one, which is none if it can't be
+// played.
+fn model_best(
+  violin: Machine,
+  notes: [Note],
+  last: [Note?; 4],
+  only: [StringIndex?]?,
+) -> ModelCost? {
+  note = notes.first() else return (0, 0, 0)
+  var costs = List<ModelCost>()
+  for choice in 0..5 {
+    if only is some(wanted) and Int(wanted[0] else 4) != choice { continue }
+    var next = last, cost = (1, note.end - note.start, 0)
+    if choice < 4 {
+      string = violin.strings[choice]
+      cut = model_cut(string, last[choice], note) else continue
+      cost = (0, cut, note.to - string.open)
+      next[choice] = note
+    }
+
+    rest = model_best(violin, notes[1..], next, only.map(wanted => wanted[1..])) else continue
+    costs.push((cost.0 + rest.0, cost.1 + rest.1, cost.2 + rest.2))
+  }
+
+  costs.min()
+}
+
+test "no assignment is better than the one that's found" (seed: u32) {
+  var rng = random.new(seed)
+  violin = samples.random_machine(edit rng)
+  notes = samples.random_score(edit rng, 7).notes
+  best = model_best(violin, notes, [none; 4], none) else panic("all can be left out")
+  found = assign(violin, notes, any_width)
+  expect model_best(violin, notes, [none; 4], found.strings[..]) == best
+  expect found.least_left_out == best.0
+}
+
+test "a narrow search is still playable, and doesn't overstate what has to be left out" (
+  seed: u32,
+) {
+  var rng = random.new(seed)
+  violin = samples.random_machine(edit rng)
+  notes = samples.random_score(edit rng, 40).notes
+  exact = assign(violin, notes, any_width)
+  narrow = assign(violin, notes, 1 + rng.below(4))
+  expect model_best(violin, notes, [none; 4], exact.strings[..])?.0 == exact.least_left_out
+  cost = model_best(violin, notes, [none; 4], narrow.strings[..]) else panic("it's unplayable")
+  expect narrow.least_left_out <= exact.least_left_out <= cost.0
+}
