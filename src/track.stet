@@ -111,6 +111,12 @@ pub fn Track.accepts(self, note: Note) -> Bool {
 pub fn Track.add(edit self, index: Size, note: Note) {
   require @accepts(note)
 
+  claim @string == old @string and @strokes.size == old @strokes.size + 1
+  claim @strokes[@strokes.size - 1].index == index and @strokes[@strokes.size - 1].note == note
+  claim every at, stroke in old @strokes {
+    @strokes[at].index == stroke.index and @strokes[at].note == stroke.note
+  }
+
   place = @string.place_of(note.from)
   rim_speed = note.loudness.rim_speed
 
