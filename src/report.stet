@@ -1,0 +1,113 @@
+// The verdict on a tune, and the list of its unplayable passages.
+import ./obstacles
+import ./pitch
+import ./plan { Outcome, Plan }
+import ./score { Micros }
+
+// A passage ends where this long goes by with nothing wrong.
+const passage_gap = 1_000_000
+
+// Notes that are close together, and aren't played as written.
+pub data Passage { indexes: List<Size>, end: Micros }
+
+pub fn passages(outcomes: [Outcome]) -> List<Passage> {
+  // A note is listed if it's left out or in another octave, and only then.
+  claim every index, outcome in outcomes {
+    result.any(passage => passage.indexes.has(index))
+      == (outcome.placement is none or outcome.octaves != 0)
+  }
+
+  var found = List<Passage>()
+  for index, outcome in outcomes {
+    if outcome.is_as_written() { continue }
+    note = outcome.written
+    if edit found.last() is some(last) and note.start < last.end + passage_gap {
+      last.indexes.push(index)
+      last.end = max(last.end, note.end)
+    } else {
+      found.push(Passage { indexes: [index], end: note.end })
+    }
+  }
+
+  found
+}
+
+pub fn text(made: Plan) -> Text {
+  var out = summary(made)
+  for passage in passages(made.outcomes) {
+    bars = passage.indexes.map(index => made.outcomes[index].written.bar).sorted()
+    (first, last) = (bars[0], bars[bars.size - 1])
+    start = made.outcomes[passage.indexes[0]].written.start
+    out.add(if first == last { "\nBar {first}" } else { "\nBars {first} to {last}" })
+    out.add(", {clock_time(start)} to {clock_time(passage.end)}\n")
+    for index in passage.indexes { describe(made, index, edit out) }
+  }
+
+  out
+}
+
+fn summary(made: Plan) -> Text {
+  total = made.outcomes.size
+  as_written = made.outcomes.count(outcome => outcome.is_as_written())
+  left_out = made.outcomes.count(outcome => outcome.placement is none)
+  moved = total - as_written - left_out
+  verdict = if as_written == total {
+    "Playable as written"
+  } else if made.least_left_out > 0 or made.outcomes.any(outcome => outcome.octaves != 0) {
+    "Not playable as written"
+  } else {
+    "Undecided"
+  }
+
+  var out = "{verdict}: {total.with_noun("note", "notes")}, {moved} in another octave, "
+  out.add("{left_out} left out\n")
+  if made.least_left_out < left_out {
+    out.add("The search was narrowed. A larger --width might leave out fewer, ")
+    out.add("but not fewer than {made.least_left_out}.\n")
+  }
+
+  for s, played in made.tracks {
+    cut = played.strokes.count(stroke => stroke.lifts < stroke.note.end)
+    count = played.strokes.size.with_noun("note", "notes")
+    out.add("  {string_name(made, s)}: {count}, {cut} cut short\n")
+  }
+
+  out
+}
+
+fn describe(made: Plan, index: Size, edit out: Text) {
+  outcome = made.outcomes[index]
+  note = outcome.written
+  out.add("  {clock_time(note.start)}, bar {note.bar}, line {note.line}: {note.name()} is ")
+  if outcome.octaves != 0 {
+    direction = if outcome.octaves > 0 { "up" } else { "down" }
+    distance = outcome.octaves.abs().with_noun("octave", "octaves")
+    out.add("out of range, and is moved {direction} {distance} to {outcome.moved().name()}")
+    if outcome.placement is not none {
+      out.add("\n")
+      return
+    }
+
+    out.add(", which is ")
+  }
+
+  out.add("left out\n")
+  var is_in_range = false
+  for s, played in made.tracks {
+    reasons = obstacles.on_track(played, index, outcome.moved()) else continue
+    is_in_range = true
+    for reason in reasons { out.add("    {string_name(made, s)}: {reason}\n") }
+  }
+
+  if not is_in_range { out.add("    no string reaches it in any octave\n") }
+}
+
+pub fn string_name(made: Plan, s: Size) -> Text {
+  "string {s + 1} ({pitch.name(made.tracks[s].string.open)})"
+}
+
+// Minutes, seconds and milliseconds, as in 1:05.250.
+pub fn clock_time(time: Micros) -> Text {
+  ms = time / 1000
+  "{ms / 60_000}:{(ms / 1000 % 60).zero_pad(2)}.{(ms % 1000).zero_pad(3)}"
+}
