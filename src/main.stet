@@ -3,10 +3,12 @@ import cli
 import io
 import system
 import ./machine
-import ./plan
+import ./plan { Plan }
 import ./report
-import ./score
+import ./score { Micros }
 import ./search
+import ./sound
+import ./wav
 import ./words { Mistake }
 
 // Finds out whether a mechanical violin can play a tune, and lists the passages that it can't.
@@ -14,6 +16,7 @@ import ./words { Mistake }
 data Options {
   machine: cli.File,
   score: cli.File,
+  audio: cli.File?,            // write the sound to this WAV file
   width: search.Width = 2000,  // how many part-made plans the search may keep
 }
 
@@ -30,11 +33,37 @@ fn read<T: Owned>(file: cli.File, parse: fn(Str) -> T fails Mistake) -> T {
   }
 }
 
+fn refuse_overwriting(output: cli.File, other: cli.File) {
+  is_same = io.is_same_file(output.path(), other.path()) catch e {
+    fail Failure.write_failed("{e.unquoted()}")
+  }
+
+  if is_same {
+    fail Failure.bad_input("writing {output.text()} would overwrite {other.text()}")
+  }
+}
+
+fn write_audio(file: cli.File, made: Plan, end: Micros) {
+  count = wav.SampleCount.of(sound.sample_count(made, end))
+    else fail Failure.bad_input("the tune is too long for a WAV file, which holds about 12 hours")
+  io.save_or_print(file.path(), add => wav.write(made, count, add)) catch e {
+    fail Failure.write_failed("{e.unquoted()}")
+  }
+}
+
 // Returns whether the tune is played as written.
 fn run(options: Options) -> Bool {
   violin = read(options.machine, machine.parse)
   tune = read(options.score, score.parse)
+  if options.audio is some(output) {
+    refuse_overwriting(output, options.machine)
+    refuse_overwriting(output, options.score)
+  }
+
   made = plan.make(violin, tune.notes, options.width)
+  if options.audio is some(file) { write_audio(file, made, tune.end) }
+
+  // The report comes last, so that a pipe that closes early doesn't cost the files.
   io.with_stdout(add => add(report.text(made))) catch e {
     fail Failure.write_failed("the report is incomplete: {e.text()}")
   }

@@ -1,5 +1,5 @@
 // These tests run the real main on a simulated machine.
-import server/scenarios { CommandResult, run_command, write_file }
+import server/scenarios { CommandResult, read_file, read_file_bytes, run_command, write_file }
 import ./samples
 
 fn with_tune(tune: Str, scene: fn()) {
@@ -45,5 +45,34 @@ test "input that can't be used exits with 2" with scenarios {
     expect run_command("m s --width 0").exit_code == 2
     write_file("m", "")
     expect run_command("m s") == refusal("m: a violin has 4 strings, not 0")
+  })
+}
+
+test "writes audio, even of a tune that isn't played as written" with scenarios {
+  with_tune("F3/8", () => {
+    expect run_command("m s --audio a.wav").exit_code == 1
+    saved = read_file_bytes("a.wav") else panic("it was written")
+    expect saved.starts_with("RIFF") and saved.le32(40) == u32(saved.size - 44)
+  })
+}
+
+test "an output never replaces an input" with scenarios {
+  with_tune("A4", () => {
+    expect run_command("m s --audio ./s") == refusal("writing ./s would overwrite s")
+    expect run_command("m s --audio m") == refusal("writing m would overwrite m")
+    expect read_file("s") == "A4"
+  })
+}
+
+test "an output that can't be written exits with 3" with scenarios {
+  with_tune("A4/8", () => { expect run_command("m s --audio no/a.wav").exit_code == 3 })
+}
+
+test "a tune that's too long for a WAV file is refused" with scenarios {
+  with_tune("tempo 1" + " A4/1".repeat(200), () => {
+    expect run_command("m s --audio a.wav")
+      == refusal("the tune is too long for a WAV file, which holds about 12 hours")
+    expect read_file("a.wav") is none
+    expect run_command("m s").exit_code == 0
   })
 }

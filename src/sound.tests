@@ -1,0 +1,104 @@
+import random
+import ./listening { cents_off, periods, strength }
+import ./machine { Machine }
+import ./pitch
+import ./samples
+import ./score
+
+fn listen_to(made: Plan, count: Int) -> List<Int> {
+  var heard = List<Int>()
+  render(made, count.round_up(block_size), block => {
+    for sample in block { heard.push(sample) }
+  })
+
+  heard
+}
+
+fn listen(text: Str, violin: Machine = samples.standard()) -> List<Int> {
+  tune = score.parse(text)
+  made = plan.make(violin, tune.notes, 100)
+  listen_to(made, sample_count(made, tune.end))
+}
+
+fn peak(heard: [Int]) -> Int { heard.map(sample => sample.abs()).max() else 0 }
+
+// Converts milliseconds to samples.
+fn ms(count: Int) -> Int { 48 * count }
+
+test "every note of the standard violin is in tune, and none is faint" {
+  for wanted in 55..=100 {
+    heard = listen("{pitch.name(wanted)}/8")
+    expect cents_off(heard, ms(150), wanted) < 3.0
+    expect strength(heard, ms(150), wanted) > 500.0
+  }
+}
+
+test "there's no sound before a note is due, and none once it has died away" {
+  heard = listen("r A4 r/1")
+  expect peak(heard[..ms(500)]) == 0 and peak(heard[ms(500)..ms(505)]) > 100
+  expect peak(heard[ms(1500)..]) == 0
+}
+
+test "a tune ends in silence, and an empty one is all silence" {
+  expect peak(listen("ff G3").last_items(ms(10))) == 0
+  expect peak(listen("")) == 0
+}
+
+test "each note of a chord is heard" {
+  heard = listen("A3+E4+C#5+G5")
+  for wanted in [57, 64, 73, 79] {
+    expect listening.partial(heard, ms(200), ms(250), listening.hertz(wanted)).0 > 500.0
+  }
+}
+
+test "a faster wheel is louder in proportion" {
+  ratio = strength(listen("ff A4"), ms(200), 69) / strength(listen("pp A4"), ms(200), 69)
+  expect 5.9 < ratio < 6.1
+}
+
+test "a repeated note is heard twice" {
+  heard = listen("G3 G3")
+
+  // The dip lags the bow by a trip along the string and back, which takes 5 ms.
+  expect 2 * peak(heard[ms(505)..ms(510)]) < peak(heard[ms(400)..ms(490)])
+}
+
+test "a slide passes through the pitches between, with no break in the sound" {
+  // The finger covers 164 mm in the 2 s from 0:08, and is at C4, 82 mm, halfway through.
+  heard = listen("tempo 30 G3/1 G3~G4")
+  expect cents_off(heard, ms(7900), 55) < 3.0
+  expect cents_off(heard, ms(9000) - periods(6, 60), 60) < 10.0
+  expect cents_off(heard, ms(10_000), 67) < 3.0
+  for at in 7900..10_100 by 10 { expect peak(heard[ms(at)..ms(at + 10)]) > 1000 }
+}
+
+test "the loudest chords don't clip" {
+  violin = samples.standard_but("to G5", "to E7")
+  unison = Machine { strings: [violin.strings[0]; 4] }
+  for wanted in 55..=100 {
+    name = pitch.name(wanted)
+    made = plan.make(unison, score.parse("ff {name}+{name}+{name}+{name}/8 {name}").notes, 100)
+    expect peak(listen_to(made, ms(300))) < 32_767
+  }
+}
+
+test "whatever came before on a string, each long enough note is in tune" (seed: u32) {
+  var rng = random.new(seed)
+  violin = samples.random_machine(edit rng)
+  only = Machine { strings: [violin.strings[0], silent(), silent(), silent()] }
+  tune = samples.random_score(edit rng, 5)
+  made = plan.make(only, tune.notes.filter(note => note.start < 1_000_000), 100)
+  heard = listen_to(made, ms(1500))
+  for stroke in made.tracks[0].strokes {
+    wanted = stroke.note.to
+    at = min(ms(stroke.lifts / 1000), heard.size) - periods(16, wanted)
+    if at < ms(stroke.slide.ends / 1000) + periods(25, wanted) { continue }
+    expect cents_off(heard, at, wanted) < 5.0
+    expect strength(heard, at, wanted) > 1.5 * F64(stroke.note.loudness.rim_speed)
+  }
+}
+
+// A string whose wheel is too slow for any note.
+fn silent() -> machine.Mechanism {
+  machine.Mechanism { ..samples.standard().strings[0], wheel_speed: 1 }
+}
