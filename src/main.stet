@@ -2,6 +2,7 @@
 import cli
 import io
 import system
+import ./chart
 import ./machine
 import ./plan { Plan }
 import ./report
@@ -17,6 +18,7 @@ data Options {
   machine: cli.File,
   score: cli.File,
   audio: cli.File?,            // write the sound to this WAV file
+  chart: cli.File?,            // write the movement chart to this SVG file
   width: search.Width = 2000,  // how many part-made plans the search may keep
 }
 
@@ -51,17 +53,29 @@ fn write_audio(file: cli.File, made: Plan, end: Micros) {
   }
 }
 
+fn write_chart(file: cli.File, made: Plan, end: Micros) {
+  io.save_or_print(file.path(), add => chart.write(made, end, add)) catch e {
+    fail Failure.write_failed("{e.unquoted()}")
+  }
+}
+
 // Returns whether the tune is played as written.
 fn run(options: Options) -> Bool {
   violin = read(options.machine, machine.parse)
   tune = read(options.score, score.parse)
-  if options.audio is some(output) {
+  for wanted in [options.audio, options.chart] {
+    output = wanted else continue
     refuse_overwriting(output, options.machine)
     refuse_overwriting(output, options.score)
   }
 
   made = plan.make(violin, tune.notes, options.width)
   if options.audio is some(file) { write_audio(file, made, tune.end) }
+  if options.chart is some(file) {
+    // This waits until the audio is saved, since only files that exist can be compared.
+    if options.audio is some(audio) { refuse_overwriting(file, audio) }
+    write_chart(file, made, tune.end)
+  }
 
   // The report comes last, so that a pipe that closes early doesn't cost the files.
   io.with_stdout(add => add(report.text(made))) catch e {

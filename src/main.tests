@@ -60,6 +60,7 @@ test "an output never replaces an input" with scenarios {
   with_tune("A4", () => {
     expect run_command("m s --audio ./s") == refusal("writing ./s would overwrite s")
     expect run_command("m s --audio m") == refusal("writing m would overwrite m")
+    expect run_command("m s --chart s") == refusal("writing s would overwrite s")
     expect read_file("s") == "A4"
   })
 }
@@ -74,5 +75,13 @@ test "a tune that's too long for a WAV file is refused" with scenarios {
       == refusal("the tune is too long for a WAV file, which holds about 12 hours")
     expect read_file("a.wav") is none
     expect run_command("m s").exit_code == 0
+  })
+}
+
+test "writes a chart, but not over the audio" with scenarios {
+  with_tune("A4/8", () => {
+    expect run_command("m s --chart c.svg").exit_code == 0
+    expect (read_file("c.svg") else "").starts_with("<svg")
+    expect run_command("m s --audio x --chart x") == refusal("writing x would overwrite x")
   })
 }
