@@ -19,9 +19,17 @@ expect_text() {
   grep -qF -- "$2" "$1" || { echo "expected '$2' in $1, but got: $(cat "$1")"; exit 1; }
 }
 
-echo 'G3 A3 B3' > tune
-expect_exit 0 "$examples/standard.machine" tune
-expect_text out 'Playable as written'
+expect_exit 0 "$examples/standard.machine" "$examples/round.score"
+expect_text out 'Playable as written: 67 notes'
+
+expect_exit 1 "$examples/standard.machine" "$examples/hurdles.score"
+expect_text out 'D3 is out of range, and is moved up 1 octave to D4'
+expect_text out 'the finger takes 83 ms but has 35 (needs finger 2321)'
+
+# The speed that the report asks for leaves only the chord that one string would have to play.
+sed 's/finger 1000/finger 2321/' "$examples/standard.machine" > quick.machine
+expect_exit 1 quick.machine "$examples/hurdles.score"
+expect_text out '1 in another octave, 1 left out'
 
 expect_exit 2 "$examples/standard.machine" missing
 expect_text err 'no such file or folder'
