@@ -55,11 +55,21 @@ spec fn plays(note: Note, outcome: Outcome) -> Bool {
     and note.loudness == written.loudness
 }
 
+spec fn is_moved_only_if_needed(violin: Machine, outcome: Outcome) -> Bool {
+  low = min(outcome.written.from, outcome.written.to)
+  high = max(outcome.written.from, outcome.written.to)
+  outcome.octaves == 0
+    or every string in violin.strings { low < string.open or high > string.highest }
+}
+
 // The notes have to be in the order of their starts.
 pub fn make(violin: Machine, notes: [Note], width: Width) -> Plan {
   claim result.outcomes.size == notes.size
   claim every index, note in notes { result.outcomes[index].written == note }
   claim every s in 0..string_count { result.tracks[s].string == violin.strings[s] }
+
+  // A note that some string reaches stays in its octave.
+  claim every outcome in result.outcomes { is_moved_only_if_needed(violin, outcome) }
 
   shifts = notes.map(note => octaves_to_reach(violin, note))
   wanted = List.filled_by(notes.size, index => moved_by(notes[index], shifts[index]))
@@ -74,6 +84,7 @@ pub fn make(violin: Machine, notes: [Note], width: Width) -> Plan {
     invariant plan.outcomes.size == index
     invariant every done in 0..index { plan.outcomes[done].written == notes[done] }
     invariant every s in 0..string_count { plan.tracks[s].string == violin.strings[s] }
+    invariant every outcome in plan.outcomes { is_moved_only_if_needed(violin, outcome) }
 
     plan.add(note, shifts[index], assignment.strings[index])
   }
