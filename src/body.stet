@@ -1,5 +1,4 @@
 // The violin's body: a few broad resonances that color the strings' sound, in integers.
-import arrays
 import math { pi }
 import ./waveguide { Block, audio_rate }
 
@@ -17,15 +16,16 @@ const resonance_count = 4
 // The coefficients of a state-variable filter, in 65,536ths.
 data Filter { frequency: i32, damping: i32, gain: i32 }
 
+const filters = [filter_for(:air), filter_for(:wood), filter_for(:plates), filter_for(:bridge)]
+
 // Floats are only used here, while the program is built.
-const filters: [Filter; resonance_count] = arrays.filled_by(at => {
-  resonance = Resonance.all[at]
+fn filter_for(resonance: Resonance) -> Filter {
   Filter {
     frequency: fixed(2.0 * (pi * F64(resonance.hertz) / F64(audio_rate)).sin()),
     damping: fixed(1.0 / resonance.quality),
     gain: fixed(resonance.gain / resonance.quality),
   }
-})
+}
 
 fn fixed(number: F64) -> i32 {
   i32((number * 65536.0).round().to_int() else panic("it's small"))

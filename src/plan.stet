@@ -1,5 +1,4 @@
 // Turns a score into each string's strokes, and keeps a record of what became of every note.
-import arrays
 import ./machine { Machine, string_count }
 import ./score { Note }
 import ./search { StringIndex, Width }
@@ -74,8 +73,9 @@ pub fn make(violin: Machine, notes: [Note], width: Width) -> Plan {
   shifts = notes.map(note => octaves_to_reach(violin, note))
   wanted = List.filled_by(notes.size, index => moved_by(notes[index], shifts[index]))
   assignment = search.assign(violin, wanted, width)
+  [a, b, c, d] = violin.strings
   var plan = Plan {
-    tracks: arrays.map(violin.strings, string => Track.new(string)),
+    tracks: [Track.new(a), Track.new(b), Track.new(c), Track.new(d)],
     outcomes: [],
     least_left_out: assignment.least_left_out,
   }

@@ -1,5 +1,4 @@
 // Machines and tunes that several modules' tests share.
-import arrays
 import random
 import ./machine { Machine, Mechanism }
 import ./pitch
@@ -18,17 +17,17 @@ fn pick<T: Copy>(edit rng: random.Rng, items: [T]) -> T { items[rng.below(items.
 
 // The strings' ranges overlap a lot, and the speeds are near what `random_score` needs.
 pub fn random_machine(edit rng: random.Rng) -> Machine {
-  Machine {
-    strings: arrays.map([55, 57, 60, 62], open => Mechanism {
-      open,
-      highest: open + pick(edit rng, [0, 7, 12, 24, 24]),
-      length: 328,
-      finger_speed: pick(edit rng, [40, 150, 400, 2000]),
-      wheel_speed: pick(edit rng, [320, 600, 600]),
-      wheel_acceleration: pick(edit rng, [300, 4000]),
-      drop_time: pick(edit rng, [1000, 50_000, 100_000]),
-    }),
-  }
+  [a, b, c, d] = [55, 57, 60, 62].map(open => Mechanism {
+    open,
+    highest: open + pick(edit rng, [0, 7, 12, 24, 24]),
+    length: 328,
+    finger_speed: pick(edit rng, [40, 150, 400, 2000]),
+    wheel_speed: pick(edit rng, [320, 600, 600]),
+    wheel_acceleration: pick(edit rng, [300, 4000]),
+    drop_time: pick(edit rng, [1000, 50_000, 100_000]),
+  }) else panic("there are four")
+
+  Machine { strings: [a, b, c, d] }
 }
 
 // Has rests, slides, several voices, and now and then a note that's out of range.

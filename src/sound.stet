@@ -1,5 +1,4 @@
 // Plays a plan. The waveguides are given only what the mechanisms do, and never a note's pitch.
-import arrays
 import ./body { Body }
 import ./machine { string_count }
 import ./plan { Plan }
@@ -24,7 +23,7 @@ pub fn sample_count(made: Plan, end: Micros) -> Int {
 pub fn render<E>(made: Plan, count: Int, emit: fn([i16; block_size]) fails E) {
   require count % block_size == 0
 
-  var players = arrays.map(made.tracks, played => Player.new(played)), resonator = Body.new()
+  var players = made.tracks.map(played => Player.new(played)), resonator = Body.new()
   for number in 0..count / block_size {
     var block = [0; block_size]
     for s in 0..string_count {
@@ -32,7 +31,9 @@ pub fn render<E>(made: Plan, count: Int, emit: fn([i16; block_size]) fails E) {
     }
 
     resonator.radiate(edit block)
-    emit(arrays.map(block, sample => to_16_bits(sample)))
+    var samples = [i16(0); block_size]
+    for at, sample in block { samples[at] = to_16_bits(sample) }
+    emit(samples)
   }
 }
 

@@ -3,7 +3,6 @@
 // The bow divides the string in two. Each part is a circular buffer that holds the velocity wave on
 // its way from the bow to that end and back, upside down. Where the returning waves meet, the
 // rosin's friction adds to both.
-import arrays
 import ./machine { Mechanism, Place, highest_pitch, lowest_pitch }
 
 // The strings run at twice the audio's rate, which keeps the highest notes in tune.
@@ -38,9 +37,16 @@ const open_periods: List<Int> = List.filled_by(highest_pitch - lowest_pitch + 1,
 // above 1.
 const grip_count = 2048
 
-const grips: [u16; grip_count] = arrays.filled_by(slip => {
-  u16(min((640.pow(4) << 15) / (480 + 2 * slip).pow(4), 1 << 15))
-})
+const grips: [u16; grip_count] = friction_curve()
+
+fn friction_curve() -> [u16; grip_count] {
+  var curve = [u16(0); grip_count]
+  for slip in 0..grip_count {
+    curve[slip] = u16(min((640.pow(4) << 15) / (480 + 2 * slip).pow(4), 1 << 15))
+  }
+
+  curve
+}
 
 // A finger shortens the string, and the period with it.
 pub fn period_of(string: Mechanism, finger: Place) -> Period {
