@@ -20,3 +20,21 @@ SPEC.md is a brief, so these were decided without the owner.
 5. No note is moved to another octave, or left out, without being reported.
 6. A tune that the violin can play is never called unplayable.
 7. The audio is the planned notes, in tune, and is made in integers faster than it plays.
+
+## Other rules
+- A finger never leaves its string. It plays the open string from the nut, and has to travel there.
+- Carriages move at a steady speed, with no time to start or stop, and a bow lifts at once.
+- Before the tune, each finger is parked at its first note, and each wheel is up to speed.
+- A wheel keeps its speed between notes. A note that's too loud for it isn't played more softly.
+- A note that's out of range goes to the nearest octave in range, and up if there's a tie. A slide
+  moves whole, to where one string reaches both ends, and is left out if there's no such octave.
+- A slide takes a quarter of its note, or longer if the carriage needs it.
+- Two voices on the same pitch need two strings.
+- Notes that are cut short within their `hold` still count as played as written.
+- A passage in the report ends after a second with nothing wrong.
+- A speed that the report asks for clears that one obstacle. The note may have others.
+- A length's divisor is at most 128, and has to divide 40,320, so /11 and /13 are refused.
+- A string is damped while its next note is prepared, and otherwise rings on.
+- The volume is the same for every tune, so a solo is quiet. The audio runs past the last note while
+  the strings die away, and is refused beyond the 12 hours or so that a WAV file holds.
+- An output is never written over an input, or over the other output.
