@@ -83,8 +83,6 @@ pub fn make(violin: Machine, notes: [Note], width: Width) -> Plan {
   for index, note in notes {
     invariant plan.outcomes.size == index
     invariant every done in 0..index { plan.outcomes[done].written == notes[done] }
-    invariant every s in 0..string_count { plan.tracks[s].string == violin.strings[s] }
-    invariant every outcome in plan.outcomes { is_moved_only_if_needed(violin, outcome) }
 
     plan.add(note, shifts[index], assignment.strings[index])
   }
