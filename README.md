@@ -71,8 +71,8 @@ to 48 kHz, 16-bit mono. On one core, an hour of all four strings takes about 9 s
 ## What's proved
 For every plan, whatever the machine and the score:
 - A string plays one note at a time, and only notes in its range.
-- A bow starts to drop only once the finger has arrived and the wheel is up to speed. Only in a
-  written slide does a finger move under the bow.
+- Unless a slide is written, a bow starts to drop only once the finger has arrived and the wheel is
+  up to speed, and the finger then stays still until the bow lifts.
 - No carriage or wheel goes faster, and no wheel changes speed faster, than the machine allows.
 - A note that's played starts when it's due, and isn't cut shorter than its `hold`.
 - A note that some string reaches keeps its octave.

@@ -192,7 +192,7 @@ spec fn is_within_speeds(string: Mechanism, stroke: Stroke) -> Bool {
   is_no_faster(stroke.approach, 1000, string.finger_speed)
     and is_no_faster(stroke.slide, 1000, string.finger_speed)
     and is_no_faster(stroke.spin, 1_000_000, string.wheel_acceleration)
-    and stroke.spin.to <= string.wheel_speed
+    and max(stroke.spin.from, stroke.spin.to) <= string.wheel_speed
 }
 
 // Nothing jumps between two strokes, or moves before the bow has lifted. A bow that lifts at all
