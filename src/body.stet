@@ -1,6 +1,6 @@
 // The violin's body: a few broad resonances that color the strings' sound, in integers.
 import math { pi }
-import ./waveguide { Block, audio_rate }
+import ./waveguide { audio_rate }
 
 // Each is a band-pass filter. Neighbors have opposite signs, so that they add between their peaks,
 // where they'd otherwise cancel and leave some notes faint.
@@ -11,12 +11,12 @@ table Resonance | hertz: Int | quality: F64 | gain: F64 {
   bridge        | 2600       | 1.5          | -1.1
 }
 
-const resonance_count = 4
+pub const resonance_count = 4
 
 // The coefficients of a state-variable filter, in 65,536ths.
-data Filter { frequency: i32, damping: i32, gain: i32 }
+pub data Filter { frequency: i32, damping: i32, gain: i32 }
 
-const filters = [filter_for(:air), filter_for(:wood), filter_for(:plates), filter_for(:bridge)]
+pub const filters = [filter_for(:air), filter_for(:wood), filter_for(:plates), filter_for(:bridge)]
 
 // Floats are only used here, while the program is built.
 fn filter_for(resonance: Resonance) -> Filter {
@@ -39,7 +39,7 @@ pub type Body {
 pub fn Body.new() -> Body { Body {} }
 
 // Replaces the strings' motion at the bridge with the sound that it makes.
-pub fn Body.radiate(edit self, edit block: Block) {
+pub fn Body.radiate(edit self, edit block: [Int]) {
   claim never allocates
 
   var low = @low, band = @band

@@ -13,7 +13,7 @@ pub fn standard_but(was: Str, now: Str) -> Machine {
   machine.parse(standard_text.replace(was, now))
 }
 
-fn pick<T: Copy>(edit rng: random.Rng, items: [T]) -> T { items[rng.below(items.size)] }
+pub fn pick<T: Copy>(edit rng: random.Rng, items: [T]) -> T { items[rng.below(items.size)] }
 
 // The strings' ranges overlap a lot, and the speeds are near what `random_score` needs.
 pub fn random_machine(edit rng: random.Rng) -> Machine {

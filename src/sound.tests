@@ -2,6 +2,7 @@ import random
 import ./listening { cents_off, periods, strength }
 import ./machine { Machine }
 import ./pitch
+import ./plain_sound
 import ./samples
 import ./score
 
@@ -101,4 +102,31 @@ test "whatever came before on a string, each long enough note is in tune" (seed:
 // A string whose wheel is too slow for any note.
 fn silent() -> machine.Mechanism {
   machine.Mechanism { ..samples.standard().strings[0], wheel_speed: 1 }
+}
+
+fn listen_plainly(made: Plan, count: Int) -> List<Int> {
+  var heard = List<Int>()
+  plain_sound.render(made, count.round_up(block_size), block => {
+    for sample in block { heard.push(sample) }
+  })
+
+  heard
+}
+
+test "the sound is the plain version's, in every bit" (seed: u32) {
+  var rng = random.new(seed)
+  violin = samples.random_machine(edit rng)
+  made = plan.make(violin, samples.random_score(edit rng, 8).notes, 100)
+  expect listen_to(made, ms(1200)) == listen_plainly(made, ms(1200))
+}
+
+test "so is that of the widest strings, and the quickest and slowest fingers" {
+  violin = machine.parse(
+    "string C2 to C8 length 2000 finger {each(1_000_000, 30_000, 1)} wheel 600 spin 9999 drop 1\n".repeat(
+      4
+    )
+  )
+  tune = score.parse("ff C2/16 C8 C8~C2 C2~C8 pp G6+C2 G6~A6 r/4 C2 voice r/32 B7/8 C3 C7~B6")
+  made = plan.make(violin, tune.notes, 100)
+  expect listen_to(made, ms(2000)) == listen_plainly(made, ms(2000))
 }

@@ -16,7 +16,9 @@ pub fn Move.at(self, time: Int) -> Place {
 
   if time >= @ends { return @to }
   if time <= @starts { return @from }
-  @from + Int(i128(@to - @from) * (time - @starts) / (@ends - @starts))
+  (done, whole) = (time - @starts, @ends - @starts)
+  if done < 1 << 40 { return @from + (@to - @from) * done / whole }
+  @from + Int(i128(@to - @from) * done / whole)
 }
 
 // One note, with the movements that prepare and play it.
@@ -34,10 +36,14 @@ pub data Pose { finger: Place, rim_speed: Place, is_bowing: Bool }
 // Says where things are at a time before the string's next stroke begins its approach.
 pub fn Stroke.pose_at(self, time: Int) -> Pose {
   Pose {
-    finger: if time < @note.start { @approach.at(time) } else { @slide.at(time) },
+    finger: @finger_at(time),
     rim_speed: @spin.at(time),
     is_bowing: @note.start <= time < @lifts,
   }
+}
+
+pub fn Stroke.finger_at(self, time: Int) -> Place {
+  if time < @note.start { @approach.at(time) } else { @slide.at(time) }
 }
 
 // Why a string can't play a note, however long it has to prepare.

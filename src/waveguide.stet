@@ -3,6 +3,10 @@
 // The bow divides the string in two. Each part is a circular buffer that holds the velocity wave on
 // its way from the bow to that end and back, upside down. Where the returning waves meet, the
 // rosin's friction adds to both.
+//
+// A wave takes many steps to come back, so a row of 16 steps is worked out at once, in vectors.
+import cpu/simd
+import cpu/simd512
 import ./machine { Mechanism, Place, highest_pitch, lowest_pitch }
 
 // The strings run at twice the audio's rate, which keeps the highest notes in tune.
@@ -11,20 +15,23 @@ const step_rate = 2 * audio_rate
 
 // The mechanisms are looked at once for each block of audio samples.
 pub const block_size = 24
-pub type Block = [Int; block_size]
 
-// Holds one period of the lowest string, which is 1,468 steps.
-const buffer_size = 2048
+const row_steps = 16
+pub const row_samples = row_steps / 2
+pub const block_rows = block_size / row_samples
 
-// The time for a wave to go around the whole string, in 65,536ths of a step.
-pub type Period = Int where 16 << 16 <= it < buffer_size << 16
+// The time for a wave to go around the whole string, in 65,536ths of a step. The lowest string
+// takes 1,468 steps.
+pub type Period = Int where 16 << 16 <= it < 2048 << 16
 
 // Velocities are in these parts of a mm/s.
 const velocity_unit = 1024
 
-// The bow's distance from the bridge, in sixteenths of the vibrating length. With this and the
+// The bow is three sixteenths of the vibrating length from the bridge. With this and the
 // friction curve below, every pitch settles into a clean tone in about twenty periods.
-const bow_sixteenths = 3
+inline fn bridge_share(delay: Delay) -> Delay { (3 * delay) >> 4 }
+
+inline fn finger_share(delay: Delay) -> Delay { delay - bridge_share(delay) }
 
 // Floats are only used here, while the program is built.
 const open_periods: List<Int> = List.filled_by(highest_pitch - lowest_pitch + 1, above => {
@@ -32,17 +39,17 @@ const open_periods: List<Int> = List.filled_by(highest_pitch - lowest_pitch + 1,
   (F64(step_rate << 16) / hertz).round().to_int() else panic("a period is small")
 })
 
-// The share of the slip that friction takes up, out of 2^15, for each slip in 128ths of the rim's
+// The share of the slip that friction takes up, out of 2^30, for each slip in 128ths of the rim's
 // speed. The curve is (0.75 + 0.4 slip)^-4, and the string sticks to the wheel where that's
 // above 1.
 const grip_count = 2048
 
-const grips: [u16; grip_count] = friction_curve()
+const grips: [NonNegative; grip_count] = friction_curve()
 
-fn friction_curve() -> [u16; grip_count] {
-  var curve = [u16(0); grip_count]
+fn friction_curve() -> [NonNegative; grip_count] {
+  var curve: [NonNegative; grip_count] = [0; grip_count]
   for slip in 0..grip_count {
-    curve[slip] = u16(min((640.pow(4) << 15) / (480 + 2 * slip).pow(4), 1 << 15))
+    curve[slip] = i32(min((640.pow(4) << 15) / (480 + 2 * slip).pow(4), 1 << 15) << 15)
   }
 
   curve
@@ -66,76 +73,332 @@ pub type Contact =
   | free
   | damped  // by a felt, while the next note is prepared
 
+// Friction adds at most this much to a wave, and the bridge takes a sixteenth off it. So the waves
+// can't outgrow the limits below, and all that's made from them fits in 32 bits.
+const max_push = 700_000
+
+type Push = i32 where -max_push <= it <= max_push
+type Reflection = i32 where -30 * max_push <= it <= 30 * max_push
+type FingerWave = i32 where -31 * max_push <= it <= 31 * max_push
+type BridgeWave = i32 where -32 * max_push <= it <= 32 * max_push
+type Slip = i32 where -64 * max_push <= it <= 64 * max_push
+type Smoothed = i32 where -128 * max_push <= it <= 128 * max_push
+
+// An audio sample of one string's motion at the bridge.
+pub const max_motion = 256 * max_push
+pub type Motion = i32 where -max_motion <= it <= max_motion
+pub type Row = [Motion; row_samples]
+
+type NonNegative = i32 where it >= 0
+
+// A time in 65,536ths of a step.
+type Delay = i32 where 0 <= it < 2048 << 16
+
+// Each circular buffer is followed by a copy of its first row, so that any row can be read whole.
+const finger_steps = 2048
+const bridge_steps = 512
+
+type Head = Int where 0 <= it <= finger_steps - row_steps
+
 pub type Waveguide {
-  to_finger: [i32; buffer_size] = [0; buffer_size],
-  to_bridge: [i32; buffer_size] = [0; buffer_size],
-  head: u16 = 0,  // where the next step is written. It wraps.
-  // What reached the bridge in the last two steps.
-  recent: i32 = 0,
-  older: i32 = 0,
+  to_finger: [FingerWave; finger_steps + row_steps] = [0; finger_steps + row_steps],
+  to_bridge: [BridgeWave; bridge_steps + row_steps] = [0; bridge_steps + row_steps],
+  arrived: [BridgeWave; row_steps] = [0; row_steps],  // what reached the bridge in the last row
+  head: Head = 0,                                     // where the next row is written
 }
 
 pub fn Waveguide.new() -> Waveguide { Waveguide {} }
 
-// Adds a block of the string's motion at the bridge to `mix`, while its period goes from `first` to
-// `last`.
-pub fn Waveguide.play(edit self, first: Period, last: Period, contact: Contact, edit mix: Block) {
+// Fills `out` with the string's motion while its finger is still.
+pub simd fn Waveguide.hold(edit self, period: Period, contact: Contact, edit out: [Row]) {
   claim never allocates
 
-  match contact {
-    :bowed(rim_speed) => {
-      // The bow presses harder as it goes faster, so the friction curve scales with the rim's
-      // speed.
-      rim = rim_speed * velocity_unit
-      per_rim = (128 << 24) / rim
-      @run(first, last, 15, edit mix, velocity => {
-        slip = rim - velocity
-        (slip * grips[min((slip.abs() * per_rim) >> 24, grip_count - 1)]) >> 15
-      })
-    }
-    :free => @run(first, last, 15, edit mix, _ => 0)
-    :damped => @run(first, last, 8, edit mix, _ => 0)
+  simd512.enable()
+  simd.enable_gathers()
+  delay = delay_of(period)
+  bridge_delay = bridge_share(delay)
+  finger_delay = finger_share(delay)
+  passes = passes_for(delay)
+  if bridge_delay < (2 * row_steps) << 16 {
+    places = places_in_two_rows(bridge_delay)
+    @run(
+      contact,
+      passes,
+      edit out,
+      (buffer, head, _) => read_finger_side(buffer, head, finger_delay),
+      (buffer, head, _) => read_recent(buffer, head, bridge_delay, places),
+    )
+  } else {
+    @run(
+      contact,
+      1,
+      edit out,
+      (buffer, head, _) => read_finger_side(buffer, head, finger_delay),
+      (buffer, head, _) => read_bridge_side(buffer, head, bridge_delay),
+    )
   }
 }
 
-// The bridge reflects `kept` sixteenths of each wave. `push` is given the string's velocity under
-// the bow, and returns what the bow adds to it.
+// Fills `out` with the string's motion while its finger moves. `periods` has the period at the
+// start of each block, and at the end of the last.
+pub simd fn Waveguide.glide(edit self, periods: [Period], contact: Contact, edit out: [Row]) {
+  require out.size == (periods.size - 1) * block_rows
+  claim never allocates
+
+  simd512.enable()
+  simd.enable_gathers()
+  for block in 0..periods.size - 1 {
+    (first, last) = (delay_of(periods[block]), delay_of(periods[block + 1]))
+    change = (last - first) / (2 * block_size)
+    @run(
+      contact,
+      passes_for(min(first, last)),
+      edit out.chunk(block, block_rows),
+      (buffer, head, row) => {
+        delays = delays_in_row(first, change, row)
+        var waves: [FingerWave; row_steps] = [0; row_steps]
+        for k in 0..row_steps {
+          delay = finger_share(delays[k])
+          at = Int((i32(head) + i32(k) - (delay >> 16) - 1) & (finger_steps - 1))
+          waves[k] = between_finger_waves(buffer[at + 1], buffer[at], delay)
+        }
+
+        waves
+      },
+      (buffer, head, row) => {
+        delays = delays_in_row(first, change, row)
+        var waves: [BridgeWave; row_steps] = [0; row_steps]
+        for k in 0..row_steps {
+          delay = bridge_share(delays[k])
+          at = Int((i32(head) + i32(k) - (delay >> 16) - 1) & (bridge_steps - 1))
+          waves[k] = between_bridge_waves(buffer[at + 1], buffer[at], delay)
+        }
+
+        waves
+      },
+    )
+  }
+}
+
+inline fn delays_in_row(first: Delay, change: i32, row: Size) -> [Delay; row_steps] {
+  start: Delay = first + i32(row * row_steps) * change
+  var delays: [Delay; row_steps] = [0; row_steps]
+  for k in 0..row_steps { delays[k] = start + i32(k) * change }
+  delays
+}
+
+// The bridge's filter takes up one step of the period. It's symmetric, so it delays all harmonics
+// alike, which a recursive filter wouldn't, and the high notes would go out of tune.
+inline fn delay_of(period: Period) -> Delay { i32(period - (1 << 16)) }
+
+// On a short string, a wave comes back from the bridge within its own row. Such a row is worked out
+// several times over, and each pass gets more of its steps right.
+inline fn passes_for(delay: Delay) -> Int {
+  steps = bridge_share(delay) >> 16
+  if steps >= 16 { 1 } else if steps >= 8 { 2 } else if steps >= 4 { 4 } else { 8 }
+}
+
+type FingerBuffer = [FingerWave; finger_steps + row_steps]
+type BridgeBuffer = [BridgeWave; bridge_steps + row_steps]
+
 inline fn Waveguide.run(
   edit self,
-  first: Period,
-  last: Period,
-  kept: u8,
-  edit mix: Block,
-  push: fn(Int) -> Int,
+  contact: Contact,
+  passes: Int,
+  edit out: [Row],
+  read_finger: fn(FingerBuffer, Head, Size) -> [FingerWave; row_steps],
+  read_bridge: fn(BridgeBuffer, Head, Size) -> [BridgeWave; row_steps],
 ) {
-  // The bridge's filter takes up one step of the period. It's symmetric, so it delays all harmonics
-  // alike, which a recursive filter wouldn't, and the high notes would go out of tune.
-  var delay = first - (1 << 16), head = @head, recent = @recent, older = @older
-  glide = (last - first) / (2 * block_size)
-  for edit sample in mix {
-    for _ in 0..2 {
-      bridge_delay = (delay * bow_sixteenths) >> 4
-      arriving = tap(@to_bridge, head, bridge_delay)
-      smoothed = Int(arriving) + 2 * Int(recent) + older
-      (older, recent) = (recent, arriving)
-      from_bridge = -((smoothed * kept) >> 6)
-      from_finger = -Int(tap(@to_finger, head, delay - bridge_delay))
-      added = push(from_bridge + from_finger)
-      @to_finger[head % buffer_size] = i32(from_bridge + added)
-      @to_bridge[head % buffer_size] = i32(from_finger + added)
-      head +%= 1
-      delay += glide
-      sample += smoothed
-    }
+  match contact {
+    :bowed(rim_speed) =>
+      @run_rows(false, Bow.new(rim_speed), passes, edit out, read_finger, read_bridge)
+    :free => @run_rows(false, none, passes, edit out, read_finger, read_bridge)
+    :damped => @run_rows(true, none, passes, edit out, read_finger, read_bridge)
   }
-
-  (@head, @recent, @older) = (head, recent, older)
 }
 
-// Returns what was written `delay` 65,536ths of a step ago, between the two nearest steps.
-inline fn tap(buffer: [i32; buffer_size], head: u16, delay: Int) -> i32 {
-  at = head -% u16.wrap(delay >> 16)
-  newer = Int(buffer[at % buffer_size])
-  older = Int(buffer[(at -% 1) % buffer_size])
-  i32(newer + (((older - newer) * (delay & 0xffff)) >> 16))
+inline fn Waveguide.run_rows(
+  edit self,
+  is_damped: Bool,
+  bow: Bow?,
+  passes: Int,
+  edit out: [Row],
+  read_finger: fn(FingerBuffer, Head, Size) -> [FingerWave; row_steps],
+  read_bridge: fn(BridgeBuffer, Head, Size) -> [BridgeWave; row_steps],
+) {
+  var head: Head = @head, before = @arrived
+  for row in 0..out.size {
+    var arrived: [BridgeWave; row_steps] = [0; row_steps]
+    var smoothed: [Smoothed; row_steps] = [0; row_steps]
+    for _ in 0..passes {
+      at_finger = read_finger(@to_finger, head, row)
+      arrived = read_bridge(@to_bridge, head, row)
+      smoothed = smooth(before, arrived)
+      var at_bridge: [Reflection; row_steps] = [0; row_steps]
+      for k in 0..row_steps {
+        at_bridge[k] = if is_damped {
+          smoothed[k] >> 3
+        } else {
+          ((smoothed[k] << 4) - smoothed[k]) >> 6
+        }
+      }
+
+      var pushes: [Push; row_steps] = [0; row_steps]
+      if bow is some(wheel) { pushes = wheel.pushes(at_finger, at_bridge) }
+      var to_finger: [FingerWave; row_steps] = [0; row_steps]
+      var to_bridge: [BridgeWave; row_steps] = [0; row_steps]
+      for k in 0..row_steps { to_finger[k] = pushes[k] - at_bridge[k] }
+      for k in 0..row_steps { to_bridge[k] = pushes[k] - at_finger[k] }
+      bridge_head = head & (bridge_steps - row_steps)
+      for k in 0..row_steps { @to_bridge[bridge_head + k] = to_bridge[k] }
+      for k in 0..row_steps { @to_finger[head + k] = to_finger[k] }
+      if bridge_head == 0 {
+        for k in 0..row_steps { @to_bridge[bridge_steps + k] = to_bridge[k] }
+        if head == 0 {
+          for k in 0..row_steps { @to_finger[finger_steps + k] = to_finger[k] }
+        }
+      }
+    }
+
+    var samples: Row = [0; row_samples]
+    for k in 0..row_samples { samples[k] = smoothed[2 * k] + smoothed[2 * k + 1] }
+    out[row] = samples
+    before = arrived
+    head = (head + row_steps) & (finger_steps - row_steps)
+  }
+
+  (@head, @arrived) = (head, before)
+}
+
+inline fn read_finger_side(
+  buffer: FingerBuffer,
+  head: Head,
+  delay: Delay,
+) -> [FingerWave; row_steps] {
+  at = (head - Int(delay >> 16) - 1) & (finger_steps - 1)
+  var newer: [FingerWave; row_steps] = [0; row_steps], older = copy newer, waves = copy newer
+  for k in 0..row_steps { newer[k] = buffer[at + k + 1] }
+  for k in 0..row_steps { older[k] = buffer[at + k] }
+  for k in 0..row_steps { waves[k] = between_finger_waves(newer[k], older[k], delay) }
+  waves
+}
+
+inline fn read_bridge_side(
+  buffer: BridgeBuffer,
+  head: Head,
+  delay: Delay,
+) -> [BridgeWave; row_steps] {
+  at = (head - Int(delay >> 16) - 1) & (bridge_steps - 1)
+  var newer: [BridgeWave; row_steps] = [0; row_steps], older = copy newer, waves = copy newer
+  for k in 0..row_steps { newer[k] = buffer[at + k + 1] }
+  for k in 0..row_steps { older[k] = buffer[at + k] }
+  for k in 0..row_steps { waves[k] = between_bridge_waves(newer[k], older[k], delay) }
+  waves
+}
+
+type PlaceInTwoRows = u32 where it < 2 * row_steps - 1
+
+inline fn places_in_two_rows(delay: Delay) -> [PlaceInTwoRows; row_steps] {
+  first = u32((-(delay >> 16) - 1) & (row_steps - 1))
+  var places: [PlaceInTwoRows; row_steps] = [0; row_steps]
+  for k in 0..row_steps { places[k] = first + u32(k) }
+  places
+}
+
+// A read that straddles rows which were only just written would have to wait until they reach the
+// cache. So this reads the two rows as they were written, and picks from them.
+inline fn read_recent(
+  buffer: BridgeBuffer,
+  head: Head,
+  delay: Delay,
+  places: [PlaceInTwoRows; row_steps],
+) -> [BridgeWave; row_steps] {
+  at = head - Int(delay >> 16) - 1
+  (first, second) = (at & (bridge_steps - row_steps), (at + row_steps) & (bridge_steps - row_steps))
+  var both: [BridgeWave; 2 * row_steps] = [0; 2 * row_steps]
+  for k in 0..row_steps { both[k] = buffer[first + k] }
+  for k in 0..row_steps { both[row_steps + k] = buffer[second + k] }
+  var newer: [BridgeWave; row_steps] = [0; row_steps], older = copy newer, waves = copy newer
+  for k in 0..row_steps { newer[k] = both[Int(places[k] + 1)] }
+  for k in 0..row_steps { older[k] = both[Int(places[k])] }
+  for k in 0..row_steps { waves[k] = between_bridge_waves(newer[k], older[k], delay) }
+  waves
+}
+
+// The top half of a product, which vectors are quick at.
+inline fn high_product(a: i32, b: i32) -> i32 { i32((Int(a) * Int(b)) >> 32) }
+
+inline fn between_finger_waves(newer: FingerWave, older: FingerWave, delay: Delay) -> FingerWave {
+  newer + high_product(2 * (older - newer), (delay & 0xffff) << 15)
+}
+
+inline fn between_bridge_waves(newer: BridgeWave, older: BridgeWave, delay: Delay) -> BridgeWave {
+  newer + high_product(2 * (older - newer), (delay & 0xffff) << 15)
+}
+
+// The bridge's filter, which adds each step to the two before it with weights of 1, 2 and 1.
+inline fn smooth(
+  before: [BridgeWave; row_steps],
+  arrived: [BridgeWave; row_steps],
+) -> [Smoothed; row_steps] {
+  var recent = copy arrived, older = copy arrived, smoothed: [Smoothed; row_steps] = [0; row_steps]
+  for k in 0..row_steps {
+    recent[k] = if k < 1 { before[k + 15] } else { arrived[k - 1] }
+  }
+
+  for k in 0..row_steps {
+    older[k] = if k < 2 { before[k + 14] } else { arrived[k - 2] }
+  }
+
+  for k in 0..row_steps {
+    smoothed[k] = (arrived[k] + older[k]) + (recent[k] + recent[k])
+  }
+
+  smoothed
+}
+
+// The bow presses harder as it goes faster, so the friction curve scales with the rim's speed.
+data Bow {
+  rim: i32 where 0 < it <= 1000 * velocity_unit,
+  per_rim: NonNegative,  // 128 / rim, out of 2^32
+  sticks_within: i32 where 0 < it <= max_push,
+}
+
+inline fn Bow.new(rim_speed: RimSpeed) -> Bow {
+  rim = i32(rim_speed * velocity_unit)
+  Bow { rim, per_rim: i32(((128 << 24) / Int(rim)) << 8), sticks_within: rim / 8 * 5 }
+}
+
+// Returns what friction adds to the waves, which come back upside down from the string's ends.
+inline fn Bow.pushes(
+  self,
+  at_finger: [FingerWave; row_steps],
+  at_bridge: [Reflection; row_steps],
+) -> [Push; row_steps] {
+  Bow { rim, per_rim, sticks_within } = self
+  var slips: [Slip; row_steps] = [0; row_steps], pushes: [Push; row_steps] = [0; row_steps]
+  for k in 0..row_steps { slips[k] = rim + at_finger[k] + at_bridge[k] }
+
+  // For most of each period the string sticks to the wheel, and friction takes up the whole slip.
+  var is_slipping = false
+  for k in 0..row_steps {
+    pushes[k] = max(min(slips[k], sticks_within), -sticks_within)
+  }
+
+  for k in 0..row_steps { is_slipping |= pushes[k] != slips[k] }
+  if not is_slipping { return pushes }
+
+  var sizes: [NonNegative; row_steps] = [0; row_steps], places = copy sizes, shares = copy sizes
+  var added = [i32(0); row_steps]
+  for k in 0..row_steps { sizes[k] = i32(slips[k].abs()) }
+  for k in 0..row_steps { places[k] = high_product(sizes[k], per_rim) }
+  for k in 0..row_steps { shares[k] = grips[Int(min(places[k], grip_count - 1))] }
+  for k in 0..row_steps { added[k] = high_product(4 * slips[k], shares[k]) }
+
+  // This is the guard on a Push, written out so that it stays in vectors.
+  var is_too_hard = false
+  for k in 0..row_steps { pushes[k] = max(min(added[k], max_push), -max_push) }
+  for k in 0..row_steps { is_too_hard |= pushes[k] != added[k] }
+  if is_too_hard { panic("the friction curve peaks below max_push") }
+  pushes
 }

@@ -1,4 +1,6 @@
+import random
 import ./listening { cents_off, hertz, partial, periods, strength }
+import ./plain_sound
 import ./samples
 
 fn widest_string() -> Mechanism {
@@ -6,14 +8,21 @@ fn widest_string() -> Mechanism {
 }
 
 fn Waveguide.listen(edit self, period: Period, contact: Contact, count: Int) -> List<Int> {
-  var heard = List<Int>()
-  while heard.size < count {
-    var mix = [0; block_size]
-    @play(period, period, contact, edit mix)
-    heard.extend(mix)
-  }
+  var rows = List<Row>.filled(count.ceil_div(block_size) * block_rows, [0; row_samples])
+  @hold(period, contact, edit rows)
+  samples_in(rows)
+}
 
-  heard
+fn samples_in(rows: [Row]) -> List<Int> {
+  List.filled_by(rows.size * row_samples, at => Int(rows[at / row_samples][at % row_samples]))
+}
+
+// Plays one block.
+fn Waveguide.play(edit self, first: Period, last: Period, contact: Contact) -> List<Int> {
+  if first == last { return @listen(first, contact, block_size) }
+  var rows = List<Row>.filled(block_rows, [0; row_samples])
+  @glide([first, last], contact, edit rows)
+  samples_in(rows)
 }
 
 test "every pitch soon settles into a sawtooth that's in tune" {
@@ -84,16 +93,44 @@ test "the first harmonics are as strong as those of a plain version in floats" {
   }
 }
 
-// 32 bits hold 250 times as much as this allows.
 test "no handling makes the waves grow without limit" (moves: List<(Period, Contact, u8)>) {
   var guide = Waveguide.new(), period = 100 << 16
   for (next, contact, blocks) in moves {
     for _ in 0..blocks % 32 {
-      var mix = [0; block_size]
-      guide.play(period, next, contact, edit mix)
+      _ = guide.play(period, next, contact)
       period = next
     }
 
     expect guide.to_bridge.all(wave => wave.abs() < 8_000_000)
+  }
+}
+
+test "friction never adds more than a push may be" {
+  for rim_speed in 1..=1000 {
+    bow = Bow.new(rim_speed)
+    for place, share in grips {
+      beyond_place = ((place + 1) << 32) / bow.per_rim + 1
+      slip = if place == grip_count - 1 { 64 * max_push } else { beyond_place }
+      expect (slip * share) >> 30 < max_push
+    }
+  }
+}
+
+test "rows give the same samples as a step at a time" (seed: u32) {
+  var rng = random.new(seed), guide = Waveguide.new(), plain = plain_sound.Waveguide.new()
+  for _ in 0..8 {
+    contact =
+      samples.pick(edit rng, [Contact.free, :damped, :bowed(1 + rng.below(1000)), :bowed(600)])
+
+    // Most changes of method are at short periods.
+    periods = [0, 1].map(_ => (16 << 16) + rng.below(samples.pick(edit rng, [30, 200, 2032]) << 16))
+    count = 1 + rng.below(20)
+    change = samples.pick(edit rng, [0, periods[1] - periods[0]]) / count
+    for block in 0..count {
+      (first, last) = (periods[0] + block * change, periods[0] + (block + 1) * change)
+      var expected = [0; block_size]
+      plain.play(first, last, contact, edit expected)
+      expect guide.play(first, last, contact) == expected.list()
+    }
   }
 }
