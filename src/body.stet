@@ -1,6 +1,14 @@
 // The violin's body: a few broad resonances that color the strings' sound, in integers.
+//
+// Each sample depends on the last, but the filters soon forget how they began, down to the last
+// bit. So eight parts of the sound are filtered side by side, each after a lead-in from rest. Where
+// a part didn't begin just as the one before it ended, it's done again, a sample at a time.
+part lanes
+
 import math { pi }
-import ./waveguide { audio_rate }
+import cpu/simd512
+import ./machine { string_count }
+import ./waveguide { audio_rate, max_motion, row_samples }
 
 // Each is a band-pass filter. Neighbors have opposite signs, so that they add between their peaks,
 // where they'd otherwise cancel and leave some notes faint.
@@ -31,30 +39,93 @@ fn fixed(number: F64) -> i32 {
   i32((number * 65536.0).round().to_int() else panic("it's small"))
 }
 
-pub type Body {
+// All the strings' motion at the bridge.
+pub type Mixed = i32 where -string_count * max_motion <= it <= string_count * max_motion
+pub type MixedRow = [Mixed; row_samples]
+
+// A row of sound, as 16-bit samples with the low byte first.
+pub const row_bytes = 2 * row_samples
+
+// The volume is the same for every tune, and leaves room for four strings at ff.
+const volume_shift = 11
+
+pub data Body {
   low: [Int; resonance_count] = [0; resonance_count],
   band: [Int; resonance_count] = [0; resonance_count],
 }
 
-pub fn Body.new() -> Body { Body {} }
+const lane_count = 8
 
-// Replaces the strings' motion at the bridge with the sound that it makes.
-pub fn Body.radiate(edit self, edit block: [Int]) {
-  claim never allocates
+// The lanes' states are noted after each span, so that a part that's done again can stop early.
+const span_rows = 33
+const lead_in_spans = 13
 
-  var low = @low, band = @band
-  for edit sample in block {
-    var sound = 0
-    for k in 0..resonance_count {
-      filter = filters[k]
-      low[k] += (band[k] * filter.frequency) >> 16
-      high = sample - low[k] - ((band[k] * filter.damping) >> 16)
-      band[k] += (high * filter.frequency) >> 16
-      sound += band[k] * filter.gain
+// The least that's worth doing in lanes.
+pub const lanes_rows = lane_count * lead_in_spans * span_rows
+
+// Fills `out` with the sound that the strings' motion makes.
+pub fn Body.radiate(edit self, mix: [MixedRow], edit out: [u8]) {
+  require out.size == mix.size * row_bytes
+
+  spans = mix.size / (lane_count * span_rows)
+  var done = 0
+  if mix.size >= lanes_rows and radiate_in_lanes(self, mix, spans, edit out) is some(noted) {
+    for lane in 0..lane_count {
+      for span in 0..spans {
+        if self == noted[span].body(lane) {
+          self = noted[spans].body(lane)
+          break
+        }
+
+        number = lane * spans + span
+        @radiate_singly(mix.chunk(number, span_rows), edit out.chunk(number, span_rows * row_bytes))
+      }
     }
 
-    sample = sound >> 16
+    done = lane_count * spans * span_rows
   }
 
-  (@low, @band) = (low, band)
+  @radiate_singly(mix[done..], edit out[done * row_bytes..])
 }
+
+fn Body.radiate_singly(edit self, mix: [MixedRow], edit out: [u8]) {
+  claim never allocates
+
+  if @is_at_rest() and mix.all(row => row == [0; row_samples]) {
+    out.fill(0)
+    return
+  }
+
+  var body = self
+  for at, row in mix {
+    for k, sample in row {
+      out.store_le16(at * row_bytes + 2 * k, u16.wrap(body.step(sample)))
+    }
+  }
+
+  self = body
+}
+
+// Whether silence leaves it as it is. Rounding may have stopped it just short of zero.
+fn Body.is_at_rest(self) -> Bool {
+  var next = copy self
+  next.step(0) == 0 and next == self
+}
+
+inline fn Body.step(edit self, sample: Int) -> i16 {
+  var sound = 0
+  for k in 0..resonance_count {
+    filter = filters[k]
+    @low[k] += (@band[k] * filter.frequency) >> 16
+    high = sample - @low[k] - ((@band[k] * filter.damping) >> 16)
+    @band[k] += (high * filter.frequency) >> 16
+    sound += @band[k] * filter.gain
+  }
+
+  i16(clipped(i32((sound + (1 << (volume_shift + 15))) >> (volume_shift + 16))))
+}
+
+type Clipped = i32 where -32_767 <= it <= 32_767
+
+// As an amplifier would.
+inline fn clipped(sample: i32) -> Clipped { max(min(sample, 32_767), -32_767) }

@@ -135,7 +135,7 @@ pub fn render<E>(made: Plan, count: Int, emit: fn([i16; block_size]) fails E) {
 }
 
 // Rounds, and clips as an amplifier would.
-fn to_16_bits(sample: Int) -> i16 {
+pub fn to_16_bits(sample: Int) -> i16 {
   i16(((sample + (1 << (volume_shift - 1))) >> volume_shift).clamp(-32_767, 32_767))
 }
 

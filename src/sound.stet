@@ -1,16 +1,15 @@
 // Plays a plan. The waveguides are given only what the mechanisms do, and never a note's pitch.
-import ./body { Body }
+import ./body { Body, MixedRow, row_bytes }
 import ./machine { string_count }
 import ./plan { Plan }
 import ./score { Micros }
 import ./track { Track }
-import ./waveguide { Contact, Period, Row, Waveguide, audio_rate, block_rows, block_size }
+import ./waveguide {
+  Contact, Period, Row, Waveguide, audio_rate, block_rows, block_size, row_samples,
+}
 
 // In microseconds. Any bow's drop takes longer, so the finger is in place a whole block early.
 const block_time = block_size * 1_000_000 / audio_rate
-
-// The volume is the same for every tune, and leaves room for four strings at ff.
-const volume_shift = 11
 
 // The number of samples in a tune, with the time that its strings take to die away.
 pub fn sample_count(made: Plan, end: Micros) -> Int {
@@ -19,32 +18,55 @@ pub fn sample_count(made: Plan, end: Micros) -> Int {
   (end + tail).ceil_div(block_time) * block_size
 }
 
-// Passes on `count` samples, which has to be a whole number of blocks, one block at a time.
-pub fn render<E>(made: Plan, count: Int, emit: fn([i16; block_size]) fails E) {
+// The strings take turns at a batch, which stays in the nearest cache, and the body takes a piece.
+const batch_blocks = 64
+const piece_blocks = 8 * 11 * 96
+
+// Passes on `count` samples, which has to be a whole number of blocks, as 16-bit numbers with the
+// low byte first.
+pub fn render<E>(made: Plan, count: Int, emit: fn([u8]) fails E) {
   require count % block_size == 0
 
-  var players = made.tracks.map(played => Player.new(played)), resonator = Body.new()
-  var motions = List.filled(string_count, List<Row>.filled(batch_blocks * block_rows, [0; 8]))
-  for first in 0..count / block_size by batch_blocks {
-    for s in 0..string_count { players[s].play(made.tracks[s], first, edit motions[s]) }
-    for number in 0..min(batch_blocks, count / block_size - first) {
-      var block = [0; block_size], samples = [i16(0); block_size]
-      for rows in motions {
-        for at in 0..block_size { block[at] += rows[number * block_rows + at / 8][at % 8] }
-      }
-
-      resonator.radiate(edit block)
-      for at, sample in block { samples[at] = to_16_bits(sample) }
-      emit(samples)
-    }
+  var players = made.tracks.map(played => Player.new(played)), resonator = Body {}
+  var mix =
+    List<MixedRow>.filled(min(piece_blocks, count / block_size) * block_rows, [0; row_samples])
+  var out = List.filled(mix.size * row_bytes, u8(0))
+  for first in 0..count / block_size by piece_blocks {
+    rows = min(piece_blocks, count / block_size - first) * block_rows
+    play_together(edit players, made, first, edit mix[..rows])
+    resonator.radiate(mix[..rows], edit out[..rows * row_bytes])
+    emit(out[..rows * row_bytes])
   }
 }
 
-const batch_blocks = 64
+const batch_rows = batch_blocks * block_rows
 
-// Rounds, and clips as an amplifier would.
-fn to_16_bits(sample: Int) -> i16 {
-  i16(((sample + (1 << (volume_shift - 1))) >> volume_shift).clamp(-32_767, 32_767))
+// Fills `mix` with the strings' motion, from the block numbered `first` on.
+fn play_together(edit players: [Player], made: Plan, first: Int, edit mix: [MixedRow]) {
+  claim never allocates
+
+  var motions: [[Row; batch_rows]; string_count] = [[[0; row_samples]; batch_rows]; string_count]
+  for batch in 0..mix.size.ceil_div(batch_rows) {
+    edit part = mix.chunk_up_to(batch, batch_rows)
+    for s in 0..string_count {
+      players[s].play(made.tracks[s], first + batch * batch_blocks, edit motions[s][..part.size])
+    }
+
+    add_up(motions, edit part)
+  }
+}
+
+simd fn add_up(motions: [[Row; batch_rows]; string_count], edit mix: [MixedRow]) {
+  require mix.size <= batch_rows
+
+  for at, edit row in mix {
+    var sum: MixedRow = [0; row_samples]
+    for k in 0..row_samples {
+      sum[k] = motions[0][at][k] + motions[1][at][k] + motions[2][at][k] + motions[3][at][k]
+    }
+
+    row = sum
+  }
 }
 
 type Player {
@@ -79,7 +101,7 @@ fn Player.play_stretch(edit self, played: Track, now: Int, edit out: [Row]) -> I
 
   // A string that hasn't been bowed yet, or has died away, costs nothing.
   if @begun == 0 or time >= played.strokes[@begun - 1].lifts + @ring_time {
-    out[..(end - now) * block_rows].fill([0; 8])
+    out[..(end - now) * block_rows].fill([0; row_samples])
     return end - now
   }
 

@@ -8,8 +8,8 @@ import ./score
 
 fn listen_to(made: Plan, count: Int) -> List<Int> {
   var heard = List<Int>()
-  render(made, count.round_up(block_size), block => {
-    for sample in block { heard.push(sample) }
+  render(made, count.round_up(block_size), bytes => {
+    for at in 0..bytes.size by 2 { heard.push(i16.wrap(bytes.load_le16(at))) }
   })
 
   heard

@@ -1,7 +1,7 @@
 // Writes a tune as a WAV file: one channel of 16-bit samples.
 import ./plan { Plan }
 import ./sound
-import ./waveguide { audio_rate, block_size }
+import ./waveguide { audio_rate }
 
 const header_size = 44
 
@@ -10,11 +10,7 @@ pub type SampleCount = Int where 0 <= it <= ((1 << 32) - header_size) / 2
 
 pub fn write<E>(made: Plan, count: SampleCount, add: fn([u8]) fails E) {
   add(header(count))
-  sound.render(made, count, block => {
-    var encoded = [u8(0); 2 * block_size]
-    for at, sample in block { encoded.store_le16(2 * at, u16.wrap(sample)) }
-    add(encoded)
-  })
+  sound.render(made, count, add)
 }
 
 fn header(count: SampleCount) -> List<u8> {
