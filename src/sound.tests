@@ -130,3 +130,11 @@ test "so is that of the widest strings, and the quickest and slowest fingers" {
   made = plan.make(violin, tune.notes, 100)
   expect listen_to(made, ms(2000)) == listen_plainly(made, ms(2000))
 }
+
+test "so is that of notes that come from recordings" {
+  // A quick finger goes back to the nut before a recording's last waves have gone.
+  violin = samples.standard_but("finger 1000", "finger {each(1000, 1_000_000)}")
+  tune = score.parse("tempo 200 " + "B6/16 C7 B6/8 E5/16 p A5+F6 mf ".repeat(9))
+  made = plan.make(violin, tune.notes, 100)
+  expect listen_to(made, ms(4200)) == listen_plainly(made, ms(4200))
+}

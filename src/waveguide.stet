@@ -16,6 +16,12 @@ const step_rate = 2 * audio_rate
 // The mechanisms are looked at once for each block of audio samples.
 pub const block_size = 24
 
+// In microseconds. Any bow's drop takes longer, so the finger is in place a whole block early.
+pub const block_time = block_size * 1_000_000 / audio_rate
+
+// The number of the first block that starts at or after a time.
+pub fn block_at(time: Int) -> Int { time.ceil_div(block_time) }
+
 const row_steps = 16
 pub const row_samples = row_steps / 2
 pub const block_rows = block_size / row_samples
@@ -108,6 +114,68 @@ pub type Waveguide {
 }
 
 pub fn Waveguide.new() -> Waveguide { Waveguide {} }
+
+// Rounding down leaves a damped string just short of zero, and it then stays there.
+pub const resting_motion = -8
+
+pub fn Waveguide.at_rest() -> Waveguide {
+  Waveguide {
+    to_finger: [1; finger_steps + row_steps],
+    to_bridge: [-1; bridge_steps + row_steps],
+    arrived: [-1; row_steps],
+  }
+}
+
+// The waves that are still on their way, newest first. They're all that a string's sound depends
+// on, as long as its period is no longer than the one that they were taken for.
+pub data Waves {
+  to_finger: List<FingerWave>,
+  to_bridge: List<BridgeWave>,
+  arrived: [BridgeWave; 2],
+}
+
+pub fn Waveguide.waves(self, period: Period) -> Waves {
+  // An extra step allows for rounding, since a shorter string's share isn't always shorter.
+  delay = delay_of(period)
+  Waves {
+    to_finger: List.filled_by(Int(finger_share(delay) >> 16) + 2, age => @sent_to_finger(age)),
+    to_bridge: List.filled_by(Int(bridge_share(delay) >> 16) + 2, age => @sent_to_bridge(age)),
+    arrived: [@arrived[row_steps - 1], @arrived[row_steps - 2]],
+  }
+}
+
+pub fn Waveguide.has(self, waves: Waves) -> Bool {
+  if waves.arrived != [@arrived[row_steps - 1], @arrived[row_steps - 2]] { return false }
+  for age, wave in waves.to_finger {
+    if @sent_to_finger(age) != wave { return false }
+  }
+
+  for age, wave in waves.to_bridge {
+    if @sent_to_bridge(age) != wave { return false }
+  }
+
+  true
+}
+
+// Any older waves are lost.
+pub fn Waveguide.restore(edit self, waves: Waves) {
+  @to_finger.fill(0)
+  @to_bridge.fill(0)
+
+  // Starting from the last row leaves the first row, and its copy, alone.
+  @head = finger_steps - row_steps
+  for age, wave in waves.to_finger { @to_finger[@head - 1 - age] = wave }
+  for age, wave in waves.to_bridge { @to_bridge[bridge_steps - row_steps - 1 - age] = wave }
+  (@arrived[row_steps - 1], @arrived[row_steps - 2]) = (waves.arrived[0], waves.arrived[1])
+}
+
+fn Waveguide.sent_to_finger(self, age: Size) -> FingerWave {
+  @to_finger[(@head - 1 - age) & (finger_steps - 1)]
+}
+
+fn Waveguide.sent_to_bridge(self, age: Size) -> BridgeWave {
+  @to_bridge[(@head - 1 - age) & (bridge_steps - 1)]
+}
 
 // Fills `out` with the string's motion while its finger is still.
 pub simd fn Waveguide.hold(edit self, period: Period, contact: Contact, edit out: [Row]) {

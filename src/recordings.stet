@@ -1,0 +1,97 @@
+// Keeps the sound of the notes that a string plays often, so that it's only worked out once.
+//
+// A damped string soon comes to rest, and most notes then begin from the same waves, or fall in
+// with the same waves soon after. A recording is only used from a moment when the string's waves
+// are exactly the recorded ones, so it changes no sample.
+import parallel
+import ./score { Loudness }
+import ./track { Stroke, Track }
+import ./waveguide { Period, Row, Waveguide, Waves, block_at, block_rows, block_size, row_samples }
+
+// A recording can be joined or left only at a mark, and these are this many blocks apart.
+pub const mark_blocks = 32
+
+// These choose what's worth its memory. Short strings are the slowest to work out, and the quickest
+// to come to rest.
+const longest_period = 176 << 16
+const least_uses = 8
+const most_marks = 64
+const most_marks_on_a_string = 4096
+
+pub data Recording { motion: List<Row> = [], marks: List<Waves> = [] }
+
+// One string's recordings, for each pitch and loudness. Most are empty.
+pub type Recordings { open: Int, margin: Int, all: List<Recording> }
+
+pub fn Recordings.of(played: Track) -> Recordings {
+  string = played.string
+
+  // After a recording, the string has to make all the waves that a move to the nut could bring
+  // back.
+  margin = (waveguide.period_of(string, 0) >> 16) / (2 * block_size) + 2
+  var made = Recordings { open: string.open, margin, all: [] }
+
+  // For each sound, how many notes are long enough to reach each mark, and no further.
+  var uses =
+    List.filled((string.highest - string.open + 1) * Loudness.all.size, [u32(0); most_marks + 1])
+  for stroke in played.strokes {
+    if not stroke.note.is_slide() { uses[made.number_of(stroke)][made.last_mark(stroke)] += 1 }
+  }
+
+  var wanted = List<(Period, Loudness, Int)>(), room = most_marks_on_a_string
+  for number, counts in uses {
+    period = waveguide.period_of(string, string.place_of(string.open + number / Loudness.all.size))
+    last = if period <= longest_period { min(last_busy_mark(counts), room) } else { 0 }
+    room -= last
+    wanted.push((period, Loudness.all[number % Loudness.all.size], last))
+  }
+
+  made.all = parallel.map(wanted, ((period, loudness, last)) => record(period, loudness, last))
+  made
+}
+
+fn last_busy_mark(counts: [u32; most_marks + 1]) -> Int {
+  var total = 0
+  for mark in reverse 0..=most_marks {
+    total += counts[mark]
+    if total >= least_uses { return mark }
+  }
+
+  0
+}
+
+fn record(period: Period, loudness: Loudness, last_mark: Int) -> Recording {
+  if last_mark == 0 { return Recording {} }
+  var guide = Waveguide.at_rest(), marks: List<Waves> = [guide.waves(period)]
+  var motion = List<Row>.filled(last_mark * mark_blocks * block_rows, [0; row_samples])
+  for mark in 0..last_mark {
+    guide.hold(
+      period,
+      :bowed(loudness.rim_speed),
+      edit motion.chunk(mark, mark_blocks * block_rows),
+    )
+    marks.push(guide.waves(period))
+  }
+
+  Recording { motion, marks }
+}
+
+fn Recordings.number_of(self, stroke: Stroke) -> Int {
+  (stroke.note.to - @open) * Loudness.all.size + Int(stroke.note.loudness)
+}
+
+fn Recordings.last_mark(self, stroke: Stroke) -> Int {
+  ((block_at(stroke.lifts) - block_at(stroke.note.start) - @margin) / mark_blocks).clamp(
+    0,
+    most_marks,
+  )
+}
+
+// Returns a stroke's recording, and the last of its marks that the stroke may use.
+pub fn Recordings.for_stroke(self, stroke: Stroke) -> (read Recording, Int) {
+  recording = @all[@number_of(stroke)]
+  (
+    recording,
+    if stroke.note.is_slide() { 0 } else { min(@last_mark(stroke), recording.marks.size - 1) },
+  )
+}
