@@ -1,5 +1,6 @@
 // The command: reads a machine and a score, plans the tune, and writes what was asked for.
 import cli
+import file_changes
 import io
 import system
 import ./chart
@@ -48,9 +49,41 @@ fn refuse_overwriting(output: cli.File, other: cli.File) {
 fn write_audio(file: cli.File, made: Plan, end: Micros) {
   count = wav.SampleCount.of(sound.sample_count(made, end))
     else fail Failure.bad_input("the tune is too long for a WAV file, which holds about 12 hours")
-  io.save_or_print(file.path(), add => wav.write(made, count, add)) catch e {
-    fail Failure.write_failed("{e.unquoted()}")
+  save(
+    file,
+    (edit out) => {
+      out.add(wav.header(count))
+      out = sound.render_into(made, count, out.take(), (edit writer, bytes) => writer.add(bytes))
+    },
+    add => {
+      add(wav.header(count))
+      sound.render(made, count, add)
+    },
+  )
+}
+
+// A plain file gets a Writer, which any core can add to. Anything else, such as a pipe, is written
+// from this core, and so is a file that stands for a stream, which a Writer refuses before it
+// begins.
+fn save(
+  file: cli.File,
+  write_from_cores: fn(edit file_changes.Writer) fails io.Error,
+  write: fn(fn([u8]) fails io.Error) fails io.Error,
+) {
+  var has_begun = false
+  {
+    if (io.stat(file.path())?.kind else :file) is :file {
+      file_changes.save_by_writer(file.path(), (edit out) => {
+        has_begun = true
+        write_from_cores(edit out)
+      })
+    }
+  } catch e {
+    if has_begun { fail Failure.write_failed("{e.unquoted()}") }
   }
+
+  if has_begun { return }
+  io.save_or_print(file.path(), write) catch e { fail Failure.write_failed("{e.unquoted()}") }
 }
 
 fn write_chart(file: cli.File, made: Plan, end: Micros) {

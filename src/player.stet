@@ -2,8 +2,8 @@
 import ./recordings { Recordings, mark_blocks }
 import ./track { Stroke, Track }
 import ./waveguide {
-  Contact, Period, Row, Waveguide, Waves, block_at, block_rows, block_time, resting_motion,
-  row_samples,
+  Contact, Period, Row, Waveguide, Waves, block_at, block_rows, block_size, block_time,
+  resting_motion, row_samples,
 }
 
 // What a string has to play.
@@ -26,6 +26,72 @@ pub type Player {
 }
 
 pub fn Player.new() -> Player { Player { guide: Waveguide.new() } }
+
+// All that a string's sound from some block on depends on, apart from its part.
+pub data PlayerState { waves: Waves, replays_until: Int }
+
+pub fn Player.state(self, part: Part, now: Int) -> PlayerState {
+  PlayerState {
+    waves: @guide.waves(waveguide.period_of(part.track.string, 0)),
+    replays_until: max(@replays_until, now),
+  }
+}
+
+pub fn Player.resume(part: Part, now: Int, state: PlayerState) -> Player {
+  var guide = Waveguide.new()
+  guide.restore(state.waves)
+  begun = part.track.strokes.partition_point(stroke => stroke.approach.starts <= now * block_time)
+  Player { guide, begun, replays_until: state.replays_until }
+}
+
+// Damping halves a wave in each period, so this many take the loudest note down to nothing.
+const silencing_periods = 24
+
+// A trace of the note before is often left, so a guess goes back over more than one silence.
+const lead_in_periods = 36
+
+// Returns a player that has very likely got to the block `now` as if it had played from the start.
+// It begins a few notes earlier, but with no more than `most_blocks` to play.
+pub fn Player.guess(part: Part, now: Int, most_blocks: Int) -> Player {
+  strokes = part.track.strokes
+  var first = strokes.partition_point(stroke => stroke.note.start <= now * block_time)
+  var damped = 0, blocks = 0
+  while first > 0 and damped < lead_in_periods {
+    earlier = strokes[first - 1]
+    blocks += part.sounds_until(first - 1, now) - block_at(earlier.note.start)
+    if blocks > most_blocks { break }
+    damped += min(part.damped_periods(earlier), silencing_periods)
+    first -= 1
+  }
+
+  guide = if first == 0 { Waveguide.new() } else { Waveguide.at_rest() }
+  var player = Player { guide, begun: first }
+  var unheard: [Row; 64 * block_rows] = [[0; row_samples]; 64 * block_rows]
+  for at in first..strokes.size {
+    // A first stroke's approach leaves the string as it is, and so does one that's at rest.
+    from = if at == first { strokes[at].note.start } else { strokes[at].approach.starts }
+    if from > now * block_time { break }
+    end = part.sounds_until(at, now)
+    for block in block_at(from)..end by 64 {
+      player.play(part, block, edit unheard[..min(end - block, 64) * block_rows])
+    }
+  }
+
+  player
+}
+
+// The block, no later than `now`, by which a stroke has died away or the next has begun.
+fn Part.sounds_until(self, at: Size, now: Int) -> Int {
+  strokes = @track.strokes
+  var end = strokes[at].lifts + @ring_time
+  if strokes.get(at + 1) is some(next) { end = min(end, next.approach.starts) }
+  min(block_at(end), now)
+}
+
+fn Part.damped_periods(self, stroke: Stroke) -> Int {
+  period = waveguide.period_of(@track.string, (stroke.approach.from + stroke.approach.to) / 2)
+  (stroke.note.start - stroke.approach.starts) / block_time * 2 * block_size / (period >> 16)
+}
 
 // Fills `out` with the string's motion, from the block numbered `first` on.
 pub fn Player.play(edit self, part: Part, first: Int, edit out: [Row]) {

@@ -1,8 +1,14 @@
 // Plays a plan. The waveguides are given only what the mechanisms do, and never a note's pitch.
+//
+// Each sample depends on all that came before, but damping soon wipes out the past. So the cores
+// draft different chunks of the tune, each from a guess at the state that it starts in. The drafts
+// are then finished in order, and wherever a guess was wrong, the sound is worked out again.
+import cores
+import parallel
 import ./body { Body, MixedRow, row_bytes }
 import ./machine { string_count }
 import ./plan { Plan }
-import ./player { Part, Player }
+import ./player { Part, Player, PlayerState }
 import ./score { Micros }
 import ./waveguide { Row, block_at, block_rows, block_size, row_samples }
 
@@ -13,28 +19,142 @@ pub fn sample_count(made: Plan, end: Micros) -> Int {
   block_at(end + tail) * block_size
 }
 
-// The strings take turns at a batch, which stays in the nearest cache, and the body takes a piece.
-const batch_blocks = 64
-const piece_blocks = 8 * 11 * 96
+// In blocks. The body takes a piece at a time, and a core takes a chunk.
+pub data Sizes { piece: Int = 8448, chunk: Int = 4 * 8448 } where 0 < piece <= chunk
 
 // Passes on `count` samples, which has to be a whole number of blocks, as 16-bit numbers with the
-// low byte first.
-pub fn render<E>(made: Plan, count: Int, emit: fn([u8]) fails E) {
-  require count % block_size == 0
+// low byte first. `add` is called in order, but on any core, while the others carry on.
+pub fn render_into<S: Owned, E: Copy>(
+  made: Plan,
+  count: Int,
+  take sink: S,
+  add: concurrent fn(edit S, [u8]) fails E,
+  sizes: Sizes = Sizes {},
+) -> S {
+  performance = Performance.new(made, count, sizes)
+  (finished, _) = cores.fold(
+    performance.chunk_starts(),
+    :in_order,
+    (sink, performance.opening()),
+    first => performance.draft(first),
+    (edit so_far, take draft) => add(edit so_far.0, performance.finish(draft, edit so_far.1)),
+  )
 
-  parts = made.tracks.map(played => Part.new(played))
-  var players = parts.map(_ => Player.new()), resonator = Body {}
-  var mix =
-    List<MixedRow>.filled(min(piece_blocks, count / block_size) * block_rows, [0; row_samples])
-  var out = List.filled(mix.size * row_bytes, u8(0))
-  for first in 0..count / block_size by piece_blocks {
-    rows = min(piece_blocks, count / block_size - first) * block_rows
-    play_together(edit players, parts, first, edit mix[..rows])
-    resonator.radiate(mix[..rows], edit out[..rows * row_bytes])
-    emit(out[..rows * row_bytes])
+  finished
+}
+
+// The same, for an `emit` that has to stay on this core. The others wait while it runs.
+pub fn render<E>(made: Plan, count: Int, emit: fn([u8]) fails E, sizes: Sizes = Sizes {}) {
+  performance = Performance.new(made, count, sizes)
+  starts = performance.chunk_starts()
+  var state = performance.opening()
+  for firsts in starts.chunks(cores.count()) {
+    for draft in take parallel.map(firsts, first => performance.draft(first)) {
+      emit(performance.finish(draft, edit state))
+    }
   }
 }
 
+type Performance { parts: List<Part>, blocks: Int, sizes: Sizes }
+
+// All that the sound from some block on depends on.
+data State { players: List<PlayerState>, body: Body }
+
+// `states` has the state before each piece, and after the last.
+data Draft { first: Int, sound: List<u8>, states: List<State> }
+
+const block_bytes = block_rows * row_bytes
+
+fn Performance.new(made: Plan, count: Int, sizes: Sizes) -> Performance {
+  require count % block_size == 0
+
+  Performance {
+    parts: made.tracks.map(played => Part.new(played)),
+    blocks: count / block_size,
+    sizes,
+  }
+}
+
+fn Performance.chunk_starts(self) -> List<Int> {
+  List.filled_by(@blocks.ceil_div(@sizes.chunk), number => number * @sizes.chunk)
+}
+
+fn Performance.opening(self) -> State { @state(@parts.map(_ => Player.new()), Body {}, 0) }
+
+fn Performance.state(self, players: [Player], resonator: Body, now: Int) -> State {
+  State {
+    players: List.filled_by(string_count, s => players[s].state(@parts[s], now)),
+    body: resonator,
+  }
+}
+
+// The body forgets its past in about this many blocks.
+const body_lead_in = 256
+
+fn Performance.draft(self, first: Int) -> Draft {
+  blocks = min(@sizes.chunk, @blocks - first)
+  lead_in = min(min(body_lead_in, first), min(blocks, @sizes.piece))
+  var players = @parts.map(part => Player.guess(part, first - lead_in, @sizes.chunk / 2))
+  var resonator = Body {}, sound = List.filled(blocks * block_bytes, u8(0))
+  var mix = List<MixedRow>.filled(min(blocks, @sizes.piece) * block_rows, [0; row_samples])
+  @play(
+    edit players,
+    edit resonator,
+    first - lead_in,
+    edit mix,
+    edit sound[..lead_in * block_bytes],
+  )
+
+  var states: List<State> = [@state(players, resonator, first)]
+  for number in 0..blocks.ceil_div(@sizes.piece) {
+    now = first + number * @sizes.piece
+    edit out = sound.chunk_up_to(number, @sizes.piece * block_bytes)
+    @play(edit players, edit resonator, now, edit mix, edit out)
+    states.push(@state(players, resonator, now + out.size / block_bytes))
+  }
+
+  Draft { first, sound, states }
+}
+
+// Returns a draft's sound, mended to follow on from the true state, which it moves to the chunk's
+// end.
+fn Performance.finish(self, take draft: Draft, edit state: State) -> List<u8> {
+  Draft { first, sound, states } = take draft
+  var mended = sound
+  for number in 0..states.size - 1 {
+    if state == states[number] {
+      state = states[states.size - 1]
+      break
+    }
+
+    now = first + number * @sizes.piece
+    edit out = mended.chunk_up_to(number, @sizes.piece * block_bytes)
+    var players = List.filled_by(string_count, s => Player.resume(@parts[s], now, state.players[s]))
+    var resonator = copy state.body
+    var mix = List<MixedRow>.filled(out.size / row_bytes, [0; row_samples])
+    @play(edit players, edit resonator, now, edit mix, edit out)
+    state = @state(players, resonator, now + out.size / block_bytes)
+  }
+
+  mended
+}
+
+// Fills `out` with the sound from the block `now` on. `mix` is only room to work in.
+fn Performance.play(
+  self,
+  edit players: [Player],
+  edit resonator: Body,
+  now: Int,
+  edit mix: [MixedRow],
+  edit out: [u8],
+) {
+  rows = out.size / row_bytes
+  play_together(edit players, @parts, now, edit mix[..rows])
+  resonator.radiate(mix[..rows], edit out)
+}
+
+// The strings take turns at a batch, which stays in the nearest cache.
+const batch_blocks = 64
 const batch_rows = batch_blocks * block_rows
 
 // Fills `mix` with the strings' motion, from the block numbered `first` on.

@@ -6,11 +6,11 @@ import ./plain_sound
 import ./samples
 import ./score
 
-fn listen_to(made: Plan, count: Int) -> List<Int> {
+fn listen_to(made: Plan, count: Int, sizes: Sizes = Sizes {}) -> List<Int> {
   var heard = List<Int>()
   render(made, count.round_up(block_size), bytes => {
     for at in 0..bytes.size by 2 { heard.push(i16.wrap(bytes.load_le16(at))) }
-  })
+  }, sizes)
 
   heard
 }
@@ -137,4 +137,27 @@ test "so is that of notes that come from recordings" {
   tune = score.parse("tempo 200 " + "B6/16 C7 B6/8 E5/16 p A5+F6 mf ".repeat(9))
   made = plan.make(violin, tune.notes, 100)
   expect listen_to(made, ms(4200)) == listen_plainly(made, ms(4200))
+}
+
+test "chunks of any size join up, whether their guesses are right or wrong" (seed: u32) {
+  var rng = random.new(seed)
+  violin = samples.random_machine(edit rng)
+  made = plan.make(violin, samples.random_score(edit rng, 12).notes, 100)
+  piece = 1 + rng.below(300)
+  sizes = Sizes { piece, chunk: piece + rng.below(900) }
+  expect listen_to(made, ms(1500), sizes) == listen_plainly(made, ms(1500))
+}
+
+test "the guesses in an ordinary tune are right, and the cores' sound is added in order" {
+  tune = score.parse("r/16 " + "A5 E6 C6 F6 B5 G6 ".repeat(6))
+  made = plan.make(samples.standard(), tune.notes, 100)
+  sizes = Sizes { piece: 700, chunk: 2100 }
+  performance = Performance.new(made, ms(4200), sizes)
+  drafts = performance.chunk_starts().map(first => performance.draft(first))
+  for at in 1..drafts.size { expect drafts[at - 1].states.last() == drafts[at].states[0] }
+
+  found = render_into(made, ms(4200), List<u8>(), (edit all, bytes) => all.extend(bytes), sizes)
+  var expected = List<u8>()
+  for sample in listen_plainly(made, ms(4200)) { expected.put_le16(u16.wrap(sample)) }
+  expect found == expected
 }

@@ -1,6 +1,4 @@
-// Writes a tune as a WAV file: one channel of 16-bit samples.
-import ./plan { Plan }
-import ./sound
+// The start of a WAV file that has one channel of 16-bit samples.
 import ./waveguide { audio_rate }
 
 const header_size = 44
@@ -8,12 +6,7 @@ const header_size = 44
 // The format's sizes have 32 bits, which is about 12 hours.
 pub type SampleCount = Int where 0 <= it <= ((1 << 32) - header_size) / 2
 
-pub fn write<E>(made: Plan, count: SampleCount, add: fn([u8]) fails E) {
-  add(header(count))
-  sound.render(made, count, add)
-}
-
-fn header(count: SampleCount) -> List<u8> {
+pub fn header(count: SampleCount) -> List<u8> {
   var out = List<u8>()
   out.extend("RIFF")
   out.put_le32(u32(header_size - 8 + 2 * count))

@@ -31,6 +31,22 @@ sed 's/finger 1000/finger 2321/' "$examples/standard.machine" > quick.machine
 expect_exit 1 quick.machine "$examples/hurdles.score"
 expect_text out '1 in another octave, 1 left out'
 
+# A pipe gets the same audio as a file, and a link stays a link.
+ln -s real.wav link.wav
+expect_exit 0 "$examples/standard.machine" "$examples/round.score" --audio link.wav
+test -L link.wav
+mkfifo pipe
+timeout 60 cat pipe > piped.wav &
+expect_exit 0 "$examples/standard.machine" "$examples/round.score" --audio pipe
+wait
+cmp real.wav piped.wav
+
+# So does standard output, ahead of the report.
+cat real.wav out > both
+expect_exit 0 "$examples/standard.machine" "$examples/round.score" --audio /dev/stdout
+cmp both out
+expect_exit 0 "$examples/standard.machine" "$examples/round.score" --audio /dev/null
+
 expect_exit 2 "$examples/standard.machine" missing
 expect_text err 'no such file or folder'
 
