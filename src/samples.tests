@@ -45,3 +45,14 @@ pub fn random_score(edit rng: random.Rng, note_count: Size) -> Score {
 
   score.parse(text)
 }
+
+// The text of a voice that moves by steps and small leaps, in notes of one length.
+pub fn wander(edit rng: random.Rng, note_count: Size, length: Str) -> Text {
+  var text = "", last = 74
+  for _ in 0..note_count {
+    last = (last + rng.below(11) - 5).clamp(55, 93)
+    text.add("{pitch.name(last)}{length} ")
+  }
+
+  text
+}

@@ -1,4 +1,5 @@
 import random
+import ./machine { Mechanism }
 import ./samples
 import ./score
 
@@ -115,4 +116,35 @@ test "a narrow search is still playable, and doesn't overstate what has to be le
   expect model_best(violin, notes, [none; 4], exact.strings[..])?.0 == exact.least_left_out
   cost = model_best(violin, notes, [none; 4], narrow.strings[..]) else panic("it's unplayable")
   expect narrow.least_left_out <= exact.least_left_out <= cost.0
+}
+
+test "the packed states give the plain search's very assignment, at any width" (seed: u32) {
+  var rng = random.new(seed)
+  violin = samples.random_machine(edit rng)
+  notes = samples.random_score(edit rng, 1 + rng.below(150)).notes
+  width = samples.pick(edit rng, [1, 2, 7, 30, 200])
+  expect assign_quickly(violin, notes, width) == plain_search.assign(violin, notes, width)
+}
+
+test "so do they on the slowest carriages, which keep many notes in the way" {
+  violin = samples.standard_but("finger 1000", "finger {each(1, 20)}")
+  var rng = random.new(1)
+  notes = score.parse(samples.wander(edit rng, 300, "/16")).notes
+  expect assign_quickly(violin, notes, 40) == plain_search.assign(violin, notes, 40)
+}
+
+test "the plain search takes over from a note of hours, or costs that are hours apart" {
+  hour = "/1" + "+1".repeat(14)
+  notes = score.parse(
+    each("tempo 1 A4{hour}+1+1+1+1 A4/4", "tempo 1 G3{hour} voice r/4 G3{hour} voice r/2 G3{hour}")
+  ).notes
+  expect assign_quickly(samples.standard(), notes, 20) is none
+  expect assign(samples.standard(), notes, 20) == plain_search.assign(samples.standard(), notes, 20)
+}
+
+test "and from more notes in one string's way than there are slots" {
+  notes = score.parse("G3+".repeat(300) + "G3").notes
+  expect assign_quickly(samples.standard(), notes, 1000) is none
+  expect assign_quickly(samples.standard(), notes, 20)
+    == plain_search.assign(samples.standard(), notes, 20)
 }

@@ -1,0 +1,412 @@
+// The search's states after some note, packed into numbers, and the step to the next note.
+//
+// Their order matters, since it settles ties. It's the order in which they're first reached, going
+// through the states before, and through the strings for each.
+import hint
+import sorted/numbers
+import ./history { choice_count, leave_out }
+import ./machine { Machine, Mechanism, string_count }
+import ./score { Loudness, Note }
+import ./search { Width }
+import ./track
+
+pub type Problem {
+  machine: Machine,
+  notes: [Note],
+  width: Width,
+  // For each note and string, the first later note from which none is affected by it. That's
+  // `unable` if the string can't play it.
+  clear_from: List<[u32; string_count]>,
+}
+
+const unable = 0
+
+pub fn Problem.new(machine: Machine, notes: [Note], width: Width) -> Problem {
+  var longest = [0; string_count]
+  for s, string in machine.strings { longest[s] = longest_preparation(string) }
+  var clear_from = List.filled(notes.size, [u32(unable); string_count])
+  clear_from.parallel_chunks(2048, (first, edit part) => {
+    for at, edit clear in part {
+      for s, string in machine.strings {
+        clear[s] = u32(first_clear_note(string, longest[s], notes, first + at))
+      }
+    }
+  })
+
+  Problem { machine, notes, width, clear_from }
+}
+
+fn longest_preparation(string: Mechanism) -> Int {
+  travel = string.travel_time(0, string.place_of(string.highest))
+  max(travel, string.spin_time(Loudness.pp.rim_speed, Loudness.ff.rim_speed)) + string.drop_time
+}
+
+fn first_clear_note(string: Mechanism, longest: Int, notes: [Note], index: Size) -> Size {
+  note = notes[index]
+  if track.inability(string, note) is not none { return unable }
+  var reach = 8
+  while index + reach < notes.size and notes[index + reach].start < note.end + longest {
+    reach *= 2
+  }
+
+  near = notes[index..].first_items(reach)
+  for later in reverse 1..near.partition_point(each => each.start < note.end + longest) {
+    if track.inability(string, near[later]) is none
+        and track.time_cut(string, note, near[later]) != 0 {
+      return index + later + 1
+    }
+  }
+
+  index + 1
+}
+
+// A cost has three fields, in order of importance: the notes left out, the microseconds of written
+// notes that aren't sounded, and the semitones above the open strings. Each is counted from the
+// cheapest state's, plus a bias. Its top bit is clear, unless it has strayed too far.
+const stops_bits = 13
+const silence_bits = 34
+const left_out_bits = 16
+const silence_shift = stops_bits
+const left_out_shift = stops_bits + silence_bits
+
+const bias = (1 << (silence_shift - 2)) + (1 << (left_out_shift - 2))
+const strayed = 2 * bias + (1 << (left_out_shift + left_out_bits - 2))
+
+// A longer note could carry a field past its top bit in one step.
+const longest_note = 1 << (silence_bits - 2)
+
+// A key has a byte for each string: the slot that holds its last note, or 0 if that's out of the
+// way.
+const slot_count = 256
+
+data Slot { number: u8, note: u32, clear_from: u32 }
+
+type Slots { in_use: List<Slot> = [], spare: List<u8>, sweep_at: Size = 32 }
+
+pub type Frontier {
+  keys: List<u32>,
+  costs: List<Int>,
+  pub trails: List<u32>,
+  slots: [Slots; string_count],
+  least: Int = bias,               // of the costs
+  pub readonly left_out: Int = 0,  // by the cheapest state
+}
+
+// Has one state, in which no string is busy.
+pub fn Frontier.new() -> Frontier {
+  slots = Slots { spare: List.filled_by(slot_count - 1, at => u8(slot_count - 1 - at)) }
+  Frontier { keys: [0], costs: [bias], trails: [0], slots: [slots, slots, slots, slots] }
+}
+
+// The position of the first of the cheapest states.
+pub fn Frontier.cheapest(self) -> Size { @costs.find(@least) else panic("it's one of them") }
+
+inline fn slot_in(key: u32, s: Size) -> u8 { u8((key >> (8 * s)) & 0xff) }
+
+data Offer { key: u32, trail: u32, cost: Int }
+
+const blocked = Int.min_value()
+
+// What a note does to a state, for each string and each slot that's in use.
+type Effects {
+  added: [[Int; slot_count]; string_count] = [[0; slot_count]; string_count],  // or `blocked`
+  // its part of the next key
+  kept: [[u32; slot_count]; string_count] = [[0; slot_count]; string_count],
+  played: [u32; string_count] = [0; string_count],  // the note's own part of the next key
+  is_able: [Bool; string_count] = [false; string_count],
+  left_out: Int = 0,  // the cost of that
+}
+
+// Room to work in, which only grows.
+pub type Scratch {
+  effects: Effects = Effects {},
+  offers: List<Offer> = [],
+  table: List<u32> = [],
+  keys: List<u32> = [],
+  costs: List<Int> = [],
+  trails: List<u32> = [],
+}
+
+pub fn Scratch.new() -> Scratch { Scratch {} }
+
+// Moves on past the note at `index`. Returns the fewest notes left out by any state that was
+// dropped for want of width, or none if the states no longer fit in their packed form.
+pub fn Frontier.advance(edit self, problem: Problem, index: Size, edit scratch: Scratch) -> Int? {
+  if not @work_out_effects(problem, index, edit scratch.effects) { return none }
+  scratch.offers.grow_to(choice_count * @keys.size, Offer { key: 0, trail: 0, cost: 0 })
+  offer_count = make_offers(@keys, @costs, @trails, scratch.effects, edit scratch.offers)
+
+  table_size = 4 << offer_count.bit_width()
+  scratch.table.grow_to(table_size, 0)
+  scratch.keys.grow_to(offer_count, 0)
+  scratch.costs.grow_to(offer_count, 0)
+  scratch.trails.grow_to(offer_count + 1, 0)
+  count = keep_cheapest(
+    scratch.offers[..offer_count],
+    edit scratch.table[..table_size],
+    edit scratch.keys[..offer_count],
+    edit scratch.costs[..offer_count],
+    edit scratch.trails[..offer_count + 1],
+  )
+
+  (least, most, all_bits) = extremes(scratch.costs[..count])
+  if all_bits & strayed != 0 { return none }
+  best = scratch.costs[..count].find(least) else panic("it's one of them")
+  hopeful =
+    @hopeful(problem, index, scratch.keys[best], least >> left_out_shift, most >> left_out_shift)
+  limit = (hopeful + 1) << left_out_shift
+  @keys.clear()
+  @costs.clear()
+  @trails.clear()
+  left_out_before = @left_out
+  (@least, @left_out) = (least, @left_out + (least >> left_out_shift))
+  kept = if most < limit {
+    count
+  } else {
+    keep_below(
+      limit,
+      edit scratch.keys[..count],
+      edit scratch.costs[..count],
+      edit scratch.trails[1..count + 1],
+    )
+  }
+
+  if kept <= problem.width {
+    @keys.extend(scratch.keys[..kept])
+    @costs.extend(scratch.costs[..kept])
+    @trails.extend(scratch.trails[1..kept + 1])
+    return Int.max_value()
+  }
+
+  order = in_order_of_cost(scratch.costs[..kept])
+  for at in order[..problem.width] {
+    @keys.push(scratch.keys[at])
+    @costs.push(scratch.costs[at])
+    @trails.push(scratch.trails[at + 1])
+  }
+
+  left_out_before + (scratch.costs[order[problem.width]] >> left_out_shift)
+}
+
+// Also frees the slots of the notes that are now out of the way, and gives this note its own.
+fn Frontier.work_out_effects(
+  edit self,
+  problem: Problem,
+  index: Size,
+  edit effects: Effects,
+) -> Bool {
+  note = problem.notes[index]
+  if note.end - note.start >= longest_note { return false }
+  rebase = bias - @least
+  effects.left_out = rebase + (1 << left_out_shift) + ((note.end - note.start) << silence_shift)
+  for s, string in problem.machine.strings {
+    if @slots[s].in_use.size >= @slots[s].sweep_at { @sweep(s) }
+    edit slots = @slots[s]
+    clear_from = problem.clear_from[index][s]
+    effects.is_able[s] = clear_from != unable
+    unhindered = rebase + note.to - string.open
+    effects.added[s][0] = unhindered
+    var own: u8 = 0
+    if clear_from > index + 1 { own = slots.spare.pop() else return false }
+    effects.played[s] = u32(own) << (8 * s)
+
+    var staying = 0
+    for at in 0..slots.in_use.size {
+      slot = slots.in_use[at]
+      if clear_from != unable {
+        cut = track.time_cut(string, problem.notes[slot.note], note)
+        effects.added[s][slot.number] =
+          cut.map(micros => unhindered + (micros << silence_shift)) else blocked
+      }
+
+      if slot.clear_from > index + 1 {
+        effects.kept[s][slot.number] = u32(slot.number) << (8 * s)
+        slots.in_use[staying] = slot
+        staying += 1
+      } else {
+        effects.kept[s][slot.number] = 0
+        slots.spare.push(slot.number)
+      }
+    }
+
+    slots.in_use.truncate(staying)
+    if own != 0 {
+      slots.in_use.push(Slot { number: own, note: u32(index), clear_from })
+    }
+  }
+
+  true
+}
+
+// Frees the slots that no state uses.
+fn Frontier.sweep(edit self, s: Size) {
+  var is_used = [false; slot_count]
+  for key in @keys { is_used[slot_in(key, s)] = true }
+  edit slots = @slots[s]
+  for slot in slots.in_use {
+    if not is_used[slot.number] { slots.spare.push(slot.number) }
+  }
+
+  slots.in_use.retain(slot => is_used[slot.number])
+  slots.sweep_at = min(slots.in_use.size * 5 / 4 + 8, slot_count - 1)
+}
+
+// Lists what each state can become, and returns how many there are. Whether a string is blocked
+// can't be predicted, so every offer is written, and a blocked one is then written over.
+fn make_offers(
+  keys: [u32],
+  costs: [Int],
+  trails: [u32],
+  effects: Effects,
+  edit offers: [Offer],
+) -> Size {
+  require costs.size == keys.size, trails.size == keys.size
+
+  hint.no_inline()
+  var count = 0
+  for at, key in keys {
+    var kept: u32 = 0
+    for s in 0..string_count { kept |= effects.kept[s][slot_in(key, s)] }
+    (cost, trail) = (costs[at], trails[at] * choice_count)
+    for s in 0..string_count {
+      if not effects.is_able[s] { continue }
+      added = effects.added[s][slot_in(key, s)]
+      offers[count] = Offer {
+        key: (kept & ~(u32(0xff) << (8 * s))) | effects.played[s],
+        trail: trail + u32(s),
+        cost: cost + added,
+      }
+
+      count += Int(added != blocked)
+    }
+
+    offers[count] = Offer { key: kept, trail: trail + leave_out, cost: cost + effects.left_out }
+    count += 1
+  }
+
+  count
+}
+
+// Keeps the first of the cheapest offers for each key, and returns the number of keys. Their trails
+// start at 1, since a loser's is written at 0 to save a branch.
+fn keep_cheapest(
+  offers: [Offer],
+  edit table: [u32],
+  edit keys: [u32],
+  edit costs: [Int],
+  edit trails: [u32],
+) -> Size {
+  require table.size > 0,
+    keys.size == offers.size,
+    costs.size == offers.size,
+    trails.size == offers.size + 1
+
+  hint.no_inline()
+  table.fill(u32.max_value())
+  costs.fill(Int.max_value())
+  var count = 0
+  for offer in offers {
+    // The key is put at the end, where it's found if it's new.
+    keys[count] = offer.key
+    var bucket = Int((u64(offer.key *% 0x9e37_79b1) * u64(u32(table.size))) >> 32)
+    var at = min(Int(table[bucket]), count)
+    while keys[at] != offer.key {
+      hint.cold_path()
+      bucket = if bucket == 0 { table.size - 1 } else { bucket - 1 }
+      at = min(Int(table[bucket]), count)
+    }
+
+    table[bucket] = u32(at)
+    count += Int(at == count)
+    trails[(at + 1) * Int(offer.cost < costs[at])] = offer.trail
+    costs[at] = min(costs[at], offer.cost)
+  }
+
+  count
+}
+
+// The least and the greatest, and every bit that's set in any.
+simd fn extremes(costs: [Int]) -> (Int, Int, Int) {
+  var least = Int.max_value(), most = Int.min_value(), all_bits = 0
+  for cost in costs {
+    least = min(least, cost)
+    most = max(most, cost)
+    all_bits |= cost
+  }
+
+  (least, most, all_bits)
+}
+
+// The cheapest state can follow any other state's future, by leaving out at most the notes that its
+// own last notes block. So a state that has left out more notes than this can never catch up.
+fn Frontier.hopeful(self, problem: Problem, index: Size, best: u32, fewest: Int, most: Int) -> Int {
+  var last: [Slot?; string_count] = [none; string_count], clear_from = 0
+  for s in 0..string_count {
+    slot = @slots[s].in_use.first_where(each => each.number == slot_in(best, s)) else continue
+    last[s] = slot
+    clear_from = max(clear_from, slot.clear_from)
+  }
+
+  var hopeful = fewest
+  for later in index + 1..clear_from {
+    if hopeful >= most { break }
+    for s, string in problem.machine.strings {
+      slot = last[s] else continue
+      if later >= slot.clear_from or problem.clear_from[later][s] == unable { continue }
+      if track.time_cut(string, problem.notes[slot.note], problem.notes[later]) is none {
+        hopeful += 1
+        break
+      }
+    }
+  }
+
+  hopeful
+}
+
+// Moves the states that cost less than `limit` to the front, and returns how many there are.
+fn keep_below(limit: Int, edit keys: [u32], edit costs: [Int], edit trails: [u32]) -> Size {
+  require keys.size == costs.size, trails.size == costs.size
+
+  var count = 0
+  for at in 0..costs.size {
+    cost = costs[at]
+    (keys[count], costs[count], trails[count]) = (keys[at], cost, trails[at])
+    count += Int(cost < limit)
+  }
+
+  count
+}
+
+// Returns the positions from the cheapest to the dearest, with ties in their own order.
+simd fn in_order_of_cost(costs: [Int]) -> List<Int> {
+  // A cost and its position usually fit in one number, if the fields are only as wide as they need
+  // be.
+  var least_stops = Int.max_value()
+  var most_stops = 0
+  var least_silence = Int.max_value()
+  var most_silence = 0
+  var most_left_out = 0
+  for cost in costs {
+    stops = cost & ((1 << stops_bits) - 1)
+    silence = (cost >> silence_shift) & ((1 << silence_bits) - 1)
+    (least_stops, most_stops) = (min(least_stops, stops), max(most_stops, stops))
+    (least_silence, most_silence) = (min(least_silence, silence), max(most_silence, silence))
+    most_left_out = max(most_left_out, cost >> left_out_shift)
+  }
+
+  stops_at = costs.size.bit_width()
+  silence_at = stops_at + (most_stops - least_stops).bit_width()
+  left_out_at = silence_at + (most_silence - least_silence).bit_width()
+  if left_out_at + most_left_out.bit_width() > 63 { return costs.sorted_indexes((a, b) => a < b) }
+  var order = List.filled(costs.size, 0)
+  for at, cost in costs {
+    stops = (cost & ((1 << stops_bits) - 1)) - least_stops
+    silence = ((cost >> silence_shift) & ((1 << silence_bits) - 1)) - least_silence
+    order[at] =
+      ((cost >> left_out_shift) << left_out_at) | (silence << silence_at) | (stops << stops_at) | at
+  }
+
+  numbers.sort_ints(edit order)
+  for edit entry in order { entry &= (1 << stops_at) - 1 }
+  order
+}
