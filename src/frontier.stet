@@ -101,6 +101,30 @@ pub fn Frontier.new() -> Frontier {
 // The position of the first of the cheapest states.
 pub fn Frontier.cheapest(self) -> Size { @costs.find(@least) else panic("it's one of them") }
 
+// Whether the two have the same states in the same order, with costs that differ only by a
+// constant.
+pub fn Frontier.has_same_future(self, other: Frontier) -> Bool {
+  if @keys.size != other.keys.size { return false }
+  for at, cost in @costs {
+    if cost - @least != other.costs[at] - other.least { return false }
+  }
+
+  for s in 0..string_count {
+    (mine, theirs) = (@slots[s].notes(), other.slots[s].notes())
+    for at, key in @keys {
+      if mine[slot_in(key, s)] != theirs[slot_in(other.keys[at], s)] { return false }
+    }
+  }
+
+  true
+}
+
+fn Slots.notes(self) -> [u32?; slot_count] {
+  var notes: [u32?; slot_count] = [none; slot_count]
+  for slot in @in_use { notes[slot.number] = slot.note }
+  notes
+}
+
 inline fn slot_in(key: u32, s: Size) -> u8 { u8((key >> (8 * s)) & 0xff) }
 
 data Offer { key: u32, trail: u32, cost: Int }

@@ -4,6 +4,7 @@ import ./samples
 import ./score
 
 const any_width = 1_000_000
+const one_leg = Sizes { leg: 1000, lead_in: 0 }
 
 // Names each note's string in the usual tuning, with - for a note that's left out.
 fn strings_for(text: Str, violin: Machine = samples.standard()) -> Text {
@@ -118,19 +119,22 @@ test "a narrow search is still playable, and doesn't overstate what has to be le
   expect narrow.least_left_out <= exact.least_left_out <= cost.0
 }
 
-test "the packed states give the plain search's very assignment, at any width" (seed: u32) {
+test "the packed states give the plain search's very assignment, at any width and in any legs" (
+  seed: u32,
+) {
   var rng = random.new(seed)
   violin = samples.random_machine(edit rng)
   notes = samples.random_score(edit rng, 1 + rng.below(150)).notes
   width = samples.pick(edit rng, [1, 2, 7, 30, 200])
-  expect assign_quickly(violin, notes, width) == plain_search.assign(violin, notes, width)
+  sizes = Sizes { leg: 1 + rng.below(100), lead_in: rng.below(40) }
+  expect assign_quickly(violin, notes, width, sizes) == plain_search.assign(violin, notes, width)
 }
 
 test "so do they on the slowest carriages, which keep many notes in the way" {
   violin = samples.standard_but("finger 1000", "finger {each(1, 20)}")
   var rng = random.new(1)
   notes = score.parse(samples.wander(edit rng, 300, "/16")).notes
-  expect assign_quickly(violin, notes, 40) == plain_search.assign(violin, notes, 40)
+  expect assign_quickly(violin, notes, 40, one_leg) == plain_search.assign(violin, notes, 40)
 }
 
 test "the plain search takes over from a note of hours, or costs that are hours apart" {
@@ -138,13 +142,22 @@ test "the plain search takes over from a note of hours, or costs that are hours 
   notes = score.parse(
     each("tempo 1 A4{hour}+1+1+1+1 A4/4", "tempo 1 G3{hour} voice r/4 G3{hour} voice r/2 G3{hour}")
   ).notes
-  expect assign_quickly(samples.standard(), notes, 20) is none
+  expect assign_quickly(samples.standard(), notes, 20, one_leg) is none
   expect assign(samples.standard(), notes, 20) == plain_search.assign(samples.standard(), notes, 20)
 }
 
 test "and from more notes in one string's way than there are slots" {
   notes = score.parse("G3+".repeat(300) + "G3").notes
-  expect assign_quickly(samples.standard(), notes, 1000) is none
-  expect assign_quickly(samples.standard(), notes, 20)
+  expect assign_quickly(samples.standard(), notes, 1000, one_leg) is none
+  expect assign_quickly(samples.standard(), notes, 20, one_leg)
     == plain_search.assign(samples.standard(), notes, 20)
+}
+
+test "a leg of an ordinary tune begins with the true states, but only after a lead-in" {
+  var rng = random.new(1)
+  notes = score.parse(samples.wander(edit rng, 200, "/16")).notes
+  problem = Problem.new(samples.standard_but("finger 1000", "finger 300"), notes, 2000)
+  ends =
+    [0, 50, 149].map(first => search_leg(problem, Frontier.new(), first, 150) else panic("it fits"))
+  expect ends[0].end.has_same_future(ends[1].end) and not ends[0].end.has_same_future(ends[2].end)
 }
