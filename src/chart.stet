@@ -1,10 +1,13 @@
 // Draws the movement chart as SVG, in rows like printed music, with a lane for each string.
-import markup
+//
+// The markup is plain text, which is much quicker. Nothing in it needs escaping, since it has only
+// numbers and the names of notes.
+import cores
 import ./machine { string_count }
 import ./pitch
-import ./plan { Outcome, Plan }
+import ./plan { Plan }
 import ./report
-import ./score { Loudness, Micros }
+import ./score { Loudness, Micros, Note }
 import ./track { Stroke, Track }
 
 const row_seconds = 6
@@ -22,7 +25,7 @@ const wheel_height = 10
 const row_height = heading_height + string_count * lane_height + 16
 const letter_width = 6
 
-const style: Html = """
+const style: Str = """
   <style>
     text \{ font: 10px sans-serif; fill: #333 }
     polyline \{ fill: none; stroke-linejoin: round }
@@ -43,40 +46,95 @@ fn Row.end(self) -> Int { @start + row_time }
 
 fn Row.clip(self, time: Int) -> Int { time.clamp(@start, @end()) }
 
-fn Row.x(self, time: Int) -> Text {
-  (F64(margin) + F64((@clip(time) - @start) * second_width) / 1e6).to_fixed(1)
+// A core draws this many rows at a time.
+const page_rows = 8
+
+// Passes on the file a few rows at a time.
+pub fn write<E>(made: Plan, end: Micros, add: fn([u8]) fails E) {
+  chart = Chart.new(made, end)
+  add(chart.opening())
+  for cursor in chart.pages() { add(chart.page(cursor)) }
+  add(closing)
 }
 
-// Passes on the file a row at a time.
-pub fn write<E>(made: Plan, end: Micros, add: fn([u8]) fails E) {
-  row_count = max(end.ceil_div(row_time), 1)
-  reach = furthest_place(made)
-  add(opening(legend_height + row_count * row_height, reach).xml())
+// The same, for an `add` that may be called on any core, while the others carry on.
+pub fn write_into<S: Owned, E: Copy>(
+  made: Plan,
+  end: Micros,
+  take sink: S,
+  add: concurrent fn(edit S, [u8]) fails E,
+) -> S {
+  chart = Chart.new(made, end)
+  add(edit sink, chart.opening())
+  var written = cores.fold(
+    chart.pages(),
+    :in_order,
+    sink,
+    cursor => chart.page(cursor),
+    (edit so_far, take page) => add(edit so_far, page),
+  )
 
-  // `troubles` has the notes in this row that aren't played as written.
-  var begun = 0, troubles = List<Outcome>(), labeled_bar = 0
-  for number in 0..row_count {
-    row = Row { start: number * row_time, top: legend_height + number * row_height, reach }
-    var parts = background(made, row)
-    troubles.retain(outcome => outcome.written.end > row.start)
-    while made.outcomes.get(begun) is some(next) and next.written.start < row.end() {
-      if next.written.bar > labeled_bar {
-        labeled_bar = next.written.bar
-        parts.push(
-          "<text x='{row.x(next.written.start)}' y='{row.top + 24}'>bar {labeled_bar}</text>\n"
-        )
-      }
+  add(edit written, closing)
+  written
+}
 
-      if not next.is_as_written() { troubles.push(next) }
-      begun += 1
+type Chart { made: read Plan, row_count: Int, reach: Int }
+
+fn Chart.new(made: Plan, end: Micros) -> Chart {
+  Chart { made, row_count: max(end.ceil_div(row_time), 1), reach: furthest_place(made) }
+}
+
+// How far the chart has got. `troubles` has the last row's notes that aren't played as written.
+data Cursor { number: Int = 0, begun: Size = 0, labeled_bar: Int = 0, troubles: List<Size> = [] }
+
+// Moves past a row. `label` is given each note that begins a bar.
+fn Chart.pass_row(self, edit cursor: Cursor, label: fn(Note)) {
+  outcomes = @made.outcomes
+  row = @row(cursor.number)
+  cursor.number += 1
+  cursor.troubles.retain(index => outcomes[index].written.end > row.start)
+  while outcomes.get(cursor.begun) is some(next) and next.written.start < row.end() {
+    if next.written.bar > cursor.labeled_bar {
+      cursor.labeled_bar = next.written.bar
+      label(next.written)
     }
 
-    draw_troubles(troubles, row, edit parts)
-    for s, played in made.tracks { draw_lane(played, row, lane_top(row, s), edit parts) }
-    add(Html.join(parts).xml())
+    if not next.is_as_written() { cursor.troubles.push(cursor.begun) }
+    cursor.begun += 1
+  }
+}
+
+fn Chart.row(self, number: Int) -> Row {
+  Row { start: number * row_time, top: legend_height + number * row_height, reach: @reach }
+}
+
+// Returns where each page starts.
+fn Chart.pages(self) -> List<Cursor> {
+  var starts = List<Cursor>(), cursor = Cursor {}
+  for number in 0..@row_count {
+    if number % page_rows == 0 { starts.push(cursor) }
+    @pass_row(edit cursor, _ => {})
   }
 
-  add("</svg>\n")
+  starts
+}
+
+fn Chart.page(self, start: Cursor) -> Text {
+  var cursor = copy start, out = ""
+  for number in start.number..min(start.number + page_rows, @row_count) {
+    row = @row(number)
+    draw_background(@made, row, edit out)
+    @pass_row(edit cursor, note => {
+      out.add("<text x='")
+      add_x(row, note.start, edit out)
+      out.add("' y='{row.top + 24}'>bar {note.bar}</text>\n")
+    })
+
+    draw_troubles(@made, cursor.troubles, row, edit out)
+    for s, played in @made.tracks { draw_lane(played, row, lane_top(row, s), edit out) }
+  }
+
+  out
 }
 
 // In whole centimeters, and at least one.
@@ -91,14 +149,17 @@ fn furthest_place(made: Plan) -> Int {
   furthest.round_up(10_000)
 }
 
-fn opening(height: Int, reach: Int) -> Html {
+const closing = "</svg>\n"
+
+fn Chart.opening(self) -> Text {
+  height = legend_height + @row_count * row_height
   """
     <svg xmlns='http://www.w3.org/2000/svg' width='{page_width}' height='{height}'>
     <title>Movement chart</title>
     {style}
     <rect width='100%' height='100%' fill='white'/>
     <polyline class='finger' points='50,32 70,22'/>
-    <text x='76' y='31'>finger, from the nut up to {reach / 1000} mm</text>
+    <text x='76' y='31'>finger, from the nut up to {@reach / 1000} mm</text>
     <polyline class='bow' points='290,27 310,27'/><text x='316' y='31'>bow on the string</text>
     <polygon class='wheel' points='450,32 450,28 470,22 470,32'/><text x='476' y='31'>wheel speed</text>
     <rect class='moved' x='590' y='22' width='20' height='10'/>
@@ -113,119 +174,177 @@ fn lane_top(row: Row, s: Size) -> Int {
   row.top + heading_height + (string_count - 1 - s) * lane_height
 }
 
-fn background(made: Plan, row: Row) -> List<Html> {
-  var parts = List<Html>()
+fn draw_background(made: Plan, row: Row, edit out: Text) {
   for s, played in made.tracks {
     top = lane_top(row, s)
-    parts.push("""
+    out.add("""
       <rect class='lane' x='{margin}' y='{top}' width='{page_width - 2 * margin}' height='{lane_height - 3}'/>
       <text x='20' y='{top + lane_height / 2}'>{pitch.name(played.string.open)}</text>
 
       """)
   }
 
-  for time in row.start..row.end() by 1_000_000 {
-    x = row.x(time)
-    parts.push("""
-      <line class='grid' x1='{x}' x2='{x}' y1='{row.top}' y2='{lane_top(row, 0) + lane_height - 3}'/>
-      <text x='{x}' dx='3' y='{row.top + 10}'>{report.clock_time(time).trim_suffix(".000")}</text>
+  for second in 0..row_seconds {
+    x = margin + second * second_width
+    seconds = row.start / 1_000_000 + second
+    out.add("""
+      <line class='grid' x1='{x}.0' x2='{x}.0' y1='{row.top}' y2='{lane_top(row, 0) + lane_height - 3}'/>
+      <text x='{x}.0' dx='3' y='{row.top + 10}'>{seconds / 60}:{(seconds % 60).zero_pad(2)}</text>
 
       """)
   }
-
-  parts
 }
 
 // Marks the notes that aren't played as written. Of those that overlap, only the first is named.
-fn draw_troubles(outcomes: [Outcome], row: Row, edit parts: List<Html>) {
+fn draw_troubles(made: Plan, indexes: [Size], row: Row, edit out: Text) {
   (top, bottom) = (row.top + 29, row.top + 41)
   var named_until = 0
-  for outcome in outcomes {
+  for index in indexes {
+    outcome = made.outcomes[index]
     note = outcome.written
     kind = if outcome.placement is none { "left-out" } else { "moved" }
-    (left, right) = (row.x(note.start), row.x(note.end))
-    parts.push("""
+    var left = "", right = ""
+    add_x(row, note.start, edit left)
+    add_x(row, note.end, edit right)
+    out.add("""
       <polygon class='{kind}' points='{left},{top} {right},{top} {right},{bottom} {left},{bottom}'><title>{note.name()}, bar {note.bar}</title></polygon>
 
       """)
     if note.start >= named_until {
-      parts.push(label(note.name(), row, note.start, note.end, bottom - 2))
+      draw_name(note, row, bottom - 2, edit out)
       named_until = note.end
     }
   }
 }
 
 // A name is left off where it would run into the next one.
-fn label(name: Str, row: Row, from: Int, to: Int, y: Int) -> Html {
-  room = (row.clip(to) - row.clip(from)) * second_width / 1_000_000
-  if room < name.size * letter_width { return "" }
-  "<text x='{row.x(from)}' y='{y}'>{name}</text>\n"
+fn draw_name(note: Note, row: Row, y: Int, edit out: Text) {
+  name = note.name()
+  room = (row.clip(note.end) - row.clip(note.start)) * second_width / 1_000_000
+  if room < name.size * letter_width { return }
+  out.add("<text x='")
+  add_x(row, note.start, edit out)
+  out.add("' y='{y}'>{name}</text>\n")
 }
 
-fn draw_lane(played: Track, row: Row, top: Int, edit parts: List<Html>) {
+// A stroke, with the part of a row from its own approach to the next one's.
+data Span { stroke: Stroke, from: Int, to: Int }
+
+fn spans_in(played: Track, row: Row) -> List<Span> {
   strokes = played.strokes
-  wheel_floor = top + lane_height - 3
-  finger_floor = wheel_floor - wheel_height - 4
-  var finger = "", wheel = "", bows = List<Html>()
+  var spans = List<Span>()
   first = max(strokes.partition_point(stroke => stroke.approach.starts <= row.start) - 1, 0)
   for at in first..strokes.size {
     stroke = strokes[at]
-
-    // A stroke accounts for the time from its own approach to the next one's.
     from = if at == 0 { row.start } else { row.clip(stroke.approach.starts) }
     to = if strokes.get(at + 1) is some(next) { row.clip(next.approach.starts) } else { row.end() }
     if from == row.end() { break }
+    spans.push(Span { stroke, from, to })
+  }
 
-    finger.add(finger_points(stroke, row, from, to, finger_floor))
+  spans
+}
+
+fn draw_lane(played: Track, row: Row, top: Int, edit out: Text) {
+  if played.strokes.is_empty() { return }
+  spans = spans_in(played, row)
+  wheel = Scale { floor: top + lane_height - 3, pixels: wheel_height, full: Loudness.ff.rim_speed }
+  finger = Scale { floor: wheel.floor - wheel_height - 4, pixels: finger_height, full: row.reach }
+
+  out.add("<polygon class='wheel' points='{margin}.0,{wheel.floor} ")
+  for span in spans {
+    Span { stroke, from, to } = span
     for time in [from, stroke.spin.ends.clamp(from, to), to] {
-      y = height(wheel_floor, wheel_height, stroke.pose_at(time).rim_speed, Loudness.ff.rim_speed)
-      wheel.add("{row.x(time)},{y} ")
-    }
-
-    if stroke.note.start < row.end() and stroke.lifts > row.start {
-      bows.push(bow(stroke, row, finger_floor))
+      add_point(row, time, wheel, stroke.spin.at(time), edit out)
     }
   }
 
-  if strokes.is_empty() { return }
-  parts.push("""
-    <polygon class='wheel' points='{row.x(row.start)},{wheel_floor} {wheel}{row.x(row.end())},{wheel_floor}'/>
-    <polyline class='finger' points='{finger.trim_end()}'/>
-    {bows}
-    """)
+  out.add("{page_width - margin}.0,{wheel.floor}'/>\n<polyline class='finger' points='")
+  for span in spans { add_finger_path(span, row, finger, edit out) }
+  _ = out.pop()
+  out.add("'/>\n")
+  for span in spans {
+    if span.stroke.note.start < row.end() and span.stroke.lifts > row.start {
+      draw_bow(span.stroke, row, finger, edit out)
+    }
+  }
 }
 
-fn bow(stroke: Stroke, row: Row, floor: Int) -> Html {
+fn draw_bow(stroke: Stroke, row: Row, finger: Scale, edit out: Text) {
   note = stroke.note
-  points = finger_points(stroke, row, row.clip(note.start), row.clip(stroke.lifts), floor)
+  out.add("<polyline class='bow' points='")
+  add_finger_path(
+    Span { stroke, from: row.clip(note.start), to: row.clip(stroke.lifts) },
+    row,
+    finger,
+    edit out,
+  )
+  _ = out.pop()
+  out.add("'><title>{note.name()} {note.loudness.name}, bar {note.bar}, ")
+  report.add_clock_time(note.start, edit out)
+  out.add(" to ")
+  report.add_clock_time(stroke.lifts, edit out)
+  out.add("</title></polyline>\n")
   highest = max(stroke.slide.from, stroke.slide.to)
-  times = "{report.clock_time(note.start)} to {report.clock_time(stroke.lifts)}"
-  """
-    <polyline class='bow' points='{points.trim_end()}'><title>{note.name()} {note.loudness.name}, bar {note.bar}, {times}</title></polyline>
-    {label(note.name(), row, note.start, note.end, floor - 4 - finger_height * highest / row.reach)}
-    """
+  draw_name(note, row, finger.floor - 4 - finger_height * highest / row.reach, edit out)
 }
 
 // The finger's path is straight between the moments when it starts or stops.
-fn finger_points(stroke: Stroke, row: Row, from: Int, to: Int, floor: Int) -> Text {
-  var times: List<Int> = [from]
-  if stroke.approach.from != stroke.approach.to { times.push(stroke.approach.ends) }
-  if stroke.note.is_slide() { times.extend([stroke.slide.starts, stroke.slide.ends]) }
-  times.retain(time => from <= time < to)
-  times.push(to)
-  times.dedup()
-
-  var points = ""
-  for time in times {
-    points.add(
-      "{row.x(time)},{height(floor, finger_height, stroke.pose_at(time).finger, row.reach)} "
-    )
+fn add_finger_path(span: Span, row: Row, finger: Scale, edit out: Text) {
+  Span { stroke, from, to } = span
+  is_slide = stroke.note.is_slide()
+  var last = to
+  for (time, is_corner) in [
+    (from, true),
+    (stroke.approach.ends, stroke.approach.from != stroke.approach.to),
+    (stroke.slide.starts, is_slide),
+    (stroke.slide.ends, is_slide),
+  ] {
+    if is_corner and from <= time < to and time != last {
+      add_point(row, time, finger, stroke.finger_at(time), edit out)
+      last = time
+    }
   }
 
-  points
+  add_point(row, to, finger, stroke.finger_at(to), edit out)
 }
 
-// Returns the y of a value on a scale that rises by `pixels` from `floor` to the value `full`.
-fn height(floor: Int, pixels: Int, value: Int, full: Int) -> Text {
-  (F64(floor) - F64(pixels * value) / F64(full)).to_fixed(1)
+// Rises by `pixels` from the y of `floor` to the value `full`.
+data Scale { floor: Int, pixels: Int, full: Int }
+
+// Ends with a space.
+fn add_point(row: Row, time: Int, scale: Scale, value: Int, edit out: Text) {
+  add_x(row, time, edit out)
+  out.push(',')
+  add_y(scale, value, edit out)
+  out.push(' ')
+}
+
+// Coordinates have one decimal. Where one lies just halfway, floats say which way it goes.
+fn add_x(row: Row, time: Int, edit out: Text) {
+  millionths = (row.clip(time) - row.start) * second_width
+  if millionths % 100_000 == 50_000 {
+    out.add((F64(margin) + F64(millionths) / 1e6).to_fixed(1))
+  } else {
+    add_tenths(10 * margin + (millionths + 50_000) / 100_000, edit out)
+  }
+}
+
+// Further down the page than this, a float's own rounding might show.
+const exact_height = 1 << 24
+
+fn add_y(scale: Scale, value: Int, edit out: Text) {
+  Scale { floor, pixels, full } = scale
+  doubled = 20 * pixels * value + full
+  if doubled % (2 * full) == 0 or floor > exact_height {
+    out.add((F64(floor) - F64(pixels * value) / F64(full)).to_fixed(1))
+  } else {
+    add_tenths(10 * floor - doubled / (2 * full), edit out)
+  }
+}
+
+fn add_tenths(tenths: Size, edit out: Text) {
+  out.add_int(tenths / 10)
+  out.push('.')
+  out.push('0' + u8(tenths % 10))
 }

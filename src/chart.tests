@@ -1,4 +1,5 @@
 import random
+import ./plain_chart
 import ./samples
 import ./score
 
@@ -63,3 +64,25 @@ test "every note is drawn in each row that it touches, and nothing leaves the pa
 }
 
 fn rows_touched(start: Int, end: Int) -> Int { (end - 1) / 6_000_000 - start / 6_000_000 + 1 }
+
+test "the chart is the plain version's, in every byte" (seed: u32) {
+  var rng = random.new(seed)
+  violin = samples.random_machine(edit rng)
+
+  // At 960 many times lie halfway between two tenths of a pixel, and at 20 there are several pages.
+  tune = samples.random_score(edit rng, 30, samples.pick(edit rng, [20, 97, 120, 960]))
+  made = plan.make(violin, tune.notes, 20)
+  var expected = List<u8>()
+  plain_chart.write(made, tune.end, piece => expected.extend(piece))
+  expect svg_of(made, tune.end).bytes == expected
+  expect write_into(made, tune.end, List<u8>(), (edit all, piece) => all.extend(piece)) == expected
+}
+
+test "a height is rounded as floats round it, however far down the page" {
+  floor = each(389, exact_height, 1 << 50)
+  for value in 0..=600 {
+    var found = ""
+    add_y(Scale { floor, pixels: 10, full: 600 }, value, edit found)
+    expect found == (F64(floor) - F64(10 * value) / 600.0).to_fixed(1)
+  }
+}

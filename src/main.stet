@@ -87,9 +87,13 @@ fn save(
 }
 
 fn write_chart(file: cli.File, made: Plan, end: Micros) {
-  io.save_or_print(file.path(), add => chart.write(made, end, add)) catch e {
-    fail Failure.write_failed("{e.unquoted()}")
-  }
+  save(
+    file,
+    (edit out) => {
+      out = chart.write_into(made, end, out.take(), (edit writer, bytes) => writer.add(bytes))
+    },
+    add => chart.write(made, end, add),
+  )
 }
 
 // Returns whether the tune is played as written.

@@ -107,7 +107,13 @@ pub fn string_name(made: Plan, s: Size) -> Text {
 }
 
 // Minutes, seconds and milliseconds, as in 1:05.250.
-pub fn clock_time(time: Micros) -> Text {
+pub fn add_clock_time(time: Micros, edit out: Text) {
   ms = time / 1000
-  "{ms / 60_000}:{(ms / 1000 % 60).zero_pad(2)}.{(ms % 1000).zero_pad(3)}"
+  out.add("{ms / 60_000}:{(ms / 1000 % 60).zero_pad(2)}.{(ms % 1000).zero_pad(3)}")
+}
+
+pub fn clock_time(time: Micros) -> Text {
+  var out = ""
+  add_clock_time(time, edit out)
+  out
 }

@@ -31,8 +31,8 @@ pub fn random_machine(edit rng: random.Rng) -> Machine {
 }
 
 // Has rests, slides, several voices, and now and then a note that's out of range.
-pub fn random_score(edit rng: random.Rng, note_count: Size) -> Score {
-  var text = "", last = 60
+pub fn random_score(edit rng: random.Rng, note_count: Size, tempo: Int = 120) -> Score {
+  var text = "tempo {tempo} ", last = 60
   for _ in 0..note_count {
     text.add(pick(edit rng, [
       "", "", "", "", "", "", "r/8", "p", "ff", "mf", "hold 100", "hold 50",
