@@ -89,17 +89,17 @@ data Cursor { number: Int = 0, begun: Size = 0, labeled_bar: Int = 0, troubles: 
 
 // Moves past a row. `label` is given each note that begins a bar.
 fn Chart.pass_row(self, edit cursor: Cursor, label: fn(Note)) {
-  outcomes = @made.outcomes
+  notes = @made.moved[..]
   row = @row(cursor.number)
   cursor.number += 1
-  cursor.troubles.retain(index => outcomes[index].written.end > row.start)
-  while outcomes.get(cursor.begun) is some(next) and next.written.start < row.end() {
-    if next.written.bar > cursor.labeled_bar {
-      cursor.labeled_bar = next.written.bar
-      label(next.written)
+  cursor.troubles.retain(index => notes[index].end > row.start)
+  while notes.get(cursor.begun) is some(next) and next.start < row.end() {
+    if next.bar > cursor.labeled_bar {
+      cursor.labeled_bar = next.bar
+      label(next)
     }
 
-    if not next.is_as_written() { cursor.troubles.push(cursor.begun) }
+    if not @made.outcomes[cursor.begun].is_as_written() { cursor.troubles.push(cursor.begun) }
     cursor.begun += 1
   }
 }
@@ -141,8 +141,9 @@ fn Chart.page(self, start: Cursor) -> Text {
 fn furthest_place(made: Plan) -> Int {
   var furthest = 1
   for played in made.tracks {
-    for stroke in played.strokes {
-      furthest = max(furthest, max(stroke.slide.from, stroke.slide.to))
+    for at in 0..played.size() {
+      note = played.note(at)
+      furthest = max(furthest, played.string.place_of(max(note.from, note.to)))
     }
   }
 
@@ -200,9 +201,8 @@ fn draw_troubles(made: Plan, indexes: [Size], row: Row, edit out: Text) {
   (top, bottom) = (row.top + 29, row.top + 41)
   var named_until = 0
   for index in indexes {
-    outcome = made.outcomes[index]
-    note = outcome.written
-    kind = if outcome.placement is none { "left-out" } else { "moved" }
+    note = made.written(index)
+    kind = if made.outcomes[index].placement is none { "left-out" } else { "moved" }
     var left = "", right = ""
     add_x(row, note.start, edit left)
     add_x(row, note.end, edit right)
@@ -231,13 +231,12 @@ fn draw_name(note: Note, row: Row, y: Int, edit out: Text) {
 data Span { stroke: Stroke, from: Int, to: Int }
 
 fn spans_in(played: Track, row: Row) -> List<Span> {
-  strokes = played.strokes
   var spans = List<Span>()
-  first = max(strokes.partition_point(stroke => stroke.approach.starts <= row.start) - 1, 0)
-  for at in first..strokes.size {
-    stroke = strokes[at]
+  first = max(played.begun_by(row.start) - 1, 0)
+  for at in first..played.size() {
+    stroke = played.stroke(at)
     from = if at == 0 { row.start } else { row.clip(stroke.approach.starts) }
-    to = if strokes.get(at + 1) is some(next) { row.clip(next.approach.starts) } else { row.end() }
+    to = if at + 1 < played.size() { row.clip(played.prepares(at + 1)) } else { row.end() }
     if from == row.end() { break }
     spans.push(Span { stroke, from, to })
   }
@@ -246,7 +245,7 @@ fn spans_in(played: Track, row: Row) -> List<Span> {
 }
 
 fn draw_lane(played: Track, row: Row, top: Int, edit out: Text) {
-  if played.strokes.is_empty() { return }
+  if played.size() == 0 { return }
   spans = spans_in(played, row)
   wheel = Scale { floor: top + lane_height - 3, pixels: wheel_height, full: Loudness.ff.rim_speed }
   finger = Scale { floor: wheel.floor - wheel_height - 4, pixels: finger_height, full: row.reach }

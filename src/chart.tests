@@ -50,12 +50,12 @@ test "every note is drawn in each row that it touches, and nothing leaves the pa
   tune = samples.random_score(edit rng, 16)
   made = plan.make(violin, tune.notes, 20)
   svg = svg_of(made, tune.end)
-  strokes = made.tracks.flat_map(played => played.strokes)
-  troubles = made.outcomes.filter(outcome => not outcome.is_as_written())
+  strokes = made.tracks.flat_map(played => samples.strokes_of(played))
+  troubles = report.passages(made).flat_map(passage => passage.indexes)
   expect shapes(svg, "bow").size
     == strokes.sum(stroke => rows_touched(stroke.note.start, stroke.lifts))
   expect shapes(svg, "moved").size + shapes(svg, "left-out").size
-    == troubles.sum(outcome => rows_touched(outcome.written.start, outcome.written.end))
+    == troubles.sum(index => rows_touched(tune.notes[index].start, tune.notes[index].end))
   for path in shapes(svg, "finger") {
     xs = path.words().map(point => point.cut(',').0.to_float() else panic("it's a number"))
     expect xs.first() == 50.0 and xs.last() == 1250.0

@@ -7,7 +7,7 @@ import ./chart
 import ./machine
 import ./plan { Plan }
 import ./report
-import ./score { Micros }
+import ./score { Micros, Score }
 import ./search
 import ./sound
 import ./wav
@@ -99,19 +99,19 @@ fn write_chart(file: cli.File, made: Plan, end: Micros) {
 // Returns whether the tune is played as written.
 fn run(options: Options) -> Bool {
   violin = read(options.machine, machine.parse)
-  tune = read(options.score, score.parse)
+  Score { notes, end } = take read(options.score, score.parse)
   for wanted in [options.audio, options.chart] {
     output = wanted else continue
     refuse_overwriting(output, options.machine)
     refuse_overwriting(output, options.score)
   }
 
-  made = plan.make(violin, tune.notes, options.width)
-  if options.audio is some(file) { write_audio(file, made, tune.end) }
+  made = plan.make(violin, notes, options.width)
+  if options.audio is some(file) { write_audio(file, made, end) }
   if options.chart is some(file) {
     // This waits until the audio is saved, since only files that exist can be compared.
     if options.audio is some(audio) { refuse_overwriting(file, audio) }
-    write_chart(file, made, tune.end)
+    write_chart(file, made, end)
   }
 
   // The report comes last, so that a pipe that closes early doesn't cost the files.

@@ -5,22 +5,24 @@ import ./track { Track }
 
 // Returns a sentence for each thing that keeps the note at `index` off a string, given what the
 // string does play. Returns none if the note is outside its range.
-pub fn on_track(played: Track, index: Size, note: Note) -> List<Text>? {
+pub fn on_track(played: Track, index: Size) -> List<Text>? {
+  note = played.notes[index]
   string = played.string
   match track.inability(string, note) {
     some(:out_of_range) => none
     some(:too_loud) => [too_loud(note)]
     some(:slide_too_long) => [slide_too_long(string, note)]
     none => {
-      at = played.strokes.partition_point(stroke => stroke.index < index)
+      at = played.indexes.partition_point(other => other < index)
       var found = List<Text>()
       if at > 0 {
-        before = played.strokes[at - 1].note
+        before = played.note(at - 1)
         found.append(between(string, before, note, other: before))
       }
 
-      if played.strokes.get(at) is some(after) {
-        found.append(between(string, note, after.note, other: after.note))
+      if at < played.size() {
+        after = played.note(at)
+        found.append(between(string, note, after, other: after))
       }
 
       found

@@ -5,13 +5,13 @@ import ./score
 
 // Plays all but one of the notes on the standard G string, after a change to its settings.
 fn without(text: Str, index: Size, was: Str = "G3", now: Str = "G3") -> List<Text>? {
-  var played = Track.new(samples.standard_but(was, now).strings[0])
-  notes = score.parse(text).notes
-  for at, note in notes {
-    if at != index { played.add(at, note) }
+  notes = Frozen.of(score.parse(text).notes)
+  var played = Track.new(samples.standard_but(was, now).strings[0], notes)
+  for at in 0..notes.size {
+    if at != index { played.add(at) }
   }
 
-  on_track(played, index, notes[index])
+  on_track(played, index)
 }
 
 expect without("A5", 0) is none
@@ -48,6 +48,6 @@ test "every string has a reason not to play a note that's left out" (seed: u32) 
   made = plan.make(violin, samples.random_score(edit rng, 40).notes, 1 + rng.below(50))
   for index, outcome in made.outcomes {
     if outcome.placement is not none { continue }
-    for played in made.tracks { expect on_track(played, index, outcome.moved()) != [] }
+    for played in made.tracks { expect on_track(played, index) != [] }
   }
 }

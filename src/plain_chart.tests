@@ -2,9 +2,10 @@
 import markup
 import ./machine { string_count }
 import ./pitch
-import ./plan { Outcome, Plan }
+import ./plan { Plan }
 import ./report
-import ./score { Loudness, Micros }
+import ./samples
+import ./score { Loudness, Micros, Note }
 import ./track { Stroke, Track }
 
 const row_seconds = 6
@@ -47,6 +48,17 @@ fn Row.x(self, time: Int) -> Text {
   (F64(margin) + F64((@clip(time) - @start) * second_width) / 1e6).to_fixed(1)
 }
 
+data Outcome { written: Note, placement: plan.Placement?, is_as_written: Bool }
+
+fn outcome_at(made: Plan, index: Size) -> Outcome? {
+  outcome = try made.outcomes.get(index)
+  Outcome {
+    written: made.written(index),
+    placement: outcome.placement,
+    is_as_written: outcome.is_as_written(),
+  }
+}
+
 // Passes on the file a row at a time.
 pub fn write<E>(made: Plan, end: Micros, add: fn([u8]) fails E) {
   row_count = max(end.ceil_div(row_time), 1)
@@ -59,7 +71,7 @@ pub fn write<E>(made: Plan, end: Micros, add: fn([u8]) fails E) {
     row = Row { start: number * row_time, top: legend_height + number * row_height, reach }
     var parts = background(made, row)
     troubles.retain(outcome => outcome.written.end > row.start)
-    while made.outcomes.get(begun) is some(next) and next.written.start < row.end() {
+    while outcome_at(made, begun) is some(next) and next.written.start < row.end() {
       if next.written.bar > labeled_bar {
         labeled_bar = next.written.bar
         parts.push(
@@ -67,7 +79,7 @@ pub fn write<E>(made: Plan, end: Micros, add: fn([u8]) fails E) {
         )
       }
 
-      if not next.is_as_written() { troubles.push(next) }
+      if not next.is_as_written { troubles.push(next) }
       begun += 1
     }
 
@@ -83,7 +95,7 @@ pub fn write<E>(made: Plan, end: Micros, add: fn([u8]) fails E) {
 fn furthest_place(made: Plan) -> Int {
   var furthest = 1
   for played in made.tracks {
-    for stroke in played.strokes {
+    for stroke in samples.strokes_of(played) {
       furthest = max(furthest, max(stroke.slide.from, stroke.slide.to))
     }
   }
@@ -163,7 +175,7 @@ fn label(name: Str, row: Row, from: Int, to: Int, y: Int) -> Html {
 }
 
 fn draw_lane(played: Track, row: Row, top: Int, edit parts: List<Html>) {
-  strokes = played.strokes
+  strokes = samples.strokes_of(played)
   wheel_floor = top + lane_height - 3
   finger_floor = wheel_floor - wheel_height - 4
   var finger = "", wheel = "", bows = List<Html>()

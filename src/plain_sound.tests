@@ -2,7 +2,8 @@
 import ./body { filters, resonance_count }
 import ./machine { string_count }
 import ./plan { Plan }
-import ./track { Track }
+import ./samples
+import ./track { Stroke, Track }
 import ./waveguide { Contact, Period, block_size }
 
 const block_time = 500
@@ -141,19 +142,24 @@ pub fn to_16_bits(sample: Int) -> i16 {
 
 type Player {
   guide: Waveguide,
+  strokes: List<Stroke>,
   ring_time: Int,
   begun: Size = 0,  // how many of the track's strokes have begun their approach
 }
 
 fn Player.new(played: Track) -> Player {
-  Player { guide: Waveguide.new(), ring_time: waveguide.ring_time(played.string) }
+  Player {
+    guide: Waveguide.new(),
+    strokes: samples.strokes_of(played),
+    ring_time: waveguide.ring_time(played.string),
+  }
 }
 
 fn Player.play(edit self, played: Track, time: Int, edit mix: Block) {
-  while played.strokes.get(@begun) is some(next) and next.approach.starts <= time { @begun += 1 }
+  while @strokes.get(@begun) is some(next) and next.approach.starts <= time { @begun += 1 }
 
   // A string that hasn't been bowed yet, or has died away, costs nothing.
-  stroke = played.strokes.get(@begun - 1) else return
+  stroke = @strokes.get(@begun - 1) else return
   if time >= stroke.lifts + @ring_time { return }
 
   pose = stroke.pose_at(time)

@@ -2,106 +2,133 @@
 import ./machine { Machine, string_count }
 import ./score { Note }
 import ./search { StringIndex, Width }
-import ./track { Stroke, Track }
+import ./track { Track }
 
 // No pitch is further than this from a string's range.
 const max_octaves = 8
 
-type Octaves = Int where -max_octaves <= it <= max_octaves
+type Octaves = i8 where -max_octaves <= it <= max_octaves
 
-pub data Placement { string: StringIndex, stroke: Size }
+pub data Placement { string: StringIndex, stroke: u32 }
 
+// What became of a note.
 pub data Outcome {
-  written: Note,
   octaves: Octaves,       // how far it's moved up, or would have been
   placement: Placement?,  // none if it's left out
 }
 
 pub fn Outcome.is_as_written(self) -> Bool { @placement is not none and @octaves == 0 }
 
-pub fn Outcome.moved(self) -> Note { moved_by(@written, @octaves) }
-
 pub type Plan {
+  pub readonly moved: Frozen<List<Note>>,  // the score's notes, each in its outcome's octave
   pub readonly tracks: [Track; string_count],
   pub readonly outcomes: List<Outcome>,  // one for each note of the score, in its order
   pub readonly least_left_out: Int,      // by any plan
 }
-  // Each note that's said to be played has a stroke, at its own time and in the octave that's said.
+  claim every s in 0..string_count { @tracks[s].notes == @moved }
+  // Each note that's said to be played has a stroke.
   claim every index, outcome in @outcomes {
     if outcome.placement is some(place) {
-      place.stroke < @tracks[place.string].strokes.size
-        and @tracks[place.string].strokes[place.stroke].index == index
-        and plays(@tracks[place.string].strokes[place.stroke].note, outcome)
+      place.stroke < @tracks[place.string].indexes.size
+        and @tracks[place.string].indexes[place.stroke] == index
     }
   }
   // There are no other strokes.
   claim every s in 0..string_count {
-    every at, stroke in @tracks[s].strokes {
-      stroke.index < @outcomes.size
-        and @outcomes[stroke.index].placement is some(place)
+    every at, index in @tracks[s].indexes {
+      index < @outcomes.size
+        and @outcomes[index].placement is some(place)
         and place.string == s
         and place.stroke == at
     }
   }
 
-spec fn plays(note: Note, outcome: Outcome) -> Bool {
-  written = outcome.written
-  note.from == written.from + 12 * outcome.octaves
-    and note.to == written.to + 12 * outcome.octaves
+pub fn Plan.written(self, index: Size) -> Note {
+  moved_by(@moved[index], -@outcomes[index].octaves)
+}
+
+spec fn is_moved(note: Note, written: Note, octaves: Int) -> Bool {
+  note.from == written.from + 12 * octaves
+    and note.to == written.to + 12 * octaves
     and note.start == written.start
     and note.release == written.release
     and note.end == written.end
     and note.loudness == written.loudness
+    and note.bar == written.bar
+    and note.line == written.line
 }
 
-spec fn is_moved_only_if_needed(violin: Machine, outcome: Outcome) -> Bool {
-  low = min(outcome.written.from, outcome.written.to)
-  high = max(outcome.written.from, outcome.written.to)
-  outcome.octaves == 0
-    or every string in violin.strings { low < string.open or high > string.highest }
+spec fn is_moved_only_if_needed(violin: Machine, written: Note, octaves: Int) -> Bool {
+  low = min(written.from, written.to)
+  high = max(written.from, written.to)
+  octaves == 0 or every string in violin.strings { low < string.open or high > string.highest }
 }
 
 // The notes have to be in the order of their starts.
-pub fn make(violin: Machine, notes: [Note], width: Width) -> Plan {
-  claim result.outcomes.size == notes.size
-  claim every index, note in notes { result.outcomes[index].written == note }
+pub fn make(violin: Machine, take notes: List<Note>, width: Width) -> Plan {
+  claim result.outcomes.size == (old notes).size and result.moved.size == (old notes).size
   claim every s in 0..string_count { result.tracks[s].string == violin.strings[s] }
 
-  // A note that some string reaches stays in its octave.
-  claim every outcome in result.outcomes { is_moved_only_if_needed(violin, outcome) }
+  // The strings are given each note at its own time, and in the octave that's said.
+  claim every index, note in old notes {
+    is_moved(result.moved[index], note, result.outcomes[index].octaves)
+  }
 
-  shifts = notes.map(note => octaves_to_reach(violin, note))
-  wanted = List.filled_by(notes.size, index => moved_by(notes[index], shifts[index]))
-  assignment = search.assign(violin, wanted, width)
+  // A note that some string reaches stays in its octave.
+  claim every index, note in old notes {
+    is_moved_only_if_needed(violin, note, result.outcomes[index].octaves)
+  }
+
+  shifts = move_into_reach(violin, edit notes)
+  assignment = search.assign(violin, notes, width)
+  moved = Frozen.of(notes)
   [a, b, c, d] = violin.strings
   var plan = Plan {
-    tracks: [Track.new(a), Track.new(b), Track.new(c), Track.new(d)],
+    moved,
+    tracks: [Track.new(a, moved), Track.new(b, moved), Track.new(c, moved), Track.new(d, moved)],
     outcomes: [],
     least_left_out: assignment.least_left_out,
   }
 
-  for index, note in notes {
+  plan.outcomes.reserve(shifts.size)
+  for index, octaves in shifts {
     invariant plan.outcomes.size == index
-    invariant every done in 0..index { plan.outcomes[done].written == notes[done] }
+    invariant every done in 0..index { plan.outcomes[done].octaves == shifts[done] }
 
-    plan.add(note, shifts[index], assignment.strings[index])
+    plan.add(octaves, assignment.strings[index])
   }
 
   plan
 }
 
 // The search isn't trusted: a track panics if it's given a note that it can't play.
-fn Plan.add(edit self, written: Note, octaves: Octaves, string: StringIndex?) {
+fn Plan.add(edit self, octaves: Octaves, string: StringIndex?) {
   var placement: Placement? = none
   if string is some(s) {
-    placement = Placement { string: s, stroke: @tracks[s].strokes.size }
-    @tracks[s].add(@outcomes.size, moved_by(written, octaves))
+    placement = Placement { string: s, stroke: u32(@tracks[s].size()) }
+    @tracks[s].add(@outcomes.size)
   }
 
-  @outcomes.push(Outcome { written, octaves, placement })
+  @outcomes.push(Outcome { octaves, placement })
 }
 
-fn moved_by(note: Note, octaves: Octaves) -> Note {
+// Returns how far each note was moved.
+fn move_into_reach(violin: Machine, edit notes: [Note]) -> List<Octaves> {
+  claim result.size == notes.size
+  claim every index, note in old notes {
+    is_moved(notes[index], note, result[index])
+      and is_moved_only_if_needed(violin, note, result[index])
+  }
+
+  shifts = notes.map(note => octaves_to_reach(violin, note))
+  for index, octaves in shifts {
+    if octaves != 0 { notes[index] = moved_by(notes[index], octaves) }
+  }
+
+  shifts
+}
+
+fn moved_by(note: Note, octaves: Int) -> Note {
   Note { ..note, from: note.from + 12 * octaves, to: note.to + 12 * octaves }
 }
 
@@ -117,8 +144,8 @@ fn octaves_to_reach(violin: Machine, note: Note) -> Octaves {
   claim result == 0 or is_reached(violin, note, result)
 
   for distance in 0..=max_octaves {
-    if is_reached(violin, note, distance) { return distance }
-    if is_reached(violin, note, -distance) { return -distance }
+    if is_reached(violin, note, distance) { return i8(distance) }
+    if is_reached(violin, note, -distance) { return i8(-distance) }
   }
 
   0

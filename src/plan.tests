@@ -3,7 +3,7 @@ import ./samples
 import ./score
 
 fn octaves_for(text: Str, violin: Machine = samples.standard()) -> List<Int> {
-  make(violin, score.parse(text).notes, 100).outcomes.map(outcome => outcome.octaves)
+  make(violin, score.parse(text).notes, 100).outcomes.map(outcome => Int(outcome.octaves))
 }
 
 test "a note that's out of range goes to the nearest octave that isn't" {
@@ -40,5 +40,5 @@ test "the tracks accept whatever the search proposes" (seed: u32) {
   violin = samples.random_machine(edit rng)
   plan = make(violin, samples.random_score(edit rng, 40).notes, 1 + rng.below(50))
   played = plan.outcomes.count(outcome => outcome.placement is not none)
-  expect plan.tracks.sum(track => track.strokes.size) == played
+  expect plan.tracks.sum(track => track.size()) == played
 }

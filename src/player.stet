@@ -20,7 +20,8 @@ pub fn Part.new(played: Track) -> Part {
 
 pub type Player {
   guide: Waveguide,
-  begun: Size = 0,  // how many of the track's strokes have begun their approach
+  stroke: Stroke? = none,  // the last that has begun its approach
+  changes_at: Int = 0,     // the block from which that's out of date
   // Before this block, the sound comes from a recording, and the guide already has its last waves.
   replays_until: Int = 0,
 }
@@ -37,11 +38,10 @@ pub fn Player.state(self, part: Part, now: Int) -> PlayerState {
   }
 }
 
-pub fn Player.resume(part: Part, now: Int, state: PlayerState) -> Player {
+pub fn Player.resume(state: PlayerState) -> Player {
   var guide = Waveguide.new()
   guide.restore(state.waves)
-  begun = part.track.strokes.partition_point(stroke => stroke.approach.starts <= now * block_time)
-  Player { guide, begun, replays_until: state.replays_until }
+  Player { guide, replays_until: state.replays_until }
 }
 
 // Damping halves a wave in each period, so this many take the loudest note down to nothing.
@@ -53,11 +53,11 @@ const lead_in_periods = 36
 // Returns a player that has very likely got to the block `now` as if it had played from the start.
 // It begins a few notes earlier, but with no more than `most_blocks` to play.
 pub fn Player.guess(part: Part, now: Int, most_blocks: Int) -> Player {
-  strokes = part.track.strokes
-  var first = strokes.partition_point(stroke => stroke.note.start <= now * block_time)
+  played = part.track
+  var first = played.indexes.partition_point(index => played.notes[index].start <= now * block_time)
   var damped = 0, blocks = 0
   while first > 0 and damped < lead_in_periods {
-    earlier = strokes[first - 1]
+    earlier = played.stroke(first - 1)
     blocks += part.sounds_until(first - 1, now) - block_at(earlier.note.start)
     if blocks > most_blocks { break }
     damped += min(part.damped_periods(earlier), silencing_periods)
@@ -65,11 +65,11 @@ pub fn Player.guess(part: Part, now: Int, most_blocks: Int) -> Player {
   }
 
   guide = if first == 0 { Waveguide.new() } else { Waveguide.at_rest() }
-  var player = Player { guide, begun: first }
+  var player = Player { guide }
   var unheard: [Row; 64 * block_rows] = [[0; row_samples]; 64 * block_rows]
-  for at in first..strokes.size {
+  for at in first..played.size() {
     // A first stroke's approach leaves the string as it is, and so does one that's at rest.
-    from = if at == first { strokes[at].note.start } else { strokes[at].approach.starts }
+    from = if at == first { played.note(at).start } else { played.prepares(at) }
     if from > now * block_time { break }
     end = part.sounds_until(at, now)
     for block in block_at(from)..end by 64 {
@@ -82,9 +82,8 @@ pub fn Player.guess(part: Part, now: Int, most_blocks: Int) -> Player {
 
 // The block, no later than `now`, by which a stroke has died away or the next has begun.
 fn Part.sounds_until(self, at: Size, now: Int) -> Int {
-  strokes = @track.strokes
-  var end = strokes[at].lifts + @ring_time
-  if strokes.get(at + 1) is some(next) { end = min(end, next.approach.starts) }
+  var end = @track.lifts(at) + @ring_time
+  if at + 1 < @track.size() { end = min(end, @track.prepares(at + 1)) }
   min(block_at(end), now)
 }
 
@@ -103,24 +102,33 @@ pub fn Player.play(edit self, part: Part, first: Int, edit out: [Row]) {
   }
 }
 
+fn Player.find_stroke(edit self, played: Track, now: Int) {
+  begun = played.begun_by(now * block_time)
+  @stroke = if begun > 0 { played.stroke(begun - 1) } else { none }
+  @changes_at = if begun < played.size() {
+    block_at(played.prepares(begun))
+  } else {
+    Int.max_value()
+  }
+}
+
 // A moving finger's periods are worked out this many blocks at a time.
 const glide_blocks = 24
 
 // Plays until the mechanisms do something else, or `out` is full. Returns the number of blocks.
 fn Player.play_stretch(edit self, part: Part, now: Int, edit out: [Row]) -> Int {
-  Track { string, strokes } = part.track
+  if now >= @changes_at { @find_stroke(part.track, now) }
+  string = part.track.string
   time = now * block_time
-  while strokes.get(@begun) is some(next) and next.approach.starts <= time { @begun += 1 }
-  var end = now + out.size / block_rows
-  if strokes.get(@begun) is some(next) { end = min(end, block_at(next.approach.starts)) }
+  var end = min(now + out.size / block_rows, @changes_at)
 
   // A string that hasn't been bowed yet, or has died away, costs nothing.
-  if @begun == 0 or time >= strokes[@begun - 1].lifts + part.ring_time {
+  if @stroke is none or time >= (@stroke?.lifts else 0) + part.ring_time {
     out[..(end - now) * block_rows].fill([0; row_samples])
     return end - now
   }
 
-  stroke = strokes[@begun - 1]
+  stroke = @stroke else panic("it has one")
   (contact, until) = if time < stroke.note.start {
     (Contact.damped, stroke.note.start)
   } else if time < stroke.lifts {

@@ -34,7 +34,8 @@ pub fn Recordings.of(played: Track) -> Recordings {
   // For each sound, how many notes are long enough to reach each mark, and no further.
   var uses =
     List.filled((string.highest - string.open + 1) * Loudness.all.size, [u32(0); most_marks + 1])
-  for stroke in played.strokes {
+  for at in 0..played.size() {
+    stroke = played.stroke(at)
     if not stroke.note.is_slide() { uses[made.number_of(stroke)][made.last_mark(stroke)] += 1 }
   }
 

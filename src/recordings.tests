@@ -20,8 +20,8 @@ test "a sound is recorded for as long as eight notes can use it" {
 test "a string that has been damped for long enough has a recording's first waves" {
   played = on_e_string("E7/16 r ".repeat(8))
   recordings = Recordings.of(played)
-  (recording, last_mark) = recordings.for_stroke(played.strokes[0])
-  period = waveguide.period_of(played.string, played.strokes[0].slide.to)
+  (recording, last_mark) = recordings.for_stroke(played.stroke(0))
+  period = waveguide.period_of(played.string, played.stroke(0).slide.to)
   var guide = Waveguide.new(), out = List<Row>.filled(60 * block_rows, [0; row_samples])
   guide.hold(period, :bowed(320), edit out)
   expect not guide.has(recording.marks[0])

@@ -1,7 +1,7 @@
 // The verdict on a tune, and the list of its unplayable passages.
 import ./obstacles
 import ./pitch
-import ./plan { Outcome, Plan }
+import ./plan { Plan }
 import ./score { Micros }
 
 // A passage ends where this long goes by with nothing wrong.
@@ -10,17 +10,17 @@ const passage_gap = 1_000_000
 // Notes that are close together, and aren't played as written.
 pub data Passage { indexes: List<Size>, end: Micros }
 
-pub fn passages(outcomes: [Outcome]) -> List<Passage> {
+pub fn passages(made: Plan) -> List<Passage> {
   // A note is listed if it's left out or in another octave, and only then.
-  claim every index, outcome in outcomes {
+  claim every index, outcome in made.outcomes {
     result.any(passage => passage.indexes.has(index))
       == (outcome.placement is none or outcome.octaves != 0)
   }
 
   var found = List<Passage>()
-  for index, outcome in outcomes {
+  for index, outcome in made.outcomes {
     if outcome.is_as_written() { continue }
-    note = outcome.written
+    note = made.moved[index]
     if edit found.last() is some(last) and note.start < last.end + passage_gap {
       last.indexes.push(index)
       last.end = max(last.end, note.end)
@@ -34,10 +34,10 @@ pub fn passages(outcomes: [Outcome]) -> List<Passage> {
 
 pub fn text(made: Plan) -> Text {
   var out = summary(made)
-  for passage in passages(made.outcomes) {
-    bars = passage.indexes.map(index => made.outcomes[index].written.bar).sorted()
+  for passage in passages(made) {
+    bars = passage.indexes.map(index => made.moved[index].bar).sorted()
     (first, last) = (bars[0], bars[bars.size - 1])
-    start = made.outcomes[passage.indexes[0]].written.start
+    start = made.moved[passage.indexes[0]].start
     out.add(if first == last { "\nBar {first}" } else { "\nBars {first} to {last}" })
     out.add(", {clock_time(start)} to {clock_time(passage.end)}\n")
     for index in passage.indexes { describe(made, index, edit out) }
@@ -67,8 +67,9 @@ fn summary(made: Plan) -> Text {
   }
 
   for s, played in made.tracks {
-    cut = played.strokes.count(stroke => stroke.lifts < stroke.note.end)
-    count = played.strokes.size.with_noun("note", "notes")
+    var cut = 0
+    for at in 0..played.size() { cut += Int(played.lifts(at) < played.note(at).end) }
+    count = played.size().with_noun("note", "notes")
     out.add("  {string_name(made, s)}: {count}, {cut} cut short\n")
   }
 
@@ -77,12 +78,12 @@ fn summary(made: Plan) -> Text {
 
 fn describe(made: Plan, index: Size, edit out: Text) {
   outcome = made.outcomes[index]
-  note = outcome.written
+  note = made.written(index)
   out.add("  {clock_time(note.start)}, bar {note.bar}, line {note.line}: {note.name()} is ")
   if outcome.octaves != 0 {
     direction = if outcome.octaves > 0 { "up" } else { "down" }
-    distance = outcome.octaves.abs().with_noun("octave", "octaves")
-    out.add("out of range, and is moved {direction} {distance} to {outcome.moved().name()}")
+    distance = Int(outcome.octaves).abs().with_noun("octave", "octaves")
+    out.add("out of range, and is moved {direction} {distance} to {made.moved[index].name()}")
     if outcome.placement is not none {
       out.add("\n")
       return
@@ -94,7 +95,7 @@ fn describe(made: Plan, index: Size, edit out: Text) {
   out.add("left out\n")
   var is_in_range = false
   for s, played in made.tracks {
-    reasons = obstacles.on_track(played, index, outcome.moved()) else continue
+    reasons = obstacles.on_track(played, index) else continue
     is_in_range = true
     for reason in reasons { out.add("    {string_name(made, s)}: {reason}\n") }
   }

@@ -45,7 +45,9 @@ test "the report has a line for each note that the strings don't sound as writte
   made = plan.make(violin, notes, 100)
   var expected = List<Text>()
   for index, note in notes {
-    strokes = made.tracks.flat_map(played => played.strokes.filter(stroke => stroke.index == index))
+    strokes = made.tracks.flat_map(
+      played => samples.strokes_of(played).filter(stroke => stroke.index == index)
+    )
     head = "  {clock_time(note.start)}, bar 1, line 1: {note.name()} is "
     if strokes.first() is some(stroke) {
       if stroke.note != note { expected.push("{head}... to {stroke.note.name()}") }

@@ -3,6 +3,7 @@ import random
 import ./machine { Machine, Mechanism }
 import ./pitch
 import ./score { Score }
+import ./track { Stroke, Track }
 
 pub const standard_text: Str = embed "../examples/standard.machine"
 
@@ -55,4 +56,8 @@ pub fn wander(edit rng: random.Rng, note_count: Size, length: Str) -> Text {
   }
 
   text
+}
+
+pub fn strokes_of(played: Track) -> List<Stroke> {
+  List.filled_by(played.size(), at => played.stroke(at))
 }

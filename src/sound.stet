@@ -129,7 +129,7 @@ fn Performance.finish(self, take draft: Draft, edit state: State) -> List<u8> {
 
     now = first + number * @sizes.piece
     edit out = mended.chunk_up_to(number, @sizes.piece * block_bytes)
-    var players = List.filled_by(string_count, s => Player.resume(@parts[s], now, state.players[s]))
+    var players = state.players.map(each => Player.resume(each))
     var resonator = copy state.body
     var mix = List<MixedRow>.filled(out.size / row_bytes, [0; row_samples])
     @play(edit players, edit resonator, now, edit mix, edit out)

@@ -90,7 +90,7 @@ test "whatever came before on a string, each long enough note is in tune" (seed:
   tune = samples.random_score(edit rng, 5)
   made = plan.make(only, tune.notes.filter(note => note.start < 1_000_000), 100)
   heard = listen_to(made, ms(1500))
-  for stroke in made.tracks[0].strokes {
+  for stroke in samples.strokes_of(made.tracks[0]) {
     wanted = stroke.note.to
     at = min(ms(stroke.lifts / 1000), heard.size) - periods(16, wanted)
     if at < ms(stroke.slide.ends / 1000) + periods(25, wanted) { continue }

@@ -93,58 +93,93 @@ pub fn time_cut(string: Mechanism, before: Note, note: Note) -> Int? {
   if lifts >= before.release { before.end - lifts } else { none }
 }
 
-pub type Track { pub readonly string: Mechanism, pub readonly strokes: List<Stroke> }
-  claim every stroke in @strokes { is_in_range(@string, stroke) }
-  claim every stroke in @strokes { is_prepared(@string, stroke) }
-  claim every stroke in @strokes { is_within_speeds(@string, stroke) }
-  claim every stroke in @strokes { stroke.note.release <= stroke.lifts <= stroke.note.end }
-  claim if @strokes.last() is some(last) { last.lifts == last.note.end }
-  claim every i in 1..@strokes.size { carries_on(@string, @strokes[i - 1], @strokes[i]) }
-  // The string never plays two notes at once.
-  claim every later in 0..@strokes.size {
-    every earlier in 0..later { @strokes[earlier].lifts <= @strokes[later].note.start }
+// A stroke depends only on its note and that one's neighbors, so it's worked out when it's wanted.
+pub type Track {
+  pub readonly string: Mechanism,
+  pub readonly notes: Frozen<List<Note>>,  // all of the tune's
+  pub readonly indexes: List<u32>,         // of those that this string plays
+}
+  claim every index in @indexes { index < @notes.size }
+  claim every index in @indexes { inability(@string, @notes[index]) is none }
+  claim every at in 1..@indexes.size {
+    time_cut(@string, @notes[@indexes[at - 1]], @notes[@indexes[at]]) is not none
   }
 
-pub fn Track.new(string: Mechanism) -> Track { Track { string, strokes: [] } }
-
-pub fn Track.accepts(self, note: Note) -> Bool {
-  if inability(@string, note) is not none { return false }
-  last = @strokes.last() else return true
-  time_cut(@string, last.note, note) is not none
+pub fn Track.new(string: Mechanism, take notes: Frozen<List<Note>>) -> Track {
+  Track { string, notes, indexes: [] }
 }
 
-// Adds a note after the others, and cuts the last of them short if that's needed.
-pub fn Track.add(edit self, index: Size, note: Note) {
-  require @accepts(note)
+pub fn Track.accepts(self, index: Size) -> Bool {
+  note = @notes[index]
+  if inability(@string, note) is not none { return false }
+  last = @indexes.last() else return true
+  time_cut(@string, @notes[last], note) is not none
+}
 
-  claim @string == old @string and @strokes.size == old @strokes.size + 1
-  claim @strokes[@strokes.size - 1].index == index and @strokes[@strokes.size - 1].note == note
-  claim every at, stroke in old @strokes {
-    @strokes[at].index == stroke.index and @strokes[at].note == stroke.note
-  }
+// Adds a note after the others. The last of them is cut short if that's needed.
+pub fn Track.add(edit self, index: Size) {
+  require index < @notes.size, @accepts(index)
 
+  claim @string == old @string and @notes == old @notes
+  claim @indexes.size == old @indexes.size + 1 and @indexes[@indexes.size - 1] == index
+  claim every at, earlier in old @indexes { @indexes[at] == earlier }
+
+  @indexes.push(u32(index))
+}
+
+pub fn Track.size(self) -> Size { @indexes.size }
+
+pub fn Track.note(self, at: Size) -> read Note { @notes[@indexes[at]] }
+
+// When a stroke's approach starts.
+pub fn Track.prepares(self, at: Size) -> Int {
+  note = @note(at)
+  note.start
+    - (if at == 0 { @string.drop_time } else { preparation_time(@string, @note(at - 1), note) })
+}
+
+pub fn Track.lifts(self, at: Size) -> Int {
+  if at + 1 < @size() { min(@note(at).end, @prepares(at + 1)) } else { @note(at).end }
+}
+
+// How many strokes have begun their approach at a time.
+pub fn Track.begun_by(self, time: Int) -> Size {
+  started = @indexes.partition_point(index => @notes[index].start <= time)
+  if started < @size() and @prepares(started) <= time { started + 1 } else { started }
+}
+
+pub fn Track.stroke(self, at: Size) -> Stroke {
+  require at < @size()
+
+  claim result.index == @indexes[at] and result.note == @note(at)
+  claim is_in_range(@string, result)
+  claim is_prepared(@string, result)
+  claim is_within_speeds(@string, result)
+  claim result.note.release <= result.lifts <= result.note.end
+  claim if at == @size() - 1 { result.lifts == result.note.end }
+
+  note = @note(at)
   place = @string.place_of(note.from)
   rim_speed = note.loudness.rim_speed
 
   // Before the tune, the finger is parked at its first note, and the wheel is up to speed.
-  var prepares = note.start - @string.drop_time, last_place = place, last_rim_speed = rim_speed
-  if edit @strokes.last() is some(last) {
-    prepares = note.start - preparation_time(@string, last.note, note)
-    last.lifts = min(last.lifts, prepares)
-    last_place = last.slide.to
-    last_rim_speed = last.note.loudness.rim_speed
+  var last_place = place, last_rim_speed = rim_speed
+  if at > 0 {
+    last_place = @string.place_of(@note(at - 1).to)
+    last_rim_speed = @note(at - 1).loudness.rim_speed
   }
 
+  prepares = @prepares(at)
   arrives = prepares + @string.travel_time(last_place, place)
   is_up_to_speed = prepares + @string.spin_time(last_rim_speed, rim_speed)
-  @strokes.push(Stroke {
-    index,
+  Stroke {
+    index: @indexes[at],
     note,
     approach: Move { from: last_place, to: place, starts: prepares, ends: arrives },
     spin: Move { from: last_rim_speed, to: rim_speed, starts: prepares, ends: is_up_to_speed },
     slide: slide_of(@string, note),
-    lifts: note.end,
-  })
+    lifts: @lifts(at),
+  }
 }
 
 // A slide takes a quarter of its note, unless the carriage needs longer.
@@ -211,12 +246,28 @@ spec fn carries_on(string: Mechanism, before: Stroke, after: Stroke) -> Bool {
       or max(after.approach.ends, after.spin.ends) + string.drop_time <= after.note.start)
 }
 
+pub proof fn each_stroke_carries_on(track: Track, at: Size) {
+  require 0 < at < track.size()
+
+  claim carries_on(track.string, track.stroke(at - 1), track.stroke(at))
+}
+
+pub proof fn never_plays_two_notes_at_once(track: Track, earlier: Size, later: Size) {
+  require earlier < later < track.size()
+
+  claim track.stroke(earlier).lifts <= track.stroke(later).note.start
+
+  if earlier + 1 < later {
+    proof never_plays_two_notes_at_once(track, earlier, later - 1)
+  }
+}
+
 // The second rule as a listener would put it: whenever the bow is on the string, and isn't partway
 // through a written slide, the finger is at the note and the wheel is at its speed.
 pub proof fn bows_only_the_written_note(track: Track, at: Size, time: Int) {
-  require at < track.strokes.size
+  require at < track.size()
 
-  spec stroke = track.strokes[at]
+  spec stroke = track.stroke(at)
   spec note = stroke.note
   spec pose = stroke.pose_at(time)
   claim if note.start <= time < note.release { pose.is_bowing }

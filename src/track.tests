@@ -1,3 +1,4 @@
+import ./samples
 import ./score
 
 // A4 is 164 mm from the nut of this string, so the finger takes 164 ms to get there.
@@ -13,13 +14,13 @@ const a3_string = Mechanism {
 
 // Returns none if the string refuses any of the notes.
 fn played(text: Str, string: Mechanism = a3_string) -> List<Stroke>? {
-  var track = Track.new(string)
-  for index, note in score.parse(text).notes {
-    if not track.accepts(note) { return none }
-    track.add(index, note)
+  var track = Track.new(string, Frozen.of(score.parse(text).notes))
+  for index in 0..track.notes.size {
+    if not track.accepts(index) { return none }
+    track.add(index)
   }
 
-  track.strokes
+  samples.strokes_of(track)
 }
 
 test "a note is cut short just enough to prepare the next" {
