@@ -115,7 +115,7 @@ fn run(options: Options) -> Bool {
   }
 
   // The report comes last, so that a pipe that closes early doesn't cost the files.
-  io.with_stdout(add => add(report.text(made))) catch e {
+  io.with_stdout(add => report.write(made, add)) catch e {
     fail Failure.write_failed("the report is incomplete: {e.text()}")
   }
 

@@ -1,4 +1,5 @@
 // The verdict on a tune, and the list of its unplayable passages.
+import parallel
 import ./obstacles
 import ./pitch
 import ./plan { Plan }
@@ -32,18 +33,44 @@ pub fn passages(made: Plan) -> List<Passage> {
   found
 }
 
-pub fn text(made: Plan) -> Text {
-  var out = summary(made)
-  for passage in passages(made) {
-    bars = passage.indexes.map(index => made.moved[index].bar).sorted()
-    (first, last) = (bars[0], bars[bars.size - 1])
-    start = made.moved[passage.indexes[0]].start
-    out.add(if first == last { "\nBar {first}" } else { "\nBars {first} to {last}" })
-    out.add(", {clock_time(start)} to {clock_time(passage.end)}\n")
-    for index in passage.indexes { describe(made, index, edit out) }
+// A core describes this many notes at a time, and this many are kept before they're passed on.
+const notes_for_a_core = 64
+const notes_at_once = 1024
+
+// Passes on the report a piece at a time.
+pub fn write<E>(made: Plan, add: fn([u8]) fails E) {
+  add(summary(made))
+
+  // Each listed note, with its passage's number if it's the first of that.
+  found = passages(made)
+  var listed = List<(Size, Size?)>()
+  for number, passage in found {
+    for at, index in passage.indexes {
+      listed.push((index, if at == 0 { number } else { none }))
+    }
   }
 
-  out
+  for batch in listed.chunks(notes_at_once) {
+    pieces = parallel.map(batch.chunks(notes_for_a_core).list(), notes => {
+      var out = ""
+      for (index, begins) in notes {
+        if begins is some(number) { add_heading(made, found[number], edit out) }
+        describe(made, index, edit out)
+      }
+
+      out
+    })
+
+    for piece in pieces { add(piece) }
+  }
+}
+
+fn add_heading(made: Plan, passage: Passage, edit out: Text) {
+  bars = passage.indexes.map(index => made.moved[index].bar)
+  (first, last) = (bars.min() else panic("it has a note"), bars.max() else panic("it has a note"))
+  start = made.moved[passage.indexes[0]].start
+  out.add(if first == last { "\nBar {first}" } else { "\nBars {first} to {last}" })
+  out.add(", {clock_time(start)} to {clock_time(passage.end)}\n")
 }
 
 fn summary(made: Plan) -> Text {

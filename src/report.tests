@@ -2,6 +2,12 @@ import random
 import ./samples
 import ./score
 
+fn text(made: Plan) -> Text {
+  var bytes = List<u8>()
+  write(made, piece => bytes.extend(piece))
+  bytes.into_text() else panic("it's UTF-8")
+}
+
 fn report_on(tune: Str, width: Int = 1000) -> Text {
   text(plan.make(samples.standard(), score.parse(tune).notes, width))
 }
@@ -68,3 +74,10 @@ test "the report has a line for each note that the strings don't sound as writte
 }
 
 expect clock_time(0) == "0:00.000" and clock_time(3_725_250_999) == "62:05.250"
+
+test "a passage that's longer than a batch has one heading" {
+  lines = report_on("F3/8 ".repeat(notes_at_once + 9) + "r/1 F3").lines().map(line => "{line}")
+  expect lines.filter(line => line.starts_with("Bar"))
+    == ["Bar 1, 0:00.000 to 4:18.250", "Bar 1, 4:20.250 to 4:22.250"]
+  expect lines.count(line => line.contains("is moved up")) == notes_at_once + 10
+}

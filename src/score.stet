@@ -45,6 +45,7 @@ const tick_numerator = 31_250
 const tick_denominator = 21
 
 expect ticks_per_whole * tick_numerator == 240_000_000 * tick_denominator
+expect tick_numerator > 1000 * tick_denominator
 
 type Tempo = Int where 1 <= it <= 1000  // quarter notes a minute
 type Hold = Int where 50 <= it <= 100   // percent of a note's length
@@ -62,7 +63,16 @@ data Voice {
 }
 
 // A note whose times aren't known yet, since a later voice may still change the tempo.
-data Written { from: Pitch, to: Pitch, voice: Voice, line: Int }
+data Written {
+  tick: Int,
+  length: Int,
+  bar: Int,
+  line: Int,
+  from: u8,
+  to: u8,
+  loudness: Loudness,
+  hold: u8,
+}
 
 type Reader {
   voice: Voice = Voice {},
@@ -78,8 +88,10 @@ pub fn parse(text: Str) -> Score {
   }
 
   clock = tempo_map(reader.tempos)
-  var notes = reader.written.map(written => timed(written, clock))
-  notes.sort_by_int(note => note.start)
+
+  // A tick is longer than a microsecond, so this is also the order of the notes' times.
+  reader.written.sort_by_int(written => written.tick)
+  notes = reader.written.map(written => timed(written, clock))
   Score { notes, end: time_at(reader.last_tick, clock) }
 }
 
@@ -119,7 +131,17 @@ fn Reader.read_chord(edit self, word: Str, line: Line) {
       (first, slid_to) = sound.cut('~')
       from = line.pitch(first)
       to = line.pitch(slid_to else first)
-      @written.push(Written { from, to, voice: @voice, line: line.number })
+      Voice { tick, length, bar, loudness, hold, .. } = @voice
+      @written.push(Written {
+        tick,
+        length,
+        bar,
+        line: line.number,
+        from: u8(from),
+        to: u8(to),
+        loudness,
+        hold: u8(hold),
+      })
     }
   }
 
@@ -159,9 +181,9 @@ fn time_at(tick: Int, stretches: [Stretch]) -> Micros {
 }
 
 fn timed(written: Written, stretches: [Stretch]) -> Note {
-  Written { from, to, voice, line } = written
-  start = time_at(voice.tick, stretches)
-  end = time_at(voice.tick + voice.length, stretches)
-  release = start + ((end - start) * voice.hold).ceil_div(100)
-  Note { from, to, loudness: voice.loudness, start, release, end, bar: voice.bar, line }
+  Written { tick, length, bar, line, from, to, loudness, hold } = written
+  start = time_at(tick, stretches)
+  end = time_at(tick + length, stretches)
+  release = start + ((end - start) * hold).ceil_div(100)
+  Note { from, to, loudness, start, release, end, bar, line }
 }

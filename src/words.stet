@@ -7,24 +7,24 @@ pub data Mistake {
 }
 
 // The words of one line that haven't been read yet.
-pub type Line { pub readonly number: Int, words: List<Str>, at: Size = 0 }
+pub type Line { pub readonly number: Int, text: Str, at: Size = 0 }
 
-// A word that begins with # starts a comment. A # inside a word is a sharp.
 pub fn lines(text: Str) -> List<Line> {
-  var found = List<Line>()
-  for index, line in text.trim_prefix("\u{feff}").lines() {
-    var words = line.words().list()
-    if words.find_where(word => word.starts_with("#")) is some(comment) { words.truncate(comment) }
-    found.push(Line { number: index + 1, words })
-  }
-
-  found
+  found = text.trim_prefix("\u{feff}").lines()
+  List.filled_by(found.size, index => Line { number: index + 1, text: found[index] })
 }
 
+const space = ascii_set(" \t\n\r\u{c}")
+
+// A word that begins with # starts a comment. A # inside a word is a sharp.
 pub fn Line.next(edit self) -> Text? {
-  word = try @words.get(@at)
-  @at += 1
-  word
+  var start = @at
+  while start < @text.size and space.has(@text[start]) { start += 1 }
+  if start == @text.size or @text[start] == '#' { return none }
+  var end = start
+  while end < @text.size and not space.has(@text[end]) { end += 1 }
+  @at = end
+  @text[start..end]
 }
 
 pub fn Line.mistake(self, message: Str) -> Mistake { Mistake { line: @number, message } }
@@ -49,7 +49,11 @@ pub fn Line.pitch(self, word: Str) -> Pitch {
 }
 
 test "a comment ends a line, but a sharp doesn't" {
-  found = lines("\u{feff}F#4  G4 # A4\r\n\n#B4\n\tC5")
-  expect found.map(line => line.words.join(",")) == ["F#4,G4", "", "", "C5"]
-  expect found.map(line => line.number) == [1, 2, 3, 4]
+  var found = List<Text>(), all = lines("\u{feff}F#4  G4 # A4\r\n\n#B4\n\tC5\u{c}D5\u{b}é\r E5")
+  for edit line in all {
+    while line.next() is some(word) { found.push("{line.number} {word}") }
+  }
+
+  expect found == ["1 F#4", "1 G4", "4 C5", "4 D5\u{b}é", "4 E5"]
+  expect all.map(line => line.number) == [1, 2, 3, 4]
 }
