@@ -3,6 +3,7 @@
 // Their order matters, since it settles ties. It's the order in which they're first reached, going
 // through the states before, and through the strings for each.
 import hint
+import cpu/simd512
 import sorted/numbers
 import ./history { choice_count, leave_out }
 import ./machine { Machine, Mechanism, string_count }
@@ -72,6 +73,8 @@ const left_out_shift = stops_bits + silence_bits
 const bias = (1 << (silence_shift - 2)) + (1 << (left_out_shift - 2))
 const strayed = 2 * bias + (1 << (left_out_shift + left_out_bits - 2))
 
+type Cost = Int
+
 // A longer note could carry a field past its top bit in one step.
 const longest_note = 1 << (silence_bits - 2)
 
@@ -83,10 +86,10 @@ data Slot { number: u8, note: u32, clear_from: u32 }
 
 type Slots { in_use: List<Slot> = [], spare: List<u8>, sweep_at: Size = 32 }
 
+// A state's tag has its key in the low half, and its trail in the high half.
 pub type Frontier {
-  keys: List<u32>,
-  costs: List<Int>,
-  pub trails: List<u32>,
+  pub tags: List<u64>,
+  costs: List<Cost>,
   slots: [Slots; string_count],
   least: Int = bias,               // of the costs
   pub readonly left_out: Int = 0,  // by the cheapest state
@@ -95,7 +98,7 @@ pub type Frontier {
 // Has one state, in which no string is busy.
 pub fn Frontier.new() -> Frontier {
   slots = Slots { spare: List.filled_by(slot_count - 1, at => u8(slot_count - 1 - at)) }
-  Frontier { keys: [0], costs: [bias], trails: [0], slots: [slots, slots, slots, slots] }
+  Frontier { tags: [0], costs: [bias], slots: [slots, slots, slots, slots] }
 }
 
 // The position of the first of the cheapest states.
@@ -104,15 +107,15 @@ pub fn Frontier.cheapest(self) -> Size { @costs.find(@least) else panic("it's on
 // Whether the two have the same states in the same order, with costs that differ only by a
 // constant.
 pub fn Frontier.has_same_future(self, other: Frontier) -> Bool {
-  if @keys.size != other.keys.size { return false }
+  if @tags.size != other.tags.size { return false }
   for at, cost in @costs {
     if cost - @least != other.costs[at] - other.least { return false }
   }
 
   for s in 0..string_count {
     (mine, theirs) = (@slots[s].notes(), other.slots[s].notes())
-    for at, key in @keys {
-      if mine[slot_in(key, s)] != theirs[slot_in(other.keys[at], s)] { return false }
+    for at, tag in @tags {
+      if mine[slot_in(tag, s)] != theirs[slot_in(other.tags[at], s)] { return false }
     }
   }
 
@@ -125,30 +128,28 @@ fn Slots.notes(self) -> [u32?; slot_count] {
   notes
 }
 
-inline fn slot_in(key: u32, s: Size) -> u8 { u8((key >> (8 * s)) & 0xff) }
+inline fn slot_in(tag: u64, s: Size) -> u8 { u8((tag >> (8 * s)) & 0xff) }
 
-data Offer { key: u32, trail: u32, cost: Int }
+// What a note adds to a cost, or `blocked`.
+type Addition = Int where -1 <= it < 1 << 62
 
-const blocked = Int.min_value()
+const blocked = -1
 
 // What a note does to a state, for each string and each slot that's in use.
 type Effects {
-  added: [[Int; slot_count]; string_count] = [[0; slot_count]; string_count],  // or `blocked`
-  // its part of the next key
-  kept: [[u32; slot_count]; string_count] = [[0; slot_count]; string_count],
+  added: [[Addition; slot_count]; string_count] = [[0; slot_count]; string_count],
+  kept: [[u32; slot_count]; string_count] = [[0; slot_count]; string_count],  // of the key
   played: [u32; string_count] = [0; string_count],  // the note's own part of the next key
   is_able: [Bool; string_count] = [false; string_count],
-  left_out: Int = 0,  // the cost of that
+  left_out: Addition = 0,
 }
 
 // Room to work in, which only grows.
 pub type Scratch {
   effects: Effects = Effects {},
-  offers: List<Offer> = [],
   table: List<u32> = [],
-  keys: List<u32> = [],
-  costs: List<Int> = [],
-  trails: List<u32> = [],
+  tags: List<u64> = [],
+  costs: List<Cost> = [],
 }
 
 pub fn Scratch.new() -> Scratch { Scratch {} }
@@ -157,59 +158,51 @@ pub fn Scratch.new() -> Scratch { Scratch {} }
 // dropped for want of width, or none if the states no longer fit in their packed form.
 pub fn Frontier.advance(edit self, problem: Problem, index: Size, edit scratch: Scratch) -> Int? {
   if not @work_out_effects(problem, index, edit scratch.effects) { return none }
-  scratch.offers.grow_to(choice_count * @keys.size, Offer { key: 0, trail: 0, cost: 0 })
-  offer_count = make_offers(@keys, @costs, @trails, scratch.effects, edit scratch.offers)
-
-  table_size = 4 << offer_count.bit_width()
-  scratch.table.grow_to(table_size, 0)
-  scratch.keys.grow_to(offer_count, 0)
-  scratch.costs.grow_to(offer_count, 0)
-  scratch.trails.grow_to(offer_count + 1, 0)
-  count = keep_cheapest(
-    scratch.offers[..offer_count],
-    edit scratch.table[..table_size],
-    edit scratch.keys[..offer_count],
-    edit scratch.costs[..offer_count],
-    edit scratch.trails[..offer_count + 1],
+  room = choice_count * @tags.size
+  scratch.tags.grow_to(room, 0)
+  scratch.costs.grow_to(room, 0)
+  offer_count = make_offers(
+    @tags,
+    @costs,
+    @least,
+    scratch.effects,
+    edit scratch.tags[..room],
+    edit scratch.costs[..room],
   )
 
-  (least, most, all_bits) = extremes(scratch.costs[..count])
+  table_size = 4 * offer_count
+  scratch.table.grow_to(table_size, 0)
+  clear_table(edit scratch.table[..table_size])
+  count = keep_cheapest(
+    edit scratch.tags[..offer_count],
+    edit scratch.costs[..offer_count],
+    edit scratch.table[..table_size],
+  )
+  edit tags = scratch.tags[..count]
+  edit costs = scratch.costs[..count]
+
+  (least, most, all_bits) = extremes(costs)
   if all_bits & strayed != 0 { return none }
-  best = scratch.costs[..count].find(least) else panic("it's one of them")
-  hopeful =
-    @hopeful(problem, index, scratch.keys[best], least >> left_out_shift, most >> left_out_shift)
+  best = tags[costs.find(least) else panic("it's one of them")]
+  hopeful = @hopeful(problem, index, best, least >> left_out_shift, most >> left_out_shift)
   limit = (hopeful + 1) << left_out_shift
-  @keys.clear()
-  @costs.clear()
-  @trails.clear()
+  kept = if most < limit { count } else { keep_below(limit, edit tags, edit costs) }
+
   left_out_before = @left_out
   (@least, @left_out) = (least, @left_out + (least >> left_out_shift))
-  kept = if most < limit {
-    count
-  } else {
-    keep_below(
-      limit,
-      edit scratch.keys[..count],
-      edit scratch.costs[..count],
-      edit scratch.trails[1..count + 1],
-    )
-  }
-
+  @tags.clear()
+  @costs.clear()
   if kept <= problem.width {
-    @keys.extend(scratch.keys[..kept])
-    @costs.extend(scratch.costs[..kept])
-    @trails.extend(scratch.trails[1..kept + 1])
+    @tags.extend(tags[..kept])
+    @costs.extend(costs[..kept])
     return Int.max_value()
   }
 
-  order = in_order_of_cost(scratch.costs[..kept])
-  for at in order[..problem.width] {
-    @keys.push(scratch.keys[at])
-    @costs.push(scratch.costs[at])
-    @trails.push(scratch.trails[at + 1])
-  }
-
-  left_out_before + (scratch.costs[order[problem.width]] >> left_out_shift)
+  order = in_order_of_cost(costs[..kept])
+  @tags.grow_to(problem.width, 0)
+  @costs.grow_to(problem.width, 0)
+  for rank, at in order[..problem.width] { (@tags[rank], @costs[rank]) = (tags[at], costs[at]) }
+  left_out_before + (costs[order[problem.width]] >> left_out_shift)
 }
 
 // Also frees the slots of the notes that are now out of the way, and gives this note its own.
@@ -221,15 +214,14 @@ fn Frontier.work_out_effects(
 ) -> Bool {
   note = problem.notes[index]
   if note.end - note.start >= longest_note { return false }
-  rebase = bias - @least
-  effects.left_out = rebase + (1 << left_out_shift) + ((note.end - note.start) << silence_shift)
+  effects.left_out = (1 << left_out_shift) + ((note.end - note.start) << silence_shift)
   for s, string in problem.machine.strings {
     if @slots[s].in_use.size >= @slots[s].sweep_at { @sweep(s) }
     edit slots = @slots[s]
     clear_from = problem.clear_from[index][s]
     effects.is_able[s] = clear_from != unable
-    unhindered = rebase + note.to - string.open
-    effects.added[s][0] = unhindered
+    unhindered = note.to - string.open
+    effects.added[s][0] = if clear_from == unable { blocked } else { unhindered }
     var own: u8 = 0
     if clear_from > index + 1 { own = slots.spare.pop() else return false }
     effects.played[s] = u32(own) << (8 * s)
@@ -265,7 +257,7 @@ fn Frontier.work_out_effects(
 // Frees the slots that no state uses.
 fn Frontier.sweep(edit self, s: Size) {
   var is_used = [false; slot_count]
-  for key in @keys { is_used[slot_in(key, s)] = true }
+  for tag in @tags { is_used[slot_in(tag, s)] = true }
   edit slots = @slots[s]
   for slot in slots.in_use {
     if not is_used[slot.number] { slots.spare.push(slot.number) }
@@ -278,63 +270,64 @@ fn Frontier.sweep(edit self, s: Size) {
 // Lists what each state can become, and returns how many there are. Whether a string is blocked
 // can't be predicted, so every offer is written, and a blocked one is then written over.
 fn make_offers(
-  keys: [u32],
-  costs: [Int],
-  trails: [u32],
+  tags: [u64],
+  costs: [Cost],
+  least: Cost,
   effects: Effects,
-  edit offers: [Offer],
+  edit new_tags: [u64],
+  edit new_costs: [Cost],
 ) -> Size {
-  require costs.size == keys.size, trails.size == keys.size
+  require costs.size == tags.size,
+    new_tags.size == choice_count * tags.size,
+    new_costs.size == new_tags.size
 
   hint.no_inline()
   var count = 0
-  for at, key in keys {
-    var kept: u32 = 0
-    for s in 0..string_count { kept |= effects.kept[s][slot_in(key, s)] }
-    (cost, trail) = (costs[at], trails[at] * choice_count)
-    for s in 0..string_count {
-      if not effects.is_able[s] { continue }
-      added = effects.added[s][slot_in(key, s)]
-      offers[count] = Offer {
-        key: (kept & ~(u32(0xff) << (8 * s))) | effects.played[s],
-        trail: trail + u32(s),
-        cost: cost + added,
-      }
+  for at, tag in tags {
+    invariant 0 <= count <= choice_count * at
 
-      count += Int(added != blocked)
+    var key: u32 = 0
+    for s in 0..string_count { key |= effects.kept[s][slot_in(tag, s)] }
+    trail = u64(u32((tag >> 32) * choice_count)) << 32
+    cost = costs[at] - least + bias
+    for s in 0..string_count {
+      invariant 0 <= count <= choice_count * at + s
+
+      if not effects.is_able[s] { continue }
+      added = effects.added[s][slot_in(tag, s)]
+      new_tags[count] =
+        trail + (u64(s) << 32) + u64((key & ~(u32(0xff) << (8 * s))) | effects.played[s])
+      new_costs[count] = cost + added
+      count += 1 + (added >> 63)
     }
 
-    offers[count] = Offer { key: kept, trail: trail + leave_out, cost: cost + effects.left_out }
+    new_tags[count] = trail + (leave_out << 32) + u64(key)
+    new_costs[count] = cost + effects.left_out
     count += 1
   }
 
   count
 }
 
-// Keeps the first of the cheapest offers for each key, and returns the number of keys. Their trails
-// start at 1, since a loser's is written at 0 to save a branch.
-fn keep_cheapest(
-  offers: [Offer],
-  edit table: [u32],
-  edit keys: [u32],
-  edit costs: [Int],
-  edit trails: [u32],
-) -> Size {
-  require table.size > 0,
-    keys.size == offers.size,
-    costs.size == offers.size,
-    trails.size == offers.size + 1
+simd fn clear_table(edit table: [u32]) {
+  for edit entry in table { entry = u32.max_value() }
+}
+
+// Moves the first of the cheapest offers for each key to the front, and returns the number of keys.
+fn keep_cheapest(edit tags: [u64], edit costs: [Cost], edit table: [u32]) -> Size {
+  require table.size > 0, costs.size == tags.size
 
   hint.no_inline()
-  table.fill(u32.max_value())
-  costs.fill(Int.max_value())
   var count = 0
-  for offer in offers {
-    // The key is put at the end, where it's found if it's new.
-    keys[count] = offer.key
-    var bucket = Int((u64(offer.key *% 0x9e37_79b1) * u64(u32(table.size))) >> 32)
+  for offer in 0..tags.size {
+    invariant 0 <= count <= offer
+
+    // The offer is put after the others, where it's found if its key is new.
+    (tag, cost) = (tags[offer], costs[offer])
+    (tags[count], costs[count]) = (tag, cost)
+    var bucket = Int((u64(u32.wrap(tag) *% 0x9e37_79b1) * u64(u32(table.size))) >> 32)
     var at = min(Int(table[bucket]), count)
-    while keys[at] != offer.key {
+    while u32.wrap(tags[at]) != u32.wrap(tag) {
       hint.cold_path()
       bucket = if bucket == 0 { table.size - 1 } else { bucket - 1 }
       at = min(Int(table[bucket]), count)
@@ -342,8 +335,9 @@ fn keep_cheapest(
 
     table[bucket] = u32(at)
     count += Int(at == count)
-    trails[(at + 1) * Int(offer.cost < costs[at])] = offer.trail
-    costs[at] = min(costs[at], offer.cost)
+    (rival, rival_cost) = (tags[at], costs[at])
+    tags[at] = if cost < rival_cost { tag } else { rival }
+    costs[at] = min(rival_cost, cost)
   }
 
   count
@@ -351,6 +345,7 @@ fn keep_cheapest(
 
 // The least and the greatest, and every bit that's set in any.
 simd fn extremes(costs: [Int]) -> (Int, Int, Int) {
+  simd512.enable()
   var least = Int.max_value(), most = Int.min_value(), all_bits = 0
   for cost in costs {
     least = min(least, cost)
@@ -363,7 +358,7 @@ simd fn extremes(costs: [Int]) -> (Int, Int, Int) {
 
 // The cheapest state can follow any other state's future, by leaving out at most the notes that its
 // own last notes block. So a state that has left out more notes than this can never catch up.
-fn Frontier.hopeful(self, problem: Problem, index: Size, best: u32, fewest: Int, most: Int) -> Int {
+fn Frontier.hopeful(self, problem: Problem, index: Size, best: u64, fewest: Int, most: Int) -> Int {
   var last: [Slot?; string_count] = [none; string_count], clear_from = 0
   for s in 0..string_count {
     slot = @slots[s].in_use.first_where(each => each.number == slot_in(best, s)) else continue
@@ -388,13 +383,13 @@ fn Frontier.hopeful(self, problem: Problem, index: Size, best: u32, fewest: Int,
 }
 
 // Moves the states that cost less than `limit` to the front, and returns how many there are.
-fn keep_below(limit: Int, edit keys: [u32], edit costs: [Int], edit trails: [u32]) -> Size {
-  require keys.size == costs.size, trails.size == costs.size
+fn keep_below(limit: Int, edit tags: [u64], edit costs: [Cost]) -> Size {
+  require tags.size == costs.size
 
   var count = 0
   for at in 0..costs.size {
     cost = costs[at]
-    (keys[count], costs[count], trails[count]) = (keys[at], cost, trails[at])
+    (tags[count], costs[count]) = (tags[at], cost)
     count += Int(cost < limit)
   }
 
@@ -403,6 +398,8 @@ fn keep_below(limit: Int, edit keys: [u32], edit costs: [Int], edit trails: [u32
 
 // Returns the positions from the cheapest to the dearest, with ties in their own order.
 simd fn in_order_of_cost(costs: [Int]) -> List<Int> {
+  simd512.enable()
+
   // A cost and its position usually fit in one number, if the fields are only as wide as they need
   // be.
   var least_stops = Int.max_value()

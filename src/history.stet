@@ -20,31 +20,40 @@ pub type History {
   scale: Int = 1,
 }
 
-// Starts each state's trail at its own position.
-pub fn History.new(edit trails: [u32]) -> History {
-  for at, edit trail in trails { trail = u32(at) }
-  History { ancestors: trails.size }
+// Starts each state's trail, which is the high half of its tag, at its own position.
+fn restart(edit tags: [u64]) {
+  for at, edit tag in tags { tag = (tag & 0xffff_ffff) | (u64(u32(at)) << 32) }
+}
+
+pub fn History.new(edit tags: [u64]) -> History {
+  restart(edit tags)
+  History { ancestors: tags.size }
 }
 
 // Makes room in the trails for one more note's digit.
-pub fn History.make_room(edit self, edit trails: [u32]) {
-  if @ancestors * @scale * choice_count > u32.max_value() { @record(edit trails) }
+pub fn History.make_room(edit self, edit tags: [u64]) {
+  if @ancestors * @scale * choice_count > u32.max_value() { @record(edit tags) }
   @digits += 1
   @scale *= choice_count
 }
 
 const untidy_layers = 8
 
-fn History.record(edit self, edit trails: [u32]) {
-  @layers.push(Layer { trails: copy trails, digits: @digits, scale: u32(@scale) })
-  for at, edit trail in trails { trail = u32(at) }
-  (@ancestors, @digits, @scale) = (trails.size, 0, 1)
+fn History.record(edit self, edit tags: [u64]) {
+  @layers.push(Layer {
+    trails: tags.map(tag => u32(tag >> 32)),
+    digits: @digits,
+    scale: u32(@scale),
+  })
+
+  restart(edit tags)
+  (@ancestors, @digits, @scale) = (tags.size, 0, 1)
   if @layers.size >= @tidy_count + untidy_layers { @forget_dead_ends() }
 }
 
 // Records the last trails, after which a state is known by its position.
-pub fn History.finish(edit self, edit trails: [u32]) {
-  @record(edit trails)
+pub fn History.finish(edit self, edit tags: [u64]) {
+  @record(edit tags)
   @forget_dead_ends()
 }
 

@@ -58,6 +58,7 @@ pub fn Mechanism.spin_time(self, from: u16, to: u16) -> Int {
   claim (result - 1) * @wheel_acceleration < (Int(to) - from).abs() * 1_000_000
   claim (Int(to) - from).abs() * 1_000_000 <= result * @wheel_acceleration
 
+  if from == to { return 0 }
   ((Int(to) - from).abs() * 1_000_000).ceil_div(@wheel_acceleration)
 }
 

@@ -82,14 +82,14 @@ data Leg {
 }
 
 fn search_leg(problem: Problem, take start: Frontier, first: Size, end: Size) -> Leg? {
-  var frontier = copy start, history = History.new(edit frontier.trails), scratch = Scratch.new()
+  var frontier = copy start, history = History.new(edit frontier.tags), scratch = Scratch.new()
   var least_dropped = Int.max_value()
   for index in first..end {
-    history.make_room(edit frontier.trails)
+    history.make_room(edit frontier.tags)
     least_dropped = min(least_dropped, try frontier.advance(problem, index, edit scratch))
   }
 
-  history.finish(edit frontier.trails)
+  history.finish(edit frontier.tags)
   Leg {
     start,
     end: frontier,

@@ -52,7 +52,7 @@ pub type Inability = out_of_range | too_loud | slide_too_long
 pub fn inability(string: Mechanism, note: Note) -> Inability? {
   if not (string.reaches(note.from) and string.reaches(note.to)) { return :out_of_range }
   if note.loudness.rim_speed > string.wheel_speed { return :too_loud }
-  if slide_time(string, note) > slide_allowance(note) { return :slide_too_long }
+  if note.is_slide() and slide_time(string, note) > slide_allowance(note) { return :slide_too_long }
   none
 }
 
