@@ -2,7 +2,7 @@
 //
 // The markup is plain text, which is much quicker. Nothing in it needs escaping, since it has only
 // numbers and the names of notes.
-import cores
+import parallel
 import ./machine { string_count }
 import ./pitch
 import ./plan { Plan }
@@ -46,36 +46,20 @@ fn Row.end(self) -> Int { @start + row_time }
 
 fn Row.clip(self, time: Int) -> Int { time.clamp(@start, @end()) }
 
-// A core draws this many rows at a time.
-const page_rows = 8
+// A core draws a page of this many rows at a time, and this many are kept before they're passed on.
+const page_rows = 4
+const pages_at_once = 16
 
-// Passes on the file a few rows at a time.
+// Passes on the file a page at a time.
 pub fn write<E>(made: Plan, end: Micros, add: fn([u8]) fails E) {
   chart = Chart.new(made, end)
   add(chart.opening())
-  for cursor in chart.pages() { add(chart.page(cursor)) }
-  add(closing)
-}
+  starts = chart.pages()
+  for batch in starts.chunks(pages_at_once) {
+    for page in parallel.map(batch, start => chart.page(start)) { add(page) }
+  }
 
-// The same, for an `add` that may be called on any core, while the others carry on.
-pub fn write_into<S: Owned, E: Copy>(
-  made: Plan,
-  end: Micros,
-  take sink: S,
-  add: concurrent fn(edit S, [u8]) fails E,
-) -> S {
-  chart = Chart.new(made, end)
-  add(edit sink, chart.opening())
-  var written = cores.fold(
-    chart.pages(),
-    :in_order,
-    sink,
-    cursor => chart.page(cursor),
-    (edit so_far, take page) => add(edit so_far, page),
-  )
-
-  add(edit written, closing)
-  written
+  add("</svg>\n")
 }
 
 type Chart { made: read Plan, row_count: Int, reach: Int }
@@ -149,8 +133,6 @@ fn furthest_place(made: Plan) -> Int {
 
   furthest.round_up(10_000)
 }
-
-const closing = "</svg>\n"
 
 fn Chart.opening(self) -> Text {
   height = legend_height + @row_count * row_height

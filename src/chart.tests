@@ -75,7 +75,6 @@ test "the chart is the plain version's, in every byte" (seed: u32) {
   var expected = List<u8>()
   plain_chart.write(made, tune.end, piece => expected.extend(piece))
   expect svg_of(made, tune.end).bytes == expected
-  expect write_into(made, tune.end, List<u8>(), (edit all, piece) => all.extend(piece)) == expected
 }
 
 test "a height is rounded as floats round it, however far down the page" {

@@ -49,51 +49,36 @@ fn refuse_overwriting(output: cli.File, other: cli.File) {
 fn write_audio(file: cli.File, made: Plan, end: Micros) {
   count = wav.SampleCount.of(sound.sample_count(made, end))
     else fail Failure.bad_input("the tune is too long for a WAV file, which holds about 12 hours")
-  save(
-    file,
-    (edit out) => {
-      out.add(wav.header(count))
-      out = sound.render_into(made, count, out.take(), (edit writer, bytes) => writer.add(bytes))
-    },
-    add => {
-      add(wav.header(count))
-      sound.render(made, count, add)
-    },
-  )
+  if save_audio(file, made, count) { return }
+  io.save_or_print(file.path(), add => {
+    add(wav.header(count))
+    sound.render_in_turns(made, count, add)
+  }) catch e {
+    fail Failure.write_failed("{e.unquoted()}")
+  }
 }
 
-// A plain file gets a Writer, which any core can add to. Anything else, such as a pipe, is written
-// from this core, and so is a file that stands for a stream, which a Writer refuses before it
-// begins.
-fn save(
-  file: cli.File,
-  write_from_cores: fn(edit file_changes.Writer) fails io.Error,
-  write: fn(fn([u8]) fails io.Error) fails io.Error,
-) {
+// A plain file can be written while the cores make more sound. Returns false for anything else,
+// such as a pipe, or a file that stands for a stream, which a Writer refuses before it begins.
+fn save_audio(file: cli.File, made: Plan, count: wav.SampleCount) -> Bool {
+  kind = (io.stat(file.path()) catch _ { return false })?.kind else :file
+  if kind is not :file { return false }
   var has_begun = false
-  {
-    if (io.stat(file.path())?.kind else :file) is :file {
-      file_changes.save_by_writer(file.path(), (edit out) => {
-        has_begun = true
-        write_from_cores(edit out)
-      })
-    }
-  } catch e {
+  file_changes.save_by_writer(file.path(), (edit out) => {
+    has_begun = true
+    out.add(wav.header(count))
+    sound.render(made, count, bytes => out.add(bytes))
+  }) catch e {
     if has_begun { fail Failure.write_failed("{e.unquoted()}") }
   }
 
-  if has_begun { return }
-  io.save_or_print(file.path(), write) catch e { fail Failure.write_failed("{e.unquoted()}") }
+  has_begun
 }
 
 fn write_chart(file: cli.File, made: Plan, end: Micros) {
-  save(
-    file,
-    (edit out) => {
-      out = chart.write_into(made, end, out.take(), (edit writer, bytes) => writer.add(bytes))
-    },
-    add => chart.write(made, end, add),
-  )
+  io.save_or_print(file.path(), add => chart.write(made, end, add)) catch e {
+    fail Failure.write_failed("{e.unquoted()}")
+  }
 }
 
 // Returns whether the tune is played as written.

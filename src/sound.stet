@@ -20,31 +20,56 @@ pub fn sample_count(made: Plan, end: Micros) -> Int {
 }
 
 // In blocks. The body takes a piece at a time, and a core takes a chunk.
-pub data Sizes { piece: Int = 8448, chunk: Int = 4 * 8448 } where 0 < piece <= chunk
+pub data Sizes { piece: Int = 8448, chunk: Int = 3 * 8448 } where 0 < piece <= chunk
+
+// These keep the cores busy while a slow chunk, or `emit`, holds things up.
+const spare_chunks = 4
 
 // Passes on `count` samples, which has to be a whole number of blocks, as 16-bit numbers with the
-// low byte first. `add` is called in order, but on any core, while the others carry on.
-pub fn render_into<S: Owned, E: Copy>(
+// low byte first. The other cores carry on while `emit` runs.
+//
+// `cores.fold` could do this too, but the runtime then doesn't send a file to the disk as it's
+// written, and the final sync takes a quarter as long as the sound.
+pub fn render<E>(
   made: Plan,
   count: Int,
-  take sink: S,
-  add: concurrent fn(edit S, [u8]) fails E,
+  emit: nonblocking fn([u8]) fails E,
   sizes: Sizes = Sizes {},
-) -> S {
+) {
   performance = Performance.new(made, count, sizes)
-  (finished, _) = cores.fold(
-    performance.chunk_starts(),
-    :in_order,
-    (sink, performance.opening()),
-    first => performance.draft(first),
-    (edit so_far, take draft) => add(edit so_far.0, performance.finish(draft, edit so_far.1)),
+  starts = performance.chunk_starts()
+  var no_slots = List<List<Draft>>()
+  _ = parallel.run_ahead(
+    next: (number, _) => starts.get(number),
+    planner: (),
+    plan: (_, first) => ((), [Drafting { performance, first }]),
+    edit no_slots,
+    parallel.Limits { items: cores.count() + spare_chunks },
+    total: performance.opening(),
+    add: (take state, take draft) => {
+      emit(performance.finish(draft, edit state))
+      state
+    },
   )
-
-  finished
 }
 
-// The same, for an `emit` that has to stay on this core. The others wait while it runs.
-pub fn render<E>(made: Plan, count: Int, emit: fn([u8]) fails E, sizes: Sizes = Sizes {}) {
+data Drafting { performance: read Performance, first: Int }
+
+Drafting is parallel.Step {
+  Value = Draft
+  Work = ()
+
+  fn reads(self, _stage: Size, _slot: Size, _earlier: [Draft?]) -> Size? { none }
+
+  fn run(take self, _stage: Size, take _work: ()?, take _inputs: List<Draft?>) -> (Draft, ()?) {
+    (@performance.draft(@first), none)
+  }
+
+  fn writes(self, _slot: Size) -> Bool { false }
+}
+
+// The same as `render`, for an `emit` that may wait, as on a pipe. The other cores wait with it.
+pub fn render_in_turns<E>(made: Plan, count: Int, emit: fn([u8]) fails E, sizes: Sizes = Sizes {}) {
   performance = Performance.new(made, count, sizes)
   starts = performance.chunk_starts()
   var state = performance.opening()

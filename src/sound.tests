@@ -148,7 +148,7 @@ test "chunks of any size join up, whether their guesses are right or wrong" (see
   expect listen_to(made, ms(1500), sizes) == listen_plainly(made, ms(1500))
 }
 
-test "the guesses in an ordinary tune are right, and the cores' sound is added in order" {
+test "the guesses in an ordinary tune are right, and a pipe gets the same sound" {
   tune = score.parse("r/16 " + "A5 E6 C6 F6 B5 G6 ".repeat(6))
   made = plan.make(samples.standard(), tune.notes, 100)
   sizes = Sizes { piece: 700, chunk: 2100 }
@@ -156,8 +156,8 @@ test "the guesses in an ordinary tune are right, and the cores' sound is added i
   drafts = performance.chunk_starts().map(first => performance.draft(first))
   for at in 1..drafts.size { expect drafts[at - 1].states.last() == drafts[at].states[0] }
 
-  found = render_into(made, ms(4200), List<u8>(), (edit all, bytes) => all.extend(bytes), sizes)
-  var expected = List<u8>()
+  var found = List<u8>(), expected = List<u8>()
+  render_in_turns(made, ms(4200), bytes => found.extend(bytes), sizes)
   for sample in listen_plainly(made, ms(4200)) { expected.put_le16(u16.wrap(sample)) }
   expect found == expected
 }
