@@ -222,36 +222,87 @@ pub simd fn Waveguide.glide(edit self, periods: [Period], contact: Contact, edit
       contact,
       passes_for(min(first, last)),
       edit out.chunk(block, block_rows),
-      (buffer, head, row) => {
-        delays = delays_in_row(first, change, row)
-        var waves: [FingerWave; row_steps] = [0; row_steps]
-        for k in 0..row_steps {
-          delay = finger_share(delays[k])
-          at = Int((i32(head) + i32(k) - (delay >> 16) - 1) & (finger_steps - 1))
-          waves[k] = between_finger_waves(buffer[at + 1], buffer[at], delay)
-        }
-
-        waves
-      },
-      (buffer, head, row) => {
-        delays = delays_in_row(first, change, row)
-        var waves: [BridgeWave; row_steps] = [0; row_steps]
-        for k in 0..row_steps {
-          delay = bridge_share(delays[k])
-          at = Int((i32(head) + i32(k) - (delay >> 16) - 1) & (bridge_steps - 1))
-          waves[k] = between_bridge_waves(buffer[at + 1], buffer[at], delay)
-        }
-
-        waves
-      },
+      (buffer, head, row) => read_gliding_finger_side(
+        buffer,
+        head,
+        first + i32(row * row_steps) * change,
+        change,
+      ),
+      (buffer, head, row) => read_gliding_bridge_side(
+        buffer,
+        head,
+        first + i32(row * row_steps) * change,
+        change,
+      ),
     )
   }
 }
 
-inline fn delays_in_row(first: Delay, change: i32, row: Size) -> [Delay; row_steps] {
-  start: Delay = first + i32(row * row_steps) * change
+// `first` is the whole string's delay at the row's first step, and each step adds `change`. The
+// waves are usually side by side, and are only gathered where the delay passes a whole step.
+inline fn read_gliding_finger_side(
+  buffer: FingerBuffer,
+  head: Head,
+  first: Delay,
+  change: i32,
+) -> [FingerWave; row_steps] {
+  var delays = delays_in_row(first, change)
+  for k in 0..row_steps { delays[k] = finger_share(delays[k]) }
+  var newer: [FingerWave; row_steps] = [0; row_steps], older = copy newer, waves = copy newer
+  steps = finger_share(first) >> 16
+  var is_uneven = false
+  for k in 0..row_steps { is_uneven |= delays[k] >> 16 != steps }
+  if is_uneven {
+    for k in 0..row_steps {
+      at = Int((i32(head) + i32(k) - (delays[k] >> 16) - 1) & (finger_steps - 1))
+      (newer[k], older[k]) = (buffer[at + 1], buffer[at])
+    }
+  } else {
+    at = (head - Int(steps) - 1) & (finger_steps - 1)
+    for k in 0..row_steps { newer[k] = buffer[at + k + 1] }
+    for k in 0..row_steps { older[k] = buffer[at + k] }
+  }
+
+  for k in 0..row_steps {
+    waves[k] = between_finger_waves(newer[k], older[k], delays[k])
+  }
+
+  waves
+}
+
+inline fn read_gliding_bridge_side(
+  buffer: BridgeBuffer,
+  head: Head,
+  first: Delay,
+  change: i32,
+) -> [BridgeWave; row_steps] {
+  var delays = delays_in_row(first, change)
+  for k in 0..row_steps { delays[k] = bridge_share(delays[k]) }
+  var newer: [BridgeWave; row_steps] = [0; row_steps], older = copy newer, waves = copy newer
+  steps = bridge_share(first) >> 16
+  var is_uneven = false
+  for k in 0..row_steps { is_uneven |= delays[k] >> 16 != steps }
+  if is_uneven {
+    for k in 0..row_steps {
+      at = Int((i32(head) + i32(k) - (delays[k] >> 16) - 1) & (bridge_steps - 1))
+      (newer[k], older[k]) = (buffer[at + 1], buffer[at])
+    }
+  } else {
+    at = (head - Int(steps) - 1) & (bridge_steps - 1)
+    for k in 0..row_steps { newer[k] = buffer[at + k + 1] }
+    for k in 0..row_steps { older[k] = buffer[at + k] }
+  }
+
+  for k in 0..row_steps {
+    waves[k] = between_bridge_waves(newer[k], older[k], delays[k])
+  }
+
+  waves
+}
+
+inline fn delays_in_row(first: Delay, change: i32) -> [Delay; row_steps] {
   var delays: [Delay; row_steps] = [0; row_steps]
-  for k in 0..row_steps { delays[k] = start + i32(k) * change }
+  for k in 0..row_steps { delays[k] = first + i32(k) * change }
   delays
 }
 
@@ -303,14 +354,7 @@ inline fn Waveguide.run_rows(
       arrived = read_bridge(@to_bridge, head, row)
       smoothed = smooth(before, arrived)
       var at_bridge: [Reflection; row_steps] = [0; row_steps]
-      for k in 0..row_steps {
-        at_bridge[k] = if is_damped {
-          smoothed[k] >> 3
-        } else {
-          ((smoothed[k] << 4) - smoothed[k]) >> 6
-        }
-      }
-
+      for k in 0..row_steps { at_bridge[k] = reflected(smoothed[k], is_damped) }
       var pushes: [Push; row_steps] = [0; row_steps]
       if bow is some(wheel) { pushes = wheel.pushes(at_finger, at_bridge) }
       var to_finger: [FingerWave; row_steps] = [0; row_steps]
@@ -391,6 +435,12 @@ inline fn read_recent(
   for k in 0..row_steps { older[k] = both[Int(places[k])] }
   for k in 0..row_steps { waves[k] = between_bridge_waves(newer[k], older[k], delay) }
   waves
+}
+
+// The bridge reflects 15 sixteenths of a wave, or 8 under the felt. Smoothing has multiplied it
+// by 4.
+inline fn reflected(smoothed: Smoothed, is_damped: Bool) -> Reflection {
+  if is_damped { smoothed >> 3 } else { ((smoothed << 4) - smoothed) >> 6 }
 }
 
 // The top half of a product, which vectors are quick at.

@@ -125,7 +125,7 @@ test "rows give the same samples as a step at a time" (seed: u32) {
     // Most changes of method are at short periods.
     periods = [0, 1].map(_ => (16 << 16) + rng.below(samples.pick(edit rng, [30, 200, 2032]) << 16))
     count = 1 + rng.below(20)
-    change = samples.pick(edit rng, [0, periods[1] - periods[0]]) / count
+    change = (periods[1] - periods[0]) / count * samples.pick(edit rng, [0, 1, 300]) / 300
     for block in 0..count {
       (first, last) = (periods[0] + block * change, periods[0] + (block + 1) * change)
       var expected = [0; block_size]
