@@ -2,7 +2,6 @@
 //
 // Their order matters, since it settles ties. It's the order in which they're first reached, going
 // through the states before, and through the strings for each.
-import hint
 import cpu/simd512
 import sorted/numbers
 import ./history { choice_count, leave_out }
@@ -64,6 +63,8 @@ fn first_clear_note(string: Mechanism, longest: Int, notes: [Note], index: Size)
 // A cost has three fields, in order of importance: the notes left out, the microseconds of written
 // notes that aren't sounded, and the semitones above the open strings. Each is counted from the
 // cheapest state's, plus a bias. Its top bit is clear, unless it has strayed too far.
+type Cost = Int
+
 const stops_bits = 13
 const silence_bits = 34
 const left_out_bits = 16
@@ -72,8 +73,6 @@ const left_out_shift = stops_bits + silence_bits
 
 const bias = (1 << (silence_shift - 2)) + (1 << (left_out_shift - 2))
 const strayed = 2 * bias + (1 << (left_out_shift + left_out_bits - 2))
-
-type Cost = Int
 
 // A longer note could carry a field past its top bit in one step.
 const longest_note = 1 << (silence_bits - 2)
@@ -155,7 +154,8 @@ pub type Scratch {
 pub fn Scratch.new() -> Scratch { Scratch {} }
 
 // Moves on past the note at `index`. Returns the fewest notes left out by any state that was
-// dropped for want of width, or none if the states no longer fit in their packed form.
+// dropped for want of width, which is the largest Int if none was. Returns none if the states no
+// longer fit in their packed form.
 pub fn Frontier.advance(edit self, problem: Problem, index: Size, edit scratch: Scratch) -> Int? {
   if not @work_out_effects(problem, index, edit scratch.effects) { return none }
   room = choice_count * @tags.size
@@ -281,7 +281,6 @@ fn make_offers(
     new_tags.size == choice_count * tags.size,
     new_costs.size == new_tags.size
 
-  hint.no_inline()
   var count = 0
   for at, tag in tags {
     invariant 0 <= count <= choice_count * at
@@ -317,7 +316,6 @@ simd fn clear_table(edit table: [u32]) {
 fn keep_cheapest(edit tags: [u64], edit costs: [Cost], edit table: [u32]) -> Size {
   require table.size > 0, costs.size == tags.size
 
-  hint.no_inline()
   var count = 0
   for offer in 0..tags.size {
     invariant 0 <= count <= offer
@@ -328,7 +326,6 @@ fn keep_cheapest(edit tags: [u64], edit costs: [Cost], edit table: [u32]) -> Siz
     var bucket = Int((u64(u32.wrap(tag) *% 0x9e37_79b1) * u64(u32(table.size))) >> 32)
     var at = min(Int(table[bucket]), count)
     while u32.wrap(tags[at]) != u32.wrap(tag) {
-      hint.cold_path()
       bucket = if bucket == 0 { table.size - 1 } else { bucket - 1 }
       at = min(Int(table[bucket]), count)
     }

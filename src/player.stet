@@ -2,7 +2,7 @@
 import ./recordings { Recordings, mark_blocks }
 import ./track { Stroke, Track }
 import ./waveguide {
-  Contact, Period, Row, Waveguide, Waves, block_at, block_rows, block_size, block_time,
+  Contact, Motion, Period, Row, Waveguide, Waves, block_at, block_rows, block_size, block_time,
   resting_motion, row_samples,
 }
 
@@ -50,6 +50,10 @@ const silencing_periods = 24
 // A trace of the note before is often left, so a guess goes back over more than one silence.
 const lead_in_periods = 36
 
+// What's played on the way to a guess is thrown away, this much at a time.
+const unheard_blocks = 64
+const unheard_rows = unheard_blocks * block_rows
+
 // Returns a player that has very likely got to the block `now` as if it had played from the start.
 // It begins a few notes earlier, but with no more than `most_blocks` to play.
 pub fn Player.guess(part: Part, now: Int, most_blocks: Int) -> Player {
@@ -66,14 +70,14 @@ pub fn Player.guess(part: Part, now: Int, most_blocks: Int) -> Player {
 
   guide = if first == 0 { Waveguide.new() } else { Waveguide.at_rest() }
   var player = Player { guide }
-  var unheard: [Row; 64 * block_rows] = [[0; row_samples]; 64 * block_rows]
+  var unheard: [Row; unheard_rows] = [[0; row_samples]; unheard_rows]
   for at in first..played.size() {
-    // A first stroke's approach leaves the string as it is, and so does one that's at rest.
+    // The first stroke's approach is skipped, since damping leaves a string at rest as it is.
     from = if at == first { played.note(at).start } else { played.prepares(at) }
     if from > now * block_time { break }
     end = part.sounds_until(at, now)
-    for block in block_at(from)..end by 64 {
-      player.play(part, block, edit unheard[..min(end - block, 64) * block_rows])
+    for block in block_at(from)..end by unheard_blocks {
+      player.play(part, block, edit unheard[..min(end - block, unheard_blocks) * block_rows])
     }
   }
 
@@ -123,12 +127,9 @@ fn Player.play_stretch(edit self, part: Part, now: Int, edit out: [Row]) -> Int 
   var end = min(now + out.size / block_rows, @changes_at)
 
   // A string that hasn't been bowed yet, or has died away, costs nothing.
-  if @stroke is none or time >= (@stroke?.lifts else 0) + part.ring_time {
-    out[..(end - now) * block_rows].fill([0; row_samples])
-    return end - now
-  }
+  stroke = @stroke else return fill(0, end - now, edit out)
+  if time >= stroke.lifts + part.ring_time { return fill(0, end - now, edit out) }
 
-  stroke = @stroke else panic("it has one")
   (contact, until) = if time < stroke.note.start {
     (Contact.damped, stroke.note.start)
   } else if time < stroke.lifts {
@@ -139,8 +140,7 @@ fn Player.play_stretch(edit self, part: Part, now: Int, edit out: [Row]) -> Int 
 
   end = min(end, block_at(until))
   if contact is :damped and @guide.has(part.at_rest) {
-    out[..(end - now) * block_rows].fill([resting_motion; row_samples])
-    return end - now
+    return fill(resting_motion, end - now, edit out)
   }
 
   arrives = if stroke.note.is_slide() { stroke.slide.ends } else { stroke.approach.ends }
@@ -159,29 +159,31 @@ fn Player.play_stretch(edit self, part: Part, now: Int, edit out: [Row]) -> Int 
     (recording, last_mark) = part.recordings.for_stroke(stroke)
     began = block_at(stroke.note.start)
     mark = (now - began) / mark_blocks
-    is_at_mark = now == began + mark * mark_blocks
     if now >= @replays_until and mark < last_mark {
-      if is_at_mark and @guide.has(recording.marks[mark]) {
+      if now == began + mark * mark_blocks and @guide.has(recording.marks[mark]) {
         @guide.restore(recording.marks[last_mark])
         @replays_until = began + last_mark * mark_blocks
       } else {
+        // It may have fallen in with the recording by the next mark.
         end = min(end, began + (mark + 1) * mark_blocks)
       }
     }
 
     if now < @replays_until {
-      end = min(end, @replays_until)
-      out[..(end - now) * block_rows].copy_from(
-        recording.motion[(now - began) * block_rows..(end - began) * block_rows]
-      )
-      return end - now
+      count = min(end, @replays_until) - now
+      recorded = recording.motion[(now - began) * block_rows..]
+      out[..count * block_rows].copy_from(recorded[..count * block_rows])
+      return count
     }
   }
 
-  @guide.hold(
-    waveguide.period_of(string, stroke.slide.to),
-    contact,
-    edit out[..(end - now) * block_rows],
-  )
+  period = waveguide.period_of(string, stroke.slide.to)
+  @guide.hold(period, contact, edit out[..(end - now) * block_rows])
   end - now
+}
+
+// Returns the number of blocks.
+fn fill(motion: Motion, blocks: Int, edit out: [Row]) -> Int {
+  out[..blocks * block_rows].fill([motion; row_samples])
+  blocks
 }

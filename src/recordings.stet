@@ -82,17 +82,13 @@ fn Recordings.number_of(self, stroke: Stroke) -> Int {
 }
 
 fn Recordings.last_mark(self, stroke: Stroke) -> Int {
-  ((block_at(stroke.lifts) - block_at(stroke.note.start) - @margin) / mark_blocks).clamp(
-    0,
-    most_marks,
-  )
+  usable = block_at(stroke.lifts) - block_at(stroke.note.start) - @margin
+  (usable / mark_blocks).clamp(0, most_marks)
 }
 
 // Returns a stroke's recording, and the last of its marks that the stroke may use.
 pub fn Recordings.for_stroke(self, stroke: Stroke) -> (read Recording, Int) {
   recording = @all[@number_of(stroke)]
-  (
-    recording,
-    if stroke.note.is_slide() { 0 } else { min(@last_mark(stroke), recording.marks.size - 1) },
-  )
+  if stroke.note.is_slide() { return (recording, 0) }
+  (recording, min(@last_mark(stroke), recording.marks.size - 1))
 }

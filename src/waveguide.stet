@@ -218,22 +218,17 @@ pub simd fn Waveguide.glide(edit self, periods: [Period], contact: Contact, edit
   for block in 0..periods.size - 1 {
     (first, last) = (delay_of(periods[block]), delay_of(periods[block + 1]))
     change = (last - first) / (2 * block_size)
+    starts: [Delay; block_rows] = [
+      first,
+      first + row_steps * change,
+      first + 2 * row_steps * change,
+    ]
     @run(
       contact,
       passes_for(min(first, last)),
       edit out.chunk(block, block_rows),
-      (buffer, head, row) => read_gliding_finger_side(
-        buffer,
-        head,
-        first + i32(row * row_steps) * change,
-        change,
-      ),
-      (buffer, head, row) => read_gliding_bridge_side(
-        buffer,
-        head,
-        first + i32(row * row_steps) * change,
-        change,
-      ),
+      (buffer, head, row) => read_gliding_finger_side(buffer, head, starts[row], change),
+      (buffer, head, row) => read_gliding_bridge_side(buffer, head, starts[row], change),
     )
   }
 }
@@ -320,6 +315,8 @@ inline fn passes_for(delay: Delay) -> Int {
 type FingerBuffer = [FingerWave; finger_steps + row_steps]
 type BridgeBuffer = [BridgeWave; bridge_steps + row_steps]
 
+// The two functions return the waves that come back to the bow during a row, which they're given
+// the number of. Each contact gets a loop of its own.
 inline fn Waveguide.run(
   edit self,
   contact: Contact,
