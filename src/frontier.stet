@@ -283,6 +283,7 @@ fn make_offers(
 
   var count = 0
   for at, tag in tags {
+    // These say why the offers fit, so that their stores need no guards.
     invariant 0 <= count <= choice_count * at
 
     var key: u32 = 0
@@ -318,6 +319,7 @@ fn keep_cheapest(edit tags: [u64], edit costs: [Cost], edit table: [u32]) -> Siz
 
   var count = 0
   for offer in 0..tags.size {
+    // So a state is never written over an offer that hasn't been read.
     invariant 0 <= count <= offer
 
     // The offer is put after the others, where it's found if its key is new.

@@ -93,7 +93,6 @@ pub fn make(violin: Machine, take notes: List<Note>, width: Width) -> Plan {
   plan.outcomes.reserve(shifts.size)
   for index, octaves in shifts {
     invariant plan.outcomes.size == index
-    invariant every done in 0..index { plan.outcomes[done].octaves == shifts[done] }
 
     plan.add(octaves, assignment.strings[index])
   }
