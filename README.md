@@ -65,8 +65,25 @@ machine, there may be more part-made plans than `--width` (2,000) allows. The re
 the search was narrowed, and calls the tune "Undecided" if a way to play it may have been missed.
 
 The planned movements drive four integer waveguides at 96 kHz (src/waveguide.stet), which are mixed
-to 48 kHz, 16-bit mono. On one core, an hour of all four strings takes about 9 seconds, and planning
-100,000 notes takes from 0.1 to a few seconds.
+to 48 kHz, 16-bit mono.
+
+## Speed
+These are for the hour of duets in test/concert.py, which has about 30,000 notes, on four cores with
+AVX-512. On one core the first takes about 1.9 s.
+
+| Run | Time | Memory |
+|-|-|-|
+| the standard violin, with audio and chart | 0.5 s | 51 MB |
+| `finger 300`, the report alone | 0.03 s | 10 MB |
+| `finger 100`, the report alone | 0.15 s | 14 MB |
+
+The search and the sound both go in order, but both soon forget their past. So each core starts its
+own part of the tune a little early, and a part is done again if it didn't begin just as the last
+one ended. The output is the same on any number of cores, and `STET_CORES` limits how many are used.
+A tune that never forgets, such as one long note, gains little from them.
+
+About half of the audio's memory holds the sound of the high notes that come often
+(src/recordings.stet), which saves about a seventh of its time.
 
 ## What's proved
 For every plan, whatever the machine and the score:
@@ -84,6 +101,8 @@ the program stops if it can't be played. It's also proved that the waveguides ne
 ## What's only tested
 - That the search finds the best plan, and so never calls a playable tune unplayable. It's compared
   with trying every assignment, on short random tunes.
+- That the quick search, sound and chart give exactly what plain versions do (src/plain_*). They're
+  compared on random machines and tunes, and by digests of the hour of duets.
 - Reading the two files, the finger's place for each pitch, printing the report, and the chart.
 - The sound: each pitch is within 3 cents, the tone matches a plain version in floats, four strings
   at `ff` don't clip, and it's made faster than it plays.
