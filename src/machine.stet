@@ -39,10 +39,45 @@ const stopped_shares: List<u32> = List.filled_by(highest_pitch - lowest_pitch + 
 
 pub fn Mechanism.reaches(self, wanted: Int) -> Bool { @open <= wanted <= @highest }
 
+// Equal temperament: the billionths of a string that are left to sound at each semitone of an
+// octave, rounded down. Only claims use these, to judge `stopped_shares`.
+const tempered = [
+  1_000_000_000, 943_874_312, 890_898_718, 840_896_415, 793_700_525, 749_153_538, 707_106_781,
+  667_419_927, 629_960_524, 594_603_557, 561_231_024, 529_731_547,
+]
+
+pub proof fn twelve_semitones_halve_a_string(semitones: Int) {
+  require 0 <= semitones < 12
+
+  claim tempered[semitones].power(12) << semitones <= 1_000_000_000.power(12)
+  claim (tempered[semitones] + 1).power(12) << semitones > 1_000_000_000.power(12)
+}
+
+// The micrometers of a string that sound a pitch, in billionths.
+pub spec fn sounding_length(string: Mechanism, wanted: Int) -> Int {
+  semitones = wanted - string.open
+  string.length * 1000 * tempered[semitones % 12] / (1 << (semitones / 12))
+}
+
 pub fn Mechanism.place_of(self, wanted: Pitch) -> Place {
   require @reaches(wanted)
 
+  // It's within 1.01 micrometers of the true place, and is the nut only for the open string.
+  claim ((@length * 1000 - result) * 1_000_000_000 - sounding_length(self, wanted)).abs()
+      <= 1_010_000_000 by {
+    cases wanted - @open
+  }
+
+  claim (result == 0) == (wanted == @open)
+  claim result < @length * 1000
+
   (@length * 1000 * Int(stopped_shares[wanted - @open])) >> 32
+}
+
+pub proof fn a_higher_pitch_is_further_along(string: Mechanism, low: Pitch, high: Pitch) {
+  require string.open <= low < high <= string.highest
+
+  claim string.place_of(low) < string.place_of(high)
 }
 
 // Returns microseconds.

@@ -43,6 +43,16 @@ test "every pitch soon settles into a sawtooth that's in tune" {
   }
 }
 
+test "so it is on the shortest strings, where a micrometer is up to two cents" {
+  string = Mechanism { ..widest_string(), length: each(50..70) }
+  for pitch in highest_pitch - 12..=highest_pitch {
+    var guide = Waveguide.new()
+    period = period_of(string, string.place_of(pitch))
+    heard = guide.listen(period, :bowed(320), periods(50, pitch))
+    expect cents_off(heard, periods(30, pitch), pitch) < 3.0
+  }
+}
+
 test "a string rings on when it's free, and not when it's damped" {
   var guide = Waveguide.new()
   period = period_of(widest_string(), widest_string().place_of(69))
