@@ -43,7 +43,10 @@ pub type Plan {
     }
   }
 
+// The note as the score has it.
 pub fn Plan.written(self, index: Size) -> Note {
+  claim is_moved(@moved[index], result, @outcomes[index].octaves)
+
   moved_by(@moved[index], -@outcomes[index].octaves)
 }
 
@@ -58,10 +61,21 @@ spec fn is_moved(note: Note, written: Note, octaves: Int) -> Bool {
     and note.line == written.line
 }
 
-spec fn is_moved_only_if_needed(violin: Machine, written: Note, octaves: Int) -> Bool {
-  low = min(written.from, written.to)
-  high = max(written.from, written.to)
-  octaves == 0 or every string in violin.strings { low < string.open or high > string.highest }
+// Whether one string has both of a note's pitches, some octaves from where they're written.
+pub spec fn is_in_reach(violin: Machine, written: Note, octaves: Int) -> Bool {
+  low = min(written.from, written.to) + 12 * octaves
+  high = max(written.from, written.to) + 12 * octaves
+  any string in violin.strings { string.open <= low and high <= string.highest }
+}
+
+// No octave that's in reach is nearer, or as near and higher. If none is in reach, the note stays.
+spec fn is_nearest_octave(violin: Machine, written: Note, octaves: Int) -> Bool {
+  (octaves == 0 or is_in_reach(violin, written, octaves)) and every other: Int {
+    if is_in_reach(violin, written, other) {
+      is_in_reach(violin, written, octaves)
+        and (octaves.abs() < other.abs() or (octaves.abs() == other.abs() and octaves >= other))
+    }
+  }
 }
 
 // The notes have to be in the order of their starts.
@@ -74,9 +88,16 @@ pub fn make(violin: Machine, take notes: List<Note>, width: Width) -> Plan {
     is_moved(result.moved[index], note, result.outcomes[index].octaves)
   }
 
-  // A note that some string reaches stays in its octave.
+  // The report and the chart are given the score's own note.
+  claim every index, note in old notes { result.written(index) == note }
+
+  // A note that some string reaches stays in its octave, and any other goes to the nearest.
   claim every index, note in old notes {
-    is_moved_only_if_needed(violin, note, result.outcomes[index].octaves)
+    if is_in_reach(violin, note, 0) { result.outcomes[index].octaves == 0 }
+  }
+
+  claim every index, note in old notes {
+    is_nearest_octave(violin, note, result.outcomes[index].octaves)
   }
 
   shifts = move_into_reach(violin, edit notes)
@@ -115,8 +136,7 @@ fn Plan.add(edit self, octaves: Octaves, string: StringIndex?) {
 fn move_into_reach(violin: Machine, edit notes: [Note]) -> List<Octaves> {
   claim result.size == notes.size
   claim every index, note in old notes {
-    is_moved(notes[index], note, result[index])
-      and is_moved_only_if_needed(violin, note, result[index])
+    is_moved(notes[index], note, result[index]) and is_nearest_octave(violin, note, result[index])
   }
 
   shifts = notes.map(note => octaves_to_reach(violin, note))
@@ -132,6 +152,8 @@ fn moved_by(note: Note, octaves: Int) -> Note {
 }
 
 fn is_reached(violin: Machine, note: Note, octaves: Int) -> Bool {
+  claim result == is_in_reach(violin, note, octaves)
+
   violin.strings.any(string => {
     string.reaches(note.from + 12 * octaves) and string.reaches(note.to + 12 * octaves)
   })
@@ -139,10 +161,13 @@ fn is_reached(violin: Machine, note: Note, octaves: Int) -> Bool {
 
 // Returns the smallest move that brings a note into a string's range, or 0 if none does.
 fn octaves_to_reach(violin: Machine, note: Note) -> Octaves {
-  claim if is_reached(violin, note, 0) { result == 0 }
-  claim result == 0 or is_reached(violin, note, result)
+  claim is_nearest_octave(violin, note, result)
 
-  for distance in 0..=max_octaves {
+  for distance in 0..max_octaves + 1 {
+    invariant every other: Int {
+      if other.abs() < distance { not is_in_reach(violin, note, other) }
+    }
+
     if is_reached(violin, note, distance) { return i8(distance) }
     if is_reached(violin, note, -distance) { return i8(-distance) }
   }

@@ -181,6 +181,11 @@ fn time_at(tick: Int, stretches: [Stretch]) -> Micros {
 }
 
 fn timed(written: Written, stretches: [Stretch]) -> Note {
+  // The bow may lift once the note has had its hold, and no sooner.
+  claim (result.release - result.start - 1) * 100
+    < (result.end - result.start) * written.hold
+    <= (result.release - result.start) * 100
+
   Written { tick, length, bar, line, from, to, loudness, hold } = written
   start = time_at(tick, stretches)
   end = time_at(tick + length, stretches)

@@ -152,6 +152,7 @@ pub fn Track.stroke(self, at: Size) -> Stroke {
   require at < @size()
 
   claim result.index == @indexes[at] and result.note == @note(at)
+  claim result.approach.starts == @prepares(at) and result.lifts == @lifts(at)
   claim is_in_range(@string, result)
   claim is_prepared(@string, result)
   claim is_within_speeds(@string, result)
@@ -257,8 +258,16 @@ pub proof fn never_plays_two_notes_at_once(track: Track, earlier: Size, later: S
 
   claim track.stroke(earlier).lifts <= track.stroke(later).note.start
 
+  proof lifts_before_any_later_approach(track, earlier, later)
+}
+
+proof fn lifts_before_any_later_approach(track: Track, earlier: Size, later: Size) {
+  require earlier < later < track.size()
+
+  claim track.lifts(earlier) <= track.prepares(later) <= track.note(later).start
+
   if earlier + 1 < later {
-    proof never_plays_two_notes_at_once(track, earlier, later - 1)
+    proof lifts_before_any_later_approach(track, earlier, later - 1)
   }
 }
 
