@@ -3,6 +3,7 @@
 // Between two notes the bow lifts, the finger slides while the wheel changes speed, and once both
 // are ready the wheel drops, to touch the string just as the note is due.
 import ./machine { Mechanism, Place }
+import ./pitch { Pitch }
 import ./score { Note }
 
 // The same range as a score's times, but a first bow begins to drop before the tune starts.
@@ -49,7 +50,35 @@ pub fn Stroke.finger_at(self, time: Int) -> Place {
 // Why a string can't play a note, however long it has to prepare.
 pub type Inability = out_of_range | too_loud | slide_too_long
 
+// These two say what a string can play in terms of distances and speeds, as README.md does. The
+// functions that work with rounded times are proved to allow no more, and no less.
+pub spec fn can_play(string: Mechanism, note: Note) -> Bool {
+  string.open <= note.from <= string.highest
+    and string.open <= note.to <= string.highest
+    and note.loudness.rim_speed <= string.wheel_speed
+    and can_travel(string, note.from, note.to, (note.end - note.start) / 2)
+}
+
+pub spec fn can_follow(string: Mechanism, before: Note, note: Note) -> Bool {
+  change = (Int(note.loudness.rim_speed) - before.loudness.rim_speed).abs()
+  if note.from != note.to and note.from == before.to and note.start == before.end and change == 0 {
+    return true
+  }
+
+  micros = note.start - before.release - string.drop_time
+  can_travel(string, before.to, note.from, micros)
+    and change * 1_000_000 <= micros * string.wheel_acceleration
+}
+
+spec fn can_travel(string: Mechanism, from: Pitch, to: Pitch, micros: Int) -> Bool {
+  string.reaches(from)
+    and string.reaches(to)
+    and (string.place_of(to) - string.place_of(from)).abs() * 1000 <= micros * string.finger_speed
+}
+
 pub fn inability(string: Mechanism, note: Note) -> Inability? {
+  claim (result is none) == can_play(string, note)
+
   if not (string.reaches(note.from) and string.reaches(note.to)) { return :out_of_range }
   if note.loudness.rim_speed > string.wheel_speed { return :too_loud }
   if note.is_slide() and slide_time(string, note) > slide_allowance(note) { return :slide_too_long }
@@ -89,6 +118,10 @@ pub fn preparation_time(string: Mechanism, before: Note, note: Note) -> Int {
 // Returns how much of `before` is lost if `note` comes next on its string, or none if that's more
 // than the score allows.
 pub fn time_cut(string: Mechanism, before: Note, note: Note) -> Int? {
+  claim if can_play(string, before) and can_play(string, note) {
+    (result is not none) == can_follow(string, before, note)
+  }
+
   lifts = min(before.end, note.start - preparation_time(string, before, note))
   if lifts >= before.release { before.end - lifts } else { none }
 }
