@@ -18,30 +18,61 @@ pub fn Part.new(played: Track) -> Part {
   }
 }
 
+// The last stroke to have begun its approach, in the blocks from `from` until `until`.
+data Cue { begun: Size, stroke: Stroke?, from: Int, until: Int }
+
+spec fn is_cue_of(played: Track, cue: Cue) -> Bool {
+  cue.begun <= played.size()
+    and (if cue.stroke is some(stroke) {
+      cue.begun > 0
+        and stroke == played.stroke(cue.begun - 1)
+        and played.prepares(cue.begun - 1) <= cue.from * block_time
+    } else {
+      cue.begun == 0
+    })
+    and (cue.begun == played.size() or (cue.until - 1) * block_time < played.prepares(cue.begun))
+}
+
+fn Cue.at(played: Track, now: Int) -> Cue {
+  claim is_cue_of(played, result) and result.from == now
+
+  begun = played.begun_by(now * block_time)
+  Cue {
+    begun,
+    stroke: if begun > 0 { played.stroke(begun - 1) } else { none },
+    from: now,
+    until: if begun < played.size() { block_at(played.prepares(begun)) } else { Int.max_value() },
+  }
+}
+
 pub type Player {
+  part: read Part,
   guide: Waveguide,
-  stroke: Stroke? = none,  // the last that has begun its approach
-  changes_at: Int = 0,     // the block from which that's out of date
+  cue: Cue,
   // Before this block, the sound comes from a recording, and the guide already has its last waves.
   replays_until: Int = 0,
 }
+  claim is_cue_of(@part.track, @cue)
 
-pub fn Player.new() -> Player { Player { guide: Waveguide.new() } }
+pub fn Player.new(part: Part) -> Player {
+  Player { part, guide: Waveguide.new(), cue: Cue.at(part.track, 0) }
+}
 
 // All that a string's sound from some block on depends on, apart from its part.
 pub data PlayerState { waves: Waves, replays_until: Int }
 
-pub fn Player.state(self, part: Part, now: Int) -> PlayerState {
+pub fn Player.state(self, now: Int) -> PlayerState {
   PlayerState {
-    waves: @guide.waves(waveguide.period_of(part.track.string, 0)),
+    waves: @guide.waves(waveguide.period_of(@part.track.string, 0)),
     replays_until: max(@replays_until, now),
   }
 }
 
-pub fn Player.resume(state: PlayerState) -> Player {
-  var guide = Waveguide.new()
-  guide.restore(state.waves)
-  Player { guide, replays_until: state.replays_until }
+pub fn Player.resume(part: Part, state: PlayerState) -> Player {
+  var player = Player.new(part)
+  player.guide.restore(state.waves)
+  player.replays_until = state.replays_until
+  player
 }
 
 // Damping halves a wave in each period, so this many take the loudest note down to nothing.
@@ -68,8 +99,8 @@ pub fn Player.guess(part: Part, now: Int, most_blocks: Int) -> Player {
     first -= 1
   }
 
-  guide = if first == 0 { Waveguide.new() } else { Waveguide.at_rest() }
-  var player = Player { guide }
+  var player = Player.new(part)
+  if first > 0 { player.guide = Waveguide.at_rest() }
   var unheard: [Row; unheard_rows] = [[0; row_samples]; unheard_rows]
   for at in first..played.size() {
     // The first stroke's approach is skipped, since damping leaves a string at rest as it is.
@@ -77,7 +108,7 @@ pub fn Player.guess(part: Part, now: Int, most_blocks: Int) -> Player {
     if from > now * block_time { break }
     end = part.sounds_until(at, now)
     for block in block_at(from)..end by unheard_blocks {
-      player.play(part, block, edit unheard[..min(end - block, unheard_blocks) * block_rows])
+      player.play(block, edit unheard[..min(end - block, unheard_blocks) * block_rows])
     }
   }
 
@@ -97,22 +128,12 @@ fn Part.damped_periods(self, stroke: Stroke) -> Int {
 }
 
 // Fills `out` with the string's motion, from the block numbered `first` on.
-pub fn Player.play(edit self, part: Part, first: Int, edit out: [Row]) {
+pub fn Player.play(edit self, first: Int, edit out: [Row]) {
   claim never allocates
 
   var done = 0
   while done < out.size / block_rows {
-    done += @play_stretch(part, first + done, edit out[done * block_rows..])
-  }
-}
-
-fn Player.find_stroke(edit self, played: Track, now: Int) {
-  begun = played.begun_by(now * block_time)
-  @stroke = if begun > 0 { played.stroke(begun - 1) } else { none }
-  @changes_at = if begun < played.size() {
-    block_at(played.prepares(begun))
-  } else {
-    Int.max_value()
+    done += @play_stretch(first + done, edit out[done * block_rows..])
   }
 }
 
@@ -120,14 +141,15 @@ fn Player.find_stroke(edit self, played: Track, now: Int) {
 const glide_blocks = 24
 
 // Plays until the mechanisms do something else, or `out` is full. Returns the number of blocks.
-fn Player.play_stretch(edit self, part: Part, now: Int, edit out: [Row]) -> Int {
-  if now >= @changes_at { @find_stroke(part.track, now) }
+fn Player.play_stretch(edit self, now: Int, edit out: [Row]) -> Int {
+  part = @part
+  if not (@cue.from <= now < @cue.until) { @cue = Cue.at(part.track, now) }
   string = part.track.string
   time = now * block_time
-  var end = min(now + out.size / block_rows, @changes_at)
+  var end = min(now + out.size / block_rows, @cue.until)
 
   // A string that hasn't been bowed yet, or has died away, costs nothing.
-  stroke = @stroke else return fill(0, end - now, edit out)
+  stroke = @cue.stroke else return fill(0, end - now, edit out)
   if time >= stroke.lifts + part.ring_time { return fill(0, end - now, edit out) }
 
   (contact, until) = if time < stroke.note.start {

@@ -104,13 +104,10 @@ fn Performance.chunk_starts(self) -> List<Int> {
   List.filled_by(@blocks.ceil_div(@sizes.chunk), number => number * @sizes.chunk)
 }
 
-fn Performance.opening(self) -> State { @state(@parts.map(_ => Player.new()), Body {}, 0) }
+fn Performance.opening(self) -> State { State.of(@parts.map(part => Player.new(part)), Body {}, 0) }
 
-fn Performance.state(self, players: [Player], resonator: Body, now: Int) -> State {
-  State {
-    players: List.filled_by(string_count, s => players[s].state(@parts[s], now)),
-    body: resonator,
-  }
+fn State.of(players: [Player], resonator: Body, now: Int) -> State {
+  State { players: players.map(player => player.state(now)), body: resonator }
 }
 
 // The body forgets its past in about this many blocks.
@@ -122,20 +119,14 @@ fn Performance.draft(self, first: Int) -> Draft {
   var players = @parts.map(part => Player.guess(part, first - lead_in, @sizes.chunk / 2))
   var resonator = Body {}, sound = List.filled(blocks * block_bytes, u8(0))
   var mix = List<MixedRow>.filled(min(blocks, @sizes.piece) * block_rows, [0; row_samples])
-  @play(
-    edit players,
-    edit resonator,
-    first - lead_in,
-    edit mix,
-    edit sound[..lead_in * block_bytes],
-  )
+  play(edit players, edit resonator, first - lead_in, edit mix, edit sound[..lead_in * block_bytes])
 
-  var states: List<State> = [@state(players, resonator, first)]
+  var states: List<State> = [State.of(players, resonator, first)]
   for number in 0..blocks.ceil_div(@sizes.piece) {
     now = first + number * @sizes.piece
     edit out = sound.chunk_up_to(number, @sizes.piece * block_bytes)
-    @play(edit players, edit resonator, now, edit mix, edit out)
-    states.push(@state(players, resonator, now + out.size / block_bytes))
+    play(edit players, edit resonator, now, edit mix, edit out)
+    states.push(State.of(players, resonator, now + out.size / block_bytes))
   }
 
   Draft { first, sound, states }
@@ -154,19 +145,18 @@ fn Performance.finish(self, take draft: Draft, edit state: State) -> List<u8> {
 
     now = first + number * @sizes.piece
     edit out = mended.chunk_up_to(number, @sizes.piece * block_bytes)
-    var players = state.players.map(each => Player.resume(each))
+    var players = List.filled_by(string_count, s => Player.resume(@parts[s], state.players[s]))
     var resonator = copy state.body
     var mix = List<MixedRow>.filled(out.size / row_bytes, [0; row_samples])
-    @play(edit players, edit resonator, now, edit mix, edit out)
-    state = @state(players, resonator, now + out.size / block_bytes)
+    play(edit players, edit resonator, now, edit mix, edit out)
+    state = State.of(players, resonator, now + out.size / block_bytes)
   }
 
   mended
 }
 
 // Fills `out` with the sound from the block `now` on. `mix` is only room to work in.
-fn Performance.play(
-  self,
+fn play(
   edit players: [Player],
   edit resonator: Body,
   now: Int,
@@ -174,7 +164,7 @@ fn Performance.play(
   edit out: [u8],
 ) {
   rows = out.size / row_bytes
-  play_together(edit players, @parts, now, edit mix[..rows])
+  play_together(edit players, now, edit mix[..rows])
   resonator.radiate(mix[..rows], edit out)
 }
 
@@ -183,14 +173,14 @@ const batch_blocks = 64
 const batch_rows = batch_blocks * block_rows
 
 // Fills `mix` with the strings' motion, from the block numbered `first` on.
-fn play_together(edit players: [Player], parts: [Part], first: Int, edit mix: [MixedRow]) {
+fn play_together(edit players: [Player], first: Int, edit mix: [MixedRow]) {
   claim never allocates
 
   var motions: [[Row; batch_rows]; string_count] = [[[0; row_samples]; batch_rows]; string_count]
   for batch in 0..mix.size.ceil_div(batch_rows) {
     edit part = mix.chunk_up_to(batch, batch_rows)
     for s in 0..string_count {
-      players[s].play(parts[s], first + batch * batch_blocks, edit motions[s][..part.size])
+      players[s].play(first + batch * batch_blocks, edit motions[s][..part.size])
     }
 
     add_up(motions, edit part)

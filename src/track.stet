@@ -175,8 +175,17 @@ pub fn Track.lifts(self, at: Size) -> Int {
   if at + 1 < @size() { min(@note(at).end, @prepares(at + 1)) } else { @note(at).end }
 }
 
+// Whether just `count` strokes have begun their approach at a time.
+pub spec fn has_begun(track: Track, count: Int, time: Int) -> Bool {
+  0 <= count <= track.size()
+    and (count == 0 or track.prepares(count - 1) <= time)
+    and (count == track.size() or time < track.prepares(count))
+}
+
 // How many strokes have begun their approach at a time.
 pub fn Track.begun_by(self, time: Int) -> Size {
+  claim has_begun(self, result, time)
+
   started = @indexes.partition_point(index => @notes[index].start <= time)
   if started < @size() and @prepares(started) <= time { started + 1 } else { started }
 }
@@ -318,4 +327,14 @@ pub proof fn bows_only_the_written_note(track: Track, at: Size, time: Int) {
   claim if pose.is_bowing and (note.from == note.to or 2 * time >= note.start + note.end) {
     pose.finger == track.string.place_of(note.to)
   }
+}
+
+// Only the last stroke to have begun can have its bow down.
+pub proof fn only_the_latest_stroke_bows(track: Track, begun: Size, at: Size, time: Int) {
+  require has_begun(track, begun, time), at < track.size()
+
+  claim if track.note(at).start <= time < track.lifts(at) { at == begun - 1 }
+
+  if at < begun - 1 { proof lifts_before_any_later_approach(track, at, begun - 1) }
+  if begun < at { proof lifts_before_any_later_approach(track, begun, at) }
 }
