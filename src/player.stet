@@ -1,13 +1,14 @@
 // Drives one waveguide from one string's movements.
+import ./machine { Mechanism }
 import ./recordings { Recordings, mark_blocks }
-import ./track { Stroke, Track }
+import ./track { Stroke, Track, has_begun }
 import ./waveguide {
   Contact, Motion, Period, Row, Waveguide, Waves, block_at, block_rows, block_size, block_time,
   resting_motion, row_samples,
 }
 
 // What a string has to play.
-pub type Part { track: read Track, recordings: Recordings, ring_time: Int, at_rest: Waves }
+pub type Part { track: read Track, recordings: Recordings, ring_time: Size, at_rest: Waves }
 
 pub fn Part.new(played: Track) -> Part {
   Part {
@@ -131,9 +132,121 @@ fn Part.damped_periods(self, stroke: Stroke) -> Int {
 pub fn Player.play(edit self, first: Int, edit out: [Row]) {
   claim never allocates
 
+  // Each stretch is told which block it starts at.
+  claim before Player.play_stretch(_, now, rest) {
+    (now - first) * block_rows + rest.size == (old out).size
+  }
+
   var done = 0
   while done < out.size / block_rows {
     done += @play_stretch(first + done, edit out[done * block_rows..])
+  }
+}
+
+// Whether a contact, and the periods at a block's start and end, are those of the stroke that's
+// under way. `sounds_only_the_written_note` says what that means for a listener.
+spec fn is_as_planned(played: Track, block: Int, contact: Contact, first: Int, last: Int) -> Bool {
+  opaque
+
+  time = block * block_time
+  any at in 0..played.size() {
+    has_begun(played, at + 1, time)
+      and is_stroke_at(played.string, played.stroke(at), time, contact, first, last)
+  }
+}
+
+spec fn is_stroke_at(
+  string: Mechanism,
+  stroke: Stroke,
+  time: Int,
+  contact: Contact,
+  first: Int,
+  last: Int,
+) -> Bool {
+  if not (Int.min_value() <= time <= Int.max_value() - block_time) { return false }
+  pose = stroke.pose_at(time)
+  first == waveguide.exact_period(string, pose.finger)
+    and last == waveguide.exact_period(string, stroke.pose_at(time + block_time).finger)
+    and match contact {
+      :bowed(rim_speed) => pose.is_bowing and rim_speed == pose.rim_speed
+      :damped => time < stroke.note.start
+      :free => time >= stroke.lifts
+    }
+}
+
+spec fn is_bowed(played: Track, time: Int) -> Bool {
+  opaque
+
+  any at in 0..played.size() { played.note(at).start <= time < played.lifts(at) }
+}
+
+// The second and fourth rules, for what a waveguide is given. In each block that starts while a
+// note has to sound, the string is bowed at its loudness, and is stopped at its pitch unless it's
+// partway through a written slide. It's never bowed outside a note.
+pub proof fn sounds_only_the_written_note(
+  played: Track,
+  at: Size,
+  block: Int,
+  contact: Contact,
+  first: Int,
+  last: Int,
+) {
+  require at < played.size(), is_as_planned(played, block, contact, first, last)
+
+  spec time = block * block_time
+  spec note = played.note(at)
+  claim (contact is :bowed(_)) == is_bowed(played, time)
+  claim if note.start <= time < note.release { is_bowed(played, time) }
+  claim if note.start <= time < played.lifts(at) {
+    contact is :bowed(rim_speed) and rim_speed == note.loudness.rim_speed
+  }
+
+  claim if note.start <= time < played.lifts(at)
+      and (note.from == note.to or 2 * time >= note.start + note.end) {
+    first == last and last == waveguide.exact_period(played.string, played.string.place_of(note.to))
+  }
+
+  prove every latest in 0..played.size() {
+    every other in 0..played.size() {
+      if has_begun(played, latest + 1, time)
+          and played.note(other).start <= time < played.lifts(other) {
+        other == latest
+      }
+    }
+  } by {
+    track.only_the_latest_stroke_bows(played, latest + 1, other, time)
+  }
+}
+
+// While a cue lasts, its stroke is all that has to be looked at.
+proof fn cue_says_what_is_planned(
+  played: Track,
+  cue: Cue,
+  block: Int,
+  contact: Contact,
+  first: Int,
+  last: Int,
+) {
+  require is_cue_of(played, cue), cue.from <= block < cue.until
+  require cue.stroke is some(stroke)
+    and is_stroke_at(played.string, stroke, block * block_time, contact, first, last)
+
+  claim is_as_planned(played, block, contact, first, last)
+
+  prove has_begun(played, cue.begun - 1 + 1, block * block_time)
+}
+
+proof fn cue_says_what_is_bowed(played: Track, cue: Cue, block: Int) {
+  require is_cue_of(played, cue), cue.from <= block < cue.until
+
+  spec time = block * block_time
+  claim is_bowed(played, time)
+    == (cue.stroke is some(stroke) and stroke.note.start <= time < stroke.lifts)
+
+  prove every at in 0..played.size() {
+    if played.note(at).start <= time < played.lifts(at) { at == cue.begun - 1 }
+  } by {
+    track.only_the_latest_stroke_bows(played, cue.begun, at, time)
   }
 }
 
@@ -142,11 +255,41 @@ const glide_blocks = 24
 
 // Plays until the mechanisms do something else, or `out` is full. Returns the number of blocks.
 fn Player.play_stretch(edit self, now: Int, edit out: [Row]) -> Int {
+  // In each block, the waveguide is given just what the mechanisms do then.
+  claim before Waveguide.hold(_, period, contact, rows) {
+    every block in now..now + rows.size / block_rows {
+      is_as_planned(old @part.track, block, contact, period, period)
+    }
+  }
+
+  claim before Waveguide.glide(_, periods, contact, _) {
+    every k in 0..periods.size - 1 {
+      is_as_planned(old @part.track, now + k, contact, periods[k], periods[k + 1])
+    }
+  }
+
+  // A string is only still while its bow is off it.
+  claim before fill(_, blocks, _) {
+    every block in now..now + blocks { not is_bowed(old @part.track, block * block_time) }
+  }
+
+  // It counts just the blocks that it has played.
+  claim every Waveguide.hold(_, _, _, rows) returned _ { rows.size == result * block_rows }
+  claim every Waveguide.glide(_, _, _, rows) returned _ { rows.size == result * block_rows }
+  claim every fill(_, blocks, _) returned _ { blocks == result }
+
   part = @part
   if not (@cue.from <= now < @cue.until) { @cue = Cue.at(part.track, now) }
   string = part.track.string
   time = now * block_time
   var end = min(now + out.size / block_rows, @cue.until)
+
+  prove every block in now..end {
+    is_bowed(part.track, block * block_time)
+      == (@cue.stroke is some(stroke) and stroke.note.start <= block * block_time < stroke.lifts)
+  } by {
+    cue_says_what_is_bowed(part.track, @cue, block)
+  }
 
   // A string that hasn't been bowed yet, or has died away, costs nothing.
   stroke = @cue.stroke else return fill(0, end - now, edit out)
@@ -169,12 +312,27 @@ fn Player.play_stretch(edit self, now: Int, edit out: [Row]) -> Int {
   if time < arrives {
     count = min(min(end, block_at(arrives)) - now, glide_blocks)
     var periods: [Period; glide_blocks + 1] = [16 << 16; glide_blocks + 1]
-    for k in 0..=count {
+    for k in 0..count + 1 {
+      invariant every j in 0..k {
+        periods[j] == waveguide.exact_period(string, stroke.finger_at(time + j * block_time))
+      }
+
       periods[k] = waveguide.period_of(string, stroke.finger_at(time + k * block_time))
+    }
+
+    prove every k in 0..count {
+      is_as_planned(part.track, now + k, contact, periods[k], periods[k + 1])
+    } by {
+      cue_says_what_is_planned(part.track, @cue, now + k, contact, periods[k], periods[k + 1])
     }
 
     @guide.glide(periods[..count + 1], contact, edit out[..count * block_rows])
     return count
+  }
+
+  period = waveguide.period_of(string, stroke.slide.to)
+  prove every block in now..end { is_as_planned(part.track, block, contact, period, period) } by {
+    cue_says_what_is_planned(part.track, @cue, block, contact, period, period)
   }
 
   if contact is :bowed(_) {
@@ -199,7 +357,6 @@ fn Player.play_stretch(edit self, now: Int, edit out: [Row]) -> Int {
     }
   }
 
-  period = waveguide.period_of(string, stroke.slide.to)
   @guide.hold(period, contact, edit out[..(end - now) * block_rows])
   end - now
 }

@@ -13,6 +13,7 @@ type Time = Int where -(1 << 60) <= it <= 1 << 60
 pub data Move { from: Place, to: Place, starts: Time, ends: Time }
 
 pub fn Move.at(self, time: Int) -> Place {
+  claim never panics
   claim if time >= @ends { result == @to }
 
   if time >= @ends { return @to }
@@ -193,6 +194,7 @@ pub fn Track.begun_by(self, time: Int) -> Size {
 pub fn Track.stroke(self, at: Size) -> Stroke {
   require at < @size()
 
+  claim never panics
   claim result.index == @indexes[at] and result.note == @note(at)
   claim result.approach.starts == @prepares(at) and result.lifts == @lifts(at)
   claim is_in_range(@string, result)

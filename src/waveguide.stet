@@ -63,8 +63,16 @@ fn friction_curve() -> [NonNegative; grip_count] {
 
 // A finger shortens the string, and the period with it.
 pub fn period_of(string: Mechanism, finger: Place) -> Period {
+  claim result == exact_period(string, finger)
+
   length = string.length * 1000
   open_periods[string.open - lowest_pitch] * (length - finger) / length
+}
+
+// The same for claims, which need a period for a finger that's anywhere.
+pub spec fn exact_period(string: Mechanism, finger: Int) -> Int {
+  left = string.length * 1000 - finger
+  open_periods[string.open - lowest_pitch] * left / (string.length * 1000)
 }
 
 // After this many microseconds without the bow, the string is too quiet for 16 bits.
