@@ -1,6 +1,6 @@
 // Drives one waveguide from one string's movements.
 import ./machine { Mechanism }
-import ./recordings { Recordings, mark_blocks }
+import ./recordings { Recording, Recordings, mark_blocks }
 import ./track { Stroke, Track, has_begun }
 import ./waveguide {
   Contact, Motion, Period, Row, Waveguide, Waves, block_at, block_rows, block_size, block_time,
@@ -9,6 +9,7 @@ import ./waveguide {
 
 // What a string has to play.
 pub type Part { track: read Track, recordings: Recordings, ring_time: Size, at_rest: Waves }
+  claim @recordings.string == @track.string
 
 pub fn Part.new(played: Track) -> Part {
   Part {
@@ -268,6 +269,19 @@ fn Player.play_stretch(edit self, now: Int, edit out: [Row]) -> Int {
     }
   }
 
+  // So was the one that made a recording which is played in its place.
+  claim before replay(recording, _, blocks, _) {
+    every block in now..now + blocks {
+      is_as_planned(
+        old @part.track,
+        block,
+        :bowed(recording.rim_speed),
+        recording.period,
+        recording.period,
+      )
+    }
+  }
+
   // A string is only still while its bow is off it.
   claim before fill(_, blocks, _) {
     every block in now..now + blocks { not is_bowed(old @part.track, block * block_time) }
@@ -276,6 +290,7 @@ fn Player.play_stretch(edit self, now: Int, edit out: [Row]) -> Int {
   // It counts just the blocks that it has played.
   claim every Waveguide.hold(_, _, _, rows) returned _ { rows.size == result * block_rows }
   claim every Waveguide.glide(_, _, _, rows) returned _ { rows.size == result * block_rows }
+  claim every replay(_, _, blocks, _) returned _ { blocks == result }
   claim every fill(_, blocks, _) returned _ { blocks == result }
 
   part = @part
@@ -350,10 +365,7 @@ fn Player.play_stretch(edit self, now: Int, edit out: [Row]) -> Int {
     }
 
     if now < @replays_until {
-      count = min(end, @replays_until) - now
-      recorded = recording.motion[(now - began) * block_rows..]
-      out[..count * block_rows].copy_from(recorded[..count * block_rows])
-      return count
+      return replay(recording, now - began, min(end, @replays_until) - now, edit out)
     }
   }
 
@@ -364,5 +376,11 @@ fn Player.play_stretch(edit self, now: Int, edit out: [Row]) -> Int {
 // Returns the number of blocks.
 fn fill(motion: Motion, blocks: Int, edit out: [Row]) -> Int {
   out[..blocks * block_rows].fill([motion; row_samples])
+  blocks
+}
+
+// Plays a recording from its block numbered `from`, and returns the number of blocks.
+fn replay(recording: Recording, from: Int, blocks: Int, edit out: [Row]) -> Int {
+  out[..blocks * block_rows].copy_from(recording.motion[from * block_rows..][..blocks * block_rows])
   blocks
 }
