@@ -22,6 +22,14 @@ test "an octave halves the string, and a fifth takes about a third" {
   expect string.place_of(79) == 246_000
 }
 
+test "on a violin's string, each place is the true one rounded down" {
+  string = Mechanism { ..parse(standard).strings[0], open: lowest_pitch, highest: highest_pitch }
+  for wanted in lowest_pitch..=highest_pitch {
+    left = F64(0.5).pow(F64(wanted - lowest_pitch) / 12.0)
+    expect F64(string.place_of(wanted)) == (328_000.0 * (1.0 - left)).floor()
+  }
+}
+
 test "times are rounded up, and are the same in both directions" {
   string = Mechanism { ..parse(standard).strings[0], finger_speed: 300 }
   expect string.travel_time(0, 100_000) == 333_334 and string.travel_time(100_000, 0) == 333_334

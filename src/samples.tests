@@ -47,6 +47,49 @@ pub fn random_score(edit rng: random.Rng, note_count: Size, tempo: Int = 120) ->
   score.parse(text)
 }
 
+// The strings are of any length and in any order, and their ranges may overlap or leave gaps.
+pub fn retuned_machine(edit rng: random.Rng) -> Machine {
+  lowest = machine.lowest_pitch + rng.below(50)
+  spread = pick(edit rng, [1, 6, 12, 23])
+  var strings = standard().strings
+  for edit string in strings {
+    open = lowest + rng.below(spread)
+    length = pick(edit rng, [50, 2000, 50 + rng.below(1951), 50 + rng.below(1951)])
+    string = Mechanism {
+      open,
+      highest: min(open + pick(edit rng, [0, 5, 12, 19, 24, 72]), machine.highest_pitch),
+      length,
+      finger_speed: length * pick(edit rng, [2, 5, 10, 30, 500]) / 10 + rng.below(9),
+      wheel_speed: pick(edit rng, [319, 320, 600, 600, 5000]),
+      wheel_acceleration: pick(edit rng, [300, 1000, 4000, 1_000_000]) - rng.below(9),
+      drop_time: 1000 * pick(edit rng, [1, 10, 50, 100, 1 + rng.below(300)]),
+    }
+  }
+
+  Machine { strings }
+}
+
+pub fn pitch_on(edit rng: random.Rng, string: Mechanism) -> Int {
+  string.open + rng.below(string.highest - string.open + 1)
+}
+
+// Up to three voices that go on together, on pitches that the violin has.
+pub fn score_for(edit rng: random.Rng, violin: Machine, note_count: Size) -> Score {
+  var voices = List<Text>.filled(1 + rng.below(3), ""), last = List.filled(voices.size, 60)
+  for number in 0..note_count {
+    voice = number % voices.size
+    edit text = voices[voice]
+    text.add(pick(edit rng, [
+      "", "", "", "", "", "", "", "r/8", "r/2", "pp", "mf", "mf", "ff", "hold 100", "hold 50",
+    ]))
+    text.add(if rng.below(6) == 0 { " {pitch.name(last[voice])}~" } else { " " })
+    last[voice] = pitch_on(edit rng, pick(edit rng, violin.strings))
+    text.add("{pitch.name(last[voice])}/{pick(edit rng, [1, 2, 4, 4, 4, 8, 8, 12, 16])} ")
+  }
+
+  score.parse("tempo {40 + rng.below(160)} {voices.join(" voice ")}")
+}
+
 // The text of a voice that moves by steps and small leaps, in notes of one length.
 pub fn wander(edit rng: random.Rng, note_count: Size, length: Str) -> Text {
   var text = "", last = 74

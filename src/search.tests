@@ -1,7 +1,7 @@
 import random
 import ./machine { Mechanism }
 import ./samples
-import ./score
+import ./score { Loudness }
 
 const any_width = 1_000_000
 const one_leg = Sizes { leg: 1000, lead_in: 0 }
@@ -36,14 +36,10 @@ test "a trill that's too quick for one finger is shared by two strings" {
     == "ADADA"
 }
 
-// A model of the mechanisms, from README.md, which calls nothing of the program's.
+// A model of the mechanisms, from README.md. Of the program, it calls only `place_of`, which is
+// proved to be in tune.
 fn model_travel(string: Mechanism, from: Int, to: Int) -> Int {
-  places = [from, to].map(pitch => {
-    left = F64(0.5).pow(F64(pitch - string.open) / 12.0)
-    (F64(string.length * 1000) * (1.0 - left)).floor().to_int() else panic("it's small")
-  })
-
-  ((places[0] - places[1]).abs() * 1000).ceil_div(string.finger_speed)
+  ((string.place_of(from) - string.place_of(to)).abs() * 1000).ceil_div(string.finger_speed)
 }
 
 fn model_rim_speed(note: Note) -> Int { [100, 160, 240, 320, 440, 600][Int(note.loudness)] }
@@ -104,6 +100,136 @@ test "no assignment is better than the one that's found" (seed: u32) {
   found = assign(violin, notes, any_width)
   expect model_best(violin, notes, [none; 4], found.strings[..]) == best
   expect found.least_left_out == best.0
+}
+
+// For each note, and then for a string that hasn't played, what each note would cut from it.
+fn model_cuts(string: Mechanism, notes: [Note]) -> List<List<Int?>> {
+  List.filled_by(notes.size + 1, at => {
+    last: Note? = if at < notes.size { notes[at] } else { none }
+    if last is some(note) and model_cut(string, none, note) is none { return [] }
+    notes.map(note => model_cut(string, last, note))
+  })
+}
+
+// The same answer as `model_best`, for longer tunes. It has no horizon and gives up on nothing. Two
+// last notes are only merged if every one of the notes to come would cut the same from both.
+fn model_least(violin: Machine, notes: [Note]) -> ModelCost {
+  cuts = violin.strings.map(string => model_cuts(string, notes))
+  unplayed = notes.size
+  var costs = Map<[Int; 4], ModelCost>()
+  costs[[unplayed; 4]] = (0, 0, 0)
+  for index, note in notes {
+    stand_ins = cuts.map(rows => first_alike(rows, index + 1))
+    var next = Map<[Int; 4], ModelCost>()
+    for lasts, (left_out, silence, stops) in costs {
+      for choice in 0..5 {
+        var key = copy lasts, cost = (left_out + 1, silence + note.end - note.start, stops)
+        if choice < 4 {
+          cut = cuts[choice][lasts[choice]][index] else continue
+          cost = (left_out, silence + cut, stops + note.to - violin.strings[choice].open)
+          key[choice] = index
+        }
+
+        for s in 0..4 { key[s] = stand_ins[s][key[s]] }
+        edit least = next.get_or_insert(key, cost)
+        if cost < least { least = cost }
+      }
+    }
+
+    costs = next
+  }
+
+  costs.values().min() else panic("all can be left out")
+}
+
+// For each row, the first that's the same as it from a column on.
+fn first_alike(rows: [List<Int?>], column: Size) -> List<Int> {
+  var firsts = Map<List<Int?>, Int>(), found = List<Int>()
+  for at, row in rows {
+    found.push(if row.is_empty() { at } else { firsts.get_or_insert(copy row[column..], at) })
+  }
+
+  found
+}
+
+test "nor is any on other tunings and lengths, where the two models agree" (seed: u32) {
+  var rng = random.new(seed)
+  violin = samples.retuned_machine(edit rng)
+  notes = samples.score_for(edit rng, violin, 7).notes
+  best = model_best(violin, notes, [none; 4], none)
+  expect model_least(violin, notes) == best
+  expect model_best(violin, notes, [none; 4], assign(violin, notes, any_width).strings[..]) == best
+}
+
+test "nor on longer tunes, for either search, and a narrow one doesn't overstate" (seed: u32) {
+  var rng = random.new(seed)
+  violin = samples.retuned_machine(edit rng)
+  notes = samples.score_for(edit rng, violin, 20 + rng.below(60)).notes
+  sizes = Sizes { leg: 1 + rng.below(40), lead_in: rng.below(20) }
+  best = model_least(violin, notes)
+  quick = assign_quickly(violin, notes, any_width, sizes) else panic("it fits")
+  for found in [quick, plain_search.assign(violin, notes, any_width)] {
+    expect model_best(violin, notes, [none; 4], found.strings[..]) == best
+    expect found.least_left_out == best.0
+  }
+
+  narrow = assign_quickly(violin, notes, 1 + rng.below(8), sizes) else panic("it fits")
+  expect narrow.least_left_out <= best.0
+}
+
+// Gives each string its own notes, most of them with not a microsecond to spare.
+fn playable_tune(edit rng: random.Rng, violin: Machine, notes_per_string: Size) -> List<Note> {
+  var notes = List<Note>()
+  for string in violin.strings {
+    var last: Note? = none
+    for _ in 0..notes_per_string {
+      wanted = playable_note(edit rng, string, last)
+      spare = samples.pick(edit rng, [0, 0, 0, rng.below(900_000)])
+      note = starting_at(wanted, start_after(string, last, wanted, spare))
+      expect model_cut(string, last, note) is not none
+      notes.push(note)
+      last = note
+    }
+  }
+
+  notes.sorted_by(note => note.start)
+}
+
+// It starts at 0. A slide's finger has only just the time that it needs.
+fn playable_note(edit rng: random.Rng, string: Mechanism, last: Note?) -> Note {
+  to = samples.pitch_on(edit rng, string)
+  from = if rng.below(4) == 0 { last?.to else string.open } else { to }
+  var loudness = samples.pick(edit rng, [Loudness.pp, :mp, :mp, :mp, :mf, :ff])
+  if loudness.rim_speed > string.wheel_speed { loudness = :p }
+  end = if from == to { 50_000 + rng.below(700_000) } else { 2 * model_travel(string, from, to) }
+  release = (end * samples.pick(edit rng, [50, 60, 100])).ceil_div(100)
+  Note { from, to, loudness, start: 0, release, end, bar: 1, line: 1 }
+}
+
+fn starting_at(note: Note, start: Int) -> Note {
+  Note { ..note, start, release: start + note.release, end: start + note.end }
+}
+
+// A slide that can carry straight on does so, since any later start would need a new bow.
+fn start_after(string: Mechanism, before: Note?, note: Note, spare: Int) -> Int {
+  last = before else return spare
+  change = (model_rim_speed(note) - model_rim_speed(last)).abs()
+  if note.from != note.to and last.to == note.from and change == 0 { return last.end }
+  spin = (change * 1_000_000).ceil_div(string.wheel_acceleration)
+  last.release + string.drop_time + max(spin, model_travel(string, last.to, note.from)) + spare
+}
+
+test "a long tune that's made to be only just playable is played, and never called unplayable" (
+  seed: u32,
+) {
+  var rng = random.new(seed)
+  violin = samples.retuned_machine(edit rng)
+
+  // One in eight is long enough for more than one leg of the real size.
+  notes = playable_tune(edit rng, violin, if rng.below(8) == 0 { 300 } else { 30 })
+  expect assign(violin, notes, 1 + rng.below(8)).least_left_out == 0
+  found = assign(violin, notes, 2000)
+  expect found.least_left_out == 0 and not found.strings.has(none)
 }
 
 test "a narrow search is still playable, and doesn't overstate what has to be left out" (
