@@ -5,7 +5,7 @@ import io
 import system
 import ./chart
 import ./machine
-import ./plan { Plan }
+import ./plan { Plan, Verdict }
 import ./report
 import ./score { Micros, Score }
 import ./search
@@ -81,8 +81,24 @@ fn write_chart(file: cli.File, made: Plan, end: Micros) {
   }
 }
 
-// Returns whether the tune is played as written.
-fn run(options: Options) -> Bool {
+fn print_report(made: Plan) {
+  claim if succeeds {
+    io.printed() is some(out) and report.spelled_verdict(made).is_prefix_of(out)
+  }
+
+  io.with_stdout(add => report.write(made, add)) catch e {
+    fail Failure.write_failed("the report is incomplete: {e.text()}")
+  }
+}
+
+fn run(options: Options) -> Verdict {
+  // There's one plan. It's reported, and its verdict is the one that's returned.
+  claim plan.make.calls.size <= 1
+  claim before print_report(reported) { last plan.make returned made and identical(made, reported) }
+  claim if succeeds {
+    any print_report(made) returned _ { result == made.verdict() }
+  }
+
   violin = read(options.machine, machine.parse)
   Score { notes, end } = take read(options.score, score.parse)
   for wanted in [options.audio, options.chart] {
@@ -100,11 +116,8 @@ fn run(options: Options) -> Bool {
   }
 
   // The report comes last, so that a pipe that closes early doesn't cost the files.
-  io.with_stdout(add => report.write(made, add)) catch e {
-    fail Failure.write_failed("the report is incomplete: {e.text()}")
-  }
-
-  made.outcomes.all(outcome => outcome.is_as_written())
+  print_report(made)
+  made.verdict()
 }
 
 fn report_error(exit_code: u8, message: Str) -> u8 {
@@ -112,13 +125,19 @@ fn report_error(exit_code: u8, message: Str) -> u8 {
 }
 
 fn main() -> u8 {
+  claim every run(_) returned verdict {
+    result == if verdict is :playable { 0 } else { 1 }
+  }
+
+  claim if run failed _ { result == 2 or result == 3 }
+
   options = cli.read<Options>("violin") catch e { return cli.report(e) }
-  is_as_written = run(options) catch failure {
+  verdict = run(options) catch failure {
     return match failure {
       :bad_input(message) => report_error(2, message)
       :write_failed(message) => report_error(3, message)
     }
   }
 
-  if is_as_written { 0 } else { 1 }
+  if verdict is :playable { 0 } else { 1 }
 }

@@ -32,6 +32,13 @@ test "a note that's moved or left out exits with 1" with scenarios {
   })
 }
 
+test "so does a tune that's undecided" with scenarios {
+  with_tune("E5/1 voice r E7", () => {
+    result = run_command("m s --width 1")
+    expect result.exit_code == 1 and result.stdout.starts_with("Undecided")
+  })
+}
+
 test "an empty score is playable" with scenarios {
   with_tune("", () => {
     expect run_command("m s").stdout.starts_with("Playable as written: 0 notes")

@@ -43,6 +43,22 @@ pub type Plan {
     }
   }
 
+// A narrowed search may leave a tune undecided.
+pub type Verdict = playable | unplayable | undecided
+
+pub fn Plan.verdict(self) -> Verdict {
+  claim (result is :playable)
+    == every outcome in @outcomes { outcome.placement is not none and outcome.octaves == 0 }
+  claim (result is :undecided)
+    == (@least_left_out <= 0
+      and (every outcome in @outcomes { outcome.octaves == 0 })
+      and any outcome in @outcomes { outcome.placement is none })
+
+  if @outcomes.all(outcome => outcome.is_as_written()) { return :playable }
+  is_any_moved = @outcomes.any(outcome => outcome.octaves != 0)
+  if @least_left_out > 0 or is_any_moved { :unplayable } else { :undecided }
+}
+
 // The note as the score has it.
 pub fn Plan.written(self, index: Size) -> Note {
   claim is_moved(@moved[index], result, @outcomes[index].octaves)
@@ -98,6 +114,14 @@ pub fn make(violin: Machine, take notes: List<Note>, width: Width) -> Plan {
 
   claim every index, note in old notes {
     is_nearest_octave(violin, note, result.outcomes[index].octaves)
+  }
+
+  // A tune is only called playable if each of its notes, just as it's written, is on a string.
+  claim if result.verdict() is :playable {
+    every index, note in old notes {
+      result.outcomes[index].placement is some(place)
+        and result.tracks[place.string].note(place.stroke) == note
+    }
   }
 
   shifts = move_into_reach(violin, edit notes)

@@ -2,7 +2,7 @@
 import parallel
 import ./obstacles
 import ./pitch
-import ./plan { Plan }
+import ./plan { Plan, Verdict }
 import ./score { Micros }
 
 // A passage ends where this long goes by with nothing wrong.
@@ -39,6 +39,7 @@ const notes_at_once = 1024
 
 // Passes on the report a piece at a time.
 pub fn write<E>(made: Plan, add: fn([u8]) fails E) {
+  add(verdict_line(made))
   add(summary(made))
 
   // Each listed note, with its passage's number if it's the first of that.
@@ -73,21 +74,46 @@ fn add_heading(made: Plan, passage: Passage, edit out: Text) {
   out.add(", {clock_time(start)} to {clock_time(passage.end)}\n")
 }
 
-fn summary(made: Plan) -> Text {
-  total = made.outcomes.size
-  as_written = made.outcomes.count(outcome => outcome.is_as_written())
-  left_out = made.outcomes.count(outcome => outcome.placement is none)
-  moved = total - as_written - left_out
-  verdict = if as_written == total {
-    "Playable as written"
-  } else if made.least_left_out > 0 or made.outcomes.any(outcome => outcome.octaves != 0) {
-    "Not playable as written"
-  } else {
-    "Undecided"
+// The report's first line.
+pub spec fn spelled_verdict(made: Plan) -> [u8] {
+  words = match made.verdict() {
+    :playable => "Playable as written"
+    :unplayable => "Not playable as written"
+    :undecided => "Undecided"
   }
 
-  var out = "{verdict}: {total.with_noun("note", "notes")}, {moved} in another octave, "
-  out.add("{left_out} left out\n")
+  total = made.outcomes.size
+  moved = made.outcomes.count(outcome => outcome.placement is not none and outcome.octaves != 0)
+  left_out = made.outcomes.count(outcome => outcome.placement is none)
+  words.bytes
+    + ": "
+    + decimal_with_commas(total)
+    + (if total == 1 { " note, " } else { " notes, " })
+    + signed_decimal(moved)
+    + " in another octave, "
+    + signed_decimal(left_out)
+    + " left out\n"
+}
+
+table words_for(verdict: Verdict) -> Str {
+  :playable   => "Playable as written"
+  :unplayable => "Not playable as written"
+  :undecided  => "Undecided"
+}
+
+fn verdict_line(made: Plan) -> Text {
+  claim result.bytes == spelled_verdict(made)
+
+  total = made.outcomes.size.with_noun("note", "notes")
+  moved = made.outcomes.count(outcome => outcome.placement is not none and outcome.octaves != 0)
+  left_out = made.outcomes.count(outcome => outcome.placement is none)
+  "{words_for(made.verdict())}: {total}, {moved} in another octave, {left_out} left out\n"
+}
+
+// What follows the verdict, before the passages.
+fn summary(made: Plan) -> Text {
+  var out = ""
+  left_out = made.outcomes.count(outcome => outcome.placement is none)
   if made.least_left_out < left_out {
     out.add("The search was narrowed. A larger --width might leave out fewer, ")
     out.add("but not fewer than {made.least_left_out}.\n")
