@@ -1,4 +1,5 @@
 // Turns a score into each string's strokes, and keeps a record of what became of every note.
+import ./impasse
 import ./machine { Machine, string_count }
 import ./score { Note }
 import ./search { StringIndex, Width }
@@ -94,8 +95,9 @@ spec fn is_nearest_octave(violin: Machine, written: Note, octaves: Int) -> Bool 
   }
 }
 
-// The notes have to be in the order of their starts.
 pub fn make(violin: Machine, take notes: List<Note>, width: Width) -> Plan {
+  require every index in 1..notes.size { notes[index - 1].start <= notes[index].start }
+
   claim result.outcomes.size == (old notes).size and result.moved.size == (old notes).size
   claim every s in 0..string_count { result.tracks[s].string == violin.strings[s] }
 
@@ -124,8 +126,25 @@ pub fn make(violin: Machine, take notes: List<Note>, width: Width) -> Plan {
     }
   }
 
+  // A tune that the violin can play is never called unplayable.
+  claim if result.verdict() is :unplayable { not impasse.is_playable(violin, old notes) }
+
   shifts = move_into_reach(violin, edit notes)
   assignment = search.assign(violin, notes, width)
+  if assignment.least_left_out > 0 {
+    suspect = assignment.strings.find(none) else panic("a note is left out")
+    if not impasse.is_confirmed(violin, notes, suspect, width) {
+      panic("the search missed a way to play the tune")
+    }
+  }
+
+  prove if shifts.all(octaves => octaves == 0) { notes == old notes }
+  prove every index in 0..shifts.size {
+    if shifts[index] != 0 { not impasse.is_playable(violin, old notes) }
+  } by {
+    a_playable_note_is_in_reach(violin, old notes, index)
+  }
+
   moved = Frozen.of(notes)
   [a, b, c, d] = violin.strings
   var plan = Plan {
@@ -143,6 +162,12 @@ pub fn make(violin: Machine, take notes: List<Note>, width: Width) -> Plan {
   }
 
   plan
+}
+
+proof fn a_playable_note_is_in_reach(violin: Machine, notes: [Note], index: Size) {
+  require index < notes.size
+
+  claim if impasse.is_playable(violin, notes) { is_in_reach(violin, notes[index], 0) }
 }
 
 // The search isn't trusted: a track panics if it's given a note that it can't play.
