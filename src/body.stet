@@ -63,13 +63,29 @@ const lead_in_spans = 13
 // The least that's worth doing in lanes.
 pub const lanes_rows = lane_count * lead_in_spans * span_rows
 
+// The most spans whose states are noted at once. It's a whole piece of the sound.
+const max_spans = 96
+const max_rows = lane_count * max_spans * span_rows
+
 // Fills `out` with the sound that the strings' motion makes.
 pub fn Body.radiate(edit self, mix: [MixedRow], edit out: [u8]) {
   require out.size == mix.size * row_bytes
+  claim never allocates
+
+  for number in 0..mix.size.ceil_div(max_rows) {
+    @radiate_part(
+      mix.chunk_up_to(number, max_rows),
+      edit out.chunk_up_to(number, max_rows * row_bytes),
+    )
+  }
+}
+
+fn Body.radiate_part(edit self, mix: [MixedRow], edit out: [u8]) {
+  require mix.size <= max_rows, out.size == mix.size * row_bytes
 
   spans = mix.size / (lane_count * span_rows)
-  var done = 0
-  if mix.size >= lanes_rows and radiate_in_lanes(self, mix, spans, edit out) is some(noted) {
+  var noted = [Lanes.at_rest(); max_spans + 1], done = 0
+  if mix.size >= lanes_rows and radiate_in_lanes(self, mix, edit noted[..spans + 1], edit out) {
     for lane in 0..lane_count {
       for span in 0..spans {
         if self == noted[span].body(lane) {

@@ -8,9 +8,9 @@ fn sawtooth(at: Int, period: Int, height: Int) -> Int {
   at % period * 2 * height / period - height + at * at % 1009
 }
 
-fn mixed(motion: fn(Int) -> Int) -> List<MixedRow> {
-  var mix = List<MixedRow>.filled(row_count, [0; row_samples])
-  for at in 0..row_count * row_samples { mix[at / row_samples][at % row_samples] = i32(motion(at)) }
+fn mixed(motion: fn(Int) -> Int, rows: Int = row_count) -> List<MixedRow> {
+  var mix = List<MixedRow>.filled(rows, [0; row_samples])
+  for at in 0..rows * row_samples { mix[at / row_samples][at % row_samples] = i32(motion(at)) }
   mix
 }
 
@@ -37,7 +37,8 @@ test "lanes give the plain sound, even if it clips or is too loud for them" {
   expect_plain_sound(mix)
 
   var out = List.filled(mix.size * row_bytes, u8(0))
-  expect (radiate_in_lanes(Body {}, mix, lead_in_spans, edit out) is not none) == fits
+  var noted = [Lanes.at_rest(); lead_in_spans + 1]
+  expect radiate_in_lanes(Body {}, mix, edit noted, edit out) == fits
 }
 
 test "so do lanes that begin in silence, where a filter doesn't forget" {
@@ -47,4 +48,8 @@ test "so do lanes that begin in silence, where a filter doesn't forget" {
   } else {
     rest
   }))
+}
+
+test "so does a mix that's longer than the lanes take at once" {
+  expect_plain_sound(mixed(at => sawtooth(at, 191, 5_000_000), max_rows + row_count))
 }

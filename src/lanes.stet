@@ -23,30 +23,36 @@ fn Lanes.body(self, lane: Size) -> Body {
   body
 }
 
-// Returns the lanes' states before each span and after the last, or none if the sound is too loud.
-fn radiate_in_lanes(start: Body, mix: [MixedRow], spans: Size, edit out: [u8]) -> List<Lanes>? {
-  var lanes = Lanes { pairs: [Pair { low: [0; 16], band: [0; 16] }; 2] }
+fn Lanes.at_rest() -> Lanes { Lanes { pairs: [Pair { low: [0; 16], band: [0; 16] }; 2] } }
+
+// Fills `noted` with the lanes' states before each span and after the last. Returns false if the
+// sound is too loud.
+fn radiate_in_lanes(start: Body, mix: [MixedRow], edit noted: [Lanes], edit out: [u8]) -> Bool {
+  spans = noted.size - 1
+  var lanes = Lanes.at_rest()
 
   // Nothing comes before the first lane, so it leads in on its own rows, and is then given its
   // state.
   stride = spans * span_rows
   var firsts: [Size; lane_count] = [0; lane_count]
   for lane in 1..lane_count { firsts[lane] = lane * stride - lead_in_rows }
-  if not lanes.lead_in(mix, firsts) { return none }
+  if not lanes.lead_in(mix, firsts) { return false }
   for k in 0..resonance_count {
-    lanes.pairs[k / 2].low[k % 2] = try Level.of(try i32.of(start.low[k]))
-    lanes.pairs[k / 2].band[k % 2] = try Level.of(try i32.of(start.band[k]))
+    lanes.pairs[k / 2].low[k % 2] = level_of(start.low[k]) else return false
+    lanes.pairs[k / 2].band[k % 2] = level_of(start.band[k]) else return false
   }
 
-  var noted: List<Lanes> = [lanes]
+  noted[0] = lanes
   for span in 0..spans {
     for lane in 0..lane_count { firsts[lane] = lane * stride + span * span_rows }
-    if not lanes.sound(mix, firsts, edit out) { return none }
-    noted.push(lanes)
+    if not lanes.sound(mix, firsts, edit out) { return false }
+    noted[span + 1] = lanes
   }
 
-  noted
+  true
 }
+
+fn level_of(number: Int) -> Level? { Level.of(try i32.of(number)) }
 
 // `firsts` has each lane's first row. These return false if the sound is too loud.
 simd fn Lanes.lead_in(edit self, mix: [MixedRow], firsts: [Size; lane_count]) -> Bool {

@@ -163,6 +163,8 @@ fn play(
   edit mix: [MixedRow],
   edit out: [u8],
 ) {
+  claim never allocates
+
   rows = out.size / row_bytes
   play_together(edit players, now, edit mix[..rows])
   resonator.radiate(mix[..rows], edit out)
