@@ -1,6 +1,7 @@
 #!/usr/bin/env python3
 # Times the built program on an hour of duets, and checks every byte that it writes against the
-# digests of what the first, plain version of the program wrote.
+# digests of what the first, plain version of the program wrote. Then it tries other numbers of
+# cores.
 import hashlib
 import os
 import subprocess
@@ -52,21 +53,35 @@ def digest(path):
     return total.hexdigest()[:16]
 
 
-def run(finger, *options):
+def run(cores, finger, *options):
     """Returns the digest of the report."""
     Path("machine").write_text(STANDARD.replace("finger 1000", f"finger {finger}"))
     with open("report", "wb") as report:
         start = time.monotonic()
-        done = subprocess.run([os.environ["PROGRAM"], "machine", "score", *options], stdout=report)
-    print(f"finger {finger}", *options, f"took {time.monotonic() - start:.3f} s")
+        done = subprocess.run(
+            [os.environ["PROGRAM"], "machine", "score", *options],
+            stdout=report,
+            env={**os.environ, "STET_CORES": str(cores)},
+        )
+    print(f"{cores} cores, finger {finger}", *options, f"took {time.monotonic() - start:.3f} s")
     assert done.returncode == 1, done.returncode
     return digest("report")
 
 
-Path("score").write_text(f"tempo 120\n{voice(1800, G4, A6)}voice\n{voice(1800, G3, A5)}")
-found = [run(1000, "--audio", "a.wav", "--chart", "c.svg"), run(300), run(100)]
-found += [digest("a.wav"), digest("c.svg")]
-os.remove("a.wav")
+def write_duets(bar_count):
+    upper, lower = voice(bar_count, G4, A6), voice(bar_count, G3, A5)
+    Path("score").write_text(f"tempo 120\n{upper}voice\n{lower}")
+
+
+def all_digests(cores):
+    found = [run(cores, 1000, "--audio", "a.wav", "--chart", "c.svg")]
+    found += [run(cores, 300), run(cores, 100), digest("a.wav"), digest("c.svg")]
+    os.remove("a.wav")
+    return found
+
+
+write_duets(1800)
+found = all_digests(os.cpu_count())
 assert found == [
     "596e6f55b6222a11",
     "0991504a793a5490",
@@ -74,3 +89,9 @@ assert found == [
     "e9ee460a1fd7fde0",
     "3fd9188489e23a73",
 ], found
+
+# Seven minutes are enough for four legs of the search, 34 chunks of sound and two batches of pages.
+write_duets(210)
+on_one_core = all_digests(1)
+for cores in (2, 3, 4, 13):
+    assert all_digests(cores) == on_one_core, cores

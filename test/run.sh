@@ -47,6 +47,16 @@ expect_exit 0 "$examples/standard.machine" "$examples/round.score" --audio /dev/
 cmp both out
 expect_exit 0 "$examples/standard.machine" "$examples/round.score" --audio /dev/null
 
+# A pipe's audio is shared out by the number of cores, and each guess in a long note is wrong.
+echo 'tempo 10 G3/1+1+1+1 voice r/2 E5~A5/1 r/4 B6/32 C7 B6 C7/1' > long.score
+expect_exit 0 "$examples/standard.machine" long.score --audio long.wav
+for cores in 1 2 3 13; do
+  timeout 60 cat pipe > piped.wav &
+  (export STET_CORES=$cores; expect_exit 0 "$examples/standard.machine" long.score --audio pipe)
+  wait
+  cmp long.wav piped.wav
+done
+
 expect_exit 2 "$examples/standard.machine" missing
 expect_text err 'no such file or folder'
 
