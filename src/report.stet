@@ -33,6 +33,22 @@ pub fn passages(made: Plan) -> List<Passage> {
   found
 }
 
+// Each listed note, with its passage's number if it's the first of that.
+fn entries(found: [Passage]) -> List<(Size, Size?)> {
+  claim every index: Size {
+    result.any(entry => entry.0 == index) == found.any(passage => passage.indexes.has(index))
+  }
+
+  var listed = List<(Size, Size?)>()
+  for number, passage in found {
+    for at, index in passage.indexes {
+      listed.push((index, if at == 0 { number } else { none }))
+    }
+  }
+
+  listed
+}
+
 // A core describes this many notes at a time, and this many are kept before they're passed on.
 const notes_for_a_core = 64
 const notes_at_once = 1024
@@ -42,16 +58,8 @@ pub fn write<E>(made: Plan, add: fn([u8]) fails E) {
   add(verdict_line(made))
   add(summary(made))
 
-  // Each listed note, with its passage's number if it's the first of that.
   found = passages(made)
-  var listed = List<(Size, Size?)>()
-  for number, passage in found {
-    for at, index in passage.indexes {
-      listed.push((index, if at == 0 { number } else { none }))
-    }
-  }
-
-  for batch in listed.chunks(notes_at_once) {
+  for batch in entries(found).chunks(notes_at_once) {
     pieces = parallel.map(batch.chunks(notes_for_a_core).list(), notes => {
       var out = ""
       for (index, begins) in notes {
@@ -129,23 +137,32 @@ fn summary(made: Plan) -> Text {
   out
 }
 
-fn describe(made: Plan, index: Size, edit out: Text) {
-  outcome = made.outcomes[index]
-  note = made.written(index)
-  out.add("  {clock_time(note.start)}, bar {note.bar}, line {note.line}: {note.name()} is ")
-  if outcome.octaves != 0 {
-    direction = if outcome.octaves > 0 { "up" } else { "down" }
-    distance = Int(outcome.octaves).abs().with_noun("octave", "octaves")
-    out.add("out of range, and is moved {direction} {distance} to {made.moved[index].name()}")
-    if outcome.placement is not none {
-      out.add("\n")
-      return
-    }
-
-    out.add(", which is ")
+// What became of a note that isn't played as written.
+fn fate(made: Plan, index: Size) -> Text {
+  spec said = made.outcomes[index]
+  claim if said.octaves > 0 {
+    result.starts_with("out of range, and is moved up {said.octaves} octave")
   }
 
-  out.add("left out\n")
+  claim if said.octaves < 0 {
+    result.starts_with("out of range, and is moved down {-said.octaves} octave")
+  }
+
+  claim if said.placement is none { result.ends_with("left out") }
+
+  outcome = made.outcomes[index]
+  if outcome.octaves == 0 { return "left out" }
+  direction = if outcome.octaves > 0 { "up" } else { "down" }
+  distance = Int(outcome.octaves).abs().with_noun("octave", "octaves")
+  rest = if outcome.placement is none { ", which is left out" } else { "" }
+  "out of range, and is moved {direction} {distance} to {made.moved[index].name()}{rest}"
+}
+
+fn describe(made: Plan, index: Size, edit out: Text) {
+  note = made.written(index)
+  out.add("  {clock_time(note.start)}, bar {note.bar}, line {note.line}: {note.name()} is ")
+  out.add("{fate(made, index)}\n")
+  if made.outcomes[index].placement is not none { return }
   var is_in_range = false
   for s, played in made.tracks {
     reasons = obstacles.on_track(played, index) else continue
