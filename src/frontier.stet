@@ -296,6 +296,7 @@ fn make_offers(
     trail = u64(u32((tag >> 32) * choice_count)) << 32
     cost = costs[at] - least + bias
     for s in 0..string_count {
+      // Each string adds one at most.
       invariant 0 <= count <= choice_count * at + s
 
       if not effects.is_able[s] { continue }

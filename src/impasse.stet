@@ -68,6 +68,8 @@ pub fn is_confirmed(violin: Machine, notes: [Note], suspect: Size, width: Width)
 // Each string's last note, or none if it's been forgotten.
 type LastNotes = [Size?; string_count]
 
+// Whether all that a state remembers is true of a choice of strings, just before the note at
+// `index`.
 spec fn is_true_of(last: LastNotes, strings: [StringIndex], index: Int) -> Bool {
   every s in 0..string_count {
     if last[s] is some(earlier) { is_last_on(strings, s, earlier, index) }
@@ -92,6 +94,7 @@ fn is_impassable(violin: Machine, notes: [Note], first: Size, end: Size, width: 
   run = Run { first, problem: Problem.new(violin, notes[first..end], width) }
   var states: List<LastNotes> = [[none; string_count]]
   for index in first..end {
+    // So once there are no states, there's no way.
     invariant has_every_way(violin, notes, index, states)
 
     states = successors(violin, notes, index, states, run)
@@ -150,6 +153,7 @@ fn successors(
   next_states
 }
 
+// If a state can play the note on a string, what it then becomes has been found.
 spec fn leads_into(
   violin: Machine,
   notes: [Note],
@@ -179,10 +183,6 @@ proof fn a_way_carries_on(
   claim any next in found { is_true_of(next, strings, index + 1) }
 
   prove is_open_to(violin, notes, last, strings[index], index)
-  prove leads_into(violin, notes, last, strings[index], index, found)
-  prove every next in found {
-    if is_after(next, last, strings[index], index) { is_true_of(next, strings, index + 1) }
-  }
 }
 
 spec fn is_open_to(violin: Machine, notes: [Note], last: LastNotes, s: Int, index: Int) -> Bool {
@@ -207,6 +207,7 @@ fn may_play(violin: Machine, notes: [Note], last: LastNotes, s: Size, index: Siz
   track.time_cut(string, notes[earlier], notes[index]) is not none
 }
 
+// `next` is `last` with the note played on a string, and perhaps with some notes forgotten.
 spec fn is_after(next: LastNotes, last: LastNotes, s: Int, index: Int) -> Bool {
   every other in 0..string_count {
     if next[other] is some(earlier) {

@@ -212,11 +212,7 @@ fn is_reached(violin: Machine, note: Note, octaves: Int) -> Bool {
 fn octaves_to_reach(violin: Machine, note: Note) -> Octaves {
   claim is_nearest_octave(violin, note, result)
 
-  for distance in 0..max_octaves + 1 {
-    invariant every other: Int {
-      if other.abs() < distance { not is_in_reach(violin, note, other) }
-    }
-
+  for distance in 0..=max_octaves {
     if is_reached(violin, note, distance) { return i8(distance) }
     if is_reached(violin, note, -distance) { return i8(-distance) }
   }

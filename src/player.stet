@@ -233,8 +233,6 @@ proof fn cue_says_what_is_planned(
     and is_stroke_at(played.string, stroke, block * block_time, contact, first, last)
 
   claim is_as_planned(played, block, contact, first, last)
-
-  prove has_begun(played, cue.begun - 1 + 1, block * block_time)
 }
 
 proof fn cue_says_what_is_bowed(played: Track, cue: Cue, block: Int) {
