@@ -183,6 +183,7 @@ fn Player.play_stretch(edit self, now: Int, edit out: [Row]) -> Int {
   }
 
   // It counts just the blocks that it has played.
+  claim Waveguide.hold called or Waveguide.glide called or replay called or fill called
   claim every Waveguide.hold(_, _, _, rows) returned _ { rows.size == result * block_rows }
   claim every Waveguide.glide(_, _, _, rows) returned _ { rows.size == result * block_rows }
   claim every replay(_, _, blocks, _) returned _ { blocks == result }
