@@ -63,6 +63,8 @@ Dynamic programming (src/search.stet) finds the assignment that leaves out the f
 loses the least sounding time, then stays in the lowest positions. If a tune is far beyond the
 machine, there may be more part-made plans than `--width` (2,000) allows. The report then says that
 the search was narrowed, and calls the tune "Undecided" if a way to play it may have been missed.
+Before it says that notes have to be left out, a second, small search (src/impasse.stet) confirms
+that no choice of strings gets through them all.
 
 The planned movements drive four integer waveguides at 96 kHz (src/waveguide.stet), which are mixed
 to 48 kHz, 16-bit mono.
@@ -86,23 +88,55 @@ About half of the audio's memory holds the sound of the high notes that come oft
 (src/recordings.stet), which saves about a seventh of its time.
 
 ## What's proved
-For every plan, whatever the machine and the score:
+These hold for any machine and any notes, from the point where the two files have been read.
+
+**The movements**
 - A string plays one note at a time, and only notes in its range.
+- The finger's place for a pitch is within 1.01 micrometers of equal temperament's.
 - Unless a slide is written, a bow starts to drop only once the finger has arrived and the wheel is
   up to speed, and the finger then stays still until the bow lifts.
 - No carriage or wheel goes faster, and no wheel changes speed faster, than the machine allows.
 - A note that's played starts when it's due, and isn't cut shorter than its `hold`.
-- A note that some string reaches keeps its octave.
-- The list of passages has exactly the notes that the strings leave out or play in another octave.
 
-The first four rest on a check in every run: a string tests each note that the search gives it, and
-the program stops if it can't be played. It's also proved that the waveguides never allocate.
+**The verdict**
+- A tune that the violin can play is never called "Not playable". What it can play is stated in
+  distances and speeds, for a mechanism that works as described above.
+- A tune is only called "Playable" if each of its notes is played as it's written.
+- A note that some string reaches keeps its octave. Any other goes to the nearest octave that a
+  string reaches, if there is one, and up if there's a tie.
+- A report that's printed in full begins with that verdict, and the true numbers of notes that are
+  moved and left out. The exit code is then 0 for "Playable", and 1 for the other two.
+- The report's entries are exactly the notes that are left out or in another octave, and each says
+  which it is, and how many octaves. The plan gives the report and the chart the score's own note.
+  Joining the entries up and printing them is only tested.
+
+**The sound**
+- A waveguide is told where the planned finger is and what the planned bow does, for each half
+  millisecond that it plays. So it's bowed only during a note, at that note's loudness, and at its
+  pitch unless it's in the first half of a slide. A string is never silenced while its bow is down,
+  and a recording only stands in for a note of its own pitch and loudness. The samples that come of
+  this are only tested.
+- Playing the strings, mixing them and filtering them through the body never allocates. The buffers
+  and saved states for each chunk of the tune are allocated.
+
+## What's checked on every run
+The search for the best plan isn't proved. Two proved checks judge its answer, and the program stops
+if either refuses it:
+- A string tests each note that it's given. What's said of the movements rests on that, apart from
+  the finger's place.
+- If the search says that notes have to be left out, src/impasse.stet has to find a run of notes
+  that no choice of strings gets through. "Not playable" rests on that, and on a check that the
+  notes are in order.
 
 ## What's only tested
-- That the search finds the best plan, and so never calls a playable tune unplayable. It's compared
-  with trying every assignment, on short random tunes.
+- That those checks never stop the program.
+- That the search finds the best plan, and that a narrowed one is right about how few notes could be
+  left out. On random tunings and lengths, it's compared with trying every assignment for 7 notes,
+  and with a model that prunes nothing for up to 79. It also has to play tunes of 1,200 notes that
+  are made to be only just playable.
 - That the quick search, sound and chart give exactly what plain versions do (src/plain_*). They're
   compared on random machines and tunes, and by digests of the hour of duets.
-- Reading the two files, the finger's place for each pitch, printing the report, and the chart.
+- That the output is the same on 1, 2, 3, 4 and 13 cores.
+- Reading the two files, the report's reasons for a note that's left out, and the chart.
 - The sound: each pitch is within 3 cents, the tone matches a plain version in floats, four strings
   at `ff` don't clip, and it's made faster than it plays.
