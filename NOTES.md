@@ -35,6 +35,7 @@ SPEC.md is a brief, so these were decided without the owner.
 - A speed that the report asks for clears that one obstacle. The note may have others.
 - A length's divisor is at most 128, and has to divide 40,320, so /11 and /13 are refused.
 - A string is damped while its next note is prepared, and otherwise rings on.
+- The audio looks at the mechanisms every half millisecond, so a bow may land or lift that late.
 - The volume is the same for every tune, so a solo is quiet. The audio runs past the last note while
   the strings die away, and is refused beyond the 12 hours or so that a WAV file holds.
 - An output is never written over an input, or over the other output.
