@@ -1,6 +1,6 @@
 import random
 import ./listening { cents_off, periods, strength }
-import ./machine { Machine }
+import ./machine { Machine, Mechanism }
 import ./pitch
 import ./plain_sound
 import ./samples
@@ -64,6 +64,11 @@ test "a repeated note is heard twice" {
   expect 2 * peak(heard[ms(505)..ms(510)]) < peak(heard[ms(400)..ms(490)])
 }
 
+test "a repeated note stays in its octave" {
+  heard = listen("tempo 80 F#4 F#4/2", with_only(samples.standard().strings[1]))
+  expect strength(heard, ms(2000), 66) > 0.9 * strength(heard, ms(500), 66)
+}
+
 test "a slide passes through the pitches between, with no break in the sound" {
   // The finger covers 164 mm in the 2 s from 0:08, and is at C4, 82 mm, halfway through.
   heard = listen("tempo 30 G3/1 G3~G4")
@@ -83,10 +88,16 @@ test "the loudest chords don't clip" {
   }
 }
 
+test "nor do they straight after another" {
+  unison = Machine { strings: [samples.standard().strings[0]; 4] }
+  chords = ["A4", "A4~Eb4", "Eb4", "A4"].map(sound => "{sound}+{sound}+{sound}+{sound}/2")
+  expect peak(listen("ff {chords.join(" ")}", unison)) < 32_767
+}
+
 test "whatever came before on a string, each long enough note is in tune" (seed: u32) {
   var rng = random.new(seed)
   violin = samples.random_machine(edit rng)
-  only = Machine { strings: [violin.strings[0], silent(), silent(), silent()] }
+  only = with_only(violin.strings[0])
   tune = samples.random_score(edit rng, 5)
   made = plan.make(only, tune.notes.filter(note => note.start < 1_000_000), 100)
   heard = listen_to(made, ms(1500))
@@ -99,9 +110,10 @@ test "whatever came before on a string, each long enough note is in tune" (seed:
   }
 }
 
-// A string whose wheel is too slow for any note.
-fn silent() -> machine.Mechanism {
-  machine.Mechanism { ..samples.standard().strings[0], wheel_speed: 1 }
+// The other strings' wheels are too slow for any note.
+fn with_only(string: Mechanism) -> Machine {
+  silent = Mechanism { ..samples.standard().strings[0], wheel_speed: 1 }
+  Machine { strings: [string, silent, silent, silent] }
 }
 
 fn listen_plainly(made: Plan, count: Int) -> List<Int> {
