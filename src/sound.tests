@@ -4,7 +4,7 @@ import ./machine { Machine, Mechanism }
 import ./pitch
 import ./plain_sound
 import ./samples
-import ./score
+import ./score { Loudness, Note }
 
 fn listen_to(made: Plan, count: Int, sizes: Sizes = Sizes {}) -> List<Int> {
   var heard = List<Int>()
@@ -108,6 +108,48 @@ test "whatever came before on a string, each long enough note is in tune" (seed:
     expect cents_off(heard, at, wanted) < 5.0
     expect strength(heard, at, wanted) > 1.5 * F64(stroke.note.loudness.rim_speed)
   }
+}
+
+// A tuner can't tell a note from its octave, but the strength of its fundamental can.
+test "whatever came before on a string, a note settles into the tone that it has alone" (
+  seed: u32,
+) {
+  var rng = random.new(seed)
+  string = Mechanism {
+    ..samples.retuned_machine(edit rng).strings[0],
+    finger_speed: samples.pick(edit rng, [3000, 20_000, 1_000_000]),
+    wheel_speed: 600,
+    wheel_acceleration: 1_000_000,
+    drop_time: 1000 * (1 + rng.below(10)),
+  }
+
+  tune = score.parse(close_notes(edit rng, string, 12))
+  made = plan.make(with_only(string), tune.notes, 100)
+  heard = listen_to(made, sample_count(made, tune.end))
+  for stroke in samples.strokes_of(made.tracks[0]) {
+    Note { to, loudness, .. } = stroke.note
+    at = ms(stroke.lifts / 1000) - periods(16, to)
+    if at < ms(stroke.slide.ends / 1000) + periods(30, to) { continue }
+    alone = listen("{loudness.name} {pitch.name(to)}/2", with_only(string))
+    expect cents_off(heard, at, to) < 3.0
+    expect 0.9 < strength(heard, at, to) / strength(alone, periods(40, to), to) < 1.1
+  }
+}
+
+// Notes and slides that often repeat a pitch, so that they need little time to prepare. Each lasts
+// for some 80 periods of its lower pitch.
+fn close_notes(edit rng: random.Rng, string: Mechanism, count: Size) -> Text {
+  var text = "", last = samples.pitch_on(edit rng, string)
+  for _ in 0..count {
+    next = if rng.below(2) == 0 { last } else { samples.pitch_on(edit rng, string) }
+    from = if rng.below(4) == 0 { last } else { next }
+    tempo = 15 * 48_000 / periods(70 + rng.below(20), min(from, next))
+    loudness = samples.pick(edit rng, Loudness.all).name
+    text.add("tempo {min(tempo, 1000)} {loudness} {pitch.name(from)}~{pitch.name(next)}/16 ")
+    last = next
+  }
+
+  text
 }
 
 // The other strings' wheels are too slow for any note.
