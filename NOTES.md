@@ -11,6 +11,10 @@ SPEC.md is a brief, so these were decided without the owner.
   wants to know.
 - **Does a slide start on the beat, or end on it?** It starts on the beat, so that's when the bow
   is down before the finger has arrived.
+- **May a violent slide spoil the next one's tone?** For now, yes. The bow stays down between joined
+  slides, so the string isn't stopped. With a carriage of 10,000 mm/s or more, slides of a few
+  milliseconds can leave it rough, or rarely an octave high, until the bow lifts. The report doesn't
+  say so. The alternative is to stop the string at such a join, which breaks the sound.
 
 ## Rules that always hold
 1. A string plays one note at a time, and only notes in its own range.
@@ -34,7 +38,8 @@ SPEC.md is a brief, so these were decided without the owner.
 - A passage in the report ends after a second with nothing wrong.
 - A speed that the report asks for clears that one obstacle. The note may have others.
 - A length's divisor is at most 128, and has to divide 40,320, so /11 and /13 are refused.
-- A string is damped while its next note is prepared, and otherwise rings on.
+- A string is damped while its next note is prepared, and is stopped dead as the bow lands, however
+  quick the drop. Otherwise it rings on.
 - The audio looks at the mechanisms every half millisecond, so a bow may land or lift that late.
 - The volume is the same for every tune, so a solo is quiet. The audio runs past the last note while
   the strings die away, and is refused beyond the 12 hours or so that a WAV file holds.

@@ -30,6 +30,11 @@ pub type Waveguide {
 
 pub fn Waveguide.new() -> Waveguide { Waveguide {} }
 
+// Where damping leaves a string in the end.
+fn Waveguide.at_rest() -> Waveguide {
+  Waveguide { to_finger: [1; buffer_size], to_bridge: [-1; buffer_size], recent: -1, older: -1 }
+}
+
 // Adds a block of the string's motion at the bridge to `mix`, while its period goes from `first` to
 // `last`.
 pub fn Waveguide.play(edit self, first: Period, last: Period, contact: Contact, edit mix: Block) {
@@ -161,6 +166,11 @@ fn Player.play(edit self, played: Track, time: Int, edit mix: Block) {
   // A string that hasn't been bowed yet, or has died away, costs nothing.
   stroke = @strokes.get(@begun - 1) else return
   if time >= stroke.lifts + @ring_time { return }
+
+  // A bow that has just dropped finds the string at rest.
+  if stroke.approach.starts < stroke.note.start <= time < stroke.note.start + block_time {
+    @guide = Waveguide.at_rest()
+  }
 
   pose = stroke.pose_at(time)
   contact: Contact = if pose.is_bowing {

@@ -219,6 +219,11 @@ fn Player.play_stretch(edit self, now: Int, edit out: [Row]) -> Int {
     return fill(resting_motion, end - now, edit out)
   }
 
+  // The felt stops the string dead as the bow lands. What's left of the last note could make it
+  // slip twice in each period, and sound an octave up for as long as it's bowed.
+  began = block_at(stroke.note.start)
+  if now == began and stroke.is_new_bow() { @guide = Waveguide.at_rest() }
+
   arrives = if stroke.note.is_slide() { stroke.slide.ends } else { stroke.approach.ends }
   if time < arrives {
     count = min(min(end, block_at(arrives)) - now, glide_blocks)
@@ -248,7 +253,6 @@ fn Player.play_stretch(edit self, now: Int, edit out: [Row]) -> Int {
 
   if contact is :bowed(_) {
     (recording, last_mark) = part.recordings.for_stroke(stroke)
-    began = block_at(stroke.note.start)
     mark = (now - began) / mark_blocks
     if now >= @replays_until and mark < last_mark {
       if now == began + mark * mark_blocks and @guide.has(recording.marks[mark]) {

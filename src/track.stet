@@ -44,6 +44,9 @@ pub fn Stroke.pose_at(self, time: Int) -> Pose {
   }
 }
 
+// Whether the bow drops for this stroke, and hasn't stayed down from the one before.
+pub fn Stroke.is_new_bow(self) -> Bool { @approach.starts < @note.start }
+
 pub fn Stroke.finger_at(self, time: Int) -> Place {
   if time < @note.start { @approach.at(time) } else { @slide.at(time) }
 }

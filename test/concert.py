@@ -1,7 +1,6 @@
 #!/usr/bin/env python3
 # Times the built program on an hour of duets, and checks every byte that it writes against the
-# digests of what the first, plain version of the program wrote. Then it tries other numbers of
-# cores.
+# digests of what the plain versions (src/plain_*) write. Then it tries other numbers of cores.
 import hashlib
 import os
 import subprocess
@@ -86,7 +85,7 @@ assert found == [
     "596e6f55b6222a11",
     "0991504a793a5490",
     "5f3b2eaf1de97d7a",
-    "e9ee460a1fd7fde0",
+    "ff2ad6a67b621ca2",
     "3fd9188489e23a73",
 ], found
 
