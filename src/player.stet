@@ -79,28 +79,22 @@ pub fn Player.resume(part: Part, state: PlayerState) -> Player {
   player
 }
 
-// Damping halves a wave in each period, so this many take the loudest note down to nothing.
-const silencing_periods = 24
-
-// A trace of the note before is often left, so a guess goes back over more than one silence.
-const lead_in_periods = 36
-
 // What's played on the way to a guess is thrown away, this much at a time.
 const unheard_blocks = 64
 const unheard_rows = unheard_blocks * block_rows
 
 // Returns a player that has very likely got to the block `now` as if it had played from the start.
-// It begins a few notes earlier, but with no more than `most_blocks` to play.
+// It begins where the bow last landed, but with no more than `most_blocks` to play.
 pub fn Player.guess(part: Part, now: Int, most_blocks: Int) -> Player {
   played = part.track
   var first = played.indexes.partition_point(index => played.notes[index].start <= now * block_time)
-  var damped = 0, blocks = 0
-  while first > 0 and damped < lead_in_periods {
+  var blocks = 0
+  while first > 0 {
     earlier = played.stroke(first - 1)
     blocks += part.sounds_until(first - 1, now) - block_at(earlier.note.start)
     if blocks > most_blocks { break }
-    damped += min(part.damped_periods(earlier), silencing_periods)
     first -= 1
+    if earlier.is_new_bow() { break }
   }
 
   var player = Player.new(part)
@@ -124,11 +118,6 @@ fn Part.sounds_until(self, at: Size, now: Int) -> Int {
   var end = @track.lifts(at) + @ring_time
   if at + 1 < @track.size() { end = min(end, @track.prepares(at + 1)) }
   min(block_at(end), now)
-}
-
-fn Part.damped_periods(self, stroke: Stroke) -> Int {
-  period = waveguide.period_of(@track.string, (stroke.approach.from + stroke.approach.to) / 2)
-  (stroke.note.start - stroke.approach.starts) / block_time * 2 * block_size / (period >> 16)
 }
 
 // Fills `out` with the string's motion, from the block numbered `first` on.
@@ -253,15 +242,9 @@ fn Player.play_stretch(edit self, now: Int, edit out: [Row]) -> Int {
 
   if contact is :bowed(_) {
     (recording, last_mark) = part.recordings.for_stroke(stroke)
-    mark = (now - began) / mark_blocks
-    if now >= @replays_until and mark < last_mark {
-      if now == began + mark * mark_blocks and @guide.has(recording.marks[mark]) {
-        @guide.restore(recording.marks[last_mark])
-        @replays_until = began + last_mark * mark_blocks
-      } else {
-        // It may have fallen in with the recording by the next mark.
-        end = min(end, began + (mark + 1) * mark_blocks)
-      }
+    if now == began and last_mark > 0 {
+      @guide.restore(recording.marks[last_mark])
+      @replays_until = began + last_mark * mark_blocks
     }
 
     if now < @replays_until {

@@ -1,8 +1,7 @@
 // Keeps the sound of the notes that a string plays often, so that it's only worked out once.
 //
-// A damped string soon comes to rest, and most notes then begin from the same waves, or fall in
-// with the same waves soon after. A recording is only used from a moment when the string's waves
-// are exactly the recorded ones, so it changes no sample.
+// A note that isn't a slide always begins with its string at rest, as a recording does. So playing
+// one in its place changes no sample.
 import parallel
 import ./machine { Mechanism }
 import ./score { Loudness }
@@ -11,11 +10,10 @@ import ./waveguide {
   Period, RimSpeed, Row, Waveguide, Waves, block_at, block_rows, block_size, row_samples,
 }
 
-// A recording can be joined or left only at a mark, and these are this many blocks apart.
+// A recording can be left only at a mark, and these are this many blocks apart.
 pub const mark_blocks = 32
 
-// These choose what's worth its memory. Short strings are the slowest to work out, and the quickest
-// to come to rest.
+// These choose what's worth its memory. Short strings are the slowest to work out.
 const longest_period = 176 << 16
 const least_uses = 8
 const most_marks = 64

@@ -1,6 +1,6 @@
 // Plays a plan. The waveguides are given only what the mechanisms do, and never a note's pitch.
 //
-// Each sample depends on all that came before, but damping soon wipes out the past. So the cores
+// Each sample depends on all that came before, but each new bow wipes out the past. So the cores
 // draft different chunks of the tune, each from a guess at the state that it starts in. The drafts
 // are then finished in order, and wherever a guess was wrong, the sound is worked out again.
 import cores
