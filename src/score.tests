@@ -42,6 +42,13 @@ test "the shortest and the longest notes" {
   expect parse("tempo 1 C4/1..").end == 420_000_000
 }
 
+test "a voice that's too long to be timed is refused" {
+  expect parse("tempo 1 r/1{"+1".repeat(45_000)}\n{"r ".repeat(45_000)}") fails Mistake {
+    line: 2,
+    message: "a voice can't be longer than 100,000,000 whole notes",
+  }
+}
+
 test "a mistake names its line" {
   expect parse("C4\nH4") fails Mistake {
     line: 2,

@@ -272,6 +272,11 @@ test "the plain search takes over from a note of hours, or costs that are hours 
   expect assign(samples.standard(), notes, 20) == plain_search.assign(samples.standard(), notes, 20)
 }
 
+test "even if the notes that are left out would last for 300,000 years" {
+  notes = score.parse("tempo 1 {"G3+".repeat(40_000)}G3/1{"+1".repeat(1_000_000)}").notes
+  expect assign(samples.standard(), notes, 1).strings.count(string => string is none) == 40_000
+}
+
 test "and from more notes in one string's way than there are slots" {
   notes = score.parse("G3+".repeat(300) + "G3").notes
   expect assign_quickly(samples.standard(), notes, 1000, one_leg) is none
