@@ -1,4 +1,6 @@
 // Reads a score, whose notation README.md describes, into notes with times.
+must only panic explicitly
+
 import ./pitch { Pitch }
 import ./words { Line, Mistake }
 

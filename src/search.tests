@@ -63,7 +63,7 @@ fn model_cut(string: Mechanism, before: Note?, note: Note) -> Int? {
   if leaves < last.release { none } else { max(last.end - leaves, 0) }
 }
 
-type ModelCost = (Int, Int, Int)
+type ModelCost = (Int, i128, Int)
 
 // Returns the least cost of every assignment, or of `only` that one, which is none if it can't be
 // played.
@@ -77,7 +77,7 @@ fn model_best(
   var costs = List<ModelCost>()
   for choice in 0..5 {
     if only is some(wanted) and Int(wanted[0] else 4) != choice { continue }
-    var next = last, cost = (1, note.end - note.start, 0)
+    var next = last, cost: ModelCost = (1, note.end - note.start, 0)
     if choice < 4 {
       string = violin.strings[choice]
       cut = model_cut(string, last[choice], note) else continue
@@ -175,6 +175,21 @@ test "nor on longer tunes, for either search, and a narrow one doesn't overstate
 
   narrow = assign_quickly(violin, notes, 1 + rng.below(8), sizes) else panic("it fits")
   expect narrow.least_left_out <= best.0
+}
+
+test "nor on tunes whose times are as large as a note can hold" (seed: u32) {
+  var rng = random.new(seed)
+  violin = samples.retuned_machine(edit rng)
+  latest = 1 << samples.pick(edit rng, [30, 33, 45, 60])
+  var notes = samples.score_for(edit rng, violin, 20).notes
+  for edit note in notes {
+    (start, end) = (rng.below(latest / 2), latest - rng.below(latest / 2))
+    note = Note { ..note, start, release: end, end }
+  }
+
+  notes.sort_by(note => note.start)
+  expect model_best(violin, notes, [none; 4], assign(violin, notes, any_width).strings[..])
+    == model_least(violin, notes)
 }
 
 // Gives each string its own notes, most of them with not a microsecond to spare.
