@@ -38,6 +38,8 @@ SPEC.md is a brief, so these were decided without the owner.
 - A passage in the report ends after a second with nothing wrong.
 - A speed that the report asks for clears that one obstacle. The note may have others.
 - A length's divisor is at most 128, and has to divide 40,320, so /11 and /13 are refused.
+- A voice is refused beyond 100,000,000 whole notes. The chart has no limit of its own, and takes at
+  least 600 KB for each hour.
 - A string is damped while its next note is prepared, and is stopped dead as the bow lands, however
   quick the drop. Otherwise it rings on.
 - The audio looks at the mechanisms every half millisecond, so a bow may land or lift that late.

@@ -8,8 +8,8 @@ import ./track
 // The fields are in order of importance.
 data Cost {
   left_out: Int = 0,
-  silence: Int = 0,  // microseconds of written notes that aren't sounded
-  stops: Int = 0,    // semitones above the open strings, since a long string sounds best
+  silence: i128 = 0,  // microseconds of written notes that aren't sounded
+  stops: Int = 0,     // semitones above the open strings, since a long string sounds best
 }
 
 Cost is Ordered

@@ -49,6 +49,10 @@ const tick_denominator = 21
 expect ticks_per_whole * tick_numerator == 240_000_000 * tick_denominator
 expect tick_numerator > 1000 * tick_denominator
 
+// At the slowest tempo, the times of a voice that's much longer wouldn't fit in an Int.
+const max_wholes = 100_000_000
+
+type Ticks = Int where 0 <= it <= max_wholes * ticks_per_whole
 type Tempo = Int where 1 <= it <= 1000  // quarter notes a minute
 type Hold = Int where 50 <= it <= 100   // percent of a note's length
 
@@ -56,31 +60,31 @@ const default_tempo = 120
 
 // Where a voice has got to, and the marks that are in force there.
 data Voice {
-  tick: Int = 0,
+  tick: Ticks = 0,
   bar: Int = 1,
-  bar_start: Int = 0,
-  length: Int = ticks_per_whole / 4,
+  bar_start: Ticks = 0,
+  length: Ticks = ticks_per_whole / 4,
   loudness: Loudness = :mf,
   hold: Hold = 60,
 }
 
 // A note whose times aren't known yet, since a later voice may still change the tempo.
 data Written {
-  tick: Int,
-  length: Int,
+  tick: Ticks,
+  end_tick: Ticks,
   bar: Int,
   line: Int,
-  from: u8,
-  to: u8,
+  from: Pitch,
+  to: Pitch,
   loudness: Loudness,
-  hold: u8,
+  hold: Hold,
 }
 
 type Reader {
   voice: Voice = Voice {},
   written: List<Written> = [],
-  tempos: Map<Int, Tempo> = Map(),  // by tick
-  last_tick: Int = 0,
+  tempos: Map<Ticks, Tempo> = Map(),
+  last_tick: Ticks = 0,
 }
 
 pub fn parse(text: Str) -> Score {
@@ -128,47 +132,42 @@ fn Reader.read_chord(edit self, word: Str, line: Line) {
       else fail line.mistake("'/{length}' isn't a length, such as /4, /8. or /2+8")
   }
 
+  end_tick = Ticks.of(@voice.tick + @voice.length)
+    else fail line.mistake("a voice can't be longer than {max_wholes.with_commas()} whole notes")
+
   if sounds != "r" {
     for sound in sounds.split('+') {
       (first, slid_to) = sound.cut('~')
       from = line.pitch(first)
       to = line.pitch(slid_to else first)
-      Voice { tick, length, bar, loudness, hold, .. } = @voice
-      @written.push(Written {
-        tick,
-        length,
-        bar,
-        line: line.number,
-        from: u8(from),
-        to: u8(to),
-        loudness,
-        hold: u8(hold),
-      })
+      Voice { tick, bar, loudness, hold, .. } = @voice
+      @written.push(Written { tick, end_tick, bar, line: line.number, from, to, loudness, hold })
     }
   }
 
-  @voice.tick += @voice.length
+  @voice.tick = end_tick
   @last_tick = max(@last_tick, @voice.tick)
 }
 
 // Returns the ticks in fractions of a whole note that may be dotted and tied, such as "2+8.".
-fn parse_length(text: Str) -> Int? {
-  var total = 0
+fn parse_length(text: Str) -> Ticks? {
+  var total: Ticks = 0
   for tied in text.split('+') {
     digits = tied.trim_suffix(".").trim_suffix(".")
     divisor = try digits.parse_digits(10)
     if not (1 <= divisor <= 128) or (ticks_per_whole / 4) % divisor != 0 { return none }
     plain = ticks_per_whole / divisor
-    total += 2 * plain - (plain >> (tied.size - digits.size))
+    total = try Ticks.of(total + 2 * plain - (plain >> (tied.size - digits.size)))
   }
 
   total
 }
 
 // The part of the tune from one tempo mark to the next.
-data Stretch { tick: Int, time: Micros, tempo: Tempo }
+data Stretch { tick: Ticks, time: Micros, tempo: Tempo }
+  where time * tick_denominator <= tick * tick_numerator
 
-fn tempo_map(tempos: Map<Int, Tempo>) -> List<Stretch> {
+fn tempo_map(tempos: Map<Ticks, Tempo>) -> List<Stretch> {
   var stretches: List<Stretch> = [Stretch { tick: 0, time: 0, tempo: default_tempo }]
   for tick in tempos.keys().sorted() {
     stretches.push(Stretch { tick, time: time_at(tick, stretches), tempo: tempos[tick] })
@@ -177,8 +176,12 @@ fn tempo_map(tempos: Map<Int, Tempo>) -> List<Stretch> {
   stretches
 }
 
-fn time_at(tick: Int, stretches: [Stretch]) -> Micros {
-  stretch = stretches[stretches.partition_point(each => each.tick <= tick) - 1]
+fn time_at(tick: Ticks, stretches: [Stretch]) -> Micros {
+  // No tempo is slower than 1.
+  claim result * tick_denominator <= tick * tick_numerator
+
+  stretch = stretches.get(stretches.partition_point(each => each.tick <= tick) - 1)
+    else panic("the first stretch begins with the tune")
   stretch.time + (tick - stretch.tick) * tick_numerator / (tick_denominator * stretch.tempo)
 }
 
@@ -188,9 +191,10 @@ fn timed(written: Written, stretches: [Stretch]) -> Note {
     < (result.end - result.start) * written.hold
     <= (result.release - result.start) * 100
 
-  Written { tick, length, bar, line, from, to, loudness, hold } = written
+  Written { tick, end_tick, bar, line, from, to, loudness, hold } = written
   start = time_at(tick, stretches)
-  end = time_at(tick + length, stretches)
+  end = time_at(end_tick, stretches)
+  if end <= start { panic("a tick is longer than a microsecond") }
   release = start + ((end - start) * hold).ceil_div(100)
   Note { from, to, loudness, start, release, end, bar, line }
 }

@@ -43,6 +43,9 @@ test "the shortest and the longest notes" {
 }
 
 test "a voice that's too long to be timed is refused" {
+  longest = "tempo 1 A4/1{"+1".repeat(9999)}{" A4".repeat(9999)}"
+  expect parse(longest).end == 100_000_000 * 240_000_000
+  expect parse("{longest} r/128") fails Mistake { line: 1, .. }
   expect parse("tempo 1 r/1{"+1".repeat(45_000)}\n{"r ".repeat(45_000)}") fails Mistake {
     line: 2,
     message: "a voice can't be longer than 100,000,000 whole notes",
