@@ -32,6 +32,12 @@ test "bar lines with nothing between them count as one" {
   expect notes.map(note => (note.bar, note.line)) == [(1, 1), (2, 1), (3, 2), (3, 2), (5, 2)]
 }
 
+test "a comment ends with its line, even if that's by a carriage return alone" {
+  expect summary("# A tune\rC4 D4\r") == "C4 0-500, D4 500-1000"
+}
+
+test "a mark's number may be on the next line" { expect summary("tempo\n60 C4") == "C4 0-1000" }
+
 test "a score may be empty, or end with a rest" {
   expect parse("") == Score { notes: [], end: 0 }
   expect parse("C4 r/1 voice D4").end == 2_500_000
