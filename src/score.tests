@@ -90,3 +90,33 @@ test "any text is either refused or read in order" (picks: List<u8>) {
   expect score.notes.map(note => note.start).is_sorted()
   expect score.notes.all(note => note.end <= score.end)
 }
+
+// Each with the number of lines that it ends.
+const gaps: List<(Text, Int)> = [
+  (" ", 0),
+  ("\t ", 0),
+  (" \n", 1),
+  (" \r\n", 1),
+  ("\r ", 1),
+  ("\n\r\r\n", 3),
+  (" # C4 r\n", 1),
+  (" #\r\n", 1),
+  ("\r# voice\r ", 2),
+]
+
+test "spaces, line breaks and comments change nothing but the notes' line numbers" (
+  picks: [u8; 15],
+) {
+  plain = "tempo 90 A4/8 hold 80 B4 | ff C5~D5/2 tempo 60 E5 voice r/1+1 G3"
+  var text = "", line = 1, note_lines = List<Int>()
+  for at, word in plain.words().list() {
+    (gap, breaks) = gaps[Int(picks[at]) % gaps.size]
+    text.add(gap + word)
+    line += breaks
+    if word[0] is 'A'..='G' { note_lines.push(line) }
+  }
+
+  var expected = parse(plain)
+  for at, edit note in expected.notes { note.line = note_lines[at] }
+  expect parse(text) == expected
+}
