@@ -89,8 +89,8 @@ type Reader {
 
 pub fn parse(text: Str) -> Score {
   var reader = Reader {}, lines = words.lines(text)
-  for edit line in lines {
-    while line.next() is some(word) { reader.read_word(word, edit line) }
+  for at in 0..lines.size {
+    while lines[at].next() is some(word) { reader.read_word(word, edit lines[at..]) }
   }
 
   clock = tempo_map(reader.tempos)
@@ -101,7 +101,10 @@ pub fn parse(text: Str) -> Score {
   Score { notes, end: time_at(reader.last_tick, clock) }
 }
 
-fn Reader.read_word(edit self, word: Str, edit line: Line) {
+// `lines` begins with the word's own.
+fn Reader.read_word(edit self, word: Str, edit lines: [Line]) {
+  require lines.size > 0
+
   if Loudness.from_name(word) is some(loudness) {
     @voice.loudness = loudness
     return
@@ -109,18 +112,18 @@ fn Reader.read_word(edit self, word: Str, edit line: Line) {
 
   match word {
     "voice" => @voice = Voice {}
-    "hold" => @voice.hold = line.number_for(word, 50, 100)
+    "hold" => @voice.hold = words.number_for(edit lines, word, 50, 100)
     "tempo" => {
-      tempo = line.number_for(word, 1, 1000)
+      tempo = words.number_for(edit lines, word, 1, 1000)
       if @tempos.get_or_insert(@voice.tick, tempo) != tempo {
-        fail line.mistake("a different tempo is already set for this beat")
+        fail lines[0].mistake("a different tempo is already set for this beat")
       }
     }
     "|" => if @voice.tick > @voice.bar_start {
       @voice.bar += 1
       @voice.bar_start = @voice.tick
     }
-    else => @read_chord(word, line)
+    else => @read_chord(word, lines[0])
   }
 }
 

@@ -9,12 +9,17 @@ pub data Mistake {
 // The words of one line that haven't been read yet.
 pub type Line { pub readonly number: Int, text: Str, at: Size = 0 }
 
+// A line ends with LF, CR LF or CR.
 pub fn lines(text: Str) -> List<Line> {
-  found = text.trim_prefix("\u{feff}").lines()
+  var found = List<Str>()
+  for line in text.trim_prefix("\u{feff}").lines() {
+    for piece in line.split('\r') { found.push(piece) }
+  }
+
   List.filled_by(found.size, index => Line { number: index + 1, text: found[index] })
 }
 
-const space = ascii_set(" \t\n\r\u{c}")
+const space = ascii_set(" \t\u{c}")
 
 // A word that begins with # starts a comment. A # inside a word is a sharp.
 pub fn Line.next(edit self) -> Text? {
@@ -44,6 +49,21 @@ pub fn Line.number_for(edit self, setting: Str, low: Int, high: Int) -> Int {
   fail @mistake("{setting} needs a whole number from {low} to {high.with_commas()}")
 }
 
+// The same, for a value that may be on a later line. `setting` is on the first.
+pub fn number_for(edit lines: [Line], setting: Str, low: Int, high: Int) -> Int {
+  require lines.size > 0
+
+  claim if succeeds { low <= result <= high }
+
+  at = lines.find_where(line => line.has_next()) else 0
+  lines[at].number_for(setting, low, high)
+}
+
+fn Line.has_next(self) -> Bool {
+  var rest = copy self
+  rest.next() is not none
+}
+
 pub fn Line.pitch(self, word: Str) -> Pitch {
   pitch.parse(word) else fail @mistake("'{word}' isn't a pitch, such as C4, F#5 or Bb3")
 }
@@ -54,6 +74,6 @@ test "a comment ends a line, but a sharp doesn't" {
     while line.next() is some(word) { found.push("{line.number} {word}") }
   }
 
-  expect found == ["1 F#4", "1 G4", "4 C5", "4 D5\u{b}é", "4 E5"]
-  expect all.map(line => line.number) == [1, 2, 3, 4]
+  expect found == ["1 F#4", "1 G4", "4 C5", "4 D5\u{b}é", "5 E5"]
+  expect all.map(line => line.number) == [1, 2, 3, 4, 5]
 }
