@@ -92,3 +92,11 @@ test "writes a chart, but not over the audio" with scenarios {
     expect run_command("m s --audio x --chart x") == refusal("writing x would overwrite x")
   })
 }
+
+test "a file that's named for both outputs is left as it was" with scenarios {
+  with_tune("A4/8", () => {
+    write_file("x", "kept")
+    expect run_command("m s --audio x --chart x") == refusal("writing x would overwrite x")
+    expect read_file("x") == "kept"
+  })
+}
