@@ -100,3 +100,19 @@ test "a file that's named for both outputs is left as it was" with scenarios {
     expect read_file("x") == "kept"
   })
 }
+
+test "whatever the outputs are called, both are written or no file is harmed" with scenarios {
+  (audio, chart) = (each("m", "s", "x", "./x", "new"), each("m", "./s", "x", "new", "other"))
+  with_tune("A4/32", () => {
+    write_file("x", "kept")
+    exit_code = run_command("m s --audio {audio} --chart {chart}").exit_code
+    expect read_file("m") == samples.standard_text and read_file("s") == "A4/32"
+    if audio is "m" | "s" or chart is "m" | "./s" or audio.trim_prefix("./") == chart {
+      expect exit_code == 2 and read_file("x") == "kept"
+    } else {
+      expect exit_code == 0
+      expect (read_file_bytes(audio) else []).starts_with("RIFF")
+      expect (read_file(chart) else "").starts_with("<svg")
+    }
+  })
+}
