@@ -45,4 +45,5 @@ SPEC.md is a brief, so these were decided without the owner.
 - The audio looks at the mechanisms every half millisecond, so a bow may land or lift that late.
 - The volume is the same for every tune, so a solo is quiet. The audio runs past the last note while
   the strings die away, and is refused beyond the 12 hours or so that a WAV file holds.
-- An output is never written over an input, or over the other output.
+- An output is never written over an input, or over the other output. If both name one new file,
+  the audio is saved before the chart is refused.

@@ -46,6 +46,12 @@ fn refuse_overwriting(output: cli.File, other: cli.File) {
   }
 }
 
+fn refuse_shared_output(options: Options) {
+  if options.chart is some(file) and options.audio is some(audio) {
+    refuse_overwriting(file, audio)
+  }
+}
+
 fn write_audio(file: cli.File, made: Plan, end: Micros) {
   count = wav.SampleCount.of(sound.sample_count(made, end))
     else fail Failure.bad_input("the tune is too long for a WAV file, which holds about 12 hours")
@@ -107,11 +113,12 @@ fn run(options: Options) -> Verdict {
     refuse_overwriting(output, options.score)
   }
 
+  refuse_shared_output(options)
   made = plan.make(violin, notes, options.width)
   if options.audio is some(file) { write_audio(file, made, end) }
   if options.chart is some(file) {
-    // This waits until the audio is saved, since only files that exist can be compared.
-    if options.audio is some(audio) { refuse_overwriting(file, audio) }
+    // Only files that exist can be compared, and the audio's may be new.
+    refuse_shared_output(options)
     write_chart(file, made, end)
   }
 
