@@ -98,6 +98,15 @@ fn print_report(made: Plan) {
 }
 
 fn run(options: Options) -> Verdict {
+  // The plan is for the very machine and notes that were read.
+  claim before plan.make(planned_for, _, _) {
+    last machine.parse returned found and identical(found, planned_for)
+  }
+
+  claim before plan.make(_, planned, _) {
+    last score.parse returned tune and identical(tune.notes, planned)
+  }
+
   // There's one plan. It's reported, and its verdict is the one that's returned.
   claim plan.make.calls.size <= 1
   claim before print_report(reported) { last plan.make returned made and identical(made, reported) }

@@ -150,6 +150,12 @@ fn fate(made: Plan, index: Size) -> Text {
 
   claim if said.placement is none { result.ends_with("left out") }
 
+  // It doesn't say that a note is moved if it isn't, or that it's left out if it's played.
+  claim if said.octaves == 0 { result == "left out" }
+  claim if said.octaves != 0 and said.placement is not none {
+    result.ends_with(made.moved[index].name())
+  }
+
   outcome = made.outcomes[index]
   if outcome.octaves == 0 { return "left out" }
   direction = if outcome.octaves > 0 { "up" } else { "down" }
