@@ -36,7 +36,10 @@ SPEC.md is a brief, so these were decided without the owner.
 - Two voices on the same pitch need two strings.
 - Notes that are cut short within their `hold` still count as played as written.
 - A passage in the report ends after a second with nothing wrong.
-- A speed that the report asks for clears that one obstacle. The note may have others.
+- A speed that the report asks for clears that one obstacle. The note may have others, and
+  the speed may be above the 1,000,000 that a machine file allows.
+- Each voice starts afresh with `/4`, `mf` and `hold 60`, in bar 1.
+- A line of either file ends with LF, CR LF or CR.
 - A length's divisor is at most 128, and has to divide 40,320, so /11 and /13 are refused.
 - A voice is refused beyond 100,000,000 whole notes. The chart has no limit of its own, and takes at
   least 600 KB for each hour.
@@ -47,3 +50,4 @@ SPEC.md is a brief, so these were decided without the owner.
   the strings die away, and is refused beyond the 12 hours or so that a WAV file holds.
 - An output is never written over an input, or over the other output. If both name one new file,
   the audio is saved before the chart is refused.
+- A run that's killed leaves the old output whole, and may leave a hidden `.saving~` file beside it.

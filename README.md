@@ -85,10 +85,11 @@ one ended. The output is the same on any number of cores, and `STET_CORES` limit
 A tune that never forgets, such as one long note, gains little from them.
 
 About half of the audio's memory holds the sound of the high notes that come often
-(src/recordings.stet), which saves about a seventh of its time.
+(src/recordings.stet), which saves about a third of its time on one core.
 
 ## What's proved
-These hold for any machine and any notes, from the point where the two files have been read.
+These hold for any machine and any notes, from the point where the two files have been read. In
+reading a score, it's only proved that no time overflows, and that each note gets its `hold`.
 
 **The movements**
 - A string plays one note at a time, and only notes in its range.
@@ -139,4 +140,6 @@ if either refuses it:
 - That the output is the same on 1, 2, 3, 4 and 13 cores.
 - Reading the two files, the report's reasons for a note that's left out, and the chart.
 - The sound: each pitch is within 3 cents, the tone matches a plain version in floats, four strings
-  at `ff` don't clip, and it's made faster than it plays.
+  at `ff` don't clip, and it's made faster than it plays. Whatever came before on its string, a note
+  settles into the tone that it has alone. That isn't always so after a joined slide of a few
+  milliseconds (see NOTES.md).
