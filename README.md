@@ -88,8 +88,8 @@ About half of the audio's memory holds the sound of the high notes that come oft
 (src/recordings.stet), which saves about a third of its time on one core.
 
 ## What's proved
-These hold for any machine and any notes, from the point where the two files have been read. In
-reading a score, it's only proved that no time overflows, and that each note gets its `hold`.
+These hold for any machine and any notes, from the point where the two files have been read.
+Reading a score is proved not to overflow, but what it reads is only tested.
 
 **The movements**
 - A string plays one note at a time, and only notes in its range.

@@ -114,6 +114,7 @@ test "whatever came before on a string, each long enough note is in tune" (seed:
 test "whatever came before on a string, a note settles into the tone that it has alone" (
   seed: u32,
 ) {
+  set_time_limit(120s)
   var rng = random.new(seed)
   string = Mechanism {
     ..samples.retuned_machine(edit rng).strings[0],
