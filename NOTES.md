@@ -1,20 +1,7 @@
 # Notes
 
 ## Open questions
-SPEC.md is a brief, so these were decided without the owner.
-
-- **May a note be cut short to prepare the next one on its string?** Yes, or no scale could be
-  played on one string. A note keeps at least 60% of its length, unless the score's `hold` says
-  otherwise.
-- **When is a note moved to another octave?** Only when no string reaches it as written. A note
-  that the mechanisms are too slow for is left out, since moving it would hide what the builder
-  wants to know.
-- **Does a slide start on the beat, or end on it?** It starts on the beat, so that's when the bow
-  is down before the finger has arrived.
-- **May a violent slide spoil the next one's tone?** For now, yes. The bow stays down between joined
-  slides, so the string isn't stopped. With a carriage of 10,000 mm/s or more, slides of a few
-  milliseconds can leave it rough, or rarely an octave high, until the bow lifts. The report doesn't
-  say so. The alternative is to stop the string at such a join, which breaks the sound.
+None.
 
 ## Rules that always hold
 1. A string plays one note at a time, and only notes in its own range.
@@ -24,8 +11,16 @@ SPEC.md is a brief, so these were decided without the owner.
 5. No note is moved to another octave, or left out, without being reported.
 6. A tune that the violin can play is never called unplayable.
 7. The audio is the planned notes, in tune, and is made in integers faster than it plays.
+8. A violin built to a fit's figures plays every note of the tunes that got them all. One step
+   beyond a tune's figure, no choice of strings can.
+9. Every rule about the movements and the verdict holds at every pace.
 
 ## Other rules
+- A note is moved to another octave only when no string reaches it as written. One that the
+  mechanisms are too slow for is left out, since moving it would hide what the builder wants to know.
+- A slide starts on the beat, so that's when the bow is down before the finger has arrived.
+- The string isn't stopped between joined slides, so a violent one may spoil the next one's tone.
+  The report doesn't say so.
 - A finger never leaves its string. It plays the open string from the nut, and has to travel there.
 - Carriages move at a steady speed, with no time to start or stop, and a bow lifts at once.
 - Before the tune, each finger is parked at its first note, and each wheel is up to speed.
@@ -51,3 +46,10 @@ SPEC.md is a brief, so these were decided without the owner.
 - An output is never written over an input, or over the other output. If both name one new file,
   the audio is saved before the chart is refused.
 - A run that's killed leaves the old output whole, and may leave a hidden `.saving~` file beside it.
+- A pace isn't rounded to a whole tempo, and may take a tempo below 1 or above 1,000.
+- Times are rounded down to microseconds, but the time between two tempo marks is never less than one.
+- A fit names a note as the report does: in the score's octave, but with F#4 for Gb4.
+- `--fit finger --fit spin` is the same as `--fit finger,spin`.
+- A tune that's undecided has no figure, so it drops out of later turns.
+- Rounding to microseconds can, very rarely, stop a tune at a pace below its figure. The last line
+  then gives the highest pace that stops none of the tunes, or says that no pace serves them all.

@@ -56,7 +56,8 @@ starts a comment.
 | `voice` | begins another voice, from the start of the tune |
 
 If a slide starts on the pitch and at the loudness of the string's last note, just as that ends, the
-bow stays down between them.
+bow stays down between them. With a carriage of 10,000 mm/s or more, such slides of a few
+milliseconds can leave the tone rough, or rarely an octave high, until the bow lifts.
 
 ## How it works
 Dynamic programming (src/search.stet) finds the assignment that leaves out the fewest notes, then
@@ -141,5 +142,5 @@ if either refuses it:
 - Reading the two files, the report's reasons for a note that's left out, and the chart.
 - The sound: each pitch is within 3 cents, the tone matches a plain version in floats, four strings
   at `ff` don't clip, and it's made faster than it plays. Whatever came before on its string, a note
-  settles into the tone that it has alone. That isn't always so after a joined slide of a few
-  milliseconds (see NOTES.md).
+  settles into the tone that it has alone. That isn't always so after a violent slide, as "The
+  score" says.
