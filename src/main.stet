@@ -21,6 +21,7 @@ data Options {
   audio: cli.File?,            // write the sound to this WAV file
   chart: cli.File?,            // write the movement chart to this SVG file
   width: search.Width = 2000,  // how many part-made plans the search may keep
+  pace: score.Pace?,           // take every tempo at this percentage
 }
 
 Options is cli.Cli { machine as "MACHINE", score as "SCORE" }
@@ -107,6 +108,8 @@ fn run(options: Options) -> Verdict {
     last score.parse returned tune and identical(tune.notes, planned)
   }
 
+  claim before score.parse(_, pace) { pace == (options.pace else 100) }
+
   // There's one plan. It's reported, and its verdict is the one that's returned.
   claim plan.make.calls.size <= 1
   claim before print_report(reported) { last plan.make returned made and identical(made, reported) }
@@ -115,7 +118,8 @@ fn run(options: Options) -> Verdict {
   }
 
   violin = read(options.machine, machine.parse)
-  Score { notes, end } = take read(options.score, score.parse)
+  Score { notes, end } =
+    take read(options.score, text => score.parse(text, options.pace else score.normal_pace))
   for wanted in [options.audio, options.chart] {
     output = wanted else continue
     refuse_overwriting(output, options.machine)

@@ -116,3 +116,51 @@ test "whatever the outputs are called, both are written or no file is harmed" wi
     }
   })
 }
+
+const leaps: Str = "tempo 132\nG3/16 C4 A3 C4 B3 G3 C#4 A3 | D4/2\n"
+
+test "the report follows the pace" with scenarios {
+  with_tune(leaps, () => {
+    expect run_command("m s --pace 50") == CommandResult {
+      exit_code: 1,
+      stdout: """
+        Not playable as written: 9 notes, 0 in another octave, 2 left out
+          string 1 (G3): 6 notes, 3 cut short
+          string 2 (D4): 1 note, 0 cut short
+          string 3 (A4): 0 notes, 0 cut short
+          string 4 (E5): 0 notes, 0 cut short
+
+        Bar 1, 0:00.227 to 0:01.363
+          0:00.227, bar 1, line 2: C4 is left out
+            string 1 (G3): from G3 to C4, the finger takes 83 ms but has 80 (needs finger 1017)
+          0:01.136, bar 1, line 2: G3 is left out
+            string 1 (G3): from G3 to C#4, the finger takes 97 ms but has 80 (needs finger 1188)
+
+        """,
+    }
+  })
+}
+
+test "so do the audio and the chart" with scenarios {
+  with_tune("G3/32 A3~B3 F3", () => {
+    write_file("slow", "tempo 60 G3/32 A3~B3 F3")
+    expect run_command("m s --pace 50 --audio a --chart c")
+      == run_command("m slow --audio slow-a --chart slow-c")
+    expect read_file_bytes("a") is some(audio) and read_file_bytes("slow-a") == audio
+    expect read_file("c") is some(drawn) and read_file("slow-c") == drawn
+  })
+}
+
+test "a pace that's out of range is refused" with scenarios {
+  with_tune("A4", () => {
+    result = run_command("m s --pace {each("9", "401", "50.5")}")
+    expect result.exit_code == 2 and result.stdout == "" and result.stderr.contains("--pace")
+  })
+}
+
+test "joined slides that are shorter than the audio's half millisecond are played" with scenarios {
+  with_tune("tempo 1000 G3/128" + " G3~G#3 G#3~G3".repeat(40), () => {
+    write_file("m", samples.standard_text.replace("finger 1000", "finger 1000000"))
+    expect run_command("m s --pace 400 --audio a --chart c").exit_code == 0
+  })
+}

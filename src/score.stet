@@ -47,9 +47,8 @@ const tick_numerator = 31_250
 const tick_denominator = 21
 
 expect ticks_per_whole * tick_numerator == 240_000_000 * tick_denominator
-expect tick_numerator > 1000 * tick_denominator
 
-// At the slowest tempo, the times of a voice that's much longer wouldn't fit in an Int.
+// At the slowest tempo and pace, the times of a voice that's much longer wouldn't fit in an Int.
 const max_wholes = 100_000_000
 
 type Ticks = Int where 0 <= it <= max_wholes * ticks_per_whole
@@ -57,6 +56,13 @@ type Tempo = Int where 1 <= it <= 1000  // quarter notes a minute
 type Hold = Int where 50 <= it <= 100   // percent of a note's length
 
 const default_tempo = 120
+
+pub const slowest_pace = 10
+pub const fastest_pace = 400
+pub const normal_pace = 100
+
+// Every tempo is taken at this percentage.
+pub type Pace = Int where slowest_pace <= it <= fastest_pace
 
 // Where a voice has got to, and the marks that are in force there.
 data Voice {
@@ -87,15 +93,15 @@ type Reader {
   last_tick: Ticks = 0,
 }
 
-pub fn parse(text: Str) -> Score {
+pub fn parse(text: Str, pace: Pace = normal_pace) -> Score {
   var reader = Reader {}, lines = words.lines(text)
   for at in 0..lines.size {
     while lines[at].next() is some(word) { reader.read_word(word, edit lines[at..]) }
   }
 
-  clock = tempo_map(reader.tempos)
+  clock = tempo_map(reader.tempos, pace)
 
-  // A tick is longer than a microsecond, so this is also the order of the notes' times.
+  // A later tick never has an earlier time, so this is also the order of the notes' times.
   reader.written.sort_by_int(written => written.tick)
   notes = reader.written.map(written => timed(written, clock))
   Score { notes, end: time_at(reader.last_tick, clock) }
@@ -166,26 +172,42 @@ fn parse_length(text: Str) -> Ticks? {
   total
 }
 
-// The part of the tune from one tempo mark to the next.
-data Stretch { tick: Ticks, time: Micros, tempo: Tempo }
-  where time * tick_denominator <= tick * tick_numerator
+// A tempo times a pace, which is in hundredths of a quarter note a minute.
+type PacedTempo = Int where slowest_pace <= it <= 1000 * fastest_pace
 
-fn tempo_map(tempos: Map<Ticks, Tempo>) -> List<Stretch> {
-  var stretches: List<Stretch> = [Stretch { tick: 0, time: 0, tempo: default_tempo }]
+// The part of the tune from one tempo mark to the next.
+data Stretch { tick: Ticks, time: Micros, tempo: PacedTempo } where time <= tick * longest_tick
+
+// In microseconds, rounded up.
+const longest_tick = (100 * tick_numerator).ceil_div(slowest_pace * tick_denominator)
+
+fn tempo_map(tempos: Map<Ticks, Tempo>, pace: Pace) -> List<Stretch> {
+  var last = Stretch { tick: 0, time: 0, tempo: default_tempo * pace }
+  var stretches: List<Stretch> = [last]
   for tick in tempos.keys().sorted() {
-    stretches.push(Stretch { tick, time: time_at(tick, stretches), tempo: tempos[tick] })
+    // A tick can be less than a microsecond. If a stretch could take no time, so could a note.
+    time = max(time_at(tick, stretches), if tick > last.tick { last.time + 1 } else { 0 })
+    last = Stretch { tick, time, tempo: tempos[tick] * pace }
+    stretches.push(last)
   }
 
   stretches
 }
 
 fn time_at(tick: Ticks, stretches: [Stretch]) -> Micros {
-  // No tempo is slower than 1.
-  claim result * tick_denominator <= tick * tick_numerator
+  claim result <= tick * longest_tick
 
   stretch = stretches.get(stretches.partition_point(each => each.tick <= tick) - 1)
     else panic("the first stretch begins with the tune")
-  stretch.time + (tick - stretch.tick) * tick_numerator / (tick_denominator * stretch.tempo)
+  stretch.time + duration(tick - stretch.tick, stretch.tempo)
+}
+
+fn duration(ticks: Ticks, tempo: PacedTempo) -> Micros {
+  // It's the exact time, rounded down once.
+  claim result == ticks * 60_000_000 * 4 * 100 / (ticks_per_whole * tempo)
+  claim result <= ticks * longest_tick
+
+  ticks.mul_div(100 * tick_numerator, tick_denominator * tempo, :floor) else panic("it fits")
 }
 
 fn timed(written: Written, stretches: [Stretch]) -> Note {
@@ -197,7 +219,7 @@ fn timed(written: Written, stretches: [Stretch]) -> Note {
   Written { tick, end_tick, bar, line, from, to, loudness, hold } = written
   start = time_at(tick, stretches)
   end = time_at(end_tick, stretches)
-  if end <= start { panic("a tick is longer than a microsecond") }
-  release = start + ((end - start) * hold).ceil_div(100)
+  if end <= start { panic("a note spans a stretch, or hundreds of ticks of one") }
+  release = start + ((end - start).mul_div(hold, 100, :ceiling) else never)
   Note { from, to, loudness, start, release, end, bar, line }
 }

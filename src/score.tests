@@ -120,3 +120,43 @@ test "spaces, line breaks and comments change nothing but the notes' line number
   for at, edit note in expected.notes { note.line = note_lines[at] }
   expect parse(text) == expected
 }
+
+test "a pace takes every tempo at that percentage, including the first" (picks: List<u8>) {
+  (pace, first, second) = each((50, 60, 35), (10, 12, 7), (400, 480, 280), (130, 156, 91))
+  tune = picks.map(pick => "C4/{[1, 4, 7, 12, 128][pick % 5]}").join(" ")
+  expect parse("{tune} r tempo 70 hold 77 {tune}", pace)
+    == parse("tempo {first} {tune} r tempo {second} hold 77 {tune}")
+}
+
+test "a pace isn't rounded to a whole tempo, or kept within a tempo's range" {
+  expect parse("tempo 7 C4", 33).end == 25_974_025
+  expect parse("tempo 1 C4", 10).end == 600_000_000
+  expect parse("tempo 1000 C4/128", 400).end == 468
+}
+
+fn timed_ticks(ticks: Ticks, tempos: Map<Ticks, Tempo>, pace: Pace) -> Note {
+  written = Written {
+    tick: 0,
+    end_tick: ticks,
+    bar: 1,
+    line: 1,
+    from: 60,
+    to: 60,
+    loudness: :mf,
+    hold: 60,
+  }
+
+  timed(written, tempo_map(tempos, pace))
+}
+
+test "the longest note can be timed at the slowest pace" {
+  note = timed_ticks(max_wholes * ticks_per_whole, Map.of_pairs([(0, 1)]), 10)
+  expect note.end == 100_000_000 * 2_400_000_000 and note.release == note.end / 10 * 6
+}
+
+test "the shortest note takes time, even if other voices put a tempo mark on each of its ticks" {
+  ticks = ticks_per_whole / 128
+  var tempos = Map<Ticks, Tempo>()
+  for tick in 0..=ticks { tempos[tick] = 1000 }
+  expect timed_ticks(ticks, tempos, each(100, 149, 400)).end == ticks
+}
