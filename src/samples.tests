@@ -2,7 +2,8 @@
 import random
 import ./machine { Machine, Mechanism }
 import ./pitch
-import ./score { Score }
+import ./score { Note, Score }
+import ./search
 import ./track { Stroke, Track }
 
 pub const standard_text: Str = embed "../examples/standard.machine"
@@ -103,4 +104,12 @@ pub fn wander(edit rng: random.Rng, note_count: Size, length: Str) -> Text {
 
 pub fn strokes_of(played: Track) -> List<Stroke> {
   List.filled_by(played.size(), at => played.stroke(at))
+}
+
+// On the standard violin, the D4 has to take the string on which it blocks the most.
+pub const needs_width: Str = "hold 100 D4/1 voice r/4 G3/8 A5"
+
+// Asks the search for the best plan, which has nothing in common with a fit's but a string's rules.
+pub fn is_played(violin: Machine, notes: [Note]) -> Bool {
+  not search.assign(violin, notes, 1_000_000).strings.has(none)
 }

@@ -1,0 +1,181 @@
+// Finds how far into a tune the violin can get without leaving out a note.
+//
+// A fit asks this many times, and at the limit of what the machine can do. The search for the best
+// plan would soon be narrowed there, but here nothing has a cost. So a string's last note only
+// matters while it blocks a later one, and a state is dropped if another is at least as ready.
+import ./machine { Machine, Mechanism, string_count }
+import ./score { Note }
+import ./search { Width }
+import ./track
+
+// `stuck` has the first note that no choice of strings gets through.
+pub type Finding = played | stuck(Size) | undecided
+
+// A few states are usually enough, so each attempt may keep this many times as many as the last.
+const widening = 8
+
+// The notes have to be in the order of their starts.
+pub fn find(violin: Machine, notes: [Note], width: Width) -> Finding {
+  var tried: Width = min(widening, width)
+  loop {
+    Sweep { reached, is_narrowed } = sweep(violin, notes, 0, notes.size, tried)
+    if reached == notes.size { return :played }
+    if not is_narrowed or is_stuck_by(violin, notes, reached, tried) { return :stuck(reached) }
+    if tried == width { return :undecided }
+    tried = if tried > width / widening { width } else { tried * widening }
+  }
+}
+
+// Looks at longer and longer runs that end with the note at `last`, for one that can't be played.
+pub fn is_stuck_by(violin: Machine, notes: [Note], last: Size, width: Width) -> Bool {
+  require last < notes.size
+
+  var length: Size = 1
+  loop {
+    first = max(last - length, 0)
+    Sweep { reached, is_narrowed } = sweep(violin, notes, first, last + 1, width)
+    if is_narrowed { return false }
+    if reached <= last { return true }
+    if first == 0 { return false }
+    length *= 2
+  }
+}
+
+// A string's last note, which blocks none from `clear_from` on.
+data Held { index: Size, clear_from: Size }
+
+// A string that blocks nothing has none.
+type State = [Held?; string_count]
+
+// `reached` is the first note that no state could play, or else the end.
+data Sweep { reached: Size, is_narrowed: Bool }
+
+// Takes the notes from `first` to `end` as if they were the whole tune.
+fn sweep(violin: Machine, notes: [Note], first: Size, end: Size, width: Width) -> Sweep {
+  require first <= end <= notes.size
+
+  run = Run { end, swing: swing_of(notes, first, end) }
+  var states: List<State> = [[none; string_count]], is_narrowed = false
+  for index in first..end {
+    offers = successors(violin, notes, index, states, run)
+    if offers.is_empty() { return Sweep { reached: index, is_narrowed } }
+    states = readiest(violin, notes, index, offers, width)
+    if states.size > width {
+      states.truncate(width)
+      is_narrowed = true
+    }
+  }
+
+  Sweep { reached: end, is_narrowed }
+}
+
+// `swing` is the most that a wheel's speed has to change between two of the run's notes.
+data Run { end: Size, swing: u16 }
+
+fn swing_of(notes: [Note], first: Size, end: Size) -> u16 {
+  var softest = u16.max_value(), loudest: u16 = 0
+  for index in first..end {
+    softest = min(softest, notes[index].loudness.rim_speed)
+    loudest = max(loudest, notes[index].loudness.rim_speed)
+  }
+
+  loudest - min(softest, loudest)
+}
+
+// What the states can become by playing the note at `index`.
+fn successors(
+  violin: Machine,
+  notes: [Note],
+  index: Size,
+  states: [State],
+  run: Run,
+) -> List<State> {
+  var offers = List<State>()
+  for s, string in violin.strings {
+    if track.inability(string, notes[index]) is not none { continue }
+    played = Held { index, clear_from: first_clear(string, notes, index, run) }
+    for state in states {
+      if state[s] is some(held) and blocks(string, notes[held.index], notes[index]) { continue }
+      offers.push(after(state, s, played))
+    }
+  }
+
+  offers
+}
+
+fn blocks(string: Mechanism, before: Note, note: Note) -> Bool {
+  track.inability(string, note) is none and track.time_cut(string, before, note) is none
+}
+
+fn after(state: State, s: Size, played: Held) -> State {
+  var next = state
+  next[s] = played
+  for other in 0..string_count {
+    if next[other] is some(held) and held.clear_from <= played.index + 1 { next[other] = none }
+  }
+
+  next
+}
+
+// The first later note from which the one at `index` blocks none.
+fn first_clear(string: Mechanism, notes: [Note], index: Size, run: Run) -> Size {
+  note = notes[index]
+  longest =
+    max(string.travel_time(0, string.place_of(string.highest)), string.spin_time(0, run.swing))
+  horizon = note.release + longest + string.drop_time
+  var clear_from = index + 1
+  for later in index + 1..run.end {
+    if notes[later].start >= horizon { break }
+    if blocks(string, note, notes[later]) { clear_from = later + 1 }
+  }
+
+  clear_from
+}
+
+// Drops each offer that another covers, and stops once there are more than `width`.
+fn readiest(
+  violin: Machine,
+  notes: [Note],
+  index: Size,
+  offers: [State],
+  width: Width,
+) -> List<State> {
+  var kept = List<State>()
+  for offer in offers.sorted_by(state => burden(state)) {
+    if kept.any(state => covers(violin, notes, index, state, offer)) { continue }
+    kept.push(offer)
+    if kept.size > width { break }
+  }
+
+  kept
+}
+
+// Puts a state before those that it covers, and the likeliest to get through first.
+fn burden(state: State) -> (Int, Int) {
+  (state.sum(held => held?.clear_from else 0), state.sum(held => held?.index else 0))
+}
+
+// Whether `state` can go on from the note at `index` in every way that `other` can.
+fn covers(violin: Machine, notes: [Note], index: Size, state: State, other: State) -> Bool {
+  for s, string in violin.strings {
+    mine = state[s] else continue
+    theirs = other[s] else return false
+    if mine.index != theirs.index
+        and not is_as_ready(string, notes[mine.index], notes[theirs.index], notes[index].start) {
+      return false
+    }
+  }
+
+  true
+}
+
+// Whether any note from `now` on that could follow `other` could follow `note`. That's so if the
+// finger and the wheel could be as `other` leaves them by its release.
+fn is_as_ready(string: Mechanism, note: Note, other: Note, now: Int) -> Bool {
+  if note.release > other.release { return false }
+  travel = string.travel_time(string.place_of(note.to), string.place_of(other.to))
+  arrives = note.release + max(travel, track.spin_time(string, note, other))
+
+  // A slide could carry straight on from `other`, with no time for the bow to drop.
+  arrives <= other.release and (other.end < now or arrives + string.drop_time <= other.end)
+}
