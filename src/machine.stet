@@ -9,11 +9,12 @@ pub const lowest_pitch = 36
 pub const highest_pitch = 108
 
 const max_length = 2000
-const max_rate = 1_000_000
+pub const max_rate = 1_000_000
+pub const max_drop = 10_000  // ms
 
 type Rate = Int where 1 <= it <= max_rate
 type Millimeters = Int where 50 <= it <= max_length
-type DropTime = Int where 1000 <= it <= 10_000_000
+type DropTime = Int where 1000 <= it <= 1000 * max_drop
 
 // A finger's distance from the nut, in micrometers. It's 0 for an open string.
 pub type Place = Int where 0 <= it <= max_length * 1000
@@ -127,7 +128,7 @@ fn read_mechanism(edit line: Line) -> Mechanism {
   finger_speed = read_setting(edit line, "finger", 1, max_rate)
   wheel_speed = read_setting(edit line, "wheel", 1, max_rate)
   wheel_acceleration = read_setting(edit line, "spin", 1, max_rate)
-  drop_time = 1000 * read_setting(edit line, "drop", 1, 10_000)
+  drop_time = 1000 * read_setting(edit line, "drop", 1, max_drop)
   if line.next() is some(extra) { fail line.mistake("'{extra}' is past the last setting") }
   Mechanism { open, highest, length, finger_speed, wheel_speed, wheel_acceleration, drop_time }
 }

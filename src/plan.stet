@@ -8,7 +8,7 @@ import ./track { Track }
 // No pitch is further than this from a string's range.
 const max_octaves = 8
 
-type Octaves = i8 where -max_octaves <= it <= max_octaves
+pub type Octaves = i8 where -max_octaves <= it <= max_octaves
 
 pub data Placement { string: StringIndex, stroke: u32 }
 
@@ -182,7 +182,7 @@ fn Plan.add(edit self, octaves: Octaves, string: StringIndex?) {
 }
 
 // Returns how far each note was moved.
-fn move_into_reach(violin: Machine, edit notes: [Note]) -> List<Octaves> {
+pub fn move_into_reach(violin: Machine, edit notes: [Note]) -> List<Octaves> {
   claim result.size == notes.size
   claim every index, note in old notes {
     is_moved(notes[index], note, result[index]) and is_nearest_octave(violin, note, result[index])

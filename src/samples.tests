@@ -74,8 +74,12 @@ pub fn pitch_on(edit rng: random.Rng, string: Mechanism) -> Int {
   string.open + rng.below(string.highest - string.open + 1)
 }
 
-// Up to three voices that go on together, on pitches that the violin has.
 pub fn score_for(edit rng: random.Rng, violin: Machine, note_count: Size) -> Score {
+  score.parse(score_text_for(edit rng, violin, note_count))
+}
+
+// Up to three voices that go on together, on pitches that the violin has.
+pub fn score_text_for(edit rng: random.Rng, violin: Machine, note_count: Size) -> Text {
   var voices = List<Text>.filled(1 + rng.below(3), ""), last = List.filled(voices.size, 60)
   for number in 0..note_count {
     voice = number % voices.size
@@ -88,7 +92,7 @@ pub fn score_for(edit rng: random.Rng, violin: Machine, note_count: Size) -> Sco
     text.add("{pitch.name(last[voice])}/{pick(edit rng, [1, 2, 4, 4, 4, 8, 8, 12, 16])} ")
   }
 
-  score.parse("tempo {40 + rng.below(160)} {voices.join(" voice ")}")
+  "tempo {40 + rng.below(160)} {voices.join(" voice ")}"
 }
 
 // The text of a voice that moves by steps and small leaps, in notes of one length.
@@ -113,3 +117,10 @@ pub const needs_width: Str = "hold 100 D4/1 voice r/4 G3/8 A5"
 pub fn is_played(violin: Machine, notes: [Note]) -> Bool {
   not search.assign(violin, notes, 1_000_000).strings.has(none)
 }
+
+pub const leaps: Str = "tempo 132\nG3/16 C4 A3 C4 B3 G3 C#4 A3 | D4/2\n"
+
+// The slide starts a tick after the G3 ends. Only at some high paces is that the same microsecond,
+// so that the two are joined.
+pub const joined_by_rounding: Str =
+  "tempo 1000 hold 100 G3/128+126+120 voice r/96+128.. G3~G#3/1+1+1+1"

@@ -93,18 +93,26 @@ type Reader {
   last_tick: Ticks = 0,
 }
 
-pub fn parse(text: Str, pace: Pace = normal_pace) -> Score {
+// A score that has been read, and can be timed at any pace.
+pub type Sheet { written: List<Written>, tempos: Map<Ticks, Tempo>, last_tick: Ticks }
+
+pub fn parse(text: Str, pace: Pace = normal_pace) -> Score { read_sheet(text).at(pace) }
+
+pub fn read_sheet(text: Str) -> Sheet {
   var reader = Reader {}, lines = words.lines(text)
   for at in 0..lines.size {
     while lines[at].next() is some(word) { reader.read_word(word, edit lines[at..]) }
   }
 
-  clock = tempo_map(reader.tempos, pace)
-
   // A later tick never has an earlier time, so this is also the order of the notes' times.
   reader.written.sort_by_int(written => written.tick)
-  notes = reader.written.map(written => timed(written, clock))
-  Score { notes, end: time_at(reader.last_tick, clock) }
+  Reader { written, tempos, last_tick, .. } = take reader
+  Sheet { written, tempos, last_tick }
+}
+
+pub fn Sheet.at(self, pace: Pace) -> Score {
+  clock = tempo_map(@tempos, pace)
+  Score { notes: @written.map(written => timed(written, clock)), end: time_at(@last_tick, clock) }
 }
 
 // `lines` begins with the word's own.
