@@ -46,7 +46,7 @@ pub fn Tune.notes_at(self, pace: Pace) -> List<Note> {
   notes
 }
 
-fn Tune.find_way(self, trial: Trial, width: Width) -> Finding {
+pub fn Tune.find_way(self, trial: Trial, width: Width) -> Finding {
   way.find(trial.violin, @notes_at(trial.pace), width)
 }
 

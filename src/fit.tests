@@ -1,0 +1,78 @@
+import random
+import ./machine { Machine }
+import ./plan
+import ./samples
+import ./score
+
+fn turns_for(
+  texts: [Text],
+  take settings: List<Setting>,
+  string: StringIndex? = none,
+  violin: Machine = samples.standard(),
+) -> List<Turn> {
+  tunes = texts.map(text => Tune { sheet: score.read_sheet(text), ranges: violin })
+  in_turns(Trial { violin, pace: 100 }, tunes, Request { settings, string, width: 2000 })
+}
+
+fn figures_for(texts: [Text], take settings: List<Setting>) -> List<Int?> {
+  turns_for(texts, settings).map(turn => turn.figure)
+}
+
+test "the figure for all the tunes is the hardest to meet" {
+  expect figures_for(["p A3", "ff A3", "A3"], [:wheel]) == [600]
+  expect figures_for(["G3/2 G3", "G3/8 G3", "G3/4 G3", "G3+A3"], [:drop]) == [100]
+}
+
+test "a later setting is at its most generous, and an earlier one at its figure" {
+  // There are 200 ms to move 35.8 mm and to drop.
+  expect figures_for(["G3 A3"], [:finger]) == [189]
+  expect figures_for(["G3 A3"], [:finger, :drop]) == [180, 1]
+  expect figures_for(["G3 A3"], [:drop, :finger]) == [199, 35_785]
+  expect turns_for(["G3 A3", "G3/8 A3"], [:finger, :drop])[1].figure_of(0) == 101
+}
+
+test "a tune with no figure drops out, and the fit ends when none is left" {
+  turns = turns_for(["G3+A3", "G3"], [:finger, :wheel])
+  expect turns[0].answers == [:stopped(1), :figure(1, none)]
+  expect turns[1].answers == [none, :figure(320, 0)]
+  expect figures_for(["G3+A3"], [:finger, :wheel]) == [none]
+}
+
+test "the pace for all the tunes is never one that stops one of them" {
+  rounded: Text = samples.joined_by_rounding
+  turn = turns_for([rounded, "G3/32 G3"], [:pace])[0]
+  expect turn.figure_of(1) == 250 and turn.figure_of(0) is some(own) and own > 250
+  expect turn.figure is some(pace)
+    and pace <= 250
+    and samples.is_played(samples.standard(), score.parse(rounded, pace).notes)
+  expect turns_for([rounded, samples.leaps], [:pace])[0].figure is none
+}
+
+test "a violin that's built to the figures plays each tune that got them all" (seed: u32) {
+  var rng = random.new(seed)
+  var violin = samples.retuned_machine(edit rng), texts = List<Text>()
+  for _ in 0..1 + rng.below(4) { texts.push(samples.score_text_for(edit rng, violin, 8)) }
+  var settings: List<Setting> = [:finger, :wheel, :spin, :drop]
+  rng.shuffle(edit settings)
+  settings.truncate(1 + rng.below(4))
+  only = StringIndex.of(u8(rng.below(12)))
+  turns = turns_for(texts, settings, only, violin)
+  if turns[0].figure is none { return }
+  expect turns.map(turn => turn.dial.setting) == settings
+  for turn in turns {
+    value = turn.figure else panic("a later setting was at its most generous")
+    for s, edit string in violin.strings {
+      if Int(only else u8(s)) != s { continue }
+      if turn.dial.setting is :finger { string.finger_speed = value }
+      if turn.dial.setting is :wheel { string.wheel_speed = value }
+      if turn.dial.setting is :spin { string.wheel_acceleration = value }
+      if turn.dial.setting is :drop { string.drop_time = 1000 * value }
+    }
+  }
+
+  for at, text in texts {
+    if turns.any(turn => turn.figure_of(at) is none) { continue }
+    made = plan.make(violin, score.parse(text).notes, 1_000_000)
+    expect made.outcomes.all(outcome => outcome.placement is not none)
+  }
+}
