@@ -46,6 +46,10 @@ pub fn Tune.notes_at(self, pace: Pace) -> List<Note> {
   notes
 }
 
+pub fn Tune.is_moved(self) -> Bool {
+  @notes_at(score.normal_pace) != @sheet.at(score.normal_pace).notes
+}
+
 pub fn Tune.find_way(self, trial: Trial, width: Width) -> Finding {
   way.find(trial.violin, @notes_at(trial.pace), width)
 }

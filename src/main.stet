@@ -1,9 +1,13 @@
-// The command: reads a machine and a score, plans the tune, and writes what was asked for.
+// The command: reads a machine and a score, plans the tune, and writes what was asked for. Or it
+// fits the machine to several scores.
 import cli
 import file_changes
 import io
 import system
 import ./chart
+import ./figure { Setting, Trial, Tune }
+import ./fit
+import ./fit_report
 import ./machine
 import ./plan { Plan, Verdict }
 import ./report
@@ -14,17 +18,25 @@ import ./wav
 import ./words { Mistake }
 
 // Finds out whether a mechanical violin can play a tune, and lists the passages that it can't.
-// Exits with 0 if the tune is played as written, and 1 if it isn't.
+// Exits with 0 if the tune is played as written, and 1 if it isn't. With --fit, it takes several
+// tunes, and finds how slow a part may be, or how fast they may go.
 data Options {
   machine: cli.File,
-  score: cli.File,
+  scores: Scores,
   audio: cli.File?,            // write the sound to this WAV file
   chart: cli.File?,            // write the movement chart to this SVG file
   width: search.Width = 2000,  // how many part-made plans the search may keep
   pace: score.Pace?,           // take every tempo at this percentage
+  fit: List<Text>,             // fit pace, or any of finger,wheel,spin,drop in turn
+  string: StringNumber?,       // fit only this string
 }
 
-Options is cli.Cli { machine as "MACHINE", score as "SCORE" }
+type Scores = List<cli.File> where it.size > 0
+type StringNumber = Int where 1 <= it <= machine.string_count
+
+Options is cli.Cli {
+  machine as "MACHINE", scores as "SCORE", fit as "--fit SETTING"
+}
 
 // Each case holds the message for the user.
 type Failure = bad_input(Text) | write_failed(Text)
@@ -117,13 +129,15 @@ fn run(options: Options) -> Verdict {
     any print_report(made) returned _ { result == made.verdict() }
   }
 
+  if options.string is not none { fail Failure.bad_input("--string needs --fit") }
+  [score_file] = options.scores else fail Failure.bad_input("several scores need --fit")
   violin = read(options.machine, machine.parse)
   Score { notes, end } =
-    take read(options.score, text => score.parse(text, options.pace else score.normal_pace))
+    take read(score_file, text => score.parse(text, options.pace else score.normal_pace))
   for wanted in [options.audio, options.chart] {
     output = wanted else continue
     refuse_overwriting(output, options.machine)
-    refuse_overwriting(output, options.score)
+    refuse_overwriting(output, score_file)
   }
 
   refuse_shared_output(options)
@@ -140,6 +154,49 @@ fn run(options: Options) -> Verdict {
   made.verdict()
 }
 
+fn settings_to_fit(options: Options) -> List<Setting> {
+  var settings = List<Setting>()
+  names = options.fit.join(",")
+  for name in names.split(',') {
+    setting = Setting.from_name(name)
+      else fail Failure.bad_input("--fit takes finger, wheel, spin, drop or pace, not '{name}'")
+    if settings.has(setting) { fail Failure.bad_input("--fit has {name} twice") }
+    settings.push(setting)
+  }
+
+  if options.audio is not none { fail Failure.bad_input("--fit can't go with --audio") }
+  if options.chart is not none { fail Failure.bad_input("--fit can't go with --chart") }
+  if settings.has(:pace) {
+    if settings.size > 1 {
+      fail Failure.bad_input("--fit pace can't go with another setting")
+    }
+
+    if options.pace is not none { fail Failure.bad_input("--fit pace can't go with --pace") }
+    if options.string is not none { fail Failure.bad_input("--fit pace can't go with --string") }
+  }
+
+  settings
+}
+
+// Returns whether every tune got every figure, with no note moved.
+fn run_fit(options: Options) -> Bool {
+  request = fit.Request {
+    settings: settings_to_fit(options),
+    string: options.string.map(number => u8(number - 1)),
+    width: options.width,
+  }
+
+  violin = read(options.machine, machine.parse)
+  tunes = options.scores.map(file => Tune { sheet: read(file, score.read_sheet), ranges: violin })
+  turns = fit.in_turns(Trial { violin, pace: options.pace else score.normal_pace }, tunes, request)
+  names: List<Text> = options.scores.map(file => "{file.text()}")
+  io.with_stdout(add => fit_report.write(names, tunes, turns, add)) catch e {
+    fail Failure.write_failed("the figures are incomplete: {e.text()}")
+  }
+
+  fit_report.is_success(tunes, turns)
+}
+
 fn report_error(exit_code: u8, message: Str) -> u8 {
   io.report(exit_code, "violin: {system.unquoted_line(message)}")
 }
@@ -149,15 +206,24 @@ fn main() -> u8 {
     result == if verdict is :playable { 0 } else { 1 }
   }
 
+  claim every run_fit(_) returned is_success {
+    result == if is_success { 0 } else { 1 }
+  }
+
   claim if run failed _ { result == 2 or result == 3 }
+  claim if run_fit failed _ { result == 2 or result == 3 }
 
   options = cli.read<Options>("violin") catch e { return cli.report(e) }
-  verdict = run(options) catch failure {
+  is_well = (if options.fit.is_empty() {
+    run(options) is :playable
+  } else {
+    run_fit(options)
+  }) catch failure {
     return match failure {
       :bad_input(message) => report_error(2, message)
       :write_failed(message) => report_error(3, message)
     }
   }
 
-  if verdict is :playable { 0 } else { 1 }
+  if is_well { 0 } else { 1 }
 }

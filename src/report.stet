@@ -2,8 +2,8 @@
 import parallel
 import ./obstacles
 import ./pitch
-import ./plan { Plan, Verdict }
-import ./score { Micros }
+import ./plan { Octaves, Plan, Verdict }
+import ./score { Micros, Note }
 
 // A passage ends where this long goes by with nothing wrong.
 const passage_gap = 1_000_000
@@ -158,15 +158,24 @@ fn fate(made: Plan, index: Size) -> Text {
 
   outcome = made.outcomes[index]
   if outcome.octaves == 0 { return "left out" }
-  direction = if outcome.octaves > 0 { "up" } else { "down" }
-  distance = Int(outcome.octaves).abs().with_noun("octave", "octaves")
   rest = if outcome.placement is none { ", which is left out" } else { "" }
-  "out of range, and is moved {direction} {distance} to {made.moved[index].name()}{rest}"
+  "{move_words(outcome.octaves, made.moved[index])}{rest}"
+}
+
+pub fn move_words(octaves: Octaves, moved: Note) -> Text {
+  direction = if octaves > 0 { "up" } else { "down" }
+  distance = Int(octaves).abs().with_noun("octave", "octaves")
+  "out of range, and is moved {direction} {distance} to {moved.name()}"
+}
+
+pub fn position(note: Note) -> Text { "{clock_time(note.start)}, bar {note.bar}, line {note.line}" }
+
+pub fn begin_entry(written: Note, edit out: Text) {
+  out.add("  {position(written)}: {written.name()} is ")
 }
 
 fn describe(made: Plan, index: Size, edit out: Text) {
-  note = made.written(index)
-  out.add("  {clock_time(note.start)}, bar {note.bar}, line {note.line}: {note.name()} is ")
+  begin_entry(made.written(index), edit out)
   out.add("{fate(made, index)}\n")
   if made.outcomes[index].placement is not none { return }
   var is_in_range = false
