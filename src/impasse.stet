@@ -25,7 +25,7 @@ pub spec fn plays_all(violin: Machine, notes: [Note], strings: [StringIndex]) ->
 }
 
 // Whether the note at `earlier` is the last that a string plays before the one at `index`.
-spec fn is_last_on(strings: [StringIndex], s: Int, earlier: Int, index: Int) -> Bool {
+pub spec fn is_last_on(strings: [StringIndex], s: Int, earlier: Int, index: Int) -> Bool {
   0 <= earlier < index <= strings.size
     and strings[earlier] == s
     and every between in earlier + 1..index { strings[between] != s }

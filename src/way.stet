@@ -3,10 +3,13 @@
 // A fit asks this many times, and at the limit of what the machine can do. The search for the best
 // plan would soon be narrowed there, but here nothing has a cost. So a string's last note only
 // matters while it blocks a later one, and a state is dropped if another is at least as ready.
+part way_proofs
+
+import ./impasse { is_last_on, is_playable, plays_all }
 import ./machine { Machine, Mechanism, string_count }
 import ./score { Note }
-import ./search { Width }
-import ./track
+import ./search { StringIndex, Width }
+import ./track { can_follow, can_play }
 
 // `stuck` has the first note that no choice of strings gets through.
 pub type Finding = played | stuck(Size) | undecided
@@ -14,13 +17,23 @@ pub type Finding = played | stuck(Size) | undecided
 // A few states are usually enough, so each attempt may keep this many times as many as the last.
 const widening = 8
 
-// The notes have to be in the order of their starts.
 pub fn find(violin: Machine, notes: [Note], width: Width) -> Finding {
+  require every index in 1..notes.size { notes[index - 1].start <= notes[index].start }
+
+  claim if result is :played { is_playable(violin, notes) }
+  claim if result is :stuck(index) { is_stuck_at(violin, notes, index) }
+
+  proof neighbors_put_all_in_order(notes)
+  proof a_whole_way_plays_the_tune(violin, notes)
   var tried: Width = min(widening, width)
   loop {
     Sweep { reached, is_narrowed } = sweep(violin, notes, 0, notes.size, tried)
     if reached == notes.size { return :played }
-    if not is_narrowed or is_stuck_by(violin, notes, reached, tried) { return :stuck(reached) }
+    if not is_narrowed or is_stuck_by(violin, notes, reached, tried) {
+      proof the_ways_end_at(violin, notes, reached)
+      return :stuck(reached)
+    }
+
     if tried == width { return :undecided }
     tried = if tried > width / widening { width } else { tried * widening }
   }
@@ -29,6 +42,8 @@ pub fn find(violin: Machine, notes: [Note], width: Width) -> Finding {
 // Looks at longer and longer runs that end with the note at `last`, for one that can't be played.
 pub fn is_stuck_by(violin: Machine, notes: [Note], last: Size, width: Width) -> Bool {
   require last < notes.size
+
+  claim if result and is_in_order(notes) { not gets_through(violin, notes, last + 1) }
 
   var length: Size = 1
   loop {
@@ -54,10 +69,39 @@ data Sweep { reached: Size, is_narrowed: Bool }
 fn sweep(violin: Machine, notes: [Note], first: Size, end: Size, width: Width) -> Sweep {
   require first <= end <= notes.size
 
+  claim first <= result.reached <= end
+  claim if is_in_order(notes) and first == 0 { gets_through(violin, notes, result.reached) }
+  claim if is_in_order(notes) and not result.is_narrowed {
+    every count in result.reached + 1..end + 1 { not gets_through(violin, notes, count) }
+  }
+
   run = Run { end, swing: swing_of(notes, first, end) }
   var states: List<State> = [[none; string_count]], is_narrowed = false
+  proof the_first_state(violin, notes, first, end, states)
   for index in first..end {
+    invariant states.size > 0
+    invariant if is_in_order(notes) { are_sound(violin, notes, index, end, states) }
+    invariant if is_in_order(notes) and first == 0 {
+      are_reached(violin, notes, index, end, states)
+    }
+
+    invariant if is_in_order(notes) and not is_narrowed {
+      has_every_way(violin, notes, index, states)
+    }
+
     offers = successors(violin, notes, index, states, run)
+    prove if is_in_order(notes) and first == 0 {
+      are_reached(violin, notes, index + 1, end, offers)
+    } by {
+      offers_are_reached(violin, notes, index, end, states, offers)
+    }
+
+    prove if is_in_order(notes) and not is_narrowed {
+      has_every_way(violin, notes, index + 1, offers)
+    } by {
+      offers_have_every_way(violin, notes, index, end, states, offers)
+    }
+
     if offers.is_empty() { return Sweep { reached: index, is_narrowed } }
     states = readiest(violin, notes, index, offers, width)
     if states.size > width {
@@ -73,8 +117,14 @@ fn sweep(violin: Machine, notes: [Note], first: Size, end: Size, width: Width) -
 data Run { end: Size, swing: u16 }
 
 fn swing_of(notes: [Note], first: Size, end: Size) -> u16 {
+  require end <= notes.size
+
+  claim is_within_swing(notes, first, end, result)
+
   var softest = u16.max_value(), loudest: u16 = 0
   for index in first..end {
+    invariant every done in first..index { softest <= notes[done].loudness.rim_speed <= loudest }
+
     softest = min(softest, notes[index].loudness.rim_speed)
     loudest = max(loudest, notes[index].loudness.rim_speed)
   }
@@ -90,11 +140,59 @@ fn successors(
   states: [State],
   run: Run,
 ) -> List<State> {
+  require index < run.end <= notes.size
+
+  spec is_fit = is_in_order(notes)
+    and is_within_swing(notes, index, run.end, run.swing)
+    and are_sound(violin, notes, index, run.end, states)
+  claim if is_fit { are_sound(violin, notes, index + 1, run.end, result) }
+  claim if is_fit {
+    every offer in result { is_offer(violin, notes, index, run.end, states, offer) }
+  }
+
+  claim if is_fit {
+    every state in states {
+      every s in 0..string_count { leads_into(violin, notes, index, run.end, state, s, result) }
+    }
+  }
+
   var offers = List<State>()
   for s, string in violin.strings {
+    invariant if is_fit { are_sound(violin, notes, index + 1, run.end, offers) }
+    invariant if is_fit {
+      every offer in offers { is_offer(violin, notes, index, run.end, states, offer) }
+    }
+
+    invariant if is_fit {
+      every state in states {
+        every done in 0..s {
+          leads_into(violin, notes, index, run.end, state, done, offers)
+        }
+      }
+    }
+
     if track.inability(string, notes[index]) is not none { continue }
     played = Held { index, clear_from: first_clear(string, notes, index, run) }
-    for state in states {
+    for at, state in states {
+      invariant if is_fit { are_sound(violin, notes, index + 1, run.end, offers) }
+      invariant if is_fit {
+        every offer in offers { is_offer(violin, notes, index, run.end, states, offer) }
+      }
+
+      invariant if is_fit {
+        every other in states {
+          every done in 0..s {
+            leads_into(violin, notes, index, run.end, other, done, offers)
+          }
+        }
+      }
+
+      invariant if is_fit {
+        every done in 0..at {
+          leads_into(violin, notes, index, run.end, states[done], s, offers)
+        }
+      }
+
       if state[s] is some(held) and blocks(string, notes[held.index], notes[index]) { continue }
       offers.push(after(state, s, played))
     }
@@ -104,6 +202,10 @@ fn successors(
 }
 
 fn blocks(string: Mechanism, before: Note, note: Note) -> Bool {
+  claim if can_play(string, before) {
+    result == (can_play(string, note) and not can_follow(string, before, note))
+  }
+
   track.inability(string, note) is none and track.time_cut(string, before, note) is none
 }
 
@@ -119,13 +221,37 @@ fn after(state: State, s: Size, played: Held) -> State {
 
 // The first later note from which the one at `index` blocks none.
 fn first_clear(string: Mechanism, notes: [Note], index: Size, run: Run) -> Size {
+  require index < run.end <= notes.size
+
+  claim if is_in_order(notes)
+      and is_within_swing(notes, index, run.end, run.swing)
+      and can_play(string, notes[index]) {
+    is_clear(string, notes, index, result, run.end)
+  }
+
   note = notes[index]
   longest =
     max(string.travel_time(0, string.place_of(string.highest)), string.spin_time(0, run.swing))
   horizon = note.release + longest + string.drop_time
   var clear_from = index + 1
   for later in index + 1..run.end {
-    if notes[later].start >= horizon { break }
+    invariant if can_play(string, note) { is_clear(string, notes, index, clear_from, later) }
+
+    if notes[later].start >= horizon {
+      prove every far in later..run.end {
+        if is_in_order(notes)
+            and is_within_swing(notes, index, run.end, run.swing)
+            and can_play(string, note)
+            and can_play(string, notes[far]) {
+          can_follow(string, note, notes[far])
+        }
+      } by {
+        time_for_any_move(string, note, notes[far], run.swing)
+      }
+
+      break
+    }
+
     if blocks(string, note, notes[later]) { clear_from = later + 1 }
   }
 
@@ -140,8 +266,24 @@ fn readiest(
   offers: [State],
   width: Width,
 ) -> List<State> {
+  claim every state in result { offers.has(state) }
+  claim if offers.size > 0 { result.size > 0 }
+  claim if result.size <= width and is_in_order(notes) {
+    every offer in offers {
+      any state in result { is_no_stricter(violin, notes, index, state, offer) }
+    }
+  }
+
   var kept = List<State>()
-  for offer in offers.sorted_by(state => burden(state)) {
+  sorted = offers.sorted_by(state => burden(state))
+  for at, offer in sorted {
+    invariant every state in kept { offers.has(state) }
+    invariant if is_in_order(notes) {
+      every done in 0..at {
+        any state in kept { is_no_stricter(violin, notes, index, state, sorted[done]) }
+      }
+    }
+
     if kept.any(state => covers(violin, notes, index, state, offer)) { continue }
     kept.push(offer)
     if kept.size > width { break }
@@ -157,6 +299,8 @@ fn burden(state: State) -> (Int, Int) {
 
 // Whether `state` can go on from the note at `index` in every way that `other` can.
 fn covers(violin: Machine, notes: [Note], index: Size, state: State, other: State) -> Bool {
+  claim if result and is_in_order(notes) { is_no_stricter(violin, notes, index, state, other) }
+
   for s, string in violin.strings {
     mine = state[s] else continue
     theirs = other[s] else return false
@@ -172,6 +316,16 @@ fn covers(violin: Machine, notes: [Note], index: Size, state: State, other: Stat
 // Whether any note from `now` on that could follow `other` could follow `note`. That's so if the
 // finger and the wheel could be as `other` leaves them by its release.
 fn is_as_ready(string: Mechanism, note: Note, other: Note, now: Int) -> Bool {
+  require string.reaches(note.to), string.reaches(other.to)
+
+  claim every next: Note {
+    if result and next.start >= now and can_play(string, next) and can_follow(string, other, next) {
+      can_follow(string, note, next)
+    }
+  } by {
+    two_moves_make_one(string, note, other, next)
+  }
+
   if note.release > other.release { return false }
   travel = string.travel_time(string.place_of(note.to), string.place_of(other.to))
   arrives = note.release + max(travel, track.spin_time(string, note, other))
