@@ -1,9 +1,13 @@
 // Finds a tune's figure: how far one setting can go before a note has to be left out.
-import ./machine { Machine, Mechanism, max_drop, max_rate }
+part figure_proofs
+
+import ./impasse { is_playable, plays_all }
+import ./machine { Machine, Mechanism, max_drop, max_rate, string_count }
 import ./plan
 import ./score { Note, Pace, Sheet, fastest_pace, slowest_pace }
 import ./search { StringIndex, Width }
-import ./way { Finding }
+import ./track { can_follow, can_play }
+import ./way { Finding, is_stuck_at }
 
 // A step goes from the most generous value toward the least.
 pub table Setting | most_generous: Int | least_generous: Int | step: Int {
@@ -14,6 +18,14 @@ pub table Setting | most_generous: Int | least_generous: Int | step: Int {
   pace            | slowest_pace       | fastest_pace        | 1
 }
 
+pub fn Setting.has(self, value: Int) -> Bool {
+  match self {
+    :finger | :wheel | :spin => 1 <= value <= 1_000_000
+    :drop => 1 <= value <= 10_000
+    :pace => 10 <= value <= 400
+  }
+}
+
 // A violin, and the pace at which it's asked to play.
 pub data Trial { violin: Machine, pace: Pace }
 
@@ -21,6 +33,12 @@ pub data Trial { violin: Machine, pace: Pace }
 pub data Dial { base: Trial, setting: Setting, string: StringIndex? }
 
 pub fn Dial.at(self, value: Int) -> Trial {
+  require @setting.has(value)
+
+  claim never panics
+  claim result.pace == if @setting is :pace { value } else { @base.pace }
+  claim every s in 0..string_count { is_set(self, value, s, result.violin.strings[s]) }
+
   var trial = @base
   if @setting is :pace { trial.pace = value }
   for s, edit string in trial.violin.strings {
@@ -51,6 +69,9 @@ pub fn Tune.is_moved(self) -> Bool {
 }
 
 pub fn Tune.find_way(self, trial: Trial, width: Width) -> Finding {
+  claim if result is :played { is_playable(trial.violin, @notes_at(trial.pace)) }
+  claim if result is :stuck(index) { is_stuck_at(trial.violin, @notes_at(trial.pace), index) }
+
   way.find(trial.violin, @notes_at(trial.pace), width)
 }
 
@@ -61,6 +82,33 @@ pub type Answer =
   | undecided
 
 pub fn find(tune: Tune, dial: Dial, width: Width) -> Answer {
+  spec step = if dial.setting is :drop | :pace { 1 } else { -1 }
+
+  // At the figure, every note can be played.
+  claim if result is :figure(value, _) {
+    dial.setting.has(value)
+      and is_playable(dial.at(value).violin, tune.notes_at(dial.at(value).pace))
+  }
+
+  // One step beyond, either the range has ended, or the named note is the first that can't be.
+  claim if result is :figure(value, set_by) {
+    (set_by is none) == not dial.setting.has(value + step)
+  }
+
+  claim if result is :figure(value, some(index)) {
+    is_stuck_at(dial.at(value + step).violin, tune.notes_at(dial.at(value + step).pace), index)
+  }
+
+  spec easiest = match dial.setting {
+    :drop => 1
+    :pace => 10
+    else => 1_000_000
+  }
+
+  claim if result is :stopped(index) {
+    is_stuck_at(dial.at(easiest).violin, tune.notes_at(dial.at(easiest).pace), index)
+  }
+
   value = if dial.setting is :pace {
     highest_pace(tune, dial, width)
   } else {
@@ -86,6 +134,8 @@ fn judge(tune: Tune, dial: Dial, value: Int, width: Width) -> Answer {
 // Returns the last value at which the tune is seen to be played, or else the most generous. A trial
 // that's undecided far beyond the figure does no harm.
 fn bisect(tune: Tune, dial: Dial, width: Width) -> Int {
+  claim dial.setting.has(result)
+
   var good = dial.setting.most_generous, bad = dial.setting.least_generous + dial.setting.step
   while (bad - good).abs() > 1 {
     middle = (good + bad) / 2

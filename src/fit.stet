@@ -1,6 +1,7 @@
 // Fits a machine to several tunes, one setting after another.
 import parallel
 import ./figure { Answer, Dial, Setting, Trial, Tune }
+import ./impasse { is_playable }
 import ./search { StringIndex, Width }
 
 // With no `string`, all four take each setting.
@@ -20,6 +21,21 @@ pub fn Turn.figure_of(self, tune: Size) -> Int? {
 pub fn Turn.fitted(self) -> Size { @answers.count(answer => answer is some(:figure(_, _))) }
 
 pub fn in_turns(given: Trial, tunes: [Tune], request: Request) -> List<Turn> {
+  // A violin that's built to a turn's figure plays each tune that got one.
+  claim every turn in result {
+    every at, tune in tunes {
+      if turn.dial.setting is not :pace and turn.answers[at] is some(:figure(_, _)) {
+        turn.figure is some(value)
+          and is_playable(turn.dial.at(value).violin, tune.notes_at(turn.dial.base.pace))
+      }
+    }
+  }
+
+  // That's the violin that the next turn starts from, so the last has every figure.
+  claim every at in 1..result.size {
+    result[at - 1].figure is some(value) and result[at].dial.base == result[at - 1].dial.at(value)
+  }
+
   Request { settings, string, width } = request
   var base = given, turns = List<Turn>()
   for setting in settings {
@@ -27,22 +43,58 @@ pub fn in_turns(given: Trial, tunes: [Tune], request: Request) -> List<Turn> {
   }
 
   for setting in settings {
-    dial = Dial { base, setting, string }
-    answers: List<Answer?> = parallel.filled_by(tunes.size, at => {
-      if turns.last() is some(last) and last.figure_of(at) is none { return none }
-      figure.find(tunes[at], dial, width)
-    })
-
-    var turn = Turn { dial, answers, figure: hardest(setting, answers) }
-    if setting is :pace { turn.figure = pace_for_all(turn, tunes, width) }
+    is_left = List.filled_by(tunes.size, at => turns.all(turn => turn.figure_of(at) is not none))
+    turn = take_turn(Dial { base, setting, string }, tunes, is_left, width)
     turns.push(turn)
-    base = dial.at(turn.figure else break)
+    base = turn.dial.at(turn.figure else break)
   }
 
   turns
 }
 
+fn take_turn(dial: Dial, tunes: [Tune], is_left: [Bool], width: Width) -> Turn {
+  claim result.dial == dial and result.answers.size == tunes.size
+  claim every at, tune in tunes {
+    if dial.setting is not :pace and result.answers[at] is some(:figure(_, _)) {
+      result.figure is some(value)
+        and is_playable(dial.at(value).violin, tune.notes_at(dial.base.pace))
+    }
+  }
+
+  answers: List<Answer?> = parallel.filled_by(tunes.size, at => {
+    if is_left[at] { figure.find(tunes[at], dial, width) } else { none }
+  })
+
+  var turn = Turn { dial, answers, figure: hardest(dial.setting, answers) }
+  prove every at, tune in tunes {
+    if dial.setting is not :pace and turn.answers[at] is some(:figure(_, _)) {
+      turn.figure is some(value)
+        and is_playable(dial.at(value).violin, tune.notes_at(dial.base.pace))
+    }
+  } by {
+    figure.a_more_generous_value_plays_as_much(
+      dial,
+      tune.notes_at(dial.base.pace),
+      turn.figure else 0,
+      turn.figure_of(at) else 0,
+    )
+  }
+
+  if dial.setting is :pace { turn.figure = pace_for_all(turn, tunes, width) }
+  turn
+}
+
 fn hardest(setting: Setting, answers: [Answer?]) -> Int? {
+  claim if result is some(value) {
+    any answer in answers { answer is some(:figure(own, _)) and own == value }
+  }
+
+  claim every answer in answers {
+    if answer is some(:figure(own, _)) {
+      result is some(value) and if setting is :drop | :pace { value <= own } else { value >= own }
+    }
+  }
+
   var found: Int? = none
   for answer in answers {
     some(:figure(value, _)) = answer else continue
