@@ -5,8 +5,9 @@
 // matters while it blocks a later one, and a state is dropped if another is at least as ready.
 part way_proofs
 
+import arrays
 import ./impasse { is_last_on, is_playable, plays_all }
-import ./machine { Machine, Mechanism, string_count }
+import ./machine { Machine, Mechanism, Place, string_count }
 import ./score { Note }
 import ./search { StringIndex, Width }
 import ./track { can_follow, can_play }
@@ -75,7 +76,11 @@ fn sweep(violin: Machine, notes: [Note], first: Size, end: Size, width: Width) -
     every count in result.reached + 1..end + 1 { not gets_through(violin, notes, count) }
   }
 
-  run = Run { end, swing: swing_of(notes, first, end) }
+  run = Run {
+    end,
+    extents: arrays.map(violin.strings, string => extent_of(string, notes, first, end)),
+  }
+
   var states: List<State> = [[none; string_count]], is_narrowed = false
   proof the_first_state(violin, notes, first, end, states)
   for index in first..end {
@@ -113,23 +118,56 @@ fn sweep(violin: Machine, notes: [Note], first: Size, end: Size, width: Width) -
   Sweep { reached: end, is_narrowed }
 }
 
-// `swing` is the most that a wheel's speed has to change between two of the run's notes.
-data Run { end: Size, swing: u16 }
+data Run { end: Size, extents: [Extent; string_count] }
 
-fn swing_of(notes: [Note], first: Size, end: Size) -> u16 {
+// Where a string's finger and wheel could have to be, at the start of any of a run's notes.
+data Extent { nearest: Place, furthest: Place, softest: u16, loudest: u16 }
+
+fn extent_of(string: Mechanism, notes: [Note], first: Size, end: Size) -> Extent {
   require end <= notes.size
 
-  claim is_within_swing(notes, first, end, result)
+  claim holds_all(string, result, notes, first, end)
 
-  var softest = u16.max_value(), loudest: u16 = 0
-  for index in first..end {
-    invariant every done in first..index { softest <= notes[done].loudness.rim_speed <= loudest }
-
-    softest = min(softest, notes[index].loudness.rim_speed)
-    loudest = max(loudest, notes[index].loudness.rim_speed)
+  var extent = Extent {
+    nearest: string.place_of(string.highest),
+    furthest: 0,
+    softest: u16.max_value(),
+    loudest: 0,
   }
 
-  loudest - min(softest, loudest)
+  for index in first..end {
+    invariant holds_all(string, extent, notes, first, index)
+
+    note = notes[index]
+    if track.inability(string, note) is not none { continue }
+    place = string.place_of(note.from)
+    extent = Extent {
+      nearest: min(extent.nearest, place),
+      furthest: max(extent.furthest, place),
+      softest: min(extent.softest, note.loudness.rim_speed),
+      loudest: max(extent.loudest, note.loudness.rim_speed),
+    }
+  }
+
+  extent
+}
+
+// The time by which a string could be ready for anything in the extent, after playing a note.
+fn Extent.horizon(self, string: Mechanism, note: Note) -> Int {
+  require string.reaches(note.to)
+
+  claim every next: Note {
+    if can_play(string, next) and holds(string, self, next) and next.start >= result {
+      can_follow(string, note, next)
+    }
+  } by {
+    time_for_any_move(string, self, note, next)
+  }
+
+  (place, rim_speed) = (string.place_of(note.to), note.loudness.rim_speed)
+  travel = max(string.travel_time(place, @nearest), string.travel_time(place, @furthest))
+  spin = max(string.spin_time(rim_speed, @softest), string.spin_time(rim_speed, @loudest))
+  note.release + max(travel, spin) + string.drop_time
 }
 
 // What the states can become by playing the note at `index`.
@@ -143,7 +181,9 @@ fn successors(
   require index < run.end <= notes.size
 
   spec is_fit = is_in_order(notes)
-    and is_within_swing(notes, index, run.end, run.swing)
+    and (every s in 0..string_count {
+      holds_all(violin.strings[s], run.extents[s], notes, index, run.end)
+    })
     and are_sound(violin, notes, index, run.end, states)
   claim if is_fit { are_sound(violin, notes, index + 1, run.end, result) }
   claim if is_fit {
@@ -172,7 +212,7 @@ fn successors(
     }
 
     if track.inability(string, notes[index]) is not none { continue }
-    played = Held { index, clear_from: first_clear(string, notes, index, run) }
+    played = Held { index, clear_from: first_clear(string, notes, index, run.end, run.extents[s]) }
     for at, state in states {
       invariant if is_fit { are_sound(violin, notes, index + 1, run.end, offers) }
       invariant if is_fit {
@@ -220,42 +260,26 @@ fn after(state: State, s: Size, played: Held) -> State {
 }
 
 // The first later note from which the one at `index` blocks none.
-fn first_clear(string: Mechanism, notes: [Note], index: Size, run: Run) -> Size {
-  require index < run.end <= notes.size
+fn first_clear(string: Mechanism, notes: [Note], index: Size, end: Size, extent: Extent) -> Size {
+  require index < end <= notes.size
 
-  claim if is_in_order(notes)
-      and is_within_swing(notes, index, run.end, run.swing)
-      and can_play(string, notes[index]) {
-    is_clear(string, notes, index, result, run.end)
-  }
+  spec is_fit = is_in_order(notes)
+    and holds_all(string, extent, notes, index, end)
+    and can_play(string, notes[index])
+  claim if is_fit { is_clear(string, notes, index, result, end) }
 
   note = notes[index]
-  longest =
-    max(string.travel_time(0, string.place_of(string.highest)), string.spin_time(0, run.swing))
-  horizon = note.release + longest + string.drop_time
-  var clear_from = index + 1
-  for later in index + 1..run.end {
-    invariant if can_play(string, note) { is_clear(string, notes, index, clear_from, later) }
+  horizon = extent.horizon(string, note)
+  var reach: Size = 2
+  while index + reach < end and notes[index + reach - 1].start < horizon { reach *= 2 }
+  near = notes[index..min(index + reach, end)].partition_point(later => later.start < horizon)
+  for later in reverse index + 1..index + near {
+    invariant if is_fit { is_clear(string, notes, index, later, end) }
 
-    if notes[later].start >= horizon {
-      prove every far in later..run.end {
-        if is_in_order(notes)
-            and is_within_swing(notes, index, run.end, run.swing)
-            and can_play(string, note)
-            and can_play(string, notes[far]) {
-          can_follow(string, note, notes[far])
-        }
-      } by {
-        time_for_any_move(string, note, notes[far], run.swing)
-      }
-
-      break
-    }
-
-    if blocks(string, note, notes[later]) { clear_from = later + 1 }
+    if blocks(string, note, notes[later]) { return later + 1 }
   }
 
-  clear_from
+  index + 1
 }
 
 // Drops each offer that another covers, and stops once there are more than `width`.

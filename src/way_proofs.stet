@@ -103,31 +103,36 @@ proof fn the_ways_end_at(violin: Machine, notes: [Note], index: Size) {
   }
 }
 
-spec fn is_within_swing(notes: [Note], first: Int, end: Int, swing: Int) -> Bool {
-  0 <= first and end <= notes.size and every one in first..end {
-    every other in first..end {
-      Int(notes[one].loudness.rim_speed) - notes[other].loudness.rim_speed <= swing
-    }
+spec fn holds(string: Mechanism, extent: Extent, note: Note) -> Bool {
+  string.reaches(note.from)
+    and extent.nearest <= string.place_of(note.from) <= extent.furthest
+    and extent.softest <= note.loudness.rim_speed <= extent.loudest
+}
+
+spec fn holds_all(string: Mechanism, extent: Extent, notes: [Note], first: Int, end: Int) -> Bool {
+  every index, note in notes {
+    if first <= index < end and can_play(string, note) { holds(string, extent, note) }
   }
 }
 
-proof fn time_for_any_move(string: Mechanism, before: Note, note: Note, swing: u16) {
-  spec micros = note.start - before.release - string.drop_time
-  claim if can_play(string, before)
-      and can_play(string, note)
-      and (Int(note.loudness.rim_speed) - before.loudness.rim_speed).abs() <= swing
-      and micros >= string.travel_time(0, string.place_of(string.highest))
-      and micros >= string.spin_time(0, swing) {
-    can_follow(string, before, note)
+proof fn time_for_any_move(string: Mechanism, extent: Extent, note: Note, next: Note) {
+  require string.reaches(note.to)
+
+  spec place = string.place_of(note.to)
+  spec rim_speed = note.loudness.rim_speed
+  spec travel =
+    max(string.travel_time(place, extent.nearest), string.travel_time(place, extent.furthest))
+  spec spin =
+    max(string.spin_time(rim_speed, extent.softest), string.spin_time(rim_speed, extent.loudest))
+  spec micros = next.start - note.release - string.drop_time
+  claim if holds(string, extent, next) and micros >= max(travel, spin) {
+    can_follow(string, note, next)
   }
 
-  if string.open <= before.to < string.highest {
-    machine.a_higher_pitch_is_further_along(string, before.to, string.highest)
-  }
-
-  if string.open <= note.from < string.highest {
-    machine.a_higher_pitch_is_further_along(string, note.from, string.highest)
-  }
+  rates_add_up(string.travel_time(place, extent.nearest), 0, micros, string.finger_speed)
+  rates_add_up(string.travel_time(place, extent.furthest), 0, micros, string.finger_speed)
+  rates_add_up(string.spin_time(rim_speed, extent.softest), 0, micros, string.wheel_acceleration)
+  rates_add_up(string.spin_time(rim_speed, extent.loudest), 0, micros, string.wheel_acceleration)
 }
 
 // The note at `index` blocks none of those from `from` to `end`.
