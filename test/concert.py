@@ -1,8 +1,10 @@
 #!/usr/bin/env python3
 # Times the built program on an hour of duets, and checks every byte that it writes against the
-# digests of what the plain versions (src/plain_*) write. Then it tries other numbers of cores.
+# digests of what the plain versions (src/plain_*) write. It fits the machine to that hour.
+# Then it tries other numbers of cores.
 import hashlib
 import os
+import re
 import subprocess
 import time
 from pathlib import Path
@@ -79,6 +81,35 @@ def all_digests(cores):
     return found
 
 
+def printed(machine, *arguments):
+    Path("machine").write_text(machine)
+    start = time.monotonic()
+    done = subprocess.run([os.environ["PROGRAM"], "machine", *arguments], stdout=subprocess.PIPE)
+    seconds = time.monotonic() - start
+    print(*arguments, f"took {seconds:.3f} s")
+    assert done.returncode < 2 and seconds < 20
+    return done.stdout.decode()
+
+
+def is_playable(finger, spin, pace):
+    machine = STANDARD.replace("finger 1000", f"finger {finger}").replace("spin 4000", f"spin {spin}")
+    verdict = printed(machine, "plain", "--pace", str(pace)).split(":")[0]
+    return {"Playable as written": True, "Not playable as written": False}[verdict]
+
+
+def check_fits():
+    """One of the hour's chords stops it, so it's also fitted without them."""
+    Path("plain").write_text(re.sub(r"\+[A-G][#b]?\d", "", Path("score").read_text()))
+    lines = printed(STANDARD, "score", "plain", "--fit", "finger,spin").splitlines()
+    assert lines[0] == "score: no finger will do, stopped by Bb3 at 0:25.250, bar 13, line 1815"
+    finger = int(lines[2].removeprefix("1 of 2 tunes: finger "))
+    spin = int(lines[4].removeprefix("1 of 2 tunes: spin "))
+    assert is_playable(finger, spin, 100)
+    assert not is_playable(finger - 1, 1_000_000, 100) and not is_playable(finger, spin - 1, 100)
+    pace = int(re.match(r"plain: pace (\d+), set by", printed(STANDARD, "plain", "--fit", "pace"))[1])
+    assert is_playable(1000, 4000, pace) and not is_playable(1000, 4000, pace + 1)
+
+
 write_duets(1800)
 found = all_digests(os.cpu_count())
 assert found == [
@@ -88,6 +119,7 @@ assert found == [
     "ff2ad6a67b621ca2",
     "3fd9188489e23a73",
 ], found
+check_fits()
 
 # Seven minutes are enough for four legs of the search, 34 chunks of sound and two batches of pages.
 write_duets(210)

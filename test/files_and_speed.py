@@ -67,3 +67,8 @@ slow = STANDARD.replace("finger 1000", "finger 100")
 report, seconds = run(slow, "tempo 150 r/16 " + wander(100_000, 55, 95), 1)
 print(f"100,000 notes on a slow violin took {seconds:.1f} s")
 assert report.startswith("Not playable as written: 100,000 notes") and seconds < 60
+
+# At the slowest speeds, each note is in the way of thousands.
+report, seconds = run(STANDARD, "E5/16 F#5 " * 50_000, 0, "--fit", "finger,spin,drop,wheel")
+print(f"fitting a trill of 100,000 notes took {seconds:.1f} s")
+assert report.startswith("score: finger 1\nscore: spin 1\n") and seconds < 60

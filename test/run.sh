@@ -31,6 +31,17 @@ sed 's/finger 1000/finger 2321/' "$examples/standard.machine" > quick.machine
 expect_exit 1 quick.machine "$examples/hurdles.score"
 expect_text out '1 in another octave, 1 left out'
 
+# The round needs much less than the speeds that its report asks for.
+sed 's/finger 1000/finger 100/' "$examples/standard.machine" > slow.machine
+expect_exit 0 slow.machine "$examples/round.score" --fit finger
+expect_text out 'round.score: finger 222, set by G3 at 0:20.357, bar 10, line 12'
+
+# A score is named as it was typed, even if that isn't UTF-8.
+odd_name=$(printf 'caf\351 1.score')
+echo G3 > "$odd_name"
+expect_exit 0 slow.machine "$odd_name" --fit finger
+printf '%s: finger 1\n' "$odd_name" | cmp - out
+
 # A pipe gets the same audio as a file, and a link stays a link.
 ln -s real.wav link.wav
 expect_exit 0 "$examples/standard.machine" "$examples/round.score" --audio link.wav
