@@ -215,7 +215,9 @@ fn duration(ticks: Ticks, tempo: PacedTempo) -> Micros {
   claim result == ticks * 60_000_000 * 4 * 100 / (ticks_per_whole * tempo)
   claim result <= ticks * longest_tick
 
-  ticks.mul_div(100 * tick_numerator, tick_denominator * tempo, :floor) else panic("it fits")
+  // A hundred times the numerator may not fit in an Int, and an i128 is slower.
+  (numerator, denominator) = (ticks * tick_numerator, tick_denominator * tempo)
+  numerator / denominator * 100 + numerator % denominator * 100 / denominator
 }
 
 fn timed(written: Written, stretches: [Stretch]) -> Note {
@@ -228,6 +230,9 @@ fn timed(written: Written, stretches: [Stretch]) -> Note {
   start = time_at(tick, stretches)
   end = time_at(end_tick, stretches)
   if end <= start { panic("a note spans a stretch, or hundreds of ticks of one") }
-  release = start + ((end - start).mul_div(hold, 100, :ceiling) else never)
+
+  // The whole length times the hold may not fit in an Int.
+  length = end - start
+  release = start + length / 100 * hold + (length % 100 * hold).ceil_div(100)
   Note { from, to, loudness, start, release, end, bar, line }
 }
