@@ -54,10 +54,6 @@ proof fn a_quicker_violin_plays_as_much(quick: Machine, slow: Machine, notes: [N
   } by {
     a_quicker_string_plays_as_much(quick.strings[s], slow.strings[s], before, note)
   }
-
-  prove every strings: List<StringIndex> {
-    if plays_all(slow, notes, strings) { plays_all(quick, notes, strings) }
-  }
 }
 
 proof fn a_quicker_string_plays_as_much(

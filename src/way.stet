@@ -24,8 +24,6 @@ pub fn find(violin: Machine, notes: [Note], width: Width) -> Finding {
   claim if result is :played { is_playable(violin, notes) }
   claim if result is :stuck(index) { is_stuck_at(violin, notes, index) }
 
-  proof neighbors_put_all_in_order(notes)
-  proof a_whole_way_plays_the_tune(violin, notes)
   var tried: Width = min(widening, width)
   loop {
     Sweep { reached, is_narrowed } = sweep(violin, notes, 0, notes.size, tried)
@@ -84,7 +82,6 @@ fn sweep(violin: Machine, notes: [Note], first: Size, end: Size, width: Width) -
   var states: List<State> = [[none; string_count]], is_narrowed = false
   proof the_first_state(violin, notes, first, end, states)
   for index in first..end {
-    invariant states.size > 0
     invariant if is_in_order(notes) { are_sound(violin, notes, index, end, states) }
     invariant if is_in_order(notes) and first == 0 {
       are_reached(violin, notes, index, end, states)
@@ -136,8 +133,6 @@ fn extent_of(string: Mechanism, notes: [Note], first: Size, end: Size) -> Extent
   }
 
   for index in first..end {
-    invariant holds_all(string, extent, notes, first, index)
-
     note = notes[index]
     if track.inability(string, note) is not none { continue }
     place = string.place_of(note.from)
@@ -198,19 +193,6 @@ fn successors(
 
   var offers = List<State>()
   for s, string in violin.strings {
-    invariant if is_fit { are_sound(violin, notes, index + 1, run.end, offers) }
-    invariant if is_fit {
-      every offer in offers { is_offer(violin, notes, index, run.end, states, offer) }
-    }
-
-    invariant if is_fit {
-      every state in states {
-        every done in 0..s {
-          leads_into(violin, notes, index, run.end, state, done, offers)
-        }
-      }
-    }
-
     if track.inability(string, notes[index]) is not none { continue }
     played = Held { index, clear_from: first_clear(string, notes, index, run.end, run.extents[s]) }
     for at, state in states {
@@ -274,8 +256,6 @@ fn first_clear(string: Mechanism, notes: [Note], index: Size, end: Size, extent:
   while index + reach < end and notes[index + reach - 1].start < horizon { reach *= 2 }
   near = notes[index..min(index + reach, end)].partition_point(later => later.start < horizon)
   for later in reverse index + 1..index + near {
-    invariant if is_fit { is_clear(string, notes, index, later, end) }
-
     if blocks(string, note, notes[later]) { return later + 1 }
   }
 
@@ -301,7 +281,6 @@ fn readiest(
   var kept = List<State>()
   sorted = offers.sorted_by(state => burden(state))
   for at, offer in sorted {
-    invariant every state in kept { offers.has(state) }
     invariant if is_in_order(notes) {
       every done in 0..at {
         any state in kept { is_no_stricter(violin, notes, index, state, sorted[done]) }

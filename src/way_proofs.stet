@@ -17,27 +17,6 @@ pub spec fn is_in_order(notes: [Note]) -> Bool {
   }
 }
 
-proof fn neighbors_put_all_in_order(notes: [Note]) {
-  require every index in 1..notes.size { notes[index - 1].start <= notes[index].start }
-
-  claim is_in_order(notes)
-
-  prove every later in 0..notes.size {
-    every index in 0..later { notes[index].start <= notes[later].start }
-  } by {
-    starts_no_later(notes, index, later)
-  }
-}
-
-proof fn starts_no_later(notes: [Note], index: Size, later: Size) {
-  require index <= later < notes.size
-  require every at in 1..notes.size { notes[at - 1].start <= notes[at].start }
-
-  claim notes[index].start <= notes[later].start
-
-  if index < later { starts_no_later(notes, index, later - 1) }
-}
-
 // A way is a choice of strings that plays the start of the tune.
 spec fn is_way(violin: Machine, notes: [Note], strings: [StringIndex]) -> Bool {
   strings.size <= notes.size and every index in 0..strings.size {
@@ -51,26 +30,6 @@ spec fn is_way(violin: Machine, notes: [Note], strings: [StringIndex]) -> Bool {
 
 pub spec fn gets_through(violin: Machine, notes: [Note], count: Int) -> Bool {
   any strings: List<StringIndex> { strings.size == count and is_way(violin, notes, strings) }
-}
-
-proof fn a_way_plays_the_start(violin: Machine, notes: [Note], count: Size) {
-  require count <= notes.size
-
-  claim gets_through(violin, notes, count) == is_playable(violin, notes[..count])
-
-  prove every strings: List<StringIndex> {
-    (strings.size == count and is_way(violin, notes, strings))
-      == plays_all(violin, notes[..count], strings)
-  }
-}
-
-proof fn a_whole_way_plays_the_tune(violin: Machine, notes: [Note]) {
-  claim gets_through(violin, notes, notes.size) == is_playable(violin, notes)
-
-  prove every strings: List<StringIndex> {
-    (strings.size == notes.size and is_way(violin, notes, strings))
-      == plays_all(violin, notes, strings)
-  }
 }
 
 proof fn the_start_of_a_way_is_one(
@@ -93,9 +52,6 @@ proof fn the_ways_end_at(violin: Machine, notes: [Note], index: Size) {
 
   claim is_stuck_at(violin, notes, index)
 
-  a_way_plays_the_start(violin, notes, index)
-  a_way_plays_the_start(violin, notes, index + 1)
-  a_whole_way_plays_the_tune(violin, notes)
   prove every strings: List<StringIndex> {
     if strings.size == notes.size and is_way(violin, notes, strings) { false }
   } by {
@@ -290,7 +246,6 @@ proof fn a_way_grows(
   claim is_reached(violin, notes, strings.size + 1, end, next)
 
   prove is_way(violin, notes, strings + [s])
-  prove leads_to(violin, notes, end, strings + [s], next)
 }
 
 proof fn a_step_is_reached(
@@ -361,7 +316,6 @@ proof fn a_way_goes_on(
 
   claim any offer in offers { goes_on_from(violin, notes, index + 1, strings, offer) }
 
-  prove allows(violin, notes, state, strings[index], index)
   prove every offer in offers {
     if is_step(violin, notes, index, end, state, strings[index], offer) {
       goes_on_from(violin, notes, index + 1, strings, offer)
@@ -429,8 +383,6 @@ proof fn two_moves_make_one(string: Mechanism, note: Note, other: Note, next: No
   spec rest = next.start - other.release - string.drop_time
   rates_add_up(travel, max(rest, 0), micros, string.finger_speed)
   rates_add_up(spin, max(rest, 0), micros, string.wheel_acceleration)
-  rates_add_up(travel, 0, micros, string.finger_speed)
-  rates_add_up(spin, 0, micros, string.wheel_acceleration)
 }
 
 proof fn rates_add_up(first: Int, second: Int, whole: Int, rate: Size) {
