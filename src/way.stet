@@ -5,7 +5,6 @@
 // matters while it blocks a later one, and a state is dropped if another is at least as ready.
 part way_proofs
 
-import arrays
 import ./impasse { is_last_on, is_playable, plays_all }
 import ./machine { Machine, Mechanism, Place, string_count }
 import ./score { Note }
@@ -74,10 +73,7 @@ fn sweep(violin: Machine, notes: [Note], first: Size, end: Size, width: Width) -
     every count in result.reached + 1..end + 1 { not gets_through(violin, notes, count) }
   }
 
-  run = Run {
-    end,
-    extents: arrays.map(violin.strings, string => extent_of(string, notes, first, end)),
-  }
+  run = Run { end, extents: violin.strings.map(string => extent_of(string, notes, first, end)) }
 
   var states: List<State> = [[none; string_count]], is_narrowed = false
   proof the_first_state(violin, notes, first, end, states)
@@ -115,7 +111,7 @@ fn sweep(violin: Machine, notes: [Note], first: Size, end: Size, width: Width) -
   Sweep { reached: end, is_narrowed }
 }
 
-data Run { end: Size, extents: [Extent; string_count] }
+data Run { end: Size, extents: List<Extent> } where extents.size == string_count
 
 // Where a string's finger and wheel could have to be, at the start of any of a run's notes.
 data Extent { nearest: Place, furthest: Place, softest: u16, loudest: u16 }
