@@ -22,6 +22,36 @@ The second tune is too hard, and its report says why, and which setting would he
 It exits with 0 if the tune is played as written, 1 if a note is moved or left out, 2 if the input
 can't be used, and 3 if an output can't be written.
 
+`--pace N` takes every tempo at exactly N percent, from 10 to 400, for the report, the audio and the
+chart.
+
+## Fitting the machine to its tunes
+`--fit SETTING` takes one or more scores, and prints each one's figure instead of the report. That's
+the lowest `finger`, `wheel` or `spin`, the longest `drop` or the highest `pace` at which no note has
+to be left out. All four strings take it, or with `--string N` only that one. All else stays as given.
+
+    $ tmp/violin examples/standard.machine examples/round.score examples/hurdles.score --fit finger
+    examples/round.score: finger 222, set by G3 at 0:20.357, bar 10, line 12
+    examples/hurdles.score: no finger will do, stopped by B3 at 0:04.545, bar 3, line 5
+      0:06.363, bar 4, line 6: D3 is out of range, and is moved up 1 octave to D4
+    1 of 2 tunes: finger 222
+
+- "Set by" names the first note that no choice of strings gets through, one step beyond the figure.
+  It's omitted if the setting's range ends there. "Stopped by" names the first such note at the most
+  generous value. When pace is fitted, the times are those at 100.
+- "Undecided at this --width" means that a larger `--width` is needed to settle the tune.
+- A figure is for the tune with its notes moved into range, and those are listed under its line.
+- With several scores, the last line counts those with a figure, and gives the one that serves them
+  all.
+
+Several settings, as in `--fit finger,spin`, are fitted in turn. Later ones are at their most
+generous meanwhile, and earlier ones at the figure that served all the tunes. A tune without a figure
+drops out of later turns. Pace is fitted by itself, without `--pace` or `--string`, and no fit takes
+`--audio` or `--chart`.
+
+A fit exits with 0 if every tune gets every figure and no note is moved, and else with 1. 2 and 3 are
+as above.
+
 ## The machine
 A machine file has a line for each of the four strings, with its settings in this order:
 
@@ -35,6 +65,8 @@ A machine file has a line for each of the four strings, with its settings in thi
 | `wheel` | the top speed of the wheel's rim, in mm/s |
 | `spin` | how quickly the rim changes speed, in mm/s each second |
 | `drop` | the time to lower the wheel onto the string, in ms |
+
+The three rates go from 1 to 1,000,000, and `drop` from 1 to 10,000.
 
 Between two notes on a string, the bow lifts, the finger slides while the wheel changes speed, and
 once both are ready the wheel drops. The earlier note is cut short if that needs the time.
@@ -67,6 +99,10 @@ the search was narrowed, and calls the tune "Undecided" if a way to play it may 
 Before it says that notes have to be left out, a second, small search (src/impasse.stet) confirms
 that no choice of strings gets through them all.
 
+A fit only asks whether every note can be played, so it has a search of its own (src/way.stet), which
+needs far fewer part-made plans. It finds a machine's figure by bisection. It tries each pace from
+the top, since rounding to microseconds can stop a tune at one pace and not at the next.
+
 The planned movements drive four integer waveguides at 96 kHz (src/waveguide.stet), which are mixed
 to 48 kHz, 16-bit mono.
 
@@ -79,6 +115,7 @@ AVX-512. On one core the first takes about 1.9 s.
 | the standard violin, with audio and chart | 0.5 s | 51 MB |
 | `finger 300`, the report alone | 0.03 s | 10 MB |
 | `finger 100`, the report alone | 0.15 s | 14 MB |
+| `--fit finger,spin` or `--fit pace`, without the chords, one of which stops it | 0.4 s | 9 MB |
 
 The search and the sound both go in order, but both soon forget their past. So each core starts its
 own part of the tune a little early, and a part is done again if it didn't begin just as the last
@@ -89,8 +126,9 @@ About half of the audio's memory holds the sound of the high notes that come oft
 (src/recordings.stet), which saves about a third of its time on one core.
 
 ## What's proved
-These hold for any machine and any notes, from the point where the two files have been read.
-Reading a score is proved not to overflow, but what it reads is only tested.
+These hold for any machine and any notes, and so at any pace, from the point where the files and
+the options have been read. Reading and timing a score are proved not to overflow, but the notes that
+come of it are only tested.
 
 **The movements**
 - A string plays one note at a time, and only notes in its range.
@@ -111,6 +149,15 @@ Reading a score is proved not to overflow, but what it reads is only tested.
 - The report's entries are exactly the notes that are left out or in another octave, and each says
   which it is, and how many octaves. The plan gives the report and the chart the score's own note.
   Joining the entries up and printing them is only tested.
+
+**A fit**
+- At a tune's figure, some choice of strings plays every note, once they're moved into range.
+- One step beyond, none does, and the note that's named is the first that none gets through. The
+  same goes for "stopped by", at the most generous value. No note is named only at the range's end.
+- A trial changes just the setting that's fitted, on just the strings that were asked for.
+- A quicker machine never plays less. So no value beyond a figure will do either, and a violin that's
+  built to a turn's figure plays each tune that got one. The next turn starts from that violin.
+  None of this point is proved for pace.
 
 **The sound**
 - A waveguide is told where the planned finger is and what the planned bow does, for each half
@@ -138,8 +185,14 @@ if either refuses it:
   are made to be only just playable.
 - That the quick search, sound and chart give exactly what plain versions do (src/plain_*). They're
   compared on random machines and tunes, and by digests of the hour of duets.
+- That a fit settles a tune, rather than calling it undecided. Its figures are compared with the
+  search for the best plan, on random machines and tunes, and on the hour of duets.
+- That a fitted pace is the highest, and that the pace for several tunes serves them all. Each run
+  tries both, but takes them on trust where `--width` leaves a trial undecided.
+- That later settings are at their most generous, that the figure for all the tunes is no more than
+  they need, which tunes drop out, and the lines and the exit code that a fit gives.
 - That the output is the same on 1, 2, 3, 4 and 13 cores.
-- Reading the two files, the report's reasons for a note that's left out, and the chart.
+- Reading the files, the report's reasons for a note that's left out, and the chart.
 - The sound: each pitch is within 3 cents, the tone matches a plain version in floats, four strings
   at `ff` don't clip, and it's made faster than it plays. Whatever came before on its string, a note
   settles into the tone that it has alone. That isn't always so after a violent slide, as "The
