@@ -333,3 +333,106 @@ test "what a fit can't use exits with 2, and only the fault is printed" with sce
     expect read_file("x") is none
   })
 }
+
+// The machine is the standard violin, with the same change to each string.
+fn with_built(was: Str, now: Str, tune: Str, scene: fn()) {
+  with_tune(tune, () => {
+    write_file("m", samples.standard_text.replace(was, now))
+    scene()
+  })
+}
+
+test "a violin that's built to its figure, or better, plays the whole tune" with scenarios {
+  with_built("spin 4000", "spin {each(1, 15)}", samples.twinkle, () => {
+    expect run_command("m s --fit spin") == CommandResult { stdout: "s: spin 1\n" }
+    result = run_command("m s --chart c")
+    expect result.exit_code == 0
+    expect result.stdout.starts_with("Playable as written: 42 notes, 0 in another octave, 0 left")
+
+    // The legend has a bow too.
+    expect (read_file("c") else "").count("class=\"bow\"") == 42 + 1
+  })
+}
+
+test "the study is fitted for spin, and played at its figure at each pace" with scenarios {
+  with_tune(samples.study, () => {
+    expect run_command("m s --fit spin") == CommandResult { stdout: "s: spin 1\n" }
+    (spin, options) = each((1, ""), (2, " --pace 150"))
+    write_file("m", samples.standard_text.replace("spin 4000", "spin {spin}"))
+    expect run_command("m s{options}") == CommandResult {
+      stdout: """
+        Playable as written: 48 notes, 0 in another octave, 0 left out
+          string 1 (G3): 7 notes, 6 cut short
+          string 2 (D4): 7 notes, 6 cut short
+          string 3 (A4): 7 notes, 6 cut short
+          string 4 (E5): 27 notes, 26 cut short
+
+        """,
+    }
+  })
+}
+
+test "so are 25 of it in a row" with scenarios {
+  with_built("spin 4000", "spin 1", samples.study.repeat(25), () => {
+    expect run_command("m s") == CommandResult {
+      stdout: """
+        Playable as written: 1,200 notes, 0 in another octave, 0 left out
+          string 1 (G3): 175 notes, 150 cut short
+          string 2 (D4): 175 notes, 150 cut short
+          string 3 (A4): 175 notes, 150 cut short
+          string 4 (E5): 675 notes, 650 cut short
+
+        """,
+    }
+  })
+}
+
+test "at its figure, a tune's moved note is listed, and none is left out" with scenarios {
+  with_built("spin 4000", "spin 1", samples.study.replace("G3/2", "G2/2"), () => {
+    expect run_command("m s") == CommandResult {
+      exit_code: 1,
+      stdout: """
+        Not playable as written: 48 notes, 1 in another octave, 0 left out
+          string 1 (G3): 7 notes, 6 cut short
+          string 2 (D4): 7 notes, 6 cut short
+          string 3 (A4): 7 notes, 6 cut short
+          string 4 (E5): 27 notes, 26 cut short
+
+        Bar 10, 0:19.000 to 0:20.000
+          0:19.000, bar 10, line 5: G2 is out of range, and is moved up 1 octave to G3
+
+        """,
+    }
+  })
+}
+
+test "a width that's enough for a fit is enough for slow wheels" with scenarios {
+  tune = "f E5/4 G5 F#5 E5 | F#5 G5 E5/2 |\nmf A4/2 mp D4 | p G3/1 |\n"
+  with_built("spin 4000", "spin 1", tune, () => {
+    expect run_command("m s --width 50") == CommandResult {
+      stdout: """
+        Playable as written: 10 notes, 0 in another octave, 0 left out
+          string 1 (G3): 1 note, 0 cut short
+          string 2 (D4): 1 note, 0 cut short
+          string 3 (A4): 1 note, 0 cut short
+          string 4 (E5): 7 notes, 6 cut short
+
+        """,
+    }
+  })
+}
+
+test "and for slow fingers" with scenarios {
+  with_built("finger 1000", "finger 1", "E5/8 E5 E5 E5 E5 E5 E5 E5 |\nB4/2 F4 | A3/1 |\n", () => {
+    expect run_command("m s --width 10") == CommandResult {
+      stdout: """
+        Playable as written: 11 notes, 0 in another octave, 0 left out
+          string 1 (G3): 1 note, 0 cut short
+          string 2 (D4): 1 note, 0 cut short
+          string 3 (A4): 1 note, 0 cut short
+          string 4 (E5): 8 notes, 7 cut short
+
+        """,
+    }
+  })
+}

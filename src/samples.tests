@@ -124,3 +124,21 @@ pub const leaps: Str = "tempo 132\nG3/16 C4 A3 C4 B3 G3 C#4 A3 | D4/2\n"
 // so that the two are joined.
 pub const joined_by_rounding: Str =
   "tempo 1000 hold 100 G3/128+126+120 voice r/96+128.. G3~G#3/1+1+1+1"
+
+// With slow wheels, the cheapest plans for the opening of each of these set every wheel going at
+// `f`, and leave none for the softer bars.
+pub const twinkle: Str = """
+  f A4/4 A4 E5 E5 | F#5 F#5 E5/2 | D5/4 D5 C#5 C#5 | B4 B4 A4/2 |
+  mf E5/4 E5 D5 D5 | C#5 C#5 B4/2 | p E5/4 E5 D5 D5 | C#5 C#5 B4/2 |
+  f A4/4 A4 E5 E5 | F#5 F#5 E5/2 | D5/4 D5 C#5 C#5 | B4 B4 A4/2 |
+
+  """
+
+pub const study: Str = """
+  f E5/8 F#5 G5 F#5 E5 G5 F#5 E5 | G5 F#5 E5 F#5 G5 E5 F#5 G5 |
+  E5 G5 F#5 E5 F#5 G5 E5 F#5 | G5/4 F#5 E5/2 |
+  mf A4/4 B4 C5 D5 | C5 B4 A4/2 |
+  mp D4/4 E4 F#4 G4 | F#4 E4 D4/2 |
+  p G3/4 A3 B3 C4 | B3 A3 G3/2 |
+
+  """
