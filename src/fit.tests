@@ -76,3 +76,33 @@ test "a violin that's built to the figures plays each tune that got them all" (s
     expect made.outcomes.all(outcome => outcome.placement is not none)
   }
 }
+
+fn leaves_none_out(tune: Tune, trial: Trial, width: Width) -> Bool {
+  made = plan.make(trial.violin, tune.sheet.at(trial.pace).notes, width)
+  made.outcomes.all(outcome => outcome.placement is not none)
+}
+
+// A tune for any tuning, or one that slow parts can play on the standard violin.
+fn random_tune(edit rng: random.Rng) -> Tune {
+  if rng.below(3) > 0 {
+    text = samples.phrases(edit rng, 10 + rng.below(20))
+    return Tune { sheet: score.read_sheet(text), ranges: samples.standard() }
+  }
+
+  violin = samples.retuned_machine(edit rng)
+  text = samples.score_text_for(edit rng, violin, 1 + rng.below(20))
+  Tune { sheet: score.read_sheet(text), ranges: violin }
+}
+
+test "at a tune's figures, an ordinary run of the fit's own width leaves no note out" (seed: u32) {
+  var rng = random.new(seed)
+  lists: List<List<Setting>> = [[:finger], [:wheel], [:spin], [:drop], [:pace], [:finger, :spin]]
+  for settings in lists {
+    tune = random_tune(edit rng)
+    given = Trial { violin: tune.ranges, pace: 10 + rng.below(200) }
+    width = samples.pick(edit rng, [1, 2, 3, 8, 50])
+    request = Request { settings, string: StringIndex.of(u8(rng.below(12))), width }
+    last = in_turns(given, [tune], request).last() else panic("there's a first turn")
+    if last.figure is some(value) { expect leaves_none_out(tune, last.dial.at(value), width) }
+  }
+}

@@ -4,6 +4,7 @@ import ./machine { Machine, string_count }
 import ./score { Note }
 import ./search { StringIndex, Width }
 import ./track { Track }
+import ./way
 
 // No pitch is further than this from a string's range.
 const max_octaves = 8
@@ -128,6 +129,11 @@ pub fn make(violin: Machine, take notes: List<Note>, width: Width) -> Plan {
 
   // A tune that the violin can play is never called unplayable.
   claim if result.verdict() is :unplayable { not impasse.is_playable(violin, old notes) }
+
+  // If a fit's search finds a way through the notes at this width, the plan leaves none out.
+  claim if way.find(violin, result.moved, width) is :played {
+    every outcome in result.outcomes { outcome.placement is not none }
+  }
 
   shifts = move_into_reach(violin, edit notes)
   assignment = search.assign(violin, notes, width)

@@ -142,3 +142,18 @@ pub const study: Str = """
   p G3/4 A3 B3 C4 | B3 A3 G3/2 |
 
   """
+
+// One voice that keeps to a loudness and a few pitches for a while, so that slow parts can play it.
+pub fn phrases(edit rng: random.Rng, note_count: Size) -> Text {
+  var text = "", lowest = 0, spread = 1
+  for number in 0..note_count {
+    if number == 0 or rng.below(6) == 0 {
+      text.add(pick(edit rng, ["p ", "mp ", "mf ", "f "]))
+      (lowest, spread) = (53 + rng.below(26), pick(edit rng, [1, 3, 5]))
+    }
+
+    text.add("{pitch.name(lowest + rng.below(spread))}/{pick(edit rng, [2, 4, 4, 8])} ")
+  }
+
+  text
+}
