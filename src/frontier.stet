@@ -16,7 +16,7 @@ pub type Problem {
   width: Width,
   // For each note and string, the first later note from which none is affected by it. That's
   // `unable` if the string can't play it.
-  clear_from: List<[u32; string_count]>,
+  pub readonly clear_from: List<[u32; string_count]>,
 }
 
 const unable = 0

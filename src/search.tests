@@ -1,5 +1,6 @@
 import random
 import ./machine { Mechanism }
+import ./retrace
 import ./samples
 import ./score { Loudness }
 
@@ -245,6 +246,40 @@ test "a long tune that's made to be only just playable is played, and never call
   expect assign(violin, notes, 1 + rng.below(8)).least_left_out == 0
   found = assign(violin, notes, 2000)
   expect found.least_left_out == 0 and not found.strings.has(none)
+}
+
+fn retraced(violin: Machine, notes: [Note]) -> List<StringIndex?>? {
+  (try retrace.assign(violin, notes)).map(s => StringIndex.of(s))
+}
+
+test "a retraced plan plays a long tune that's only just playable" (seed: u32) {
+  var rng = random.new(seed)
+  violin = samples.retuned_machine(edit rng)
+  notes = playable_tune(edit rng, violin, 30)
+  strings = retraced(violin, notes) else panic("it's playable")
+  expect model_best(violin, notes, [none; 4], strings[..])?.0 == 0
+}
+
+test "and is the very best for three notes" (seed: u32) {
+  var rng = random.new(seed)
+  violin = samples.retuned_machine(edit rng)
+  notes = samples.score_for(edit rng, violin, 3).notes
+  strings = retraced(violin, notes) else return
+  expect model_best(violin, notes, [none; 4], strings[..])
+    == model_best(violin, notes, [none; 4], none)
+}
+
+test "and nearly always for longer tunes on slow parts" {
+  var rng = random.new(1), playable = 0, best = 0
+  while playable < 100 {
+    violin = samples.standard_but("spin 4000", "spin {samples.pick(edit rng, [1, 15, 200])}")
+    notes = score.parse(samples.phrases(edit rng, 14)).notes
+    strings = retraced(violin, notes) else continue
+    playable += 1
+    best += Int(model_best(violin, notes, [none; 4], strings[..]) == model_least(violin, notes))
+  }
+
+  expect best >= 98
 }
 
 test "a narrow search is still playable, and doesn't overstate what has to be left out" (

@@ -25,7 +25,7 @@ pub fn find(violin: Machine, notes: [Note], width: Width) -> Finding {
 
   var tried: Width = min(widening, width)
   loop {
-    Sweep { reached, is_narrowed } = sweep(violin, notes, 0, notes.size, tried)
+    Sweep { reached, is_narrowed } = sweep(violin, notes, 0, notes.size, tried, _ => {})
     if reached == notes.size { return :played }
     if not is_narrowed or is_stuck_by(violin, notes, reached, tried) {
       proof the_ways_end_at(violin, notes, reached)
@@ -46,12 +46,62 @@ pub fn is_stuck_by(violin: Machine, notes: [Note], last: Size, width: Width) -> 
   var length: Size = 1
   loop {
     first = max(last - length, 0)
-    Sweep { reached, is_narrowed } = sweep(violin, notes, first, last + 1, width)
+    Sweep { reached, is_narrowed } = sweep(violin, notes, first, last + 1, width, _ => {})
     if is_narrowed { return false }
     if reached <= last { return true }
     if first == 0 { return false }
     length *= 2
   }
+}
+
+// A note for each string, by its position in the score.
+pub type StringNotes = [u32?; string_count]
+
+// The strings' last notes in each state that a sweep had before each note.
+pub type Waypoints {
+  violin: Machine,
+  notes: [Note],
+  lasts: List<StringNotes>,
+  starts: List<Size>,  // of each note's states in `lasts`, and then their end
+}
+
+// Widens the search for as long as it takes, so it's for a tune that's known to have a way.
+pub fn waypoints(violin: Machine, notes: [Note]) -> Waypoints? {
+  claim if result is none and is_in_order(notes) { not is_playable(violin, notes) }
+
+  var tried: Width = widening
+  loop {
+    var lasts = List<StringNotes>(), starts: List<Size> = [0]
+    Sweep { reached, is_narrowed } = sweep(violin, notes, 0, notes.size, tried, states => {
+      for state in states { lasts.push(last_notes(state)) }
+      starts.push(lasts.size)
+    })
+
+    if reached == notes.size { return Waypoints { violin, notes, lasts, starts } }
+    if not is_narrowed { return none }
+    tried *= widening
+  }
+}
+
+fn last_notes(state: State) -> StringNotes {
+  var last: StringNotes = [none; string_count]
+  for s, held in state { last[s] = held.map(note => u32(note.index)) }
+  last
+}
+
+// Whether the sweep found a way through the notes before `index` that leaves each string ready for
+// its next note.
+pub fn Waypoints.leads_into(self, index: Size, next: StringNotes) -> Bool {
+  @lasts[@starts[index]..@starts[index + 1]].any(last => {
+    for s, string in @violin.strings {
+      if (last[s], next[s]) is (some(before), some(note))
+          and blocks(string, @notes[before], @notes[note]) {
+        return false
+      }
+    }
+
+    true
+  })
 }
 
 // A string's last note, which blocks none from `clear_from` on.
@@ -63,8 +113,16 @@ type State = [Held?; string_count]
 // `reached` is the first note that no state could play, or else the end.
 data Sweep { reached: Size, is_narrowed: Bool }
 
-// Takes the notes from `first` to `end` as if they were the whole tune.
-fn sweep(violin: Machine, notes: [Note], first: Size, end: Size, width: Width) -> Sweep {
+// Takes the notes from `first` to `end` as if they were the whole tune, and shows `visit` the
+// states before each.
+fn sweep(
+  violin: Machine,
+  notes: [Note],
+  first: Size,
+  end: Size,
+  width: Width,
+  visit: fn([State]),
+) -> Sweep {
   require first <= end <= notes.size
 
   claim first <= result.reached <= end
@@ -87,6 +145,7 @@ fn sweep(violin: Machine, notes: [Note], first: Size, end: Size, width: Width) -
       has_every_way(violin, notes, index, states)
     }
 
+    visit(states)
     offers = successors(violin, notes, index, states, run)
     prove if is_in_order(notes) and first == 0 {
       are_reached(violin, notes, index + 1, end, offers)
