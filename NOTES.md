@@ -11,9 +11,11 @@ None.
 5. No note is moved to another octave, or left out, without being reported.
 6. A tune that the violin can play is never called unplayable.
 7. The audio is the planned notes, in tune, and is made in integers faster than it plays.
-8. A violin built to a fit's figures plays every note of the tunes that got them all. One step
-   beyond a tune's figure, no choice of strings can.
+8. A violin built to a fit's figures plays every note of the tunes that got them all, and an ordinary
+   run at the fit's `--width` leaves none out. One step beyond a tune's figure, no choice of strings
+   can play them all.
 9. Every rule about the movements and the verdict holds at every pace.
+10. The output is the same on any number of cores.
 
 ## Other rules
 - A note is moved to another octave only when no string reaches it as written. One that the

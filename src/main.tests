@@ -33,7 +33,7 @@ test "a note that's moved or left out exits with 1" with scenarios {
 }
 
 test "so does a tune that's undecided" with scenarios {
-  with_tune("E5/1 voice r E7", () => {
+  with_tune(samples.undecided_at_1, () => {
     result = run_command("m s --width 1")
     expect result.exit_code == 1 and result.stdout.starts_with("Undecided")
   })
@@ -350,7 +350,7 @@ test "a violin that's built to its figure, or better, plays the whole tune" with
     expect result.stdout.starts_with("Playable as written: 42 notes, 0 in another octave, 0 left")
 
     // The legend has a bow too.
-    expect (read_file("c") else "").count("class=\"bow\"") == 42 + 1
+    expect (read_file("c") else "").count("class='bow'") == 42 + 1
   })
 }
 

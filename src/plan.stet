@@ -1,8 +1,9 @@
 // Turns a score into each string's strokes, and keeps a record of what became of every note.
 import ./impasse
 import ./machine { Machine, string_count }
+import ./retrace
 import ./score { Note }
-import ./search { StringIndex, Width }
+import ./search { Assignment, StringIndex, Width }
 import ./track { Track }
 import ./way
 
@@ -131,19 +132,12 @@ pub fn make(violin: Machine, take notes: List<Note>, width: Width) -> Plan {
   claim if result.verdict() is :unplayable { not impasse.is_playable(violin, old notes) }
 
   // If a fit's search finds a way through the notes at this width, the plan leaves none out.
-  claim if way.find(violin, result.moved, width) is :played {
+  claim if way.find(violin, result.moved, width) returns :played {
     every outcome in result.outcomes { outcome.placement is not none }
   }
 
   shifts = move_into_reach(violin, edit notes)
-  assignment = search.assign(violin, notes, width)
-  if assignment.least_left_out > 0 {
-    suspect = assignment.strings.find(none) else panic("a note is left out")
-    if not impasse.is_confirmed(violin, notes, suspect, width) {
-      panic("the search missed a way to play the tune")
-    }
-  }
-
+  assignment = choose_strings(violin, notes, width)
   prove if shifts.all(octaves => octaves == 0) { notes == old notes }
   prove every index in 0..shifts.size {
     if shifts[index] != 0 { not impasse.is_playable(violin, old notes) }
@@ -163,11 +157,35 @@ pub fn make(violin: Machine, take notes: List<Note>, width: Width) -> Plan {
   plan.outcomes.reserve(shifts.size)
   for index, octaves in shifts {
     invariant plan.outcomes.size == index
+    invariant every at, outcome in plan.outcomes {
+      (outcome.placement is none) == (assignment.strings[at] is none)
+    }
 
     plan.add(octaves, assignment.strings[index])
   }
 
   plan
+}
+
+fn choose_strings(violin: Machine, notes: [Note], width: Width) -> Assignment {
+  require every index in 1..notes.size { notes[index - 1].start <= notes[index].start }
+
+  claim if result.least_left_out > 0 { not impasse.is_playable(violin, notes) }
+  claim if way.find(violin, notes, width) returns :played { not result.strings.has(none) }
+
+  best = search.assign(violin, notes, width)
+  if best.least_left_out > 0 {
+    suspect = best.strings.find(none) else panic("a note is left out")
+    if not impasse.is_confirmed(violin, notes, suspect, width) {
+      panic("the search missed a way to play the tune")
+    }
+  } else if best.strings.has(none)
+      and way.find(violin, notes, width) is :played
+      and retrace.assign(violin, notes) is some(strings) {
+    return Assignment { strings: strings.map(s => s), least_left_out: 0 }
+  }
+
+  best
 }
 
 proof fn a_playable_note_is_in_reach(violin: Machine, notes: [Note], index: Size) {

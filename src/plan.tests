@@ -35,6 +35,11 @@ test "a note that the finger is too slow for is left out, and not moved" {
   expect plan.outcomes.map(outcome => outcome.is_as_written()) == [true, false]
 }
 
+test "a width that's too small for the best plan is enough if it's enough for a fit" {
+  plan = make(samples.standard(), score.parse("E5/1 voice r E7").notes, 1)
+  expect plan.outcomes.map(outcome => outcome.placement?.string) == [2, 3]
+}
+
 test "the tracks accept whatever the search proposes" (seed: u32) {
   var rng = random.new(seed)
   violin = samples.random_machine(edit rng)

@@ -36,10 +36,10 @@ test "each kind of trouble, in two passages" {
 }
 
 test "a narrowed search that may have missed a way doesn't call the tune unplayable" {
-  tune = "E5/1 voice r E7"
-  expect report_on(tune).starts_with("Playable as written: 2 notes,")
+  tune = samples.undecided_at_1
+  expect report_on(tune).starts_with("Playable as written: 5 notes,")
   expect report_on(tune, width: 1).starts_with("""
-    Undecided: 2 notes, 0 in another octave, 1 left out
+    Undecided: 5 notes, 0 in another octave, 1 left out
     The search was narrowed. A larger --width might leave out fewer, but not fewer than 0.
     """)
 }
