@@ -436,3 +436,17 @@ test "and for slow fingers" with scenarios {
     }
   })
 }
+
+test "a tune is played at the figure for several, even if that's undecided for it" with scenarios {
+  (setting, figure, tune) = each(
+    ("drop", 10, "G3/8 f A3/4 D4/8 hold 100 Ab4/4 C4/16 C6/8"),
+    ("pace", 100, "Eb5/2 voice F5/4 p C4/4 voice D4/16 A5/8"),
+  )
+  with_tune(tune, () => {
+    // This sets the figure to what the standard violin has.
+    write_file("hard", "G3/80 G3")
+    fitted = run_command("m s hard --fit {setting} --width 1")
+    expect fitted.exit_code == 0 and fitted.stdout.ends_with("2 of 2 tunes: {setting} {figure}\n")
+    expect run_command("m s --width 1").exit_code == 0
+  })
+}
