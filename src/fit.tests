@@ -1,8 +1,10 @@
 import random
 import ./machine { Machine }
+import ./pitch
 import ./plan
 import ./samples
 import ./score
+import ./way
 
 fn turns_for(
   texts: [Text],
@@ -104,5 +106,61 @@ test "at a tune's figures, an ordinary run of the fit's own width leaves no note
     request = Request { settings, string: StringIndex.of(u8(rng.below(12))), width }
     last = in_turns(given, [tune], request).last() else panic("there's a first turn")
     if last.figure is some(value) { expect leaves_none_out(tune, last.dial.at(value), width) }
+  }
+}
+
+// Draws tunes until the width is too small for both searches on the standard violin.
+fn undecided_tune(edit rng: random.Rng, width: Width) -> Tune {
+  violin = samples.standard()
+  loop {
+    var text = ""
+    for _ in 0..4 + rng.below(20) {
+      text.add(samples.pick(edit rng, ["", "", "", "", "", "", "p ", "f ", "voice ", "hold 100 "]))
+      text.add("{pitch.name(55 + rng.below(30))}/{samples.pick(edit rng, [2, 4, 4, 8, 16])} ")
+    }
+
+    notes = score.parse(text).notes
+    if way.find(violin, notes, width) is :undecided
+        and search.assign(violin, notes, width).strings.has(none)
+        and way.find(violin, notes, 2000) is :played {
+      return Tune { sheet: score.read_sheet(text), ranges: violin }
+    }
+  }
+}
+
+// Whether some fit gives the tune a figure that the standard violin meets, at the normal pace.
+fn is_promised(tune: Tune, width: Width) -> Bool {
+  for setting in Setting.all {
+    for string in 0..5 {
+      if setting is :pace and string < 4 { continue }
+      request = Request { settings: [setting], string: StringIndex.of(u8(string)), width }
+      turns = in_turns(Trial { violin: samples.standard(), pace: 100 }, [tune], request)
+      value = turns[0].figure else continue
+      is_met = match setting {
+        :finger => value <= 1000
+        :wheel => value <= 600
+        :spin => value <= 4000
+        :drop => value >= 10
+        :pace => value >= 100
+      }
+
+      if is_met { return true }
+    }
+  }
+
+  false
+}
+
+test "a tune that's undecided at a width is played just when a fit says that it can be" (
+  seed: u32,
+) {
+  var rng = random.new(seed)
+
+  // Only about one in six is promised.
+  for _ in 0..8 {
+    width = samples.pick(edit rng, [1, 1, 1, 2])
+    tune = undecided_tune(edit rng, width)
+    expect leaves_none_out(tune, Trial { violin: samples.standard(), pace: 100 }, width)
+      == is_promised(tune, width)
   }
 }
