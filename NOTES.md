@@ -1,7 +1,10 @@
 # Notes
 
 ## Open questions
-None.
+- May a run at a very small `--width` be slower, to keep rule 8? If the width leaves a playable tune
+  undecided, the run has to try the fits to know whether one gave a figure that this violin meets.
+  That takes about a second for an hour of music at `--width 1`. Playing every such tune would be
+  quick and simpler, but would change the output of runs that no fit has promised anything.
 
 ## Rules that always hold
 1. A string plays one note at a time, and only notes in its own range.
@@ -52,6 +55,8 @@ None.
 - Times are rounded down to microseconds, but the time between two tempo marks is never less than one.
 - A fit names a note as the report does: in the score's octave, but with F#4 for Gb4.
 - `--fit finger --fit spin` is the same as `--fit finger,spin`.
+- A run that shows that an undecided tune can't be played, while it looks for a whole plan, still
+  reports what the search for the best plan found.
 - A tune that's undecided has no figure, so it drops out of later turns.
 - Rounding to microseconds can, very rarely, stop a tune at a pace below its figure. The last line
   then gives the highest pace that stops none of the tunes, or says that no pace serves them all.

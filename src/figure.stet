@@ -1,6 +1,7 @@
 // Finds a tune's figure: how far one setting can go before a note has to be left out.
 part figure_proofs
 
+import parallel
 import ./impasse { is_playable, plays_all }
 import ./machine { Machine, Mechanism, max_drop, max_rate, string_count }
 import ./plan
@@ -53,6 +54,24 @@ pub fn Dial.at(self, value: Int) -> Trial {
   }
 
   trial
+}
+
+// Whether `base` has a value, or a more generous one, on each string that takes it.
+fn Dial.meets(self, value: Int) -> Bool {
+  for s, string in @base.violin.strings {
+    if @string is some(only) and only != s { continue }
+    is_met = match @setting {
+      :finger => string.finger_speed >= value
+      :wheel => string.wheel_speed >= value
+      :spin => string.wheel_acceleration >= value
+      :drop => string.drop_time <= 1000 * value
+      :pace => @base.pace <= value
+    }
+
+    if not is_met { return false }
+  }
+
+  true
 }
 
 // No setting changes a string's range, so `ranges` settles the notes' octaves for every trial.
@@ -112,7 +131,7 @@ pub fn find(tune: Tune, dial: Dial, width: Width) -> Answer {
   value = if dial.setting is :pace {
     highest_pace(tune, dial, width)
   } else {
-    bisect(tune, dial, width)
+    bisect(dial.setting, tried => tune.find_way(dial.at(tried), width) is :played)
   }
 
   judge(tune, dial, value, width)
@@ -133,13 +152,15 @@ fn judge(tune: Tune, dial: Dial, value: Int, width: Width) -> Answer {
 
 // Returns the last value at which the tune is seen to be played, or else the most generous. A trial
 // that's undecided far beyond the figure does no harm.
-fn bisect(tune: Tune, dial: Dial, width: Width) -> Int {
-  claim dial.setting.has(result)
+fn bisect(setting: Setting, is_played: fn(Int) -> Bool) -> Int {
+  claim setting.has(result)
 
-  var good = dial.setting.most_generous, bad = dial.setting.least_generous + dial.setting.step
+  var good = setting.most_generous, bad = setting.least_generous + setting.step
   while (bad - good).abs() > 1 {
+    invariant setting.has(good) and setting.has(bad - setting.step)
+
     middle = (good + bad) / 2
-    if tune.find_way(dial.at(middle), width) is :played { good = middle } else { bad = middle }
+    if is_played(middle) { good = middle } else { bad = middle }
   }
 
   good
@@ -161,4 +182,41 @@ fn highest_pace(tune: Tune, dial: Dial, width: Width) -> Int {
   }
 
   slowest_pace
+}
+
+// Whether any fit gives the tune a figure that a trial meets. A narrow search may get through on a
+// slower violin, which forces its choices, and still be undecided on this one.
+pub fn is_promised(tune: Tune, base: Trial, width: Width) -> Bool {
+  var dials = List<Dial>()
+  for setting in Setting.all {
+    dials.push(Dial { base, setting, string: none })
+    if setting is :pace { continue }
+    for s in 0..string_count { dials.push(Dial { base, setting, string: u8(s) }) }
+  }
+
+  dials.any(dial => is_figure_met(tune, dial, width))
+}
+
+fn is_figure_met(tune: Tune, dial: Dial, width: Width) -> Bool {
+  played = parallel.find_where(harder_values(dial), value => {
+    tune.find_way(dial.at(value), width) is :played
+  })
+
+  played is not none and find(tune, dial, width) is :figure(value, _) and dial.meets(value)
+}
+
+// The values that a fit could try and `base` meets. One has to be played if `base` meets the
+// figure, and they're much quicker to rule out than the whole fit is to run.
+fn harder_values(dial: Dial) -> List<Int> {
+  var values = List<Int>()
+  if dial.setting is :pace {
+    for pace in dial.base.pace..=fastest_pace { values.push(pace) }
+  } else {
+    _ = bisect(dial.setting, value => {
+      if dial.meets(value) { values.push(value) }
+      not dial.meets(value)
+    })
+  }
+
+  values
 }

@@ -80,7 +80,10 @@ test "a violin that's built to the figures plays each tune that got them all" (s
 }
 
 fn leaves_none_out(tune: Tune, trial: Trial, width: Width) -> Bool {
-  made = plan.make(trial.violin, tune.sheet.at(trial.pace).notes, width)
+  made = plan.make(trial.violin, tune.sheet.at(trial.pace).notes, width, () => {
+    figure.is_promised(tune, trial, width)
+  })
+
   made.outcomes.all(outcome => outcome.placement is not none)
 }
 

@@ -112,15 +112,14 @@ fn print_report(made: Plan) {
 
 fn run(options: Options) -> Verdict {
   // The plan is for the very machine and notes that were read.
-  claim before plan.make(planned_for, _, _) {
+  claim before plan.make(planned_for, _, _, _) {
     last machine.parse returned found and identical(found, planned_for)
   }
 
-  claim before plan.make(_, planned, _) {
-    last score.parse returned tune and identical(tune.notes, planned)
+  claim before plan.make(_, planned, _, _) {
+    last score.read_sheet returned sheet
+      and identical(sheet.at(options.pace else 100).notes, planned)
   }
-
-  claim before score.parse(_, pace) { pace == (options.pace else 100) }
 
   // There's one plan. It's reported, and its verdict is the one that's returned.
   claim plan.make.calls.size <= 1
@@ -132,8 +131,9 @@ fn run(options: Options) -> Verdict {
   if options.string is not none { fail Failure.bad_input("--string needs --fit") }
   [score_file] = options.scores else fail Failure.bad_input("several scores need --fit")
   violin = read(options.machine, machine.parse)
-  Score { notes, end } =
-    take read(score_file, text => score.parse(text, options.pace else score.normal_pace))
+  tune = Tune { sheet: read(score_file, score.read_sheet), ranges: violin }
+  pace = options.pace else score.normal_pace
+  Score { notes, end } = take tune.sheet.at(pace)
   for wanted in [options.audio, options.chart] {
     output = wanted else continue
     refuse_overwriting(output, options.machine)
@@ -141,7 +141,10 @@ fn run(options: Options) -> Verdict {
   }
 
   refuse_shared_output(options)
-  made = plan.make(violin, notes, options.width)
+  made = plan.make(violin, notes, options.width, () => {
+    figure.is_promised(tune, Trial { violin, pace }, options.width)
+  })
+
   if options.audio is some(file) { write_audio(file, made, end) }
   if options.chart is some(file) {
     // Only files that exist can be compared, and the audio's may be new.

@@ -97,7 +97,14 @@ spec fn is_nearest_octave(violin: Machine, written: Note, octaves: Int) -> Bool 
   }
 }
 
-pub fn make(violin: Machine, take notes: List<Note>, width: Width) -> Plan {
+// `is_promised` says whether a fit has given a figure for these notes that the violin meets. It's
+// only asked if the width is too small to tell that they can be played.
+pub fn make(
+  violin: Machine,
+  take notes: List<Note>,
+  width: Width,
+  is_promised: fn() -> Bool = has_no_figure,
+) -> Plan {
   require every index in 1..notes.size { notes[index - 1].start <= notes[index].start }
 
   claim result.outcomes.size == (old notes).size and result.moved.size == (old notes).size
@@ -137,7 +144,7 @@ pub fn make(violin: Machine, take notes: List<Note>, width: Width) -> Plan {
   }
 
   shifts = move_into_reach(violin, edit notes)
-  assignment = choose_strings(violin, notes, width)
+  assignment = choose_strings(violin, notes, width, is_promised)
   prove if shifts.all(octaves => octaves == 0) { notes == old notes }
   prove every index in 0..shifts.size {
     if shifts[index] != 0 { not impasse.is_playable(violin, old notes) }
@@ -167,7 +174,14 @@ pub fn make(violin: Machine, take notes: List<Note>, width: Width) -> Plan {
   plan
 }
 
-fn choose_strings(violin: Machine, notes: [Note], width: Width) -> Assignment {
+pub fn has_no_figure() -> Bool { false }
+
+fn choose_strings(
+  violin: Machine,
+  notes: [Note],
+  width: Width,
+  is_promised: fn() -> Bool,
+) -> Assignment {
   require every index in 1..notes.size { notes[index - 1].start <= notes[index].start }
 
   claim if result.least_left_out > 0 { not impasse.is_playable(violin, notes) }
@@ -180,12 +194,29 @@ fn choose_strings(violin: Machine, notes: [Note], width: Width) -> Assignment {
       panic("the search missed a way to play the tune")
     }
   } else if best.strings.has(none)
-      and way.find(violin, notes, width) is :played
+      and has_way(violin, notes, width, is_promised)
       and retrace.assign(violin, notes) is some(strings) {
     return Assignment { strings: strings.map(s => s), least_left_out: 0 }
   }
 
   best
+}
+
+// Nearly every tune is settled at this width, in much less time than a fit takes.
+const settling_width = 512
+
+fn has_way(violin: Machine, notes: [Note], width: Width, is_promised: fn() -> Bool) -> Bool {
+  match way.find(violin, notes, width) {
+    :played => true
+    :stuck(_) => false
+    :undecided => {
+      if width < settling_width and way.find(violin, notes, settling_width) is :stuck(_) {
+        return false
+      }
+
+      is_promised()
+    }
+  }
 }
 
 proof fn a_playable_note_is_in_reach(violin: Machine, notes: [Note], index: Size) {

@@ -113,9 +113,8 @@ pub fn strokes_of(played: Track) -> List<Stroke> {
 // On the standard violin, the D4 has to take the string on which it blocks the most.
 pub const needs_width: Str = "hold 100 D4/1 voice r/4 G3/8 A5"
 
-// That defeats a fit at a width of 1, and the E5 that follows it defeats the search for the best
-// plan.
-pub const undecided_at_1: Str = "{needs_width} voice r/1 r E5 voice r/1 r r/4 E7"
+// At a width of 1, the E5 defeats the search for the best plan, and the D4 defeats every fit.
+pub const undecided_at_1: Str = "hold 100 E5/1 r D4 voice r/4 E7 r/2 r/1 r/4 G3/8 A5"
 
 // Asks the search for the best plan, which has nothing in common with a fit's but a string's rules.
 pub fn is_played(violin: Machine, notes: [Note]) -> Bool {
