@@ -1,7 +1,7 @@
 #!/usr/bin/env python3
 # Times the built program on an hour of duets, and checks every byte that it writes against the
 # digests of what the plain versions (src/plain_*) write. It fits the machine to that hour.
-# Then it tries other numbers of cores.
+# Then it tries other numbers of cores, also on a tune that only a fit's search gets through.
 import hashlib
 import os
 import re
@@ -14,6 +14,7 @@ NAMES = "C C# D Eb E F F# G Ab A Bb B".split()
 BEATS = [[4]] * 4 + [[8, 8]] * 4 + [[16, 16, 16, 16]] + [[8, 16, 16]] * 2
 STEPS = [-5, -4, -3, -2, -2, -2, -1, -1, 1, 1, 2, 2, 2, 3, 4, 5]
 G3, G4, A5, A6 = 55, 67, 81, 93
+STUDY = "f" + " E5/8 F#5 G5" * 8 + " mf A4/4 B4 C5 D5 mp D4 E4 F#4 G4 p G3 A3 B3 C4 |\n"
 
 seed = 1
 
@@ -81,10 +82,14 @@ def all_digests(cores):
     return found
 
 
-def printed(machine, *arguments):
+def printed(machine, *arguments, cores=os.cpu_count()):
     Path("machine").write_text(machine)
     start = time.monotonic()
-    done = subprocess.run([os.environ["PROGRAM"], "machine", *arguments], stdout=subprocess.PIPE)
+    done = subprocess.run(
+        [os.environ["PROGRAM"], "machine", *arguments],
+        stdout=subprocess.PIPE,
+        env={**os.environ, "STET_CORES": str(cores)},
+    )
     seconds = time.monotonic() - start
     print(*arguments, f"took {seconds:.3f} s")
     assert done.returncode < 2 and seconds < 20
@@ -110,6 +115,19 @@ def check_fits():
     assert is_playable(1000, 4000, pace) and not is_playable(1000, 4000, pace + 1)
 
 
+def play_study(count, cores, *options):
+    """At this spin, the search for the best plan leaves notes out by itself."""
+    Path("study").write_text(STUDY * count)
+    report = printed(STANDARD.replace("spin 4000", "spin 1"), "study", *options, cores=cores)
+    assert report.startswith(f"Playable as written: {36 * count:,} notes"), report[:100]
+    return report
+
+
+def study_digests(cores):
+    report = play_study(40, cores, "--audio", "a.wav", "--chart", "c.svg")
+    return report, digest("a.wav"), digest("c.svg")
+
+
 write_duets(1800)
 found = all_digests(os.cpu_count())
 assert found == [
@@ -120,9 +138,10 @@ assert found == [
     "3fd9188489e23a73",
 ], found
 check_fits()
+play_study(1000, os.cpu_count(), "--width", "50")
 
 # Seven minutes are enough for four legs of the search, 34 chunks of sound and two batches of pages.
 write_duets(210)
-on_one_core = all_digests(1)
+on_one_core = all_digests(1), study_digests(1)
 for cores in (2, 3, 4, 13):
-    assert all_digests(cores) == on_one_core, cores
+    assert (all_digests(cores), study_digests(cores)) == on_one_core, cores
