@@ -202,20 +202,19 @@ fn choose_strings(
   best
 }
 
-// Nearly every tune is settled at this width, in much less time than a fit takes.
+// Most tunes that a narrow search leaves undecided can't be played. This width nearly always shows
+// that, in much less time than the fits take.
 const settling_width = 512
 
 fn has_way(violin: Machine, notes: [Note], width: Width, is_promised: fn() -> Bool) -> Bool {
+  if width < settling_width and way.find(violin, notes, settling_width) is :stuck(_) {
+    return false
+  }
+
   match way.find(violin, notes, width) {
     :played => true
     :stuck(_) => false
-    :undecided => {
-      if width < settling_width and way.find(violin, notes, settling_width) is :stuck(_) {
-        return false
-      }
-
-      is_promised()
-    }
+    :undecided => is_promised()
   }
 }
 
