@@ -49,6 +49,10 @@ generous meanwhile, and earlier ones at the figure that served all the tunes. A 
 drops out of later turns. Pace is fitted by itself, without `--pace` or `--string`, and no fit takes
 `--audio` or `--chart`.
 
+On a violin that's built to the figures, or better, an ordinary run at the same `--width` leaves no
+note out of the tunes that got them all. Its plan may not be the very best, but it still prefers
+losing little sounding time, and then low positions.
+
 A fit exits with 0 if every tune gets every figure and no note is moved, and else with 1. 2 and 3 are
 as above.
 
@@ -93,15 +97,21 @@ milliseconds can leave the tone rough, or rarely an octave high, until the bow l
 
 ## How it works
 Dynamic programming (src/search.stet) finds the assignment that leaves out the fewest notes, then
-loses the least sounding time, then stays in the lowest positions. If a tune is far beyond the
-machine, there may be more part-made plans than `--width` (2,000) allows. The report then says that
-the search was narrowed, and calls the tune "Undecided" if a way to play it may have been missed.
-Before it says that notes have to be left out, a second, small search (src/impasse.stet) confirms
-that no choice of strings gets through them all.
+loses the least sounding time, then stays in the lowest positions. If the machine is slow for the
+tune, there may be more part-made plans than `--width` (2,000) allows, so the best may be missed. If
+that may have left out more notes than it had to, the report says that the search was narrowed, and
+calls the tune "Undecided" if there may be a way to play it. Before it says that notes have to be
+left out, a second, small search (src/impasse.stet) confirms that no choice of strings gets through
+them all.
 
 A fit only asks whether every note can be played, so it has a search of its own (src/way.stet), which
 needs far fewer part-made plans. It finds a machine's figure by bisection. It tries each pace from
 the top, since rounding to microseconds can stop a tune at one pace and not at the next.
+
+Before an ordinary run settles for a narrowed plan that leaves notes out, it asks whether a fit at
+that width would play them all, either on this violin or at a figure that this violin meets. If so,
+src/retrace.stet makes a new plan from the last note to the first. It keeps the 32 cheapest
+part-made plans that the fit's search has a way into, and that search may then go beyond `--width`.
 
 The planned movements drive four integer waveguides at 96 kHz (src/waveguide.stet), which are mixed
 to 48 kHz, 16-bit mono.
@@ -116,6 +126,10 @@ AVX-512. On one core the first takes about 1.9 s.
 | `finger 300`, the report alone | 0.03 s | 10 MB |
 | `finger 100`, the report alone | 0.15 s | 14 MB |
 | `--fit finger,spin` or `--fit pace`, without the chords, one of which stops it | 0.4 s | 9 MB |
+
+A run that the search leaves undecided also takes about one of a fit's trials. If the tune can be
+played, but the width is too small even for a fit's search, it takes hundreds: about a second for
+the hour at `--width 1`.
 
 The search and the sound both go in order, but both soon forget their past. So each core starts its
 own part of the tune a little early, and a part is done again if it didn't begin just as the last
@@ -142,6 +156,9 @@ come of it are only tested.
 - A tune that the violin can play is never called "Not playable". What it can play is stated in
   distances and speeds, for a mechanism that works as described above.
 - A tune is only called "Playable" if each of its notes is played as it's written.
+- If a fit's search gets through the tune on this very violin, at this pace and width, the plan
+  leaves no note out. A violin that only meets a figure that was found on a slower one is only
+  tested.
 - A note that some string reaches keeps its octave. Any other goes to the nearest octave that a
   string reaches, if there is one, and up if there's a tie.
 - A report that's printed in full begins with that verdict, and the true numbers of notes that are
@@ -169,8 +186,8 @@ come of it are only tested.
   and saved states for each chunk of the tune are allocated.
 
 ## What's checked on every run
-The search for the best plan isn't proved. Two proved checks judge its answer, and the program stops
-if either refuses it:
+The search for the best plan isn't proved, and nor is src/retrace.stet, which stops the program if
+it meets a dead end. Two proved checks judge their answers, and the program stops if either refuses:
 - A string tests each note that it's given. What's said of the movements rests on that, apart from
   the finger's place.
 - If the search says that notes have to be left out, src/impasse.stet has to find a run of notes
@@ -185,6 +202,10 @@ if either refuses it:
   are made to be only just playable.
 - That the quick search, sound and chart give exactly what plain versions do (src/plain_*). They're
   compared on random machines and tunes, and by digests of the hour of duets.
+- That no note is left out on a violin that's better than a tune's own figure, as one that's built
+  for several tunes is, and that a tune stays undecided if no fit gives it such a figure.
+- That a retraced plan is a good one. It's the very best for at least 98 of 100 short random tunes
+  on slow wheels.
 - That a fit settles a tune, rather than calling it undecided. Its figures are compared with the
   search for the best plan, on random machines and tunes, and on the hour of duets.
 - That a fitted pace is the highest, and that the pace for several tunes serves them all. Each run
