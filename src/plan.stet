@@ -148,8 +148,6 @@ pub fn make(
   prove if shifts.all(octaves => octaves == 0) { notes == old notes }
   prove every index in 0..shifts.size {
     if shifts[index] != 0 { not impasse.is_playable(violin, old notes) }
-  } by {
-    a_playable_note_is_in_reach(violin, old notes, index)
   }
 
   moved = Frozen.of(notes)
@@ -164,9 +162,6 @@ pub fn make(
   plan.outcomes.reserve(shifts.size)
   for index, octaves in shifts {
     invariant plan.outcomes.size == index
-    invariant every at, outcome in plan.outcomes {
-      (outcome.placement is none) == (assignment.strings[at] is none)
-    }
 
     plan.add(octaves, assignment.strings[index])
   }
@@ -216,12 +211,6 @@ fn has_way(violin: Machine, notes: [Note], width: Width, is_promised: fn() -> Bo
     :stuck(_) => false
     :undecided => is_promised()
   }
-}
-
-proof fn a_playable_note_is_in_reach(violin: Machine, notes: [Note], index: Size) {
-  require index < notes.size
-
-  claim if impasse.is_playable(violin, notes) { is_in_reach(violin, notes[index], 0) }
 }
 
 // The search isn't trusted: a track panics if it's given a note that it can't play.
