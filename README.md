@@ -49,9 +49,10 @@ generous meanwhile, and earlier ones at the figure that served all the tunes. A 
 drops out of later turns. Pace is fitted by itself, without `--pace` or `--string`, and no fit takes
 `--audio` or `--chart`.
 
-On a violin that's built to the figures, or better, an ordinary run at the same `--width` leaves no
-note out of the tunes that got them all. Its plan may not be the very best, but it still prefers
-losing little sounding time, and then low positions.
+On a violin that's built to the figures, an ordinary run at the same `--width` leaves no note out of
+the tunes that got them all. Nor does it if the last setting is made more generous, unless that's
+pace. Its plan may not be the very best, but it still prefers losing little sounding time, and then
+low positions.
 
 A fit exits with 0 if every tune gets every figure and no note is moved, and else with 1. 2 and 3 are
 as above.
@@ -202,8 +203,9 @@ it meets a dead end. Two proved checks judge their answers, and the program stop
   are made to be only just playable.
 - That the quick search, sound and chart give exactly what plain versions do (src/plain_*). They're
   compared on random machines and tunes, and by digests of the hour of duets.
-- That no note is left out on a violin that's better than a tune's own figure, as one that's built
-  for several tunes is, and that a tune stays undecided if no fit gives it such a figure.
+- That no note is left out where one setting is more generous than the tune's own figure, as on a
+  violin that's built for several tunes, and that a tune stays undecided if no fit gives it such a
+  figure.
 - That a retraced plan is a good one. It's the very best for at least 98 of 100 short random tunes
   on slow wheels.
 - That a fit settles a tune, rather than calling it undecided. Its figures are compared with the
