@@ -1,10 +1,10 @@
 # Notes
 
 ## Open questions
-- May a run at a very small `--width` be slower, to keep rule 8? If the width leaves a playable tune
-  undecided, the run has to try the fits to know whether one gave a figure that this violin meets.
-  That takes about a second for an hour of music at `--width 1`. Playing every such tune would be
-  quick and simpler, but would change the output of runs that no fit has promised anything.
+- Should `--gap` win over `hold`? The ticket lifts the bow a whole gap before each note's end, but
+  rule 4 says that a note sounds for as long as the score asks. Where they clash, rule 4 is kept, and
+  the note gets only the silence that its `hold` leaves: none at `hold 100`, and 50 ms for a
+  sixteenth at the usual tempo and hold. The report doesn't say so.
 
 ## Rules that always hold
 1. A string plays one note at a time, and only notes in its own range.
@@ -19,6 +19,8 @@
    can play them all.
 9. Every rule about the movements and the verdict holds at every pace.
 10. The output is the same on any number of cores.
+11. The report, the audio and the chart agree on when each bow lifts.
+12. Without `--gap`, or at 0, a bow lifts early only to prepare its string's next note.
 
 ## Other rules
 - A note is moved to another octave only when no string reaches it as written. One that the
@@ -35,6 +37,11 @@
 - A slide takes a quarter of its note, or longer if the carriage needs it.
 - Two voices on the same pitch need two strings.
 - Notes that are cut short within their `hold` still count as played as written.
+- A gap only lifts the bow. The string rings on through it, until it's damped for its next note, which
+  is still prepared as late as it can be.
+- A slide only takes away the gap before it if it carries straight on from that note, on its string.
+- When strings are chosen, a note that's left out loses its length less its gap.
+- `--gap 0` is refused with `--fit`, like any other gap.
 - A passage in the report ends after a second with nothing wrong.
 - A speed that the report asks for clears that one obstacle. The note may have others, and
   the speed may be above the 1,000,000 that a machine file allows.
@@ -57,6 +64,7 @@
 - `--fit finger --fit spin` is the same as `--fit finger,spin`.
 - A run that shows that an undecided tune can't be played, while it looks for a whole plan, still
   reports what the search for the best plan found.
+- A run at a very small `--width` may be slower, to keep rule 8.
 - A tune that's undecided has no figure, so it drops out of later turns.
 - Rounding to microseconds can, very rarely, stop a tune at a pace below its figure. The last line
   then gives the highest pace that stops none of the tunes, or says that no pace serves them all.
