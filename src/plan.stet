@@ -75,6 +75,7 @@ spec fn is_moved(note: Note, written: Note, octaves: Int) -> Bool {
     and note.start == written.start
     and note.release == written.release
     and note.end == written.end
+    and note.gap == written.gap
     and note.loudness == written.loudness
     and note.bar == written.bar
     and note.line == written.line

@@ -24,9 +24,13 @@ pub data Note {
   start: Micros,
   release: Micros,  // the earliest that the bow may lift
   end: Micros,
+  gap: u32 = 0,  // the microseconds at its end that are meant to be silent
   bar: Int,
   line: Int,
-} where start < release <= end and end - start <= 2 * (release - start)
+} where start < release <= end - gap and end - start <= 2 * (release - start)
+
+// When the bow is meant to lift, unless it stays down into a slide.
+pub fn Note.gap_start(self) -> Micros { @end - @gap }
 
 pub fn Note.is_slide(self) -> Bool { @from != @to }
 
@@ -64,6 +68,9 @@ pub const normal_pace = 100
 // Every tempo is taken at this percentage.
 pub type Pace = Int where slowest_pace <= it <= fastest_pace
 
+// The silence that's asked for at the end of each note, in milliseconds.
+pub type Gap = Int where 0 <= it <= 1000
+
 // Where a voice has got to, and the marks that are in force there.
 data Voice {
   tick: Ticks = 0,
@@ -96,7 +103,9 @@ type Reader {
 // A score that has been read, and can be timed at any pace.
 pub type Sheet { written: List<Written>, tempos: Map<Ticks, Tempo>, last_tick: Ticks }
 
-pub fn parse(text: Str, pace: Pace = normal_pace) -> Score { read_sheet(text).at(pace) }
+pub fn parse(text: Str, pace: Pace = normal_pace, gap: Gap = 0) -> Score {
+  read_sheet(text).at(pace, gap)
+}
 
 pub fn read_sheet(text: Str) -> Sheet {
   var reader = Reader {}, lines = words.lines(text)
@@ -110,9 +119,12 @@ pub fn read_sheet(text: Str) -> Sheet {
   Sheet { written, tempos, last_tick }
 }
 
-pub fn Sheet.at(self, pace: Pace) -> Score {
+pub fn Sheet.at(self, pace: Pace, gap: Gap = 0) -> Score {
   clock = tempo_map(@tempos, pace)
-  Score { notes: @written.map(written => timed(written, clock)), end: time_at(@last_tick, clock) }
+  Score {
+    notes: @written.map(written => timed(written, clock, gap)),
+    end: time_at(@last_tick, clock),
+  }
 }
 
 // `lines` begins with the word's own.
@@ -220,11 +232,15 @@ fn duration(ticks: Ticks, tempo: PacedTempo) -> Micros {
   numerator / denominator * 100 + numerator % denominator * 100 / denominator
 }
 
-fn timed(written: Written, stretches: [Stretch]) -> Note {
+fn timed(written: Written, stretches: [Stretch], wanted: Gap) -> Note {
   // The bow may lift once the note has had its hold, and no sooner.
   claim (result.release - result.start - 1) * 100
     < (result.end - result.start) * written.hold
     <= (result.release - result.start) * 100
+
+  // It gets the whole gap, or else all that its hold leaves.
+  claim result.gap <= 1000 * wanted
+  claim result.gap == 1000 * wanted or result.end - result.gap == result.release
 
   Written { tick, end_tick, bar, line, from, to, loudness, hold } = written
   start = time_at(tick, stretches)
@@ -234,5 +250,6 @@ fn timed(written: Written, stretches: [Stretch]) -> Note {
   // The whole length times the hold may not fit in an Int.
   length = end - start
   release = start + length / 100 * hold + (length % 100 * hold).ceil_div(100)
-  Note { from, to, loudness, start, release, end, bar, line }
+  gap = u32(min(1000 * wanted, end - release))
+  Note { from, to, loudness, start, release, end, gap, bar, line }
 }

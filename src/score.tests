@@ -134,6 +134,20 @@ test "a pace isn't rounded to a whole tempo, or kept within a tempo's range" {
   expect parse("tempo 1000 C4/128", 400).end == 468
 }
 
+test "a gap is the same at any tempo and pace, and changes nothing else" {
+  (text, pace) = ("G3+D4/2 r A3~B3 tempo 30 C4/4 voice E5/1", each(10, 100, 400))
+  var expected = parse(text, pace)
+  for edit note in expected.notes { note.gap = 50_000 }
+  expect parse(text, pace, gap: 50) == expected
+}
+
+test "a gap takes no more of a note than its hold leaves" {
+  notes = parse("C4/16 C4/4 hold 100 C4/1 hold 50 C4/1 C4/1+1", gap: 1000).notes
+  expect notes.map(note => note.gap) == [50_000, 200_000, 0, 1_000_000, 1_000_000]
+  expect parse("C4", gap: each(200, 201)).notes[0].gap_start() == 300_000
+  expect parse("C4", gap: 199).notes[0].gap_start() == 301_000
+}
+
 fn timed_ticks(ticks: Ticks, tempos: Map<Ticks, Tempo>, pace: Pace) -> Note {
   written = Written {
     tick: 0,
@@ -146,7 +160,7 @@ fn timed_ticks(ticks: Ticks, tempos: Map<Ticks, Tempo>, pace: Pace) -> Note {
     hold: 60,
   }
 
-  timed(written, tempo_map(tempos, pace))
+  timed(written, tempo_map(tempos, pace), 0)
 }
 
 test "the longest note can be timed at the slowest pace" {
