@@ -129,7 +129,7 @@ fn summary(made: Plan) -> Text {
 
   for s, played in made.tracks {
     var cut = 0
-    for at in 0..played.size() { cut += Int(played.lifts(at) < played.note(at).end) }
+    for at in 0..played.size() { cut += Int(played.lifts(at) < played.note(at).gap_start()) }
     count = played.size().with_noun("note", "notes")
     out.add("  {string_name(made, s)}: {count}, {cut} cut short\n")
   }

@@ -35,6 +35,14 @@ test "each kind of trouble, in two passages" {
     """
 }
 
+test "a gap isn't cut short, but a microsecond more is" {
+  (drop_time, cut) = each((50_000, 0), (50_001, 1))
+  var violin = samples.standard()
+  violin.strings[0].drop_time = drop_time
+  made = plan.make(violin, score.parse("G3 G3 G3~A3", gap: 50).notes, 100)
+  expect text(made).contains("string 1 (G3): 3 notes, {cut} cut short")
+}
+
 test "a narrowed search that may have missed a way doesn't call the tune unplayable" {
   tune = samples.undecided_at_1
   expect report_on(tune).starts_with("Playable as written: 5 notes,")

@@ -176,7 +176,9 @@ pub fn Track.prepares(self, at: Size) -> Int {
 }
 
 pub fn Track.lifts(self, at: Size) -> Int {
-  if at + 1 < @size() { min(@note(at).end, @prepares(at + 1)) } else { @note(at).end }
+  note = @note(at)
+  if at + 1 >= @size() { return note.gap_start() }
+  if is_joined(note, @note(at + 1)) { note.end } else { min(note.gap_start(), @prepares(at + 1)) }
 }
 
 // Whether just `count` strokes have begun their approach at a time.
@@ -204,7 +206,7 @@ pub fn Track.stroke(self, at: Size) -> Stroke {
   claim is_prepared(@string, result)
   claim is_within_speeds(@string, result)
   claim result.note.release <= result.lifts <= result.note.end
-  claim if at == @size() - 1 { result.lifts == result.note.end }
+  claim if at == @size() - 1 { result.lifts == result.note.end - result.note.gap }
 
   note = @note(at)
   place = @string.place_of(note.from)

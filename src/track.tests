@@ -13,8 +13,8 @@ const a3_string = Mechanism {
 }
 
 // Returns none if the string refuses any of the notes.
-fn played(text: Str, string: Mechanism = a3_string) -> List<Stroke>? {
-  var track = Track.new(string, Frozen.of(score.parse(text).notes))
+fn played(text: Str, string: Mechanism = a3_string, gap: score.Gap = 0) -> List<Stroke>? {
+  var track = Track.new(string, Frozen.of(score.parse(text, gap: gap).notes))
   for index in 0..track.notes.size {
     if not track.accepts(index) { return none }
     track.add(index)
@@ -81,4 +81,30 @@ test "a slide from another pitch, or at another loudness, needs a new bow" {
 test "a slide that has time to spare takes a quarter of its note" {
   some([stroke]) = played("A3~A4/1") else panic("it's playable")
   expect stroke.slide == Move { from: 0, to: 164_000, starts: 0, ends: 500_000 }
+}
+
+// In milliseconds.
+fn lifts_in(text: Str, gap: score.Gap) -> List<Int>? {
+  (try played(text, gap: gap)).map(stroke => stroke.lifts / 1000)
+}
+
+test "the bow lifts for a gap before a note, before a rest and at the end" {
+  expect lifts_in("A3 A3 r A3", 50) == [450, 950, 1950]
+}
+
+test "the next note is prepared in the gap, and may need more" {
+  expect lifts_in("A3 A3", each(35, 36))?.first() == 464
+  expect lifts_in("A3 A3", 37)?.first() == 463
+  expect lifts_in("A3 A4", 50) == [300, 950]
+}
+
+test "a note keeps its hold, however long the gap" {
+  expect lifts_in("A3 A3 hold 100 A3", 1000) == [300, 800, 1500]
+}
+
+test "there's no gap where the bow stays down into a slide, and its finger moves as before" {
+  text = "A3 A3~B3 B3~A3 f A3~B3"
+  expect lifts_in(text, 200) == [500, 1000, 1300, 1800]
+  expect played(text, gap: 200).map(all => all.map(stroke => stroke.slide))
+    == played(text).map(all => all.map(stroke => stroke.slide))
 }
