@@ -66,8 +66,9 @@ fn first_clear_note(string: Mechanism, longest: Int, notes: [Note], index: Size)
 }
 
 // A cost has three fields, in order of importance: the notes left out, the microseconds of written
-// notes that aren't sounded, and the semitones above the open strings. Each is counted from the
-// cheapest state's, plus a bias. Its top bit is clear, unless it has strayed too far.
+// notes that aren't sounded, apart from their gaps, and the semitones above the open strings. Each
+// is counted from the cheapest state's, plus a bias. Its top bit is clear, unless it has strayed
+// too far.
 type Cost = Int
 
 const stops_bits = 13
@@ -219,7 +220,7 @@ fn Frontier.work_out_effects(
 ) -> Bool {
   note = problem.notes[index]
   if note.end - note.start >= longest_note { return false }
-  effects.left_out = (1 << left_out_shift) + ((note.end - note.start) << silence_shift)
+  effects.left_out = (1 << left_out_shift) + ((note.gap_start() - note.start) << silence_shift)
   for s, string in problem.machine.strings {
     if @slots[s].in_use.size >= @slots[s].sweep_at { @sweep(s) }
     edit slots = @slots[s]

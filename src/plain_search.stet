@@ -8,7 +8,7 @@ import ./track
 // The fields are in order of importance.
 data Cost {
   left_out: Int = 0,
-  silence: i128 = 0,  // microseconds of written notes that aren't sounded
+  silence: i128 = 0,  // microseconds of written notes that aren't sounded, apart from their gaps
   stops: Int = 0,     // semitones above the open strings, since a long string sounds best
 }
 
@@ -109,7 +109,11 @@ fn Problem.successors(self, states: [State], first_choice: Size, index: Size) ->
 
     next.offer(State {
       last: @still_in_the_way(state.last, index + 1),
-      cost: Cost { left_out: left_out + 1, silence: silence + note.end - note.start, stops },
+      cost: Cost {
+        left_out: left_out + 1,
+        silence: silence + note.gap_start() - note.start,
+        stops,
+      },
       choice: Choice { string: none, previous },
     })
   }

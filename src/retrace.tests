@@ -3,8 +3,8 @@ import ./samples
 import ./score
 
 // Names each note's string in the usual tuning.
-fn strings_for(text: Str, violin: Machine = samples.standard()) -> Text? {
-  (try assign(violin, score.parse(text).notes)).map(s => "GDAE"[s..s + 1]).join("")
+fn strings_for(text: Str, violin: Machine = samples.standard(), gap: score.Gap = 0) -> Text? {
+  (try assign(violin, score.parse(text, gap: gap).notes)).map(s => "GDAE"[s..s + 1]).join("")
 }
 
 test "a tune that can't be played has no plan" {
@@ -17,6 +17,8 @@ test "with time to spare, each note takes the lowest position" {
 }
 
 test "sounding time comes before a low position" { expect strings_for("A5 B5") == "AE" }
+
+test "but a gap isn't sounding time" { expect strings_for("A5 B5", gap: 50) == "EE" }
 
 test "a string is kept for a later note that has no other" {
   expect strings_for(samples.needs_width) == "DGE"

@@ -32,6 +32,11 @@ pub fn random_machine(edit rng: random.Rng) -> Machine {
   Machine { strings: [a, b, c, d] }
 }
 
+// Half of them are 0, and some are more than a note's hold leaves.
+fn random_gap(edit rng: random.Rng) -> score.Gap {
+  pick(edit rng, [0, 0, 0, 0, 1, 50, rng.below(200), rng.below(1001)])
+}
+
 // Has rests, slides, several voices, and now and then a note that's out of range.
 pub fn random_score(edit rng: random.Rng, note_count: Size, tempo: Int = 120) -> Score {
   var text = "tempo {tempo} ", last = 60
@@ -45,7 +50,7 @@ pub fn random_score(edit rng: random.Rng, note_count: Size, tempo: Int = 120) ->
     text.add("{pitch.name(last)}/{pick(edit rng, [1, 4, 8, 8, 16, 16])} ")
   }
 
-  score.parse(text)
+  score.parse(text, gap: random_gap(edit rng))
 }
 
 // The strings are of any length and in any order, and their ranges may overlap or leave gaps.
@@ -75,7 +80,8 @@ pub fn pitch_on(edit rng: random.Rng, string: Mechanism) -> Int {
 }
 
 pub fn score_for(edit rng: random.Rng, violin: Machine, note_count: Size) -> Score {
-  score.parse(score_text_for(edit rng, violin, note_count))
+  text = score_text_for(edit rng, violin, note_count)
+  score.parse(text, gap: random_gap(edit rng))
 }
 
 // Up to three voices that go on together, on pitches that the violin has.

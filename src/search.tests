@@ -8,8 +8,8 @@ const any_width = 1_000_000
 const one_leg = Sizes { leg: 1000, lead_in: 0 }
 
 // Names each note's string in the usual tuning, with - for a note that's left out.
-fn strings_for(text: Str, violin: Machine = samples.standard()) -> Text {
-  strings = assign(violin, score.parse(text).notes, any_width).strings
+fn strings_for(text: Str, violin: Machine = samples.standard(), gap: score.Gap = 0) -> Text {
+  strings = assign(violin, score.parse(text, gap: gap).notes, any_width).strings
   strings.map(string => if string is some(s) { "GDAE"[s..s + 1] } else { "-" }).join("")
 }
 
@@ -37,6 +37,16 @@ test "a trill that's too quick for one finger is shared by two strings" {
     == "ADADA"
 }
 
+test "repeated notes stay on one string if the bow can drop in the gap" {
+  expect strings_for("A4 A4 A4", gap: each(0, 9)) == "ADA"
+  expect strings_for("A4 A4 A4", gap: 10) == "AAA"
+}
+
+test "a note that's left out doesn't lose its gap" {
+  expect strings_for("G3/4 voice hold 100 A3/4", gap: 1) == "-G"
+  expect strings_for("hold 100 G3/4 voice A3/4", gap: 1) == "G-"
+}
+
 // A model of the mechanisms, from README.md. Of the program, it calls only `place_of`, which is
 // proved to be in tune.
 fn model_travel(string: Mechanism, from: Int, to: Int) -> Int {
@@ -45,7 +55,10 @@ fn model_travel(string: Mechanism, from: Int, to: Int) -> Int {
 
 fn model_rim_speed(note: Note) -> Int { [100, 160, 240, 320, 440, 600][Int(note.loudness)] }
 
-// Returns the time that's cut from `before`, or none if the string can't play `note` after it.
+fn model_sounding_time(note: Note) -> Int { note.end - note.start - note.gap }
+
+// Returns the time that's cut from `before` beyond its gap, or none if the string can't play `note`
+// after it.
 fn model_cut(string: Mechanism, before: Note?, note: Note) -> Int? {
   if min(note.from, note.to) < string.open or max(note.from, note.to) > string.highest {
     return none
@@ -61,7 +74,7 @@ fn model_cut(string: Mechanism, before: Note?, note: Note) -> Int? {
 
   spin = (change * 1_000_000).ceil_div(string.wheel_acceleration)
   leaves = note.start - string.drop_time - max(spin, model_travel(string, last.to, note.from))
-  if leaves < last.release { none } else { max(last.end - leaves, 0) }
+  if leaves < last.release { none } else { max(last.end - leaves - last.gap, 0) }
 }
 
 type ModelCost = (Int, i128, Int)
@@ -78,7 +91,7 @@ fn model_best(
   var costs = List<ModelCost>()
   for choice in 0..5 {
     if only is some(wanted) and Int(wanted[0] else 4) != choice { continue }
-    var next = last, cost: ModelCost = (1, note.end - note.start, 0)
+    var next = last, cost: ModelCost = (1, model_sounding_time(note), 0)
     if choice < 4 {
       string = violin.strings[choice]
       cut = model_cut(string, last[choice], note) else continue
@@ -124,7 +137,7 @@ fn model_least(violin: Machine, notes: [Note]) -> ModelCost {
     var next = Map<[Int; 4], ModelCost>()
     for lasts, (left_out, silence, stops) in costs {
       for choice in 0..5 {
-        var key = copy lasts, cost = (left_out + 1, silence + note.end - note.start, stops)
+        var key = copy lasts, cost = (left_out + 1, silence + model_sounding_time(note), stops)
         if choice < 4 {
           cut = cuts[choice][lasts[choice]][index] else continue
           cost = (left_out, silence + cut, stops + note.to - violin.strings[choice].open)
@@ -185,7 +198,7 @@ test "nor on tunes whose times are as large as a note can hold" (seed: u32) {
   var notes = samples.score_for(edit rng, violin, 20).notes
   for edit note in notes {
     (start, end) = (rng.below(latest / 2), latest - rng.below(latest / 2))
-    note = Note { ..note, start, release: end, end }
+    note = Note { ..note, start, release: end, end, gap: 0 }
   }
 
   notes.sort_by(note => note.start)

@@ -119,15 +119,15 @@ pub fn preparation_time(string: Mechanism, before: Note, note: Note) -> Int {
   max(approach_time(string, before, note), spin_time(string, before, note)) + string.drop_time
 }
 
-// Returns how much of `before` is lost if `note` comes next on its string, or none if that's more
-// than the score allows.
+// Returns how much of `before` is lost, beyond its gap, if `note` comes next on its string. Returns
+// none if that's more than the score allows.
 pub fn time_cut(string: Mechanism, before: Note, note: Note) -> Int? {
   claim if can_play(string, before) and can_play(string, note) {
     (result is not none) == can_follow(string, before, note)
   }
 
-  lifts = min(before.end, note.start - preparation_time(string, before, note))
-  if lifts >= before.release { before.end - lifts } else { none }
+  lifts = min(before.gap_start(), note.start - preparation_time(string, before, note))
+  if lifts >= before.release { before.gap_start() - lifts } else { none }
 }
 
 // A stroke depends only on its note and that one's neighbors, so it's worked out when it's wanted.
