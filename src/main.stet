@@ -27,6 +27,7 @@ data Options {
   chart: cli.File?,            // write the movement chart to this SVG file
   width: search.Width = 2000,  // how many part-made plans the search may keep
   pace: score.Pace?,           // take every tempo at this percentage
+  gap: score.Gap?,             // lift the bow this many ms before each note's end
   fit: List<Text>,             // fit pace, or any of finger,wheel,spin,drop in turn
   string: StringNumber?,       // fit only this string
 }
@@ -118,7 +119,7 @@ fn run(options: Options) -> Verdict {
 
   claim before plan.make(_, planned, _, _) {
     last score.read_sheet returned sheet
-      and identical(sheet.at(options.pace else 100).notes, planned)
+      and identical(sheet.at(options.pace else 100, options.gap else 0).notes, planned)
   }
 
   // There's one plan. It's reported, and its verdict is the one that's returned.
@@ -133,7 +134,7 @@ fn run(options: Options) -> Verdict {
   violin = read(options.machine, machine.parse)
   tune = Tune { sheet: read(score_file, score.read_sheet), ranges: violin }
   pace = options.pace else score.normal_pace
-  Score { notes, end } = take tune.sheet.at(pace)
+  Score { notes, end } = take tune.sheet.at(pace, options.gap else 0)
   for wanted in [options.audio, options.chart] {
     output = wanted else continue
     refuse_overwriting(output, options.machine)
@@ -158,6 +159,7 @@ fn run(options: Options) -> Verdict {
 }
 
 fn settings_to_fit(options: Options) -> List<Setting> {
+  if options.gap is not none { fail Failure.bad_input("--fit can't go with --gap") }
   var settings = List<Setting>()
   names = options.fit.join(",")
   for name in names.split(',') {

@@ -168,7 +168,7 @@ fn with_scores(scene: fn()) {
     ("m", samples.standard_text),
     ("quick", samples.standard_text.replace("finger 1000", "finger 3000")),
     ("leaps.score", samples.leaps),
-    ("ode.score", "F#4/4 F#4 G4 A4 | A4 G4 F#4 E4 |\nD4 D4 E4 F#4 | F#4/4. E4/8 E4/2 |\n"),
+    ("ode.score", samples.ode),
     ("open.score", "G3 D4 A4 E5\n"),
     ("chord.score", "A3/2 D4 |\nB3+G3/1 | D3\n"),
     ("low.score", "tempo 100\nG3/8 B3 D3 C3 |\ntempo 150 A3 C4 G3/4\n"),
@@ -319,6 +319,8 @@ test "what a fit can't use exits with 2, and only the fault is printed" with sce
     ("--fit spin --string 0", "--string"),
     ("--fit spin --string 5", "--string"),
     ("--fit spin --pace 401", "--pace"),
+    ("--gap 50 --fit finger", "--gap"),
+    ("--gap 0 --fit pace", "--gap"),
     ("--fit spin --audio x", "--audio"),
     ("--fit spin --chart x", "--chart"),
     ("--fit spin,pace", "--fit pace"),
@@ -448,5 +450,67 @@ test "a tune is played at the figure for several, even if that's undecided for i
     fitted = run_command("m s hard --fit {setting} --width 1")
     expect fitted.exit_code == 0 and fitted.stdout.ends_with("2 of 2 tunes: {setting} {figure}\n")
     expect run_command("m s --width 1").exit_code == 0
+  })
+}
+
+test "with a gap, the Ode mostly stays on one string" with scenarios {
+  (gap, on_g, on_d, on_a) =
+    each((50, 0, 13, "2 notes"), (30, 3, 10, "2 notes"), (0, 6, 8, "1 note"))
+  with_tune(samples.ode, () => {
+    expect run_command("m s --gap {gap}") == CommandResult {
+      stdout: """
+        Playable as written: 15 notes, 0 in another octave, 0 left out
+          string 1 (G3): {on_g} notes, 0 cut short
+          string 2 (D4): {on_d} notes, 0 cut short
+          string 3 (A4): {on_a}, 0 cut short
+          string 4 (E5): 0 notes, 0 cut short
+
+        """,
+    }
+  })
+}
+
+const slide_and_rest: Str = "G3/4 G3~B3 B3/2 | B3/4 C4 r/2\n"
+
+test "only a note that loses more than its gap is cut short, at any pace" with scenarios {
+  (tune, options) =
+    each(("G3/4 G3 A3 B3 | C4/2\n", "--gap 42 --pace 200"), (slide_and_rest, "--gap 10"))
+  with_tune(tune, () => {
+    expect run_command("m s {options}") == CommandResult {
+      stdout: """
+        Playable as written: 5 notes, 0 in another octave, 0 left out
+          string 1 (G3): 5 notes, 1 cut short
+          string 2 (D4): 0 notes, 0 cut short
+          string 3 (A4): 0 notes, 0 cut short
+          string 4 (E5): 0 notes, 0 cut short
+
+        """,
+    }
+  })
+}
+
+test "with a gap, a passage keeps its written times" with scenarios {
+  with_tune("G3/4 G3 | G3 D3/2 |\n", () => {
+    expect run_command("m s --gap 100") == CommandResult {
+      exit_code: 1,
+      stdout: """
+        Not playable as written: 4 notes, 1 in another octave, 0 left out
+          string 1 (G3): 3 notes, 0 cut short
+          string 2 (D4): 1 note, 0 cut short
+          string 3 (A4): 0 notes, 0 cut short
+          string 4 (E5): 0 notes, 0 cut short
+
+        Bar 2, 0:01.500 to 0:02.500
+          0:01.500, bar 2, line 1: D3 is out of range, and is moved up 1 octave to D4
+
+        """,
+    }
+  })
+}
+
+test "a gap that's out of range is refused" with scenarios {
+  with_tune(samples.ode, () => {
+    result = run_command("m s --gap {each("1001", "-1", "2.5", "50ms", "")}")
+    expect result.exit_code == 2 and result.stdout == "" and result.stderr.contains("--gap")
   })
 }
