@@ -514,3 +514,46 @@ test "a gap that's out of range is refused" with scenarios {
     expect result.exit_code == 2 and result.stdout == "" and result.stderr.contains("--gap")
   })
 }
+
+// When the chart says that each bow is down, in order.
+fn bowings(chart: Str) -> List<Text> {
+  titles = chart.split_text("</title></polyline>").list()
+  titles[..titles.size - 1].map(title => "{title.last_bytes(20)}").sorted()
+}
+
+test "the audio and the chart are those of shorter notes with rests between them" with scenarios {
+  with_tune(samples.ode, () => {
+    // A fortieth is 50 ms, and a quarter note less that is a fifth and a fortieth.
+    bars = ["F#4 F#4 G4 A4", "A4 G4 F#4 E4", "D4 D4 E4 F#4"].map(
+      bar => "{bar} ".replace(" ", "/5+40 r/40 ")
+    )
+    write_file("parted", "{bars.join("| ")}| F#4/4+10 r/40 E4/10 r/40 E4/4+5+40 r/40")
+    expect run_command("m s --gap 50 --audio a --chart c")
+      == run_command("m parted --audio parted-a --chart parted-c")
+    expect read_file_bytes("a") is some(audio) and read_file_bytes("parted-a") == audio
+    drawn = read_file("c") else panic("it was written")
+    expect read_file("parted-c") == drawn
+    expect bowings(drawn).first() == "0:00.000 to 0:00.450"
+    expect bowings(drawn).last() == "0:07.000 to 0:07.950"
+  })
+}
+
+test "the bow stays down into a slide, in the chart and the audio" with scenarios {
+  with_tune(slide_and_rest, () => {
+    expect run_command("m s --gap 10 --audio a --chart c").exit_code == 0
+    expect bowings(read_file("c") else "") == [
+      "0:00.000 to 0:00.500",
+      "0:00.500 to 0:00.990",
+      "0:01.000 to 0:01.990",
+      "0:02.000 to 0:02.475",  // The finger needs 14.6 ms, and the drop 10.
+      "0:02.500 to 0:02.990",
+    ]
+
+    // Until the last note, each bow that lifts has to do so for 10 ms anyway.
+    expect run_command("m s --audio plain").exit_code == 0
+    (some(audio), some(plain)) = (read_file_bytes("a"), read_file_bytes("plain")) else panic("both")
+    lifts = 44 + 2 * 48 * 2990
+    expect audio.size == plain.size and audio[..lifts] == plain[..lifts]
+    expect audio[lifts..][..2 * 48 * 10] != plain[lifts..][..2 * 48 * 10]
+  })
+}
