@@ -79,8 +79,8 @@ test "a violin that's built to the figures plays each tune that got them all" (s
   }
 }
 
-fn leaves_none_out(tune: Tune, trial: Trial, width: Width) -> Bool {
-  made = plan.make(trial.violin, tune.sheet.at(trial.pace).notes, width, () => {
+fn leaves_none_out(tune: Tune, trial: Trial, width: Width, gap: score.Gap = 0) -> Bool {
+  made = plan.make(trial.violin, tune.sheet.at(trial.pace, gap).notes, width, () => {
     figure.is_promised(tune, trial, width)
   })
 
@@ -108,7 +108,10 @@ test "at a tune's figures, an ordinary run of the fit's own width leaves no note
     width = samples.pick(edit rng, [1, 2, 3, 8, 50])
     request = Request { settings, string: StringIndex.of(u8(rng.below(12))), width }
     last = in_turns(given, [tune], request).last() else panic("there's a first turn")
-    if last.figure is some(value) { expect leaves_none_out(tune, last.dial.at(value), width) }
+    value = last.figure else continue
+    for gap in [0, 1 + rng.below(1000)] {
+      expect leaves_none_out(tune, last.dial.at(value), width, gap)
+    }
   }
 }
 
@@ -163,7 +166,11 @@ test "a tune that's undecided at a width is played just when a fit says that it 
   for _ in 0..8 {
     width = samples.pick(edit rng, [1, 1, 1, 2])
     tune = undecided_tune(edit rng, width)
-    expect leaves_none_out(tune, Trial { violin: samples.standard(), pace: 100 }, width)
-      == is_promised(tune, width)
+    trial = Trial { violin: samples.standard(), pace: 100 }
+    is_played = leaves_none_out(tune, trial, width)
+    expect is_played == is_promised(tune, width)
+    if is_played {
+      expect leaves_none_out(tune, trial, width, gap: 1 + rng.below(1000))
+    }
   }
 }

@@ -52,3 +52,16 @@ test "at any width, what's found is what the search for the best plan finds" (se
   narrow = find(violin, notes, 1 + rng.below(4))
   expect narrow == found or narrow == :undecided
 }
+
+test "a gap changes nothing that's found, or how many notes have to be left out" (seed: u32) {
+  var rng = random.new(seed)
+  violin = samples.retuned_machine(edit rng)
+  text = samples.score_text_for(edit rng, violin, 1 + rng.below(30))
+  (plain, parted) = (score.parse(text).notes, score.parse(text, gap: 1 + rng.below(1000)).notes)
+  for width in [1, 3, 2000] {
+    expect find(violin, parted, width) == find(violin, plain, width)
+  }
+
+  expect search.assign(violin, parted, 1_000_000).least_left_out
+    == search.assign(violin, plain, 1_000_000).least_left_out
+}

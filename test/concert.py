@@ -123,6 +123,18 @@ def play_study(count, cores, *options):
     return report
 
 
+def gap_digests(cores):
+    report = run(cores, 1000, "--gap", "40", "--audio", "a.wav", "--chart", "c.svg")
+    return report, digest("a.wav"), digest("c.svg")
+
+
+def check_gap():
+    """No gap changes how many notes are left out, and a gap of 0 changes nothing."""
+    verdicts = {printed(STANDARD, "score", "--gap", gap).splitlines()[0] for gap in ("0", "40", "1000")}
+    assert len(verdicts) == 1, verdicts
+    assert run(os.cpu_count(), 300, "--gap", "0") == run(os.cpu_count(), 300)
+
+
 def study_digests(cores):
     report = play_study(40, cores, "--audio", "a.wav", "--chart", "c.svg")
     return report, digest("a.wav"), digest("c.svg")
@@ -137,11 +149,14 @@ assert found == [
     "ff2ad6a67b621ca2",
     "3fd9188489e23a73",
 ], found
+check_gap()
 check_fits()
 play_study(1000, os.cpu_count(), "--width", "50")
+play_study(1000, os.cpu_count(), "--width", "50", "--gap", "40")
 
 # Seven minutes are enough for four legs of the search, 34 chunks of sound and two batches of pages.
 write_duets(210)
 on_one_core = all_digests(1), study_digests(1)
 for cores in (2, 3, 4, 13):
     assert (all_digests(cores), study_digests(cores)) == on_one_core, cores
+assert gap_digests(1) == gap_digests(3)
