@@ -47,6 +47,18 @@ pub proof fn a_tune_that_one_string_can_play_is_playable(
   prove plays_all(violin, notes, notes.map(_ => s))
 }
 
+// So a fit's figures, which are found without gaps, hold with them.
+pub proof fn gaps_change_nothing_that_can_be_played(
+  violin: Machine,
+  plain: [Note],
+  parted: [Note],
+) {
+  require plain.size == parted.size
+  require every index, note in parted { plain[index] == Note { ..note, gap: 0 } }
+
+  claim is_playable(violin, parted) == is_playable(violin, plain)
+}
+
 // The first run has this many notes on each side of the suspect.
 const first_radius = 4
 

@@ -232,6 +232,14 @@ fn duration(ticks: Ticks, tempo: PacedTempo) -> Micros {
   numerator / denominator * 100 + numerator % denominator * 100 / denominator
 }
 
+pub proof fn a_gap_changes_nothing_else(sheet: Sheet, pace: Pace, gap: Gap) {
+  claim if sheet.at(pace) returns plain and sheet.at(pace, gap) returns parted {
+    parted.end == plain.end
+      and parted.notes.size == plain.notes.size
+      and every index, note in parted.notes { plain.notes[index] == Note { ..note, gap: 0 } }
+  }
+}
+
 fn timed(written: Written, stretches: [Stretch], wanted: Gap) -> Note {
   // The bow may lift once the note has had its hold, and no sooner.
   claim (result.release - result.start - 1) * 100

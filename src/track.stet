@@ -336,6 +336,47 @@ pub proof fn bows_only_the_written_note(track: Track, at: Size, time: Int) {
   }
 }
 
+// Unless it stays down into a slide, the bow is off the string for the whole of a note's gap. It
+// lifts sooner only if the next note needs the time, and the search is charged for just that.
+pub proof fn lifts_for_the_gap(track: Track, at: Size) {
+  require at < track.size()
+
+  spec note = track.note(at)
+  spec lifts = track.stroke(at).lifts
+  spec is_last = at == track.size() - 1
+  claim if not is_last and slides_on(note, track.note(at + 1)) {
+    lifts == note.end and not track.stroke(at + 1).is_new_bow()
+  } else {
+    lifts <= note.end - note.gap
+  }
+
+  claim if lifts < note.end - note.gap {
+    not is_last and has_no_time_to_spare(track.string, track.stroke(at + 1), lifts)
+  }
+
+  claim if not is_last {
+    time_cut(track.string, note, track.note(at + 1)) == max(note.end - note.gap - lifts, 0)
+  }
+}
+
+spec fn slides_on(before: Note, note: Note) -> Bool {
+  note.from != note.to
+    and note.from == before.to
+    and note.start == before.end
+    and note.loudness.rim_speed == before.loudness.rim_speed
+}
+
+spec fn has_no_time_to_spare(string: Mechanism, stroke: Stroke, lifted: Int) -> Bool {
+  Stroke { note, approach, spin, .. } = stroke
+  lifted
+      + string.drop_time
+      + max(
+        string.travel_time(approach.from, approach.to),
+        string.spin_time(u16(spin.from), u16(spin.to)),
+      )
+    == note.start
+}
+
 // Only the last stroke to have begun can have its bow down.
 pub proof fn only_the_latest_stroke_bows(track: Track, begun: Size, at: Size, time: Int) {
   require has_begun(track, begun, time), at < track.size()
