@@ -25,6 +25,12 @@ can't be used, and 3 if an output can't be written.
 `--pace N` takes every tempo at exactly N percent, from 10 to 400, for the report, the audio and the
 chart.
 
+`--gap N` parts the notes, by lifting the bow N milliseconds before each one's written end, from 0 to
+1,000. That's real time, at any tempo and pace. A string can prepare its next note in the gap, so a
+tune changes string less often, and only a note that loses more than its gap is "cut short". There's
+no gap where the bow stays down into a slide. A note still sounds for its `hold`, so a short one may
+get less of a gap, and one at `hold 100` gets none.
+
 ## Fitting the machine to its tunes
 `--fit SETTING` takes one or more scores, and prints each one's figure instead of the report. That's
 the lowest `finger`, `wheel` or `spin`, the longest `drop` or the highest `pace` at which no note has
@@ -47,7 +53,7 @@ to be left out. All four strings take it, or with `--string N` only that one. Al
 Several settings, as in `--fit finger,spin`, are fitted in turn. Later ones are at their most
 generous meanwhile, and earlier ones at the figure that served all the tunes. A tune without a figure
 drops out of later turns. Pace is fitted by itself, without `--pace` or `--string`, and no fit takes
-`--audio` or `--chart`.
+`--audio`, `--chart` or `--gap`. Its figures hold at any gap.
 
 On a violin that's built to the figures, an ordinary run at the same `--width` leaves no note out of
 the tunes that got them all. Nor does it if the last setting is made more generous, unless that's
@@ -98,12 +104,12 @@ milliseconds can leave the tone rough, or rarely an octave high, until the bow l
 
 ## How it works
 Dynamic programming (src/search.stet) finds the assignment that leaves out the fewest notes, then
-loses the least sounding time, then stays in the lowest positions. If the machine is slow for the
-tune, there may be more part-made plans than `--width` (2,000) allows, so the best may be missed. If
-that may have left out more notes than it had to, the report says that the search was narrowed, and
-calls the tune "Undecided" if there may be a way to play it. Before it says that notes have to be
-left out, a second, small search (src/impasse.stet) confirms that no choice of strings gets through
-them all.
+loses the least sounding time beyond the gaps, then stays in the lowest positions. If the machine is
+slow for the tune, there may be more part-made plans than `--width` (2,000) allows, so the best may
+be missed. If that may have left out more notes than it had to, the report says that the search was
+narrowed, and calls the tune "Undecided" if there may be a way to play it. Before it says that notes
+have to be left out, a second, small search (src/impasse.stet) confirms that no choice of strings
+gets through them all.
 
 A fit only asks whether every note can be played, so it has a search of its own (src/way.stet), which
 needs far fewer part-made plans. It finds a machine's figure by bisection. It tries each pace from
@@ -141,9 +147,9 @@ About half of the audio's memory holds the sound of the high notes that come oft
 (src/recordings.stet), which saves about a third of its time on one core.
 
 ## What's proved
-These hold for any machine and any notes, and so at any pace, from the point where the files and
-the options have been read. Reading and timing a score are proved not to overflow, but the notes that
-come of it are only tested.
+These hold for any machine and any notes, and so at any pace and gap, from the point where the files
+and the options have been read. Reading and timing a score are proved not to overflow, but the notes
+that come of it are only tested.
 
 **The movements**
 - A string plays one note at a time, and only notes in its range.
@@ -152,6 +158,9 @@ come of it are only tested.
   up to speed, and the finger then stays still until the bow lifts.
 - No carriage or wheel goes faster, and no wheel changes speed faster, than the machine allows.
 - A note that's played starts when it's due, and isn't cut shorter than its `hold`.
+- A note gets the whole gap, or else all that its `hold` leaves. The bow is off the string for that
+  long before the written end, and lifts sooner only if the next note has no time to spare. Where a
+  slide carries straight on, the bow stays down instead.
 
 **The verdict**
 - A tune that the violin can play is never called "Not playable". What it can play is stated in
@@ -159,7 +168,8 @@ come of it are only tested.
 - A tune is only called "Playable" if each of its notes is played as it's written.
 - If a fit's search gets through the tune on this very violin, at this pace and width, the plan
   leaves no note out. A violin that only meets a figure that was found on a slower one is only
-  tested.
+  tested, and so is that this search finds the same with a gap as without.
+- A gap changes nothing else about the notes, or whether some choice of strings plays them all.
 - A note that some string reaches keeps its octave. Any other goes to the nearest octave that a
   string reaches, if there is one, and up if there's a tie.
 - A report that's printed in full begins with that verdict, and the true numbers of notes that are
@@ -215,7 +225,8 @@ it meets a dead end. Two proved checks judge their answers, and the program stop
 - That later settings are at their most generous, that the figure for all the tunes is no more than
   they need, which tunes drop out, and the lines and the exit code that a fit gives.
 - That the output is the same on 1, 2, 3, 4 and 13 cores.
-- Reading the files, the report's reasons for a note that's left out, and the chart.
+- Reading the files, the report's reasons for a note that's left out, its count of those that are
+  cut short, and the chart.
 - The sound: each pitch is within 3 cents, the tone matches a plain version in floats, four strings
   at `ff` don't clip, and it's made faster than it plays. Whatever came before on its string, a note
   settles into the tone that it has alone. That isn't always so after a violent slide, as "The
