@@ -149,7 +149,7 @@ About half of the audio's memory holds the sound of the high notes that come oft
 ## What's proved
 These hold for any machine and any notes, and so at any pace and gap, from the point where the files
 and the options have been read. Reading and timing a score are proved not to overflow, but the notes
-that come of it are only tested.
+that come of it are only tested, apart from their gaps.
 
 **The movements**
 - A string plays one note at a time, and only notes in its range.

@@ -120,6 +120,9 @@ pub fn read_sheet(text: Str) -> Sheet {
 }
 
 pub fn Sheet.at(self, pace: Pace, gap: Gap = 0) -> Score {
+  // Each note gets the whole gap, or else all that its hold leaves.
+  claim every note in result.notes { note.gap == min(1000 * gap, note.end - note.release) }
+
   clock = tempo_map(@tempos, pace)
   Score {
     notes: @written.map(written => timed(written, clock, gap)),
