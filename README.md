@@ -147,9 +147,10 @@ About half of the audio's memory holds the sound of the high notes that come oft
 (src/recordings.stet), which saves about a third of its time on one core.
 
 ## What's proved
-These hold for any machine and any notes, and so at any pace and gap, from the point where the files
-and the options have been read. Reading and timing a score are proved not to overflow, but the notes
-that come of it are only tested, apart from their gaps.
+These hold for any machine and any notes, and so at any pace and gap. Reading the files and the
+options, and timing the notes, are only tested, though a score's times are proved not to overflow.
+A violin "can play" a tune if some choice of strings plays every note, even one that a narrowed
+search misses.
 
 **The movements**
 - A string plays one note at a time, and only notes in its range.
@@ -158,18 +159,20 @@ that come of it are only tested, apart from their gaps.
   up to speed, and the finger then stays still until the bow lifts.
 - No carriage or wheel goes faster, and no wheel changes speed faster, than the machine allows.
 - A note that's played starts when it's due, and isn't cut shorter than its `hold`.
-- A note gets the whole gap, or else all that its `hold` leaves. The bow is off the string for that
-  long before the written end, and lifts sooner only if the next note has no time to spare. Where a
-  slide carries straight on, the bow stays down instead.
+- A note gets the whole gap, or else all that its `hold` leaves. The bow lifts that long before the
+  written end, or sooner only if the string's next note needs the time.
+- The bow stays down, with no gap, into a slide that carries straight on from a note on the same
+  string. The two may be given different strings, though, and a gap can change whether they are.
 
 **The verdict**
 - A tune that the violin can play is never called "Not playable". What it can play is stated in
   distances and speeds, for a mechanism that works as described above.
 - A tune is only called "Playable" if each of its notes is played as it's written.
-- If a fit's search gets through the tune on this very violin, at this pace and width, the plan
-  leaves no note out. A violin that only meets a figure that was found on a slower one is only
-  tested, and so is that this search finds the same with a gap as without.
-- A gap changes nothing else about the notes, or whether some choice of strings plays them all.
+- If a fit's search finds a way through the notes on this very violin, at this width, an ordinary run
+  leaves none out. That it still leaves none out with a gap, or with one setting more generous than
+  the tune's figure, is only tested.
+- A gap doesn't change a note's pitch, loudness or written times, or whether the violin can play the
+  tune. It can change which strings are chosen, and which notes are left out.
 - A note that some string reaches keeps its octave. Any other goes to the nearest octave that a
   string reaches, if there is one, and up if there's a tie.
 - A report that's printed in full begins with that verdict, and the true numbers of notes that are
@@ -179,20 +182,25 @@ that come of it are only tested, apart from their gaps.
   Joining the entries up and printing them is only tested.
 
 **A fit**
-- At a tune's figure, some choice of strings plays every note, once they're moved into range.
-- One step beyond, none does, and the note that's named is the first that none gets through. The
-  same goes for "stopped by", at the most generous value. No note is named only at the range's end.
-- A trial changes just the setting that's fitted, on just the strings that were asked for.
-- A quicker machine never plays less. So no value beyond a figure will do either, and a violin that's
-  built to a turn's figure plays each tune that got one. The next turn starts from that violin.
-  None of this point is proved for pace.
+
+These are about finding a figure. Handing the fit its options and each tune's notes, moved into
+range, is only tested. So is printing each answer on the right tune's line.
+- At a tune's figure, the violin can play every note.
+- One step beyond, it can't, and "set by" names the first note that no choice of strings gets
+  through. It's omitted only at the range's end. "Stopped by" names the first such note at the most
+  generous value.
+- Each value that's tried changes just the one setting, on just the chosen strings.
+- A quicker violin can play whatever a slower one can. So no value beyond a figure will do either,
+  and the figure for several tunes serves each that got one. Neither is proved for pace.
+- Each turn starts from the violin that's built to the last turn's figure.
 
 **The sound**
-- A waveguide is told where the planned finger is and what the planned bow does, for each half
-  millisecond that it plays. So it's bowed only during a note, at that note's loudness, and at its
-  pitch unless it's in the first half of a slide. A string is never silenced while its bow is down,
-  and a recording only stands in for a note of its own pitch and loudness. The samples that come of
-  this are only tested.
+- For each half millisecond that a string is sounded, it's given the planned finger and bow. So it's
+  bowed only during a note and at that note's loudness, with the finger at the note's pitch unless
+  it's in the first half of a slide. No time is skipped while the bow is down, and a recording only
+  stands in for a note of its own pitch and loudness.
+- The samples that come of this are only tested. That includes their tuning, stopping the string dead
+  only as a new bow lands, and joining the cores' parts of the sound at the right times.
 - Playing the strings, mixing them and filtering them through the body never allocates. The buffers
   and saved states for each chunk of the tune are allocated.
 
@@ -204,6 +212,9 @@ it meets a dead end. Two proved checks judge their answers, and the program stop
 - If the search says that notes have to be left out, src/impasse.stet has to find a run of notes
   that no choice of strings gets through. "Not playable" rests on that, and on a check that the
   notes are in order.
+
+The search for a fit's figure isn't proved either. A proved check tries the value that it finds, and
+the one beyond, and the tune is called undecided if they don't bear it out.
 
 ## What's only tested
 - That those checks never stop the program.
