@@ -49,3 +49,55 @@ machine is examples/standard.machine.
    `C8 to C8`, and play `tempo 960 r/80 C4/1 C4~C#5/24 C#5~A4/128 A4~D4/48 D4~Eb4/1+1+1+1`. The Eb4
    is in tune, but its second harmonic stays at 40% of its usual strength. That was 2 of 1,500 random
    runs of slides. None was seen below 10,000 mm/s on strings of 100 mm or more.
+
+## 2027-01-09, a second look (becf681)
+One bug was found. The machine is examples/standard.machine, unless it says otherwise.
+
+### Bug: two voices on one pitch can sound an octave too high
+Run this score with `--audio`:
+
+    D4/1+2.
+    voice r/2. D4/1
+
+**The right answer** is a D4 from 0:00.000 to 0:03.500, which a second string joins at 0:01.500.
+NOTES.md allows two voices on one pitch, and its rules 5 and 7 say that no note changes octave
+unreported, and that the audio is the planned notes. README.md only warns of an octave jump after a
+violent slide, and there's no slide here.
+
+**The program** says "Playable as written: 2 notes, 0 in another octave", exits with 0, and charts two
+D4s. But once the second voice is in, the audio has no D4 in it. It's a steady D5 for the last two
+seconds. These are the amplitudes over 0.2 s, in 16-bit steps:
+
+| Multiple of D4's 293.66 Hz | 1 | 2 | 3 | 4 | 5 | 6 |
+|-|-|-|-|-|-|-|
+| this score at 1.0 s, with one voice | 1493 | 567 | 245 | 339 | 199 | 363 |
+| this score at 2.5 s, with both | 19 | 1134 | 9 | 677 | 13 | 725 |
+| the score `D5/1+2.`, to compare | 0 | 1122 | 0 | 699 | 0 | 579 |
+
+So it is with `F#4/1 voice r/8 F#4/2.`, and with the plain cadence
+`A4/4 D4/1+2. voice F#4/2 E4 D4/1`. The bytes are the same on one core. It depends on the pitch and on
+when the second voice enters: `F#4+F#4/1` is right. I tried 1,152 such entries, from D4 to A6, at six
+tempos and six delays. For the whole of the second note, the written pitch was below a tenth of one
+string's strength in 29 of them, and below a quarter in 84.
+
+### What else was tried
+- 445 tunes of 1,100 to 4,600 notes, against an exact model with its own timing. They had unlike
+  strings, tempo marks in both voices, dotted, tied and odd lengths, holds, paces and gaps. The plan
+  that was read back from the chart was always playable and the cheapest, with the right bow times.
+- About 20,000 reports and fits of up to 30,000 notes, in five tunings and on slow machines, for
+  panics and time. None failed, and none took over 10 s. Nor did 300 voices, a chord of 20,000 notes,
+  a drone of over an hour, or 300,000 tempo marks on one line.
+- 95,000 reports at widths of 5, 100 and 2,000. Each note that was left out had a reason for every
+  string that reaches it.
+- The pitch and tone at the end of 88,000 slides on a new bow, on twelve strings from C2 to C8. Four
+  strings sliding together at `ff` don't clip. Neither note of a chord of a fifth, an octave or a
+  twelfth fell below about half its strength.
+- Audio of nearly the most that a WAV file holds, through a pipe. Four runs saving one file at once,
+  an interrupted run, outputs on the standard streams, and text that isn't UTF-8.
+
+### For the owner to decide
+1. **A chart on standard output has the report after it.** `--chart /dev/stdout > c.svg` exits with 0,
+   but the report follows `</svg>`, so the file isn't valid XML. test/run.sh expects the same of the
+   audio, but neither README.md nor NOTES.md says so.
+2. **Ctrl-C leaves a hidden file that may be large.** NOTES.md allows it. Stopping two hours of audio
+   after 0.3 s left a `.saving~` file of 150 MB. The next save to the same name removed it.
