@@ -52,6 +52,21 @@ test "each note of a chord is heard" {
   }
 }
 
+test "two voices on one pitch sound that pitch" {
+  // The times are when the second voice reaches the pitch, and when the unison ends.
+  (tune, wanted, from, until) = each(
+    ("D4/1+2. voice r/2. D4/1", 62, 1500, 3500),
+    ("A4/4 D4/1+2. voice F#4/2 E4 D4/1", 62, 2000, 4000),
+    ("tempo 103 A4/1+1+1 voice r/4 G4~A4/1+1", 69, 1748, 5242),
+  )
+  heard = listen(tune)
+  alone = strength(listen("{pitch.name(wanted)}/2"), ms(500), wanted)
+  for at in ms(from + 200)..ms(until) - periods(16, wanted) by ms(50) {
+    expect strength(heard, at, wanted) >= 0.5 * alone
+    expect cents_off(heard, at, wanted) < 3.0
+  }
+}
+
 test "a faster wheel is louder in proportion" {
   ratio = strength(listen("ff A4"), ms(200), 69) / strength(listen("pp A4"), ms(200), 69)
   expect 5.9 < ratio < 6.1
