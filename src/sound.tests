@@ -5,6 +5,7 @@ import ./pitch
 import ./plain_sound
 import ./samples
 import ./score { Loudness, Note }
+import ./track { Stroke }
 
 fn listen_to(made: Plan, count: Int, sizes: Sizes = Sizes {}) -> List<Int> {
   var heard = List<Int>()
@@ -65,6 +66,77 @@ test "two voices on one pitch sound that pitch" {
     expect strength(heard, at, wanted) >= 0.5 * alone
     expect cents_off(heard, at, wanted) < 3.0
   }
+}
+
+// Each string gets one note on the pitch, or a slide to it, at its own time and loudness.
+fn unison_notes(edit rng: random.Rng, violin: Machine, wanted: Int) -> List<Note> {
+  latest = samples.pick(edit rng, [10_000, 400_000])
+  notes = violin.strings.first_items(2 + rng.below(3)).map(string => {
+    start = rng.below(latest)
+    end = start + 150_000 + rng.below(1_000_000)
+    from = if rng.below(4) == 0 { max(wanted - 2, string.open) } else { wanted }
+    loudness = samples.pick(edit rng, [Loudness.mf, samples.pick(edit rng, Loudness.all)])
+    Note { from, to: wanted, loudness, start, release: end, end, bar: 1, line: 1 }
+  })
+
+  notes.sorted_by(note => note.start)
+}
+
+// Short strings that are stopped high up are a cent or two apart, so they drift in and out of step.
+fn violin_with(edit rng: random.Rng, wanted: Int) -> Machine {
+  var strings = samples.standard_but("finger 1000", "finger 100000").strings
+  for edit string in strings {
+    open = max(wanted - rng.below(samples.pick(edit rng, [25, 73])), machine.lowest_pitch)
+    length = samples.pick(edit rng, [328, 50 + rng.below(20), 50 + rng.below(1951)])
+    string = Mechanism { ..string, open, highest: wanted, length }
+  }
+
+  Machine { strings }
+}
+
+// Checks a tune of one pitch, wherever two or more strings have held it for 0.2 s.
+fn expect_true_unison(violin: Machine, notes: [Note]) {
+  wanted = notes[0].to
+  made = plan.make(violin, notes, 100)
+  count = ms((notes.map(note => note.end).max() else 0) / 1000)
+  heard = listen_to(made, count)
+  var voices = List<(Stroke, List<Int>)>(), tunings = List<F64>()
+  for played in made.tracks {
+    for stroke in samples.strokes_of(played) {
+      alone = plan.make(with_only(played.string), [stroke.note], 100)
+      voices.push((stroke, listen_to(alone, count)))
+    }
+  }
+
+  // A window this short shows even a brief dip.
+  size = periods(4, wanted)
+  for at in 0..count - size by size / 2 {
+    (from, until) = (at * 1000 / ms(1), (at + size) * 1000 / ms(1))
+    held = voices.filter_map(((stroke, alone)) => {
+      if stroke.note.start > until or stroke.lifts < until { return none }
+      (stroke.slide.ends, listening.partial(alone, at, size, listening.hertz(wanted)).0)
+    })
+
+    if held.size < 2 or held.any(((reached, _)) => from < reached + 200_000) { continue }
+    together = listening.partial(heard, at, size, listening.hertz(wanted)).0
+    for (_, alone) in held { expect together >= 0.5 * alone }
+    if at + periods(16, wanted) < count { tunings.push(cents_off(heard, at, wanted)) }
+  }
+
+  // A string that comes or goes shifts the sum's phase, which a tuner takes for a brief bend.
+  if tunings.size >= 100 {
+    expect 2 * tunings.count(cents => cents < 3.0) > tunings.size
+  }
+
+  expect peak(heard) < 32_767
+}
+
+test "strings that hold one pitch sound it, whenever and however loudly each came in" (seed: u32) {
+  set_time_limit(120s)
+  var rng = random.new(seed)
+  wanted = machine.lowest_pitch + rng.below(73)
+  violin = violin_with(edit rng, wanted)
+  expect_true_unison(violin, unison_notes(edit rng, violin, wanted))
 }
 
 test "a faster wheel is louder in proportion" {
