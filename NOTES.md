@@ -21,6 +21,8 @@
 10. The output is the same on any number of cores.
 11. The report, the audio and the chart agree on when each bow lifts.
 12. Without `--gap`, or at 0, a bow lifts early only to prepare its string's next note.
+13. Strings that hold one pitch together sound that pitch, whenever each came in. From 0.2 s after the
+    last one reaches it, it's at least half as strong as the loudest of them makes it alone.
 
 ## Other rules
 - A note is moved to another octave only when no string reaches it as written. One that the
@@ -36,6 +38,10 @@
   moves whole, to where one string reaches both ends, and is left out if there's no such octave.
 - A slide takes a quarter of its note, or longer if the carriage needs it.
 - Two voices on the same pitch need two strings.
+- A string that's too far out of step with its unison is mixed upside down, until its next bow. That
+  takes 3 ms, and may happen partway through a long note. A unison that's in step is left as it is.
+- Only unisons are kept in step. A lower note's harmonic may still weaken a note, as may a string
+  that rings on while just one other is bowed at its pitch.
 - Notes that are cut short within their `hold` still count as played as written.
 - A gap only lifts the bow. The string rings on through it, until it's damped for its next note, which
   is still prepared as late as it can be.

@@ -121,7 +121,8 @@ src/retrace.stet makes a new plan from the last note to the first. It keeps the 
 part-made plans that the fit's search has a way into, and that search may then go beyond `--width`.
 
 The planned movements drive four integer waveguides at 96 kHz (src/waveguide.stet), which are mixed
-to 48 kHz, 16-bit mono.
+to 48 kHz, 16-bit mono. Strings on one pitch could cancel it, so the mix measures their phases, and
+turns over any that are too far out of step (src/unison.stet).
 
 ## Speed
 These are for the hour of duets in test/concert.py, which has about 30,000 notes, on four cores with
@@ -141,7 +142,8 @@ the hour at `--width 1`.
 The search and the sound both go in order, but both soon forget their past. So each core starts its
 own part of the tune a little early, and a part is done again if it didn't begin just as the last
 one ended. The output is the same on any number of cores, and `STET_CORES` limits how many are used.
-A tune that never forgets, such as one long note, gains little from them.
+A tune that never forgets, such as one long note, gains little from them. One that's all in unison
+takes about twice as long to sound.
 
 About half of the audio's memory holds the sound of the high notes that come often
 (src/recordings.stet), which saves about a third of its time on one core.
@@ -199,6 +201,8 @@ range, is only tested. So is printing each answer on the right tune's line.
   bowed only during a note and at that note's loudness, with the finger at the note's pitch unless
   it's in the first half of a slide. No time is skipped while the bow is down, and a recording only
   stands in for a note of its own pitch and loudness.
+- Whatever phases a unison's strings are measured to have, the choice of which to turn over leaves
+  them all within 135 degrees of each other. Measuring them and turning them is only tested.
 - The samples that come of this are only tested. That includes their tuning, stopping the string dead
   only as a new bow lands, and joining the cores' parts of the sound at the right times.
 - Playing the strings, mixing them and filtering them through the body never allocates. The buffers
@@ -242,3 +246,6 @@ the one beyond, and the tune is called undecided if they don't bear it out.
   at `ff` don't clip, and it's made faster than it plays. Whatever came before on its string, a note
   settles into the tone that it has alone. That isn't always so after a violent slide, as "The
   score" says.
+- That two to four strings on one pitch make it at least half as strong as the loudest does alone,
+  from 0.2 s after the last reaches it. It's tried at random pitches, times and loudnesses, and on
+  strings that drift apart.

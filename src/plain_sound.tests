@@ -4,6 +4,7 @@ import ./machine { string_count }
 import ./plan { Plan }
 import ./samples
 import ./track { Stroke, Track }
+import ./unison { cycle, sines }
 import ./waveguide { Contact, Period, block_size }
 
 const block_time = 500
@@ -127,12 +128,17 @@ pub fn render<E>(made: Plan, count: Int, emit: fn([i16; block_size]) fails E) {
   require count % block_size == 0
 
   var players = made.tracks.map(played => Player.new(played)), resonator = Body.new()
+  var voices = [Voice {}, Voice {}, Voice {}, Voice {}]
   for number in 0..count / block_size {
     var block = [0; block_size]
     for s in 0..string_count {
-      players[s].play(made.tracks[s], number * block_time, edit block)
+      var motion = [0; block_size]
+      players[s].play(made.tracks[s], number * block_time, edit motion)
+      voices[s].stroke = players[s].strokes.get(players[s].begun - 1)
+      voices[s].mix(motion, number * block_time, players[s].ring_time, edit block)
     }
 
+    keep_unisons_in_step(edit voices, number)
     resonator.radiate(edit block)
     var samples = [i16(0); block_size]
     for at, sample in block { samples[at] = to_16_bits(sample) }
@@ -184,4 +190,90 @@ fn Player.play(edit self, played: Track, time: Int, edit mix: Block) {
   first = waveguide.period_of(played.string, pose.finger)
   last = waveguide.period_of(played.string, stroke.pose_at(time + block_time).finger)
   @guide.play(first, last, contact, edit mix)
+}
+
+// A string as the mix has it.
+type Voice {
+  stroke: Stroke? = none,
+  sign: Int = 1,
+  eighths: Int = 8,       // its gain
+  heard: List<Int> = [],  // all of its motion since it joined a unison
+}
+
+fn Voice.mix(edit self, motion: Block, time: Int, ring_time: Int, edit block: Block) {
+  stroke = @stroke else return
+  has_landed = stroke.approach.starts < stroke.note.start <= time < stroke.note.start + block_time
+  if has_landed or time >= stroke.lifts + ring_time { (@sign, @eighths) = (1, 8) }
+  for at, sample in motion {
+    if at % 8 == 0 { @eighths = (@eighths + @sign).clamp(-8, 8) }
+    block[at] += sample * @eighths / 8
+  }
+
+  @heard.extend(motion)
+}
+
+// In 65,536ths of a sample.
+fn period_at(pitch: Int) -> Int { waveguide.period_at(pitch) / 2 }
+
+fn block_after(time: Int, periods: Int, pitch: Int) -> Int {
+  time.ceil_div(block_time) + (periods * period_at(pitch)).ceil_div(block_size << 16)
+}
+
+fn settles(stroke: Stroke) -> Int { block_after(stroke.slide.ends, 4, stroke.note.to) }
+
+// Whether a string has settled on a pitch, and hasn't been without its bow for some periods.
+fn Voice.sounds(self, pitch: Int, number: Int, periods: Int) -> Bool {
+  @stroke is some(stroke)
+    and stroke.note.to == pitch
+    and settles(stroke) <= number < block_after(stroke.lifts, periods, pitch)
+}
+
+// Returns the strength and the phase of the whole periods at the start of some motion.
+fn fundamental(motion: [Int], pitch: Int) -> (Int, Int) {
+  period = period_at(pitch)
+  var across = 0, up = 0
+  for at, sample in motion[..((motion.size << 16) / period * period) >> 16] {
+    phase = (at * ((cycle << 32) / period)) >> 16
+    across += sample * sines[(phase + cycle / 4) % cycle]
+    up += sample * sines[phase % cycle]
+  }
+
+  along = List.filled_by(cycle, at => across * sines[(at + cycle / 4) % cycle] + up * sines[at])
+  phase = along.find_max_by(strength => strength) else panic("there are phases")
+  (along[phase], phase)
+}
+
+fn keep_unisons_in_step(edit voices: [Voice; string_count], number: Int) {
+  var pitches = Set<Int>()
+  for s in 0..string_count {
+    pitch = voices[s].stroke?.note.to else continue
+    bowed = voices.count(voice => voice.sounds(pitch, number, 0))
+    if bowed >= 2 and voices[s].sounds(pitch, number, 80) {
+      pitches.add(pitch)
+    } else {
+      voices[s].heard.clear()
+    }
+  }
+
+  for pitch in pitches {
+    window = max(block_after(0, 1, pitch), 6)
+    if (number + 1) % window != 0 { continue }
+    var found = List<(Int, Int, Int)>(), last_settles = 0
+    for s, voice in voices {
+      stroke = voice.stroke else continue
+      if stroke.note.to != pitch or voice.heard.size < window * block_size { continue }
+      (strength, phase) = fundamental(voice.heard.last_items(window * block_size), pitch)
+      found.push((strength, s, phase + (1 - voice.sign) * cycle / 4))
+      last_settles = max(last_settles, settles(stroke))
+    }
+
+    (_, _, reference) = found.max() else continue
+    var offsets: unison.Offsets = [0; string_count]
+    for (_, s, phase) in found { offsets[s] = (phase - reference + 64).floor_mod(cycle) - 64 }
+    degrees = if number < last_settles + 300 { 120 } else { 135 }
+    if offsets.all(one => offsets.all(other => 360 * (one - other) <= degrees * cycle)) { continue }
+    for s, offset in unison.closest(offsets) {
+      if offset != offsets[s] { voices[s].sign = -voices[s].sign }
+    }
+  }
 }

@@ -10,6 +10,8 @@ import ./machine { string_count }
 import ./plan { Plan }
 import ./player { Part, Player, PlayerState }
 import ./score { Micros }
+import ./track { Track }
+import ./unison { Blend }
 import ./waveguide { Row, block_at, block_rows, block_size, row_samples }
 
 // The number of samples in a tune, with the time that its strings take to die away.
@@ -80,10 +82,10 @@ pub fn render_in_turns<E>(made: Plan, count: Int, emit: fn([u8]) fails E, sizes:
   }
 }
 
-type Performance { parts: List<Part>, blocks: Int, sizes: Sizes }
+type Performance { tracks: [Track], parts: List<Part>, blocks: Int, sizes: Sizes }
 
 // All that the sound from some block on depends on.
-data State { players: List<PlayerState>, body: Body }
+data State { players: List<PlayerState>, blend: Blend, body: Body }
 
 // `states` has the state before each piece, and after the last.
 data Draft { first: Int, sound: List<u8>, states: List<State> }
@@ -94,6 +96,7 @@ fn Performance.new(made: Plan, count: Int, sizes: Sizes) -> Performance {
   require count % block_size == 0
 
   Performance {
+    tracks: made.tracks,
     parts: made.tracks.map(played => Part.new(played)),
     blocks: count / block_size,
     sizes,
@@ -104,10 +107,12 @@ fn Performance.chunk_starts(self) -> List<Int> {
   List.filled_by(@blocks.ceil_div(@sizes.chunk), number => number * @sizes.chunk)
 }
 
-fn Performance.opening(self) -> State { State.of(@parts.map(part => Player.new(part)), Body {}, 0) }
+fn Performance.opening(self) -> State {
+  State.of(@parts.map(part => Player.new(part)), Blend {}, Body {}, 0)
+}
 
-fn State.of(players: [Player], resonator: Body, now: Int) -> State {
-  State { players: players.map(player => player.state(now)), body: resonator }
+fn State.of(players: [Player], blend: Blend, resonator: Body, now: Int) -> State {
+  State { players: players.map(player => player.state(now)), blend, body: resonator }
 }
 
 // The body forgets its past in about this many blocks.
@@ -117,16 +122,23 @@ fn Performance.draft(self, first: Int) -> Draft {
   blocks = min(@sizes.chunk, @blocks - first)
   lead_in = min(min(body_lead_in, first), min(blocks, @sizes.piece))
   var players = @parts.map(part => Player.guess(part, first - lead_in, @sizes.chunk / 2))
-  var resonator = Body {}, sound = List.filled(blocks * block_bytes, u8(0))
+  var blend = Blend {}, resonator = Body {}, sound = List.filled(blocks * block_bytes, u8(0))
   var mix = List<MixedRow>.filled(min(blocks, @sizes.piece) * block_rows, [0; row_samples])
-  play(edit players, edit resonator, first - lead_in, edit mix, edit sound[..lead_in * block_bytes])
+  @play(
+    edit players,
+    edit blend,
+    edit resonator,
+    first - lead_in,
+    edit mix,
+    edit sound[..lead_in * block_bytes],
+  )
 
-  var states: List<State> = [State.of(players, resonator, first)]
+  var states: List<State> = [State.of(players, blend, resonator, first)]
   for number in 0..blocks.ceil_div(@sizes.piece) {
     now = first + number * @sizes.piece
     edit out = sound.chunk_up_to(number, @sizes.piece * block_bytes)
-    play(edit players, edit resonator, now, edit mix, edit out)
-    states.push(State.of(players, resonator, now + out.size / block_bytes))
+    @play(edit players, edit blend, edit resonator, now, edit mix, edit out)
+    states.push(State.of(players, blend, resonator, now + out.size / block_bytes))
   }
 
   Draft { first, sound, states }
@@ -146,18 +158,20 @@ fn Performance.finish(self, take draft: Draft, edit state: State) -> List<u8> {
     now = first + number * @sizes.piece
     edit out = mended.chunk_up_to(number, @sizes.piece * block_bytes)
     var players = List.filled_by(string_count, s => Player.resume(@parts[s], state.players[s]))
-    var resonator = copy state.body
+    var blend = copy state.blend, resonator = copy state.body
     var mix = List<MixedRow>.filled(out.size / row_bytes, [0; row_samples])
-    play(edit players, edit resonator, now, edit mix, edit out)
-    state = State.of(players, resonator, now + out.size / block_bytes)
+    @play(edit players, edit blend, edit resonator, now, edit mix, edit out)
+    state = State.of(players, blend, resonator, now + out.size / block_bytes)
   }
 
   mended
 }
 
 // Fills `out` with the sound from the block `now` on. `mix` is only room to work in.
-fn play(
+fn Performance.play(
+  self,
   edit players: [Player],
+  edit blend: Blend,
   edit resonator: Body,
   now: Int,
   edit mix: [MixedRow],
@@ -166,7 +180,7 @@ fn play(
   claim never allocates
 
   rows = out.size / row_bytes
-  play_together(edit players, now, edit mix[..rows])
+  @play_together(edit players, edit blend, now, edit mix[..rows])
   resonator.radiate(mix[..rows], edit out)
 }
 
@@ -175,15 +189,21 @@ const batch_blocks = 64
 const batch_rows = batch_blocks * block_rows
 
 // Fills `mix` with the strings' motion, from the block numbered `first` on.
-fn play_together(edit players: [Player], first: Int, edit mix: [MixedRow]) {
+fn Performance.play_together(
+  self,
+  edit players: [Player],
+  edit blend: Blend,
+  first: Int,
+  edit mix: [MixedRow],
+) {
   claim never allocates
 
   var motions: [[Row; batch_rows]; string_count] = [[[0; row_samples]; batch_rows]; string_count]
   for batch in 0..mix.size.ceil_div(batch_rows) {
     edit part = mix.chunk_up_to(batch, batch_rows)
-    for s in 0..string_count {
-      players[s].play(first + batch * batch_blocks, edit motions[s][..part.size])
-    }
+    now = first + batch * batch_blocks
+    for s in 0..string_count { players[s].play(now, edit motions[s][..part.size]) }
+    blend.apply(@tracks, now, now + part.size / block_rows, edit motions)
 
     add_up(motions, edit part)
   }

@@ -139,6 +139,21 @@ test "strings that hold one pitch sound it, whenever and however loudly each cam
   expect_true_unison(violin, unison_notes(edit rng, violin, wanted))
 }
 
+test "so do strings that start together, and drift apart" {
+  // At C8, the first two are nearly 2 cents apart, and go out of step four times a second.
+  violin = machine.parse(
+    [53, 56, 52, 55]
+      .map(length => "string C2 to C8 length {length} finger 1 wheel 600 spin 1 drop 1\n")
+      .join("")
+  )
+  expect_true_unison(violin, score.parse("C8+C8{each("", "+C8", "+C8+C8")}/1").notes)
+}
+
+test "a unison that's in step is the sum of its strings" {
+  (both, alone) = (listen("F#4+F#4/2"), listen("F#4/2"))
+  expect 1.99 < strength(both, ms(500), 66) / strength(alone, ms(500), 66) < 2.01
+}
+
 test "a faster wheel is louder in proportion" {
   ratio = strength(listen("ff A4"), ms(200), 69) / strength(listen("pp A4"), ms(200), 69)
   expect 5.9 < ratio < 6.1
@@ -175,7 +190,29 @@ test "the loudest chords don't clip" {
   }
 }
 
-test "nor do they straight after another" {
+test "nor do unisons whose strings come in one by one" {
+  var rng = random.new(1)
+  for wanted in 55..=100 {
+    violin = violin_with(edit rng, wanted)
+    notes = [0, 1, 2, 3].map(number => {
+      start = 30_000 * number + rng.below(30_000)
+      Note {
+        from: wanted,
+        to: wanted,
+        loudness: :ff,
+        start,
+        release: 400_000,
+        end: 400_000,
+        bar: 1,
+        line: 1,
+      }
+    })
+
+    expect peak(listen_to(plan.make(violin, notes, 100), ms(400))) < 32_767
+  }
+}
+
+test "nor do chords straight after another" {
   unison = Machine { strings: [samples.standard().strings[0]; 4] }
   chords = ["A4", "A4~Eb4", "Eb4", "A4"].map(sound => "{sound}+{sound}+{sound}+{sound}/2")
   expect peak(listen("ff {chords.join(" ")}", unison)) < 32_767
@@ -279,6 +316,17 @@ test "so is that of notes that come from recordings" {
   tune = score.parse("tempo 200 " + "B6/16 C7 B6/8 E5/16 p A5+F6 mf ".repeat(9))
   made = plan.make(violin, tune.notes, 100)
   expect listen_to(made, ms(4200)) == listen_plainly(made, ms(4200))
+}
+
+test "so is that of unisons, in chunks of any size" (seed: u32) {
+  var rng = random.new(seed)
+  wanted = machine.lowest_pitch + rng.below(73)
+  violin = violin_with(edit rng, wanted)
+  notes = unison_notes(edit rng, violin, wanted) + unison_notes(edit rng, violin, wanted)
+  made = plan.make(violin, notes.sorted_by(note => note.start), 100)
+  piece = 1 + rng.below(300)
+  sizes = Sizes { piece, chunk: piece + rng.below(900) }
+  expect listen_to(made, ms(1500), sizes) == listen_plainly(made, ms(1500))
 }
 
 test "chunks of any size join up, whether their guesses are right or wrong" (seed: u32) {

@@ -61,6 +61,9 @@ fn friction_curve() -> [NonNegative; grip_count] {
   curve
 }
 
+// The period of a pitch that's exactly in tune.
+pub fn period_at(pitch: Int) -> Period { open_periods[pitch - lowest_pitch] }
+
 // A finger shortens the string, and the period with it.
 pub fn period_of(string: Mechanism, finger: Place) -> Period {
   claim result == exact_period(string, finger)

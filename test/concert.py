@@ -146,7 +146,7 @@ assert found == [
     "596e6f55b6222a11",
     "0991504a793a5490",
     "5f3b2eaf1de97d7a",
-    "ff2ad6a67b621ca2",
+    "816b3b276e4ffbf8",
     "3fd9188489e23a73",
 ], found
 check_gap()
