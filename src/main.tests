@@ -557,3 +557,43 @@ test "the bow stays down into a slide, in the chart and the audio" with scenario
     expect audio[lifts..][..2 * 48 * 10] != plain[lifts..][..2 * 48 * 10]
   })
 }
+
+test "a gap doesn't part a slide from the note before it" with scenarios {
+  with_tune("E5 E5 E5~D5\n", () => {
+    expect run_command("m s --gap 50 --chart c") == CommandResult {
+      stdout: """
+        Playable as written: 3 notes, 0 in another octave, 0 left out
+          string 1 (G3): 0 notes, 0 cut short
+          string 2 (D4): 0 notes, 0 cut short
+          string 3 (A4): 2 notes, 0 cut short
+          string 4 (E5): 1 note, 0 cut short
+
+        """,
+    }
+
+    expect bowings(read_file("c") else "")
+      == ["0:00.000 to 0:00.450", "0:00.500 to 0:01.000", "0:01.000 to 0:01.450"]
+  })
+}
+
+test "even if the note before could have an open string" with scenarios {
+  with_tune("A4/4 A4~G4 G4/2\n", () => {
+    expect run_command("m s --gap 50") == CommandResult {
+      stdout: """
+        Playable as written: 3 notes, 0 in another octave, 0 left out
+          string 1 (G3): 0 notes, 0 cut short
+          string 2 (D4): 3 notes, 0 cut short
+          string 3 (A4): 0 notes, 0 cut short
+          string 4 (E5): 0 notes, 0 cut short
+
+        """,
+    }
+  })
+}
+
+test "nor in bar 8 of the round" with scenarios {
+  with_tune(samples.round, () => {
+    expect run_command("m s --gap 50 --chart c").exit_code == 0
+    expect (read_file("c") else "").contains("D5 mp, bar 8, 0:15.535 to 0:16.071")
+  })
+}

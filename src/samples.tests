@@ -127,6 +127,8 @@ pub fn is_played(violin: Machine, notes: [Note]) -> Bool {
   not search.assign(violin, notes, 1_000_000).strings.has(none)
 }
 
+pub const round: Str = embed "../examples/round.score"
+
 pub const ode: Str = "F#4/4 F#4 G4 A4 | A4 G4 F#4 E4 |\nD4 D4 E4 F#4 | F#4/4. E4/8 E4/2 |\n"
 
 pub const leaps: Str = "tempo 132\nG3/16 C4 A3 C4 B3 G3 C#4 A3 | D4/2\n"
