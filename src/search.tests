@@ -58,7 +58,7 @@ fn model_rim_speed(note: Note) -> Int { [100, 160, 240, 320, 440, 600][Int(note.
 fn model_sounding_time(note: Note) -> Int { note.end - note.start - note.gap }
 
 // Returns the time that's cut from `before` beyond its gap, or none if the string can't play `note`
-// after it.
+// after it. A bow that stays down gains the gap.
 fn model_cut(string: Mechanism, before: Note?, note: Note) -> Int? {
   if min(note.from, note.to) < string.open or max(note.from, note.to) > string.highest {
     return none
@@ -69,7 +69,7 @@ fn model_cut(string: Mechanism, before: Note?, note: Note) -> Int? {
   last = before else return 0
   change = (model_rim_speed(note) - model_rim_speed(last)).abs()
   if note.from != note.to and last.end == note.start and last.to == note.from and change == 0 {
-    return 0
+    return -Int(last.gap)
   }
 
   spin = (change * 1_000_000).ceil_div(string.wheel_acceleration)

@@ -337,7 +337,8 @@ pub proof fn bows_only_the_written_note(track: Track, at: Size, time: Int) {
 }
 
 // Unless it stays down into a slide, the bow is off the string for the whole of a note's gap. It
-// lifts sooner only if the next note needs the time, and the search is charged for just that.
+// lifts sooner only if the next note needs the time. The search is charged for just the time that
+// the bow loses, and credited with any that it gains.
 pub proof fn lifts_for_the_gap(track: Track, at: Size) {
   require at < track.size()
 
@@ -355,7 +356,7 @@ pub proof fn lifts_for_the_gap(track: Track, at: Size) {
   }
 
   claim if not is_last {
-    time_cut(track.string, note, track.note(at + 1)) == max(note.end - note.gap - lifts, 0)
+    time_cut(track.string, note, track.note(at + 1)) == note.end - note.gap - lifts
   }
 }
 
