@@ -46,7 +46,8 @@
 - A gap only lifts the bow. The string rings on through it, until it's damped for its next note, which
   is still prepared as late as it can be.
 - A slide only takes away the gap before it if it carries straight on from that note, on its string.
-- When strings are chosen, a note that's left out loses its length less its gap.
+- When strings are chosen, a note that's left out loses its length less its gap, and one whose bow
+  stays down into a slide gains its gap. The two are still parted if that keeps the bows down longer.
 - `--gap 0` is refused with `--fit`, like any other gap.
 - A passage in the report ends after a second with nothing wrong.
 - A speed that the report asks for clears that one obstacle. The note may have others, and

@@ -104,9 +104,11 @@ milliseconds can leave the tone rough, or rarely an octave high, until the bow l
 
 ## How it works
 Dynamic programming (src/search.stet) finds the assignment that leaves out the fewest notes, then
-loses the least sounding time beyond the gaps, then stays in the lowest positions. If the machine is
-slow for the tune, there may be more part-made plans than `--width` (2,000) allows, so the best may
-be missed. If that may have left out more notes than it had to, the report says that the search was
+has its bows down longest, then stays in the lowest positions. So a bow that stays down into a slide
+gains the gap before it. If the machine is slow for the tune, there may be more part-made plans than
+`--width` (2,000) allows, so the best may be missed.
+
+If narrowing may have left out more notes than it had to, the report says that the search was
 narrowed, and calls the tune "Undecided" if there may be a way to play it. Before it says that notes
 have to be left out, a second, small search (src/impasse.stet) confirms that no choice of strings
 gets through them all.

@@ -66,7 +66,7 @@ fn first_clear_note(string: Mechanism, longest: Int, notes: [Note], index: Size)
 }
 
 // A cost has three fields, in order of importance: the notes left out, the microseconds of written
-// notes that aren't sounded, apart from their gaps, and the semitones above the open strings. Each
+// notes that aren't sounded, less all their gaps, and the semitones above the open strings. Each
 // is counted from the cheapest state's, plus a bias. Its top bit is clear, unless it has strayed
 // too far.
 type Cost = Int
@@ -135,7 +135,8 @@ fn Slots.notes(self) -> [u32?; slot_count] {
 
 inline fn slot_in(tag: u64, s: Size) -> u8 { u8((tag >> (8 * s)) & 0xff) }
 
-// What a note adds to a cost, or `blocked`.
+// What a note adds to a cost, or `blocked`. It includes the bias, so it isn't negative even where a
+// slide gains a gap.
 type Addition = Int where -1 <= it < 1 << 62
 
 const blocked = -1
@@ -220,13 +221,14 @@ fn Frontier.work_out_effects(
 ) -> Bool {
   note = problem.notes[index]
   if note.end - note.start >= longest_note { return false }
-  effects.left_out = (1 << left_out_shift) + ((note.gap_start() - note.start) << silence_shift)
+  effects.left_out =
+    bias + (1 << left_out_shift) + ((note.gap_start() - note.start) << silence_shift)
   for s, string in problem.machine.strings {
     if @slots[s].in_use.size >= @slots[s].sweep_at { @sweep(s) }
     edit slots = @slots[s]
     clear_from = problem.clear_from[index][s]
     effects.is_able[s] = clear_from != unable
-    unhindered = note.to - string.open
+    unhindered = bias + note.to - string.open
     effects.added[s][0] = if clear_from == unable { blocked } else { unhindered }
     var own: u8 = 0
     if clear_from > index + 1 { own = slots.spare.pop() else return false }
@@ -295,7 +297,7 @@ fn make_offers(
     var key: u32 = 0
     for s in 0..string_count { key |= effects.kept[s][slot_in(tag, s)] }
     trail = u64(u32((tag >> 32) * choice_count)) << 32
-    cost = costs[at] - least + bias
+    cost = costs[at] - least
     for s in 0..string_count {
       // Each string adds one at most.
       invariant 0 <= count <= choice_count * at + s

@@ -8,7 +8,7 @@ import ./track
 // The fields are in order of importance.
 data Cost {
   left_out: Int = 0,
-  silence: i128 = 0,  // microseconds of written notes that aren't sounded, apart from their gaps
+  silence: i128 = 0,  // microseconds of written notes that aren't sounded, less all their gaps
   stops: Int = 0,     // semitones above the open strings, since a long string sounds best
 }
 

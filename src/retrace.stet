@@ -19,7 +19,7 @@ data Choice { string: StringIndex, rest: u8 }
 // A plan for the notes from some point on.
 data Ending {
   next: StringNotes,  // each string's first note, or none if it can't affect an earlier one
-  silence: i128,      // microseconds of written notes that aren't sounded, apart from their gaps
+  silence: i128,      // microseconds of written notes that aren't sounded, less all their gaps
   stops: Int,         // semitones above the open strings
   choice: Choice,
 }

@@ -119,14 +119,20 @@ pub fn preparation_time(string: Mechanism, before: Note, note: Note) -> Int {
   max(approach_time(string, before, note), spin_time(string, before, note)) + string.drop_time
 }
 
-// Returns how much of `before` is lost, beyond its gap, if `note` comes next on its string. Returns
-// none if that's more than the score allows.
+// When the bow stops sounding `before`, if `note` comes next on its string.
+fn lift_time(string: Mechanism, before: Note, note: Note) -> Int {
+  if is_joined(before, note) { return before.end }
+  min(before.gap_start(), note.start - preparation_time(string, before, note))
+}
+
+// Returns how much of `before` is lost, beyond its gap, if `note` comes next on its string. That's
+// negative if the bow stays down through the gap, and none if it's more than the score allows.
 pub fn time_cut(string: Mechanism, before: Note, note: Note) -> Int? {
   claim if can_play(string, before) and can_play(string, note) {
     (result is not none) == can_follow(string, before, note)
   }
 
-  lifts = min(before.gap_start(), note.start - preparation_time(string, before, note))
+  lifts = lift_time(string, before, note)
   if lifts >= before.release { before.gap_start() - lifts } else { none }
 }
 
@@ -178,7 +184,7 @@ pub fn Track.prepares(self, at: Size) -> Int {
 pub fn Track.lifts(self, at: Size) -> Int {
   note = @note(at)
   if at + 1 >= @size() { return note.gap_start() }
-  if is_joined(note, @note(at + 1)) { note.end } else { min(note.gap_start(), @prepares(at + 1)) }
+  lift_time(@string, note, @note(at + 1))
 }
 
 // Whether just `count` strokes have begun their approach at a time.
