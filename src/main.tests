@@ -597,3 +597,47 @@ test "nor in bar 8 of the round" with scenarios {
     expect (read_file("c") else "").contains("D5 mp, bar 8, 0:15.535 to 0:16.071")
   })
 }
+
+test "a tune that no spin will do for isn't undecided" with scenarios {
+  with_built("spin 4000", "spin 20", samples.twinkle + "G3+A3\n", () => {
+    expect run_command("m s") == CommandResult {
+      exit_code: 1,
+      stdout: """
+        Not playable as written: 44 notes, 0 in another octave, 1 left out
+          string 1 (G3): 17 notes, 7 cut short
+          string 2 (D4): 7 notes, 6 cut short
+          string 3 (A4): 13 notes, 6 cut short
+          string 4 (E5): 6 notes, 0 cut short
+
+        Bar 13, 0:24.000 to 0:25.000
+          0:24.000, bar 13, line 4: A3 is left out
+            string 1 (G3): it's busy with G3
+
+        """,
+    }
+  })
+}
+
+test "nor is the round, on wheels that are slower than its figure" with scenarios {
+  with_built("spin 4000", "spin 10", samples.round, () => {
+    expect run_command("m s") == CommandResult {
+      exit_code: 1,
+      stdout: """
+        Not playable as written: 67 notes, 0 in another octave, 2 left out
+        The search was narrowed. A larger --width might leave out fewer, but not fewer than 1.
+          string 1 (G3): 28 notes, 25 cut short
+          string 2 (D4): 6 notes, 1 cut short
+          string 3 (A4): 15 notes, 0 cut short
+          string 4 (E5): 16 notes, 0 cut short
+
+        Bar 10, 0:20.357 to 0:21.428
+          0:20.357, bar 10, line 12: G3 is left out
+            string 1 (G3): from D4 to G3, the wheel takes 12000 ms but has 204 (needs spin 588)
+          0:20.357, bar 10, line 12: D4 is left out
+            string 1 (G3): from D4 to D4, the wheel takes 12000 ms but has 204 (needs spin 588)
+            string 2 (D4): from D5~G5 to D4, the wheel takes 20000 ms but has 3632 (needs spin 56)
+
+        """,
+    }
+  })
+}
