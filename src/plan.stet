@@ -144,6 +144,13 @@ pub fn make(
     every outcome in result.outcomes { outcome.placement is not none }
   }
 
+  // If it finds that there's no way, the tune isn't undecided, and a note has to be left out.
+  claim if way.find(violin, result.moved, width) returns :stuck(_) {
+    result.verdict() is not :undecided
+      and (result.least_left_out >= 1
+        or every outcome in result.outcomes { outcome.placement is not none })
+  }
+
   shifts = move_into_reach(violin, edit notes)
   assignment = choose_strings(violin, notes, width, is_promised)
   prove if shifts.all(octaves => octaves == 0) { notes == old notes }

@@ -47,3 +47,18 @@ test "the tracks accept whatever the search proposes" (seed: u32) {
   played = plan.outcomes.count(outcome => outcome.placement is not none)
   expect plan.tracks.sum(track => track.size()) == played
 }
+
+test "a note is said to have to be left out just when a search at that width shows it" (seed: u32) {
+  var rng = random.new(seed)
+  violin = samples.standard_but("spin 4000", "spin {samples.pick(edit rng, [1, 20, 200])}")
+  notes = score.parse(samples.phrases(edit rng, 10 + rng.below(30))).notes
+  width = samples.pick(edit rng, [1, 2, 8, 50, 600])
+  plan = make(violin, notes, width)
+  best = search.assign(violin, plan.moved, width)
+  if way.find(violin, plan.moved, width) is :stuck(_) {
+    expect plan.verdict() == :unplayable and plan.least_left_out == max(best.least_left_out, 1)
+    expect plan.outcomes.map(outcome => outcome.placement?.string) == best.strings
+  } else {
+    expect plan.least_left_out == best.least_left_out
+  }
+}
