@@ -69,8 +69,8 @@
 - Times are rounded down to microseconds, but the time between two tempo marks is never less than one.
 - A fit names a note as the report does: in the score's octave, but with F#4 for Gb4.
 - `--fit finger --fit spin` is the same as `--fit finger,spin`.
-- A run that shows that an undecided tune can't be played, while it looks for a whole plan, still
-  reports what the search for the best plan found.
+- A tune stays undecided if a fit's search is undecided at that `--width`, even where the run has
+  shown with a wider one, to save time, that it can't be played.
 - A run at a very small `--width` may be slower, to keep rule 8.
 - A tune that's undecided has no figure, so it drops out of later turns.
 - Rounding to microseconds can, very rarely, stop a tune at a pace below its figure. The last line

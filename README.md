@@ -121,6 +121,8 @@ Before an ordinary run settles for a narrowed plan that leaves notes out, it ask
 that width would play them all, either on this violin or at a figure that this violin meets. If so,
 src/retrace.stet makes a new plan from the last note to the first. It keeps the 32 cheapest
 part-made plans that the fit's search has a way into, and that search may then go beyond `--width`.
+If instead a fit's search finds a note that no choice of strings gets through, on this violin, the
+plan stays, the tune is "Not playable as written", and at least one note has to be left out.
 
 The planned movements drive four integer waveguides at 96 kHz (src/waveguide.stet), which are mixed
 to 48 kHz, 16-bit mono. Strings on one pitch could cancel it, so the mix measures their phases, and
@@ -175,6 +177,9 @@ search misses.
 - If a fit's search finds a way through the notes on this very violin, at this width, an ordinary run
   leaves none out. That it still leaves none out with a gap, or with one setting more generous than
   the tune's figure, is only tested.
+- If that search finds a note that no choice of strings gets through, the tune isn't "Undecided", and
+  a plan that leaves notes out counts at least one as having to be. Printing that count is only
+  tested.
 - A gap doesn't change a note's pitch, loudness or written times, or whether the violin can play the
   tune. It can change which strings are chosen, and which notes are left out.
 - A note that some string reaches keeps its octave. Any other goes to the nearest octave that a
@@ -216,8 +221,8 @@ it meets a dead end. Two proved checks judge their answers, and the program stop
 - A string tests each note that it's given. What's said of the movements rests on that, apart from
   the finger's place.
 - If the search says that notes have to be left out, src/impasse.stet has to find a run of notes
-  that no choice of strings gets through. "Not playable" rests on that, and on a check that the
-  notes are in order.
+  that no choice of strings gets through. "Not playable" rests on that, or else on a fit's search,
+  which is proved, and on a check that the notes are in order.
 
 The search for a fit's figure isn't proved either. A proved check tries the value that it finds, and
 the one beyond, and the tune is called undecided if they don't bear it out.

@@ -189,6 +189,9 @@ fn choose_strings(
 
   claim if result.least_left_out > 0 { not impasse.is_playable(violin, notes) }
   claim if way.find(violin, notes, width) returns :played { not result.strings.has(none) }
+  claim if way.find(violin, notes, width) returns :stuck(_) {
+    result.least_left_out >= 1 or not result.strings.has(none)
+  }
 
   best = search.assign(violin, notes, width)
   if best.least_left_out > 0 {
@@ -196,10 +199,16 @@ fn choose_strings(
     if not impasse.is_confirmed(violin, notes, suspect, width) {
       panic("the search missed a way to play the tune")
     }
-  } else if best.strings.has(none)
-      and has_way(violin, notes, width, is_promised)
-      and retrace.assign(violin, notes) is some(strings) {
-    return Assignment { strings: strings.map(s => s), least_left_out: 0 }
+  } else if best.strings.has(none) {
+    has_way = match way.find(violin, notes, width) {
+      :played => true
+      :stuck(_) => return Assignment { ..best, least_left_out: 1 }
+      :undecided => not is_plainly_stuck(violin, notes, width) and is_promised()
+    }
+
+    if has_way and retrace.assign(violin, notes) is some(strings) {
+      return Assignment { strings: strings.map(s => s), least_left_out: 0 }
+    }
   }
 
   best
@@ -209,16 +218,8 @@ fn choose_strings(
 // that, in much less time than the fits take.
 const settling_width = 512
 
-fn has_way(violin: Machine, notes: [Note], width: Width, is_promised: fn() -> Bool) -> Bool {
-  if width < settling_width and way.find(violin, notes, settling_width) is :stuck(_) {
-    return false
-  }
-
-  match way.find(violin, notes, width) {
-    :played => true
-    :stuck(_) => false
-    :undecided => is_promised()
-  }
+fn is_plainly_stuck(violin: Machine, notes: [Note], width: Width) -> Bool {
+  width < settling_width and way.find(violin, notes, settling_width) is :stuck(_)
 }
 
 // The search isn't trusted: a track panics if it's given a note that it can't play.
