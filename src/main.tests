@@ -93,6 +93,15 @@ test "writes a chart, but not over the audio" with scenarios {
   })
 }
 
+test "standard output gets a chart alone, and the report goes to standard error" with scenarios {
+  with_tune(each("C5\n", "F3\n"), () => {
+    saved = run_command("m s --chart x")
+    printed = run_command("m s --chart /dev/stdout")
+    expect printed.exit_code == saved.exit_code and printed.stderr == saved.stdout
+    expect read_file("x") == printed.stdout
+  })
+}
+
 test "a file that's named for both outputs is left as it was" with scenarios {
   with_tune("A4/8", () => {
     write_file("x", "kept")
