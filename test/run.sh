@@ -52,11 +52,39 @@ expect_exit 0 "$examples/standard.machine" "$examples/round.score" --audio pipe
 wait
 cmp real.wav piped.wav
 
-# So does standard output, ahead of the report.
-cat real.wav out > both
-expect_exit 0 "$examples/standard.machine" "$examples/round.score" --audio /dev/stdout
-cmp both out
+# Standard output gets just what a file would, whatever it's called and wherever it leads. The report
+# and the exit code are the same, but the report is on standard error.
+ln -s /dev/stdout link.out
+for tune in round:0 hurdles:1; do
+  set -- "$examples/standard.machine" "$examples/${tune%:*}.score"
+  expect_exit "${tune#*:}" "$@" --audio saved.audio --chart saved.chart
+  mv out report
+  for kind in audio chart; do
+    for name in /dev/stdout /dev/fd/1 /dev/./stdout link.out out; do
+      expect_exit "${tune#*:}" "$@" "--$kind" "$name"
+      cmp "saved.$kind" out
+      cmp report err
+      if [ "$name" = out ]; then continue; fi
+      "$PROGRAM" "$@" "--$kind" "$name" 2> err | cmp "saved.$kind" -
+      cmp report err
+      "$PROGRAM" "$@" "--$kind" "$name" 2>&1 > /dev/null | cmp report -
+    done
+  done
+done
+
+# That's so if the other output is a file, and a report that's lost is still a failure.
+set -- "$examples/standard.machine" "$examples/hurdles.score"
+expect_exit 1 "$@" --audio other --chart /dev/stdout
+cmp saved.chart out
+cmp saved.audio other
+code=0
+"$PROGRAM" "$@" --chart /dev/stdout > out 2> /dev/full || code=$?
+test "$code" = 3
+
+# /dev/null isn't a name for standard output, even if that's thrown away too.
 expect_exit 0 "$examples/standard.machine" "$examples/round.score" --audio /dev/null
+"$PROGRAM" "$examples/standard.machine" "$examples/round.score" --audio /dev/null > /dev/null 2> err
+test ! -s err
 
 # A pipe's audio is shared out by the number of cores, and each guess in a long note is wrong.
 echo 'tempo 10 G3/1+1+1+1 voice r/2 E5~A5/1 r/4 B6/32 C7 B6 C7/1' > long.score
