@@ -64,6 +64,8 @@
   the strings die away, and is refused beyond the 12 hours or so that a WAV file holds.
 - An output is never written over an input, or over the other output. If both name one new file,
   the audio is saved before the chart is refused.
+- A link to standard output, or the file that it's redirected to, counts as naming it. A device's own
+  name, such as /dev/null, doesn't.
 - A run that's killed leaves the old output whole, and may leave a hidden `.saving~` file beside it.
 - A pace isn't rounded to a whole tempo, and may take a tempo below 1 or above 1,000.
 - Times are rounded down to microseconds, but the time between two tempo marks is never less than one.

@@ -20,7 +20,8 @@ The second tune is too hard, and its report says why, and which setting would he
       0:06.363, bar 4, line 6: D3 is out of range, and is moved up 1 octave to D4
 
 It exits with 0 if the tune is played as written, 1 if a note is moved or left out, 2 if the input
-can't be used, and 3 if an output can't be written.
+can't be used, and 3 if an output can't be written. If `--audio` or `--chart` names standard output,
+as /dev/stdout does, that gets the file alone, and the report goes to standard error.
 
 `--pace N` takes every tempo at exactly N percent, from 10 to 400, for the report, the audio and the
 chart.

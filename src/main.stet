@@ -2,8 +2,10 @@
 // fits the machine to several scores.
 import cli
 import file_changes
+import file_details
 import io
 import system
+import unix { Stderr }
 import ./chart
 import ./figure { Setting, Trial, Tune }
 import ./fit
@@ -66,10 +68,22 @@ fn refuse_shared_output(options: Options) {
   }
 }
 
+// Ask before the file is saved, which replaces it.
+fn is_standard_output(file: cli.File) -> Bool {
+  if file.text() is "/dev/stdout" | "/dev/fd/1" { return true }
+
+  // If the two can't be compared, the file can still be saved.
+  is_same = io.is_same_file(file.path(), "/dev/stdout") catch _ { false }
+  kind = (file_details.metadata(file.path(), follow: false) catch _ { none })?.kind
+
+  // A device's own name, such as /dev/null, doesn't count, wherever standard output leads.
+  is_same and kind != :char_device
+}
+
 fn write_audio(file: cli.File, made: Plan, end: Micros) {
   count = wav.SampleCount.of(sound.sample_count(made, end))
     else fail Failure.bad_input("the tune is too long for a WAV file, which holds about 12 hours")
-  if save_audio(file, made, count) { return }
+  if not is_standard_output(file) and save_audio(file, made, count) { return }
   io.save_or_print(file.path(), add => {
     add(wav.header(count))
     sound.render_in_turns(made, count, add)
@@ -101,9 +115,21 @@ fn write_chart(file: cli.File, made: Plan, end: Micros) {
   }
 }
 
-fn print_report(made: Plan) {
-  claim if succeeds {
+// It goes to standard error if a file has taken standard output.
+fn print_report(made: Plan, is_stdout_taken: Bool) {
+  claim if succeeds and not is_stdout_taken {
     io.printed() is some(out) and report.spelled_verdict(made).is_prefix_of(out)
+  }
+
+  claim if is_stdout_taken { io.printed() is some(out) and out.is_empty() }
+  claim if succeeds and is_stdout_taken {
+    report.spelled_verdict(made).is_prefix_of(Stderr.write.calls.flat_map(call => call.args.bytes))
+  }
+
+  if is_stdout_taken {
+    return report.write(made, piece => {
+      if Stderr.write(piece) is :failed(_) { fail Failure.write_failed("the report is incomplete") }
+    })
   }
 
   io.with_stdout(add => report.write(made, add)) catch e {
@@ -124,9 +150,12 @@ fn run(options: Options) -> Verdict {
 
   // There's one plan. It's reported, and its verdict is the one that's returned.
   claim plan.make.calls.size <= 1
-  claim before print_report(reported) { last plan.make returned made and identical(made, reported) }
+  claim before print_report(reported, _) {
+    last plan.make returned made and identical(made, reported)
+  }
+
   claim if succeeds {
-    any print_report(made) returned _ { result == made.verdict() }
+    any print_report(made, _) returned _ { result == made.verdict() }
   }
 
   if options.string is not none { fail Failure.bad_input("--string needs --fit") }
@@ -142,6 +171,10 @@ fn run(options: Options) -> Verdict {
   }
 
   refuse_shared_output(options)
+  is_stdout_taken = [options.audio, options.chart].any(wanted => {
+    wanted is some(output) and is_standard_output(output)
+  })
+
   made = plan.make(violin, notes, options.width, () => {
     figure.is_promised(tune, Trial { violin, pace }, options.width)
   })
@@ -154,7 +187,7 @@ fn run(options: Options) -> Verdict {
   }
 
   // The report comes last, so that a pipe that closes early doesn't cost the files.
-  print_report(made)
+  print_report(made, is_stdout_taken)
   made.verdict()
 }
 

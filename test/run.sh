@@ -67,6 +67,9 @@ for tune in round:0 hurdles:1; do
       if [ "$name" = out ]; then continue; fi
       "$PROGRAM" "$@" "--$kind" "$name" 2> err | cmp "saved.$kind" -
       cmp report err
+
+      # The runtime won't write through a link of the user's that ends at /dev/null.
+      if [ "$name" = link.out ]; then continue; fi
       "$PROGRAM" "$@" "--$kind" "$name" 2>&1 > /dev/null | cmp report -
     done
   done
