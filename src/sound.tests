@@ -277,6 +277,31 @@ fn close_notes(edit rng: random.Rng, string: Mechanism, count: Size) -> Text {
   text
 }
 
+// The carriage speed from which README.md says that joined slides may spoil the tone.
+fn rough_speed(_string: Mechanism) -> Int { 10_000 }
+
+// Whether the last note's first two harmonics end up about as strong as they are alone.
+fn ends_in_usual_tone(string: Mechanism, notes: [Note]) -> Bool {
+  made = plan.make(with_only(string), notes, 100)
+  expect made.verdict() == :playable
+  Note { to, end, .. } = notes[notes.size - 1]
+  (heard, size) = (listen_to(made, ms(end / 1000)), periods(16, to))
+  alone = listen("{pitch.name(to)}/2", with_only(string))
+  [1.0, 2.0].all(harmonic => {
+    frequency = harmonic * listening.hertz(to)
+    (found, _) = listening.partial(heard, heard.size - size, size, frequency)
+    (usual, _) = listening.partial(alone, periods(40, to), size, frequency)
+    0.8 < found / usual < 1.25
+  })
+}
+
+test "README.md warns of the slides that spoil a short string's tone" {
+  line = "string G3 to G5 length 50 finger 5000 wheel 600 spin 1000000 drop 10\n"
+  string = machine.parse(line.repeat(4)).strings[0]
+  tune = score.parse("tempo 960 r/80 C4/1 C4~C#5/24 C#5~A4/128 A4~D4/48 D4~Eb4/1+1+1+1")
+  expect ends_in_usual_tone(string, tune.notes) or string.finger_speed >= rough_speed(string)
+}
+
 // The other strings' wheels are too slow for any note.
 fn with_only(string: Mechanism) -> Machine {
   silent = Mechanism { ..samples.standard().strings[0], wheel_speed: 1 }
