@@ -302,6 +302,37 @@ test "README.md warns of the slides that spoil a short string's tone" {
   expect ends_in_usual_tone(string, tune.notes) or string.finger_speed >= rough_speed(string)
 }
 
+// A note, some slides that take the carriage's whole speed, and a slow one of a semitone.
+fn joined_slides(edit rng: random.Rng, string: Mechanism) -> List<Note> {
+  var notes = List<Note>(), from = samples.pitch_on(edit rng, string), start = 0
+  count = 2 + rng.below(8)
+  for number in 0..=count {
+    var to = from
+    while number > 0 and to == from { to = samples.pitch_on(edit rng, string) }
+    if number == count {
+      to = if from == string.open { from + 1 } else { from - 1 }
+    }
+
+    travel = string.travel_time(string.place_of(from), string.place_of(to))
+    held = if number == 0 { 30 } else if number == count { 160 } else { 0 }
+    end = start + (2 + rng.below(3)) * travel + periods(held, to) * 1000 / ms(1)
+    notes.push(Note { from, to, loudness: :mf, start, release: end, end, bar: 1, line: 1 })
+    (from, start) = (to, end)
+  }
+
+  notes
+}
+
+test "below README.md's limit, slides leave any string its usual tone" (seed: u32) {
+  set_time_limit(120s)
+  var rng = random.new(seed)
+  open = machine.lowest_pitch + rng.below(50)
+  length = samples.pick(edit rng, [50, 328, 50 + rng.below(1951)])
+  var string = Mechanism { ..samples.standard().strings[0], open, highest: open + 19, length }
+  string.finger_speed = rough_speed(string) - 1
+  expect ends_in_usual_tone(string, joined_slides(edit rng, string))
+}
+
 // The other strings' wheels are too slow for any note.
 fn with_only(string: Mechanism) -> Machine {
   silent = Mechanism { ..samples.standard().strings[0], wheel_speed: 1 }
