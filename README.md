@@ -100,8 +100,11 @@ starts a comment.
 | `voice` | begins another voice, from the start of the tune |
 
 If a slide starts on the pitch and at the loudness of the string's last note, just as that ends, the
-bow stays down between them. With a carriage of 10,000 mm/s or more, such slides of a few
-milliseconds can leave the tone rough, or rarely an octave high, until the bow lifts.
+bow stays down between them. Very quick slides of this kind can leave the tone rough, or rarely an
+octave high, until the bow lifts. That takes a `finger` of at least a twentieth of the string's
+`length` times its open pitch in hertz. For a G3 string, at 196 Hz, that's about 10 lengths a second:
+3,200 mm/s if it's 328 mm long, but only 490 mm/s if it's 50. The limit comes from trials, and isn't
+proved.
 
 ## How it works
 Dynamic programming (src/search.stet) finds the assignment that leaves out the fewest notes, then
@@ -253,7 +256,7 @@ the one beyond, and the tune is called undecided if they don't bear it out.
 - The sound: each pitch is within 3 cents, the tone matches a plain version in floats, four strings
   at `ff` don't clip, and it's made faster than it plays. Whatever came before on its string, a note
   settles into the tone that it has alone. That isn't always so after a violent slide, as "The
-  score" says.
+  score" says. Random runs of slides are tried just below the limit that it gives.
 - That two to four strings on one pitch make it at least half as strong as the loudest does alone,
   from 0.2 s after the last reaches it. It's tried at random pitches, times and loudnesses, and on
   strings that drift apart.

@@ -278,7 +278,9 @@ fn close_notes(edit rng: random.Rng, string: Mechanism, count: Size) -> Text {
 }
 
 // The carriage speed from which README.md says that joined slides may spoil the tone.
-fn rough_speed(_string: Mechanism) -> Int { 10_000 }
+fn rough_speed(string: Mechanism) -> Int {
+  (F64(string.length) * listening.hertz(string.open) / 20.0).to_int() else panic("it's small")
+}
 
 // Whether the last note's first two harmonics end up about as strong as they are alone.
 fn ends_in_usual_tone(string: Mechanism, notes: [Note]) -> Bool {
