@@ -1,10 +1,10 @@
 # Notes
 
 ## Open questions
-- Should `--gap` win over `hold`? The ticket lifts the bow a whole gap before each note's end, but
-  rule 4 says that a note sounds for as long as the score asks. Where they clash, rule 4 is kept, and
-  the note gets only the silence that its `hold` leaves: none at `hold 100`, and 50 ms for a
-  sixteenth at the usual tempo and hold. The report doesn't say so.
+- Should rule 13 also hold against a lower note's harmonic? It's taken to be about what a unison's
+  strings do to each other. In `tempo 127 ff D4/1+1 voice r/4 p D5+D5/1` the two D5s are in step, but
+  the D4's second harmonic leaves their pitch at a tenth of one's strength. It can weaken
+  a single note too, so that sound is left as it was.
 
 ## Rules that always hold
 1. A string plays one note at a time, and only notes in its own range.
@@ -38,11 +38,12 @@
   moves whole, to where one string reaches both ends, and is left out if there's no such octave.
 - A slide takes a quarter of its note, or longer if the carriage needs it.
 - Two voices on the same pitch need two strings.
-- A string that's too far out of step with its unison is mixed upside down, until its next bow. That
-  takes 3 ms, and may happen partway through a long note. A unison that's in step is left as it is.
-- Only unisons are kept in step. A lower note's harmonic may still weaken a note, as may a string
-  that rings on while just one other is bowed at its pitch.
+- A string that's over a third of a period out of step with its unison is mixed upside down, until
+  its next bow. Turning it over takes 3 ms. After the first 0.15 s it may drift to three eighths of a
+  period, so it's only turned partway through a note that's long, or on a very short string.
+- A string that rings on counts as part of a unison, but two others have to be bowing its pitch.
 - Notes that are cut short within their `hold` still count as played as written.
+- `hold` wins over `--gap`, and the report doesn't say so.
 - A gap only lifts the bow. The string rings on through it, until it's damped for its next note, which
   is still prepared as late as it can be.
 - A slide only takes away the gap before it if it carries straight on from that note, on its string.

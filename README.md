@@ -173,6 +173,8 @@ search misses.
   written end, or sooner only if the string's next note needs the time.
 - The bow stays down, with no gap, into a slide that carries straight on from a note on the same
   string. The two may be given different strings, though, and a gap can change whether they are.
+- What the searches are charged for two notes in a row on a string is just the sounding time that the
+  first loses, or gains by staying down through its gap. Adding that up is only tested.
 
 **The verdict**
 - A tune that the violin can play is never called "Not playable". What it can play is stated in
@@ -190,6 +192,8 @@ search misses.
   string reaches, if there is one, and up if there's a tie.
 - A report that's printed in full begins with that verdict, and the true numbers of notes that are
   moved and left out. The exit code is then 0 for "Playable", and 1 for the other two.
+- If an output is found to be standard output, the report adds nothing there. Finding that is only
+  tested.
 - The report's entries are exactly the notes that are left out or in another octave, and each says
   which it is, and how many octaves. The plan gives the report and the chart the score's own note.
   Joining the entries up and printing them is only tested.
@@ -259,4 +263,4 @@ the one beyond, and the tune is called undecided if they don't bear it out.
   score" says. Random runs of slides are tried just below the limit that it gives.
 - That two to four strings on one pitch make it at least half as strong as the loudest does alone,
   from 0.2 s after the last reaches it. It's tried at random pitches, times and loudnesses, and on
-  strings that drift apart.
+  strings that drift apart. A loud note an octave below can still weaken it, as NOTES.md says.
