@@ -113,9 +113,9 @@ gains the gap before it. If the machine is slow for the tune, there may be more 
 `--width` (2,000) allows, so the best may be missed.
 
 If narrowing may have left out more notes than it had to, the report says that the search was
-narrowed, and calls the tune "Undecided" if there may be a way to play it. Before it says that notes
-have to be left out, a second, small search (src/impasse.stet) confirms that no choice of strings
-gets through them all.
+narrowed, and calls the tune "Undecided" if there may be a way to play it. Where this search finds
+that notes have to be left out, a second, small one (src/impasse.stet) confirms that no choice of
+strings gets through them all.
 
 A fit only asks whether every note can be played, so it has a search of its own (src/way.stet), which
 needs far fewer part-made plans. It finds a machine's figure by bisection. It tries each pace from

@@ -4,7 +4,6 @@
 // itself, a string sounds the same upside down, as if its wheel spun the other way. So this
 // measures the phases of the strings in a unison, and turns over any that are too far out of step.
 // It goes on measuring, since no two strings are so exactly in tune that they stay in step.
-import arrays
 import math { tau }
 import ./machine { string_count }
 import ./pitch { Pitch }
@@ -245,13 +244,11 @@ pub fn closest(offsets: Offsets) -> Offsets {
 // its opposite.
 fn after(edge: Offset, offsets: Offsets) -> Offsets {
   start = if edge > 0 { edge - cycle / 2 } else if edge == -cycle / 2 { 0 } else { edge }
-  arrays.map(offsets, offset => {
-    if offset < start {
-      offset + cycle / 2
-    } else if offset - start >= cycle / 2 {
-      offset - cycle / 2
-    } else {
-      offset
-    }
-  })
+  [a, b, c, d] = offsets
+  [turned_after(start, a), turned_after(start, b), turned_after(start, c), turned_after(start, d)]
+}
+
+fn turned_after(start: Offset, offset: Offset) -> Offset {
+  if offset < start { return offset + cycle / 2 }
+  if offset - start >= cycle / 2 { offset - cycle / 2 } else { offset }
 }
