@@ -1,11 +1,5 @@
 # Notes
 
-## Open questions
-- Should rule 13 also hold against a lower note's harmonic? It's taken to be about what a unison's
-  strings do to each other. In `tempo 127 ff D4/1+1 voice r/4 p D5+D5/1` the two D5s are in step, but
-  the D4's second harmonic leaves their pitch at a tenth of one's strength. It can weaken
-  a single note too, so that sound is left as it was.
-
 ## Rules that always hold
 1. A string plays one note at a time, and only notes in its own range.
 2. A bow touches down only after its finger has arrived, unless a slide is written.
@@ -21,8 +15,8 @@
 10. The output is the same on any number of cores.
 11. The report, the audio and the chart agree on when each bow lifts.
 12. Without `--gap`, or at 0, a bow lifts early only to prepare its string's next note.
-13. Strings that hold one pitch together sound that pitch, whenever each came in. From 0.2 s after the
-    last one reaches it, it's at least half as strong as the loudest of them makes it alone.
+13. Strings that hold one pitch together don't cancel it, whenever each came in. From 0.2 s after the
+    last one reaches it, they make it at least half as strong as the loudest of them does alone.
 
 ## Other rules
 - A note is moved to another octave only when no string reaches it as written. One that the

@@ -106,6 +106,9 @@ octave high, until the bow lifts. That takes a `finger` of at least a twentieth 
 3,200 mm/s if it's 328 mm long, but only 490 mm/s if it's 50. The limit comes from trials, and isn't
 proved.
 
+A lower note's harmonic may weaken a note or a unison above it, as a loud D4 can a quiet D5. The
+report doesn't say so.
+
 ## How it works
 Dynamic programming (src/search.stet) finds the assignment that leaves out the fewest notes, then
 has its bows down longest, then stays in the lowest positions. So a bow that stays down into a slide
@@ -263,4 +266,4 @@ the one beyond, and the tune is called undecided if they don't bear it out.
   score" says. Random runs of slides are tried just below the limit that it gives.
 - That two to four strings on one pitch make it at least half as strong as the loudest does alone,
   from 0.2 s after the last reaches it. It's tried at random pitches, times and loudnesses, and on
-  strings that drift apart. A loud note an octave below can still weaken it, as NOTES.md says.
+  strings that drift apart.
