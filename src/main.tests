@@ -32,16 +32,114 @@ test "a note that's moved or left out exits with 1" with scenarios {
   })
 }
 
-test "so does a tune that's undecided" with scenarios {
-  with_tune(samples.undecided_at_1, () => {
-    result = run_command("m s --width 1")
-    expect result.exit_code == 1 and result.stdout.starts_with("Undecided")
+test "an undecided tune exits with 1, and says that the search was narrowed" with scenarios {
+  with_tune(samples.undecided_at_1.replace(" voice", "\nvoice"), () => {
+    expect run_command("m s --width 1") == CommandResult {
+      exit_code: 1,
+      stdout: """
+        Undecided: 5 notes, 0 in another octave, 1 left out
+        The search was narrowed. A larger --width might leave out fewer, but not fewer than 0.
+          string 1 (G3): 1 note, 0 cut short
+          string 2 (D4): 1 note, 0 cut short
+          string 3 (A4): 0 notes, 0 cut short
+          string 4 (E5): 2 notes, 0 cut short
+
+        Bar 1, 0:00.500 to 0:01.000
+          0:00.500, bar 1, line 2: E7 is left out
+            string 4 (E5): it's busy with E5
+
+        """,
+    }
   })
 }
 
 test "an empty score is playable" with scenarios {
   with_tune("", () => {
     expect run_command("m s").stdout.starts_with("Playable as written: 0 notes")
+  })
+}
+
+test "the report lists notes that are moved, out of reach, or moved and left out" with scenarios {
+  tune = """
+    # Moved down, and out of every string's reach.
+    A7/4 G3~A6 r/2 |
+    r/1 |
+    G3/2 r |
+    voice r/1 | r | r/4 Bb2 r/2 |
+
+    """
+  with_tune(tune, () => {
+    expect run_command("m s") == CommandResult {
+      exit_code: 1,
+      stdout: """
+        Not playable as written: 4 notes, 1 in another octave, 2 left out
+          string 1 (G3): 1 note, 0 cut short
+          string 2 (D4): 0 notes, 0 cut short
+          string 3 (A4): 0 notes, 0 cut short
+          string 4 (E5): 1 note, 0 cut short
+
+        Bar 1, 0:00.000 to 0:01.000
+          0:00.000, bar 1, line 2: A7 is out of range, and is moved down 1 octave to A6
+          0:00.500, bar 1, line 2: G3~A6 is left out
+            no string reaches it in any octave
+
+        Bar 3, 0:04.500 to 0:05.000
+          0:04.500, bar 3, line 5: Bb2 is out of range, and is moved up 1 octave to Bb3, which is left out
+            string 1 (G3): it's busy with G3
+
+        """,
+    }
+  })
+}
+
+test "the report says where the wheel, a slide or the bow's drop is too slow" with scenarios {
+  tune = "f A3/4 r/2. |\nmf G3~G4/8 r/8 r/2. |\nhold 100 G3/2 G3/4 r |\n"
+  with_built("wheel 600", "wheel 400", tune, () => {
+    expect run_command("m s") == CommandResult {
+      exit_code: 1,
+      stdout: """
+        Not playable as written: 4 notes, 0 in another octave, 3 left out
+          string 1 (G3): 1 note, 0 cut short
+          string 2 (D4): 0 notes, 0 cut short
+          string 3 (A4): 0 notes, 0 cut short
+          string 4 (E5): 0 notes, 0 cut short
+
+        Bar 1, 0:00.000 to 0:00.500
+          0:00.000, bar 1, line 1: A3 is left out
+            string 1 (G3): the wheel is too slow for f (needs wheel 440)
+
+        Bar 2, 0:02.000 to 0:02.250
+          0:02.000, bar 2, line 2: G3~G4 is left out
+            string 1 (G3): the slide takes 164 ms but has 125 (needs finger 1312)
+
+        Bar 3, 0:05.000 to 0:05.500
+          0:05.000, bar 3, line 3: G3 is left out
+            string 1 (G3): from G3 to G3, the bow's drop takes 10 ms but has 0
+
+        """,
+    }
+  })
+}
+
+test "a viola plays a score with CR LF, and a tempo mark in its second voice" with scenarios {
+  tune = "# A viola, and a tempo mark in the second voice.\r\n"
+    + "C3/4. D3/8 E3/12 F3 G3 C4/4 | G4/2+8 r/8 F#4/4 |\r\n"
+    + "voice r/1 | tempo 90 p E3/2.. r/8 |\r\n"
+  viola = ["C3 to C5", "G3 to G5", "D4 to D6", "A4 to A6"]
+    .map(range => "string {range} length 370 finger 1000 wheel 600 spin 4000 drop 10\n")
+    .join("")
+  with_tune(tune, () => {
+    write_file("m", viola)
+    expect run_command("m s") == CommandResult {
+      stdout: """
+        Playable as written: 9 notes, 0 in another octave, 0 left out
+          string 1 (C3): 6 notes, 4 cut short
+          string 2 (G3): 1 note, 0 cut short
+          string 3 (D4): 2 notes, 0 cut short
+          string 4 (A4): 0 notes, 0 cut short
+
+        """,
+    }
   })
 }
 
@@ -69,6 +167,21 @@ test "an output never replaces an input" with scenarios {
     expect run_command("m s --audio m") == refusal("writing m would overwrite m")
     expect run_command("m s --chart s") == refusal("writing s would overwrite s")
     expect read_file("s") == "A4"
+  })
+}
+
+test "the audio isn't written if the chart would replace an input" with scenarios {
+  with_tune("G3 D4\n", () => {
+    expect run_command("m s --audio a.wav --chart ./s") == refusal("writing ./s would overwrite s")
+    expect read_file_bytes("a.wav") is none
+    expect read_file("m") == samples.standard_text and read_file("s") == "G3 D4\n"
+  })
+}
+
+test "a chart in a missing folder exits with 3, and there's no report" with scenarios {
+  with_tune("G3 D4\n", () => {
+    result = run_command("m s --chart missing/c.svg")
+    expect result.exit_code == 3 and result.stdout == "" and result.stderr.contains("missing")
   })
 }
 
@@ -459,6 +572,21 @@ test "a tune is played at the figure for several, even if that's undecided for i
     fitted = run_command("m s hard --fit {setting} --width 1")
     expect fitted.exit_code == 0 and fitted.stdout.ends_with("2 of 2 tunes: {setting} {figure}\n")
     expect run_command("m s --width 1").exit_code == 0
+  })
+}
+
+test "a tune that only a fit on a slower violin gets through is played at width 1" with scenarios {
+  with_tune("G3/8 f A3/4 D4/8 hold 100 Ab4/4 C4/16 C6/8\n", () => {
+    expect run_command("m s --width 1") == CommandResult {
+      stdout: """
+        Playable as written: 6 notes, 0 in another octave, 0 left out
+          string 1 (G3): 4 notes, 2 cut short
+          string 2 (D4): 1 note, 0 cut short
+          string 3 (A4): 0 notes, 0 cut short
+          string 4 (E5): 1 note, 0 cut short
+
+        """,
+    }
   })
 }
 
