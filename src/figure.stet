@@ -2,9 +2,9 @@
 part figure_proofs
 
 import parallel
-import ./impasse { is_playable, plays_all }
 import ./machine { Machine, Mechanism, max_drop, max_rate, string_count }
 import ./plan
+import ./playable { is_playable }
 import ./score { Note, Pace, Sheet, fastest_pace, slowest_pace }
 import ./search { StringIndex, Width }
 import ./track { can_follow, can_play }

@@ -1,4 +1,4 @@
-// What turning a dial does, and why a more generous value never plays less.
+// What turning a dial does, and why a figure also holds at a more generous value and at any gap.
 part of figure
 
 spec fn is_set(dial: Dial, value: Int, s: Int, now: Mechanism) -> Bool {
@@ -66,4 +66,16 @@ proof fn a_quicker_string_plays_as_much(
 
   claim if can_play(slow, note) { can_play(quick, note) }
   claim if can_follow(slow, before, note) { can_follow(quick, before, note) }
+}
+
+// So a fit's figures, which are found without gaps, hold with them.
+pub proof fn gaps_change_nothing_that_can_be_played(
+  violin: Machine,
+  plain: [Note],
+  parted: [Note],
+) {
+  require plain.size == parted.size
+  require every index, note in parted { plain[index] == Note { ..note, gap: 0 } }
+
+  claim is_playable(violin, parted) == is_playable(violin, plain)
 }

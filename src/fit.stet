@@ -1,7 +1,7 @@
 // Fits a machine to several tunes, one setting after another.
 import parallel
 import ./figure { Answer, Dial, Setting, Trial, Tune }
-import ./impasse { is_playable }
+import ./playable { is_playable }
 import ./search { StringIndex, Width }
 
 // With no `string`, all four take each setting.

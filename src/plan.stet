@@ -1,6 +1,7 @@
 // Turns a score into each string's strokes, and keeps a record of what became of every note.
 import ./impasse
 import ./machine { Machine, string_count }
+import ./playable { is_playable }
 import ./retrace
 import ./score { Note }
 import ./search { Assignment, StringIndex, Width }
@@ -137,7 +138,7 @@ pub fn make(
   }
 
   // A tune that the violin can play is never called unplayable.
-  claim if result.verdict() is :unplayable { not impasse.is_playable(violin, old notes) }
+  claim if result.verdict() is :unplayable { not is_playable(violin, old notes) }
 
   // If a fit's search finds a way through the notes at this width, the plan leaves none out.
   claim if way.find(violin, result.moved, width) returns :played {
@@ -155,7 +156,7 @@ pub fn make(
   assignment = choose_strings(violin, notes, width, is_promised)
   prove if shifts.all(octaves => octaves == 0) { notes == old notes }
   prove every index in 0..shifts.size {
-    if shifts[index] != 0 { not impasse.is_playable(violin, old notes) }
+    if shifts[index] != 0 { not is_playable(violin, old notes) }
   }
 
   moved = Frozen.of(notes)
@@ -187,7 +188,7 @@ fn choose_strings(
 ) -> Assignment {
   require every index in 1..notes.size { notes[index - 1].start <= notes[index].start }
 
-  claim if result.least_left_out > 0 { not impasse.is_playable(violin, notes) }
+  claim if result.least_left_out > 0 { not is_playable(violin, notes) }
   claim if way.find(violin, notes, width) returns :played { not result.strings.has(none) }
   claim if way.find(violin, notes, width) returns :stuck(_) {
     result.least_left_out >= 1 or not result.strings.has(none)

@@ -4,8 +4,8 @@
 // goes from the last note to the first, and only keeps a plan for the rest of the tune if the fit's
 // search found a way into it. So it never meets a dead end, however few it keeps.
 import ./frontier { Problem }
-import ./impasse { is_playable }
 import ./machine { Machine, string_count }
+import ./playable { is_playable }
 import ./score { Note }
 import ./search { StringIndex }
 import ./track

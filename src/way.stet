@@ -5,8 +5,8 @@
 // matters while it blocks a later one, and a state is dropped if another is at least as ready.
 part way_proofs
 
-import ./impasse { is_last_on, is_playable, plays_all }
 import ./machine { Machine, Mechanism, Place, string_count }
+import ./playable { is_last_on, is_playable }
 import ./score { Note }
 import ./search { StringIndex, Width }
 import ./track { can_follow, can_play }
