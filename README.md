@@ -117,7 +117,7 @@ gains the gap before it. If the machine is slow for the tune, there may be more 
 
 If narrowing may have left out more notes than it had to, the report says that the search was
 narrowed, and calls the tune "Undecided" if there may be a way to play it. Where this search finds
-that notes have to be left out, a second, small one (src/impasse.stet) confirms that no choice of
+that notes have to be left out, a proved one (src/way.stet) confirms that no choice of
 strings gets through them all.
 
 A fit only asks whether every note can be played, so it has a search of its own (src/way.stet), which
@@ -231,7 +231,7 @@ The search for the best plan isn't proved, and nor is src/retrace.stet, which st
 it meets a dead end. Two proved checks judge their answers, and the program stops if either refuses:
 - A string tests each note that it's given. What's said of the movements rests on that, apart from
   the finger's place.
-- If the search says that notes have to be left out, src/impasse.stet has to find a run of notes
+- If the search says that notes have to be left out, src/way.stet has to find a run of notes
   that no choice of strings gets through. "Not playable" rests on that, or else on a fit's search,
   which is proved, and on a check that the notes are in order.
 

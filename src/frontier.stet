@@ -36,11 +36,6 @@ pub fn Problem.new(machine: Machine, notes: [Note], width: Width) -> Problem {
   Problem { machine, notes, width, clear_from }
 }
 
-// Whether the note at `index`, on a string, affects any from `next` on.
-pub fn Problem.is_in_the_way(self, index: Size, s: Size, next: Size) -> Bool {
-  @clear_from[index][s] > next
-}
-
 fn longest_preparation(string: Mechanism) -> Int {
   travel = string.travel_time(0, string.place_of(string.highest))
   max(travel, string.spin_time(Loudness.pp.rim_speed, Loudness.ff.rim_speed)) + string.drop_time

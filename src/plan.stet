@@ -1,5 +1,4 @@
 // Turns a score into each string's strokes, and keeps a record of what became of every note.
-import ./impasse
 import ./machine { Machine, string_count }
 import ./playable { is_playable }
 import ./retrace
@@ -197,7 +196,7 @@ fn choose_strings(
   best = search.assign(violin, notes, width)
   if best.least_left_out > 0 {
     suspect = best.strings.find(none) else panic("a note is left out")
-    if not impasse.is_confirmed(violin, notes, suspect, width) {
+    if not way.is_unplayable(violin, notes, suspect, width) {
       panic("the search missed a way to play the tune")
     }
   } else if best.strings.has(none) {

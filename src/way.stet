@@ -1,4 +1,5 @@
-// Finds how far into a tune the violin can get without leaving out a note.
+// Finds how far into a tune the violin can get without leaving out a note. This is the one search
+// that's proved, so a fit's figures rest on it, and so does calling a tune unplayable.
 //
 // A fit asks this many times, and at the limit of what the machine can do. The search for the best
 // plan would soon be narrowed there, but here nothing has a cost. So a string's last note only
@@ -14,24 +15,66 @@ import ./track { can_follow, can_play }
 // `stuck` has the first note that no choice of strings gets through.
 pub type Finding = played | stuck(Size) | undecided
 
-// A few states are usually enough, so each attempt may keep this many times as many as the last.
-const widening = 8
-
 pub fn find(violin: Machine, notes: [Note], width: Width) -> Finding {
   require every index in 1..notes.size { notes[index - 1].start <= notes[index].start }
 
   claim if result is :played { is_playable(violin, notes) }
   claim if result is :stuck(index) { is_stuck_at(violin, notes, index) }
 
-  var tried: Width = min(widening, width)
-  loop {
-    Sweep { reached, is_narrowed } = sweep(violin, notes, 0, notes.size, tried, _ => {})
-    if reached == notes.size { return :played }
-    if not is_narrowed or is_stuck_by(violin, notes, reached, tried) {
-      proof the_ways_end_at(violin, notes, reached)
-      return :stuck(reached)
+  found = find_in_run(violin, notes, 0, notes.size, width)
+  if found is :stuck(index) {
+    proof the_ways_end_at(violin, notes, index)
+  }
+
+  found
+}
+
+// The first run has this many notes on each side of the suspect.
+const first_radius = 4
+
+// Whether the tune can't be played. That's quick to show if the trouble is near the note at
+// `suspect`, since this tries longer and longer runs around it, and only then the whole tune.
+pub fn is_unplayable(violin: Machine, notes: [Note], suspect: Size, width: Width) -> Bool {
+  require every index in 1..notes.size { notes[index - 1].start <= notes[index].start }
+
+  claim if result { not is_playable(violin, notes) }
+
+  var radius = first_radius
+  while radius < notes.size {
+    (first, end) = (max(suspect - radius, 0), min(suspect + radius, notes.size))
+    if find_in_run(violin, notes, first, end, width) is :stuck(index) {
+      proof no_way_gets_past(violin, notes, index)
+      return true
     }
 
+    radius *= 2
+  }
+
+  find(violin, notes, Int.max_value()) is :stuck(_)
+}
+
+// A few states are usually enough, so each attempt may keep this many times as many as the last.
+const widening = 8
+
+// Takes the notes from `first` to `end` as if they were the whole tune.
+fn find_in_run(violin: Machine, notes: [Note], first: Size, end: Size, width: Width) -> Finding {
+  require first <= end <= notes.size
+
+  claim if is_in_order(notes) and first == 0 and result is :played {
+    gets_through(violin, notes, end)
+  }
+
+  claim if is_in_order(notes) and result is :stuck(index) {
+    index < end
+      and not gets_through(violin, notes, index + 1)
+      and (first > 0 or gets_through(violin, notes, index))
+  }
+
+  var tried: Width = min(widening, width)
+  loop {
+    Sweep { reached, is_narrowed } = sweep(violin, notes, first, end, tried, _ => {})
+    if reached == end { return :played }
+    if not is_narrowed or is_stuck_by(violin, notes, reached, tried) { return :stuck(reached) }
     if tried == width { return :undecided }
     tried = if tried > width / widening { width } else { tried * widening }
   }

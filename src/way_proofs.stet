@@ -45,6 +45,18 @@ proof fn the_start_of_a_way_is_one(
   prove is_way(violin, notes, strings[..count])
 }
 
+proof fn no_way_gets_past(violin: Machine, notes: [Note], index: Size) {
+  require index < notes.size, not gets_through(violin, notes, index + 1)
+
+  claim not is_playable(violin, notes)
+
+  prove every strings: List<StringIndex> {
+    if strings.size == notes.size and is_way(violin, notes, strings) { false }
+  } by {
+    the_start_of_a_way_is_one(violin, notes, strings, index + 1)
+  }
+}
+
 proof fn the_ways_end_at(violin: Machine, notes: [Note], index: Size) {
   require index < notes.size,
     gets_through(violin, notes, index),
@@ -52,11 +64,7 @@ proof fn the_ways_end_at(violin: Machine, notes: [Note], index: Size) {
 
   claim is_stuck_at(violin, notes, index)
 
-  prove every strings: List<StringIndex> {
-    if strings.size == notes.size and is_way(violin, notes, strings) { false }
-  } by {
-    the_start_of_a_way_is_one(violin, notes, strings, index + 1)
-  }
+  no_way_gets_past(violin, notes, index)
 }
 
 spec fn holds(string: Mechanism, extent: Extent, note: Note) -> Bool {
