@@ -4,60 +4,17 @@
 // through the states before, and through the strings for each.
 import cpu/simd512
 import sorted/numbers
+import ./clearance { ClearFrom, unable }
 import ./history { choice_count, leave_out }
-import ./machine { Machine, Mechanism, string_count }
-import ./score { Loudness, Note }
+import ./machine { Machine, string_count }
+import ./score { Note }
 import ./search { Width }
 import ./track
 
-pub type Problem {
-  machine: Machine,
-  notes: [Note],
-  width: Width,
-  // For each note and string, the first later note from which none is affected by it. That's
-  // `unable` if the string can't play it.
-  pub readonly clear_from: List<[u32; string_count]>,
-}
-
-const unable = 0
+pub type Problem { machine: Machine, notes: [Note], width: Width, clear_from: List<ClearFrom> }
 
 pub fn Problem.new(machine: Machine, notes: [Note], width: Width) -> Problem {
-  var longest = [0; string_count]
-  for s, string in machine.strings { longest[s] = longest_preparation(string) }
-  var clear_from = List.filled(notes.size, [u32(unable); string_count])
-  clear_from.parallel_chunks(2048, (first, edit part) => {
-    for at, edit clear in part {
-      for s, string in machine.strings {
-        clear[s] = u32(first_clear_note(string, longest[s], notes, first + at))
-      }
-    }
-  })
-
-  Problem { machine, notes, width, clear_from }
-}
-
-fn longest_preparation(string: Mechanism) -> Int {
-  travel = string.travel_time(0, string.place_of(string.highest))
-  max(travel, string.spin_time(Loudness.pp.rim_speed, Loudness.ff.rim_speed)) + string.drop_time
-}
-
-fn first_clear_note(string: Mechanism, longest: Int, notes: [Note], index: Size) -> Size {
-  note = notes[index]
-  if track.inability(string, note) is not none { return unable }
-  var reach = 8
-  while index + reach < notes.size and notes[index + reach].start < note.end + longest {
-    reach *= 2
-  }
-
-  near = notes[index..].first_items(reach)
-  for later in reverse 1..near.partition_point(each => each.start < note.end + longest) {
-    if track.inability(string, near[later]) is none
-        and track.time_cut(string, note, near[later]) != 0 {
-      return index + later + 1
-    }
-  }
-
-  index + 1
+  Problem { machine, notes, width, clear_from: clearance.of_notes(machine, notes) }
 }
 
 // A cost has three fields, in order of importance: the notes left out, the microseconds of written

@@ -3,7 +3,7 @@
 // The search for the best plan can fill its width with cheap plans that all fail later. This one
 // goes from the last note to the first, and only keeps a plan for the rest of the tune if the fit's
 // search found a way into it. So it never meets a dead end, however few it keeps.
-import ./frontier { Problem }
+import ./clearance { ClearFrom }
 import ./machine { Machine, string_count }
 import ./playable { is_playable }
 import ./score { Note }
@@ -29,7 +29,7 @@ pub fn assign(violin: Machine, notes: [Note]) -> List<StringIndex>? {
   claim if result is none and way.is_in_order(notes) { not is_playable(violin, notes) }
 
   waypoints = try way.waypoints(violin, notes)
-  clear_from = all_clear_from(Problem.new(violin, notes, plans_kept))
+  clear_from = all_clear_from(violin, notes)
   unmade = Choice { string: 0, rest: 0 }
   var endings: List<Ending> = [
     Ending { next: [none; string_count], silence: 0, stops: 0, choice: unmade },
@@ -62,9 +62,9 @@ pub fn assign(violin: Machine, notes: [Note]) -> List<StringIndex>? {
 }
 
 // For each note and string, the first note from which none is affected by those before this one.
-fn all_clear_from(problem: Problem) -> List<[u32; string_count]> {
-  var found = List<[u32; string_count]>(), furthest = [u32(0); string_count]
-  for clear_from in problem.clear_from {
+fn all_clear_from(violin: Machine, notes: [Note]) -> List<ClearFrom> {
+  var found = List<ClearFrom>(), furthest = [u32(0); string_count]
+  for clear_from in clearance.of_notes(violin, notes) {
     found.push(furthest)
     for s in 0..string_count { furthest[s] = max(furthest[s], clear_from[s]) }
   }
@@ -78,7 +78,7 @@ fn longer_endings(
   notes: [Note],
   index: Size,
   endings: [Ending],
-  clear_from: [u32; string_count],
+  clear_from: ClearFrom,
 ) -> List<Ending> {
   note = notes[index]
   var offers = List<Ending>()
