@@ -3,7 +3,7 @@ part figure_proofs
 
 import parallel
 import ./machine { Machine, Mechanism, max_drop, max_rate, string_count }
-import ./plan
+import ./octave
 import ./playable { is_playable }
 import ./score { Note, Pace, Sheet, fastest_pace, slowest_pace }
 import ./search { StringIndex, Width }
@@ -79,7 +79,7 @@ pub data Tune { sheet: Sheet, ranges: Machine }
 
 pub fn Tune.notes_at(self, pace: Pace) -> List<Note> {
   var notes = @sheet.at(pace).notes
-  _ = plan.move_into_reach(@ranges, edit notes)
+  _ = octave.move_into_reach(@ranges, edit notes)
   notes
 }
 

@@ -1,5 +1,6 @@
 import random
 import ./pitch
+import ./plan
 import ./samples
 import ./score
 

@@ -2,7 +2,7 @@
 import system
 import ./figure { Answer, Tune }
 import ./fit { Turn }
-import ./plan
+import ./octave
 import ./report
 import ./score { Note }
 
@@ -41,7 +41,7 @@ fn mention(note: Note) -> Text { "{note.name()} at {report.position(note)}" }
 
 fn moves(tune: Tune, written: [Note]) -> Text {
   var moved = copy written, out = ""
-  shifts = plan.move_into_reach(tune.ranges, edit moved)
+  shifts = octave.move_into_reach(tune.ranges, edit moved)
   for index, octaves in shifts {
     if octaves == 0 { continue }
     report.begin_entry(written[index], edit out)

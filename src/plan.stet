@@ -1,16 +1,12 @@
 // Turns a score into each string's strokes, and keeps a record of what became of every note.
 import ./machine { Machine, string_count }
+import ./octave { Octaves, is_in_reach, is_moved, is_nearest_octave }
 import ./playable { is_playable }
 import ./retrace
 import ./score { Note }
 import ./search { Assignment, StringIndex, Width }
 import ./track { Track }
 import ./way
-
-// No pitch is further than this from a string's range.
-const max_octaves = 8
-
-pub type Octaves = i8 where -max_octaves <= it <= max_octaves
 
 pub data Placement { string: StringIndex, stroke: u32 }
 
@@ -66,36 +62,7 @@ pub fn Plan.verdict(self) -> Verdict {
 pub fn Plan.written(self, index: Size) -> Note {
   claim is_moved(@moved[index], result, @outcomes[index].octaves)
 
-  moved_by(@moved[index], -@outcomes[index].octaves)
-}
-
-spec fn is_moved(note: Note, written: Note, octaves: Int) -> Bool {
-  note.from == written.from + 12 * octaves
-    and note.to == written.to + 12 * octaves
-    and note.start == written.start
-    and note.release == written.release
-    and note.end == written.end
-    and note.gap == written.gap
-    and note.loudness == written.loudness
-    and note.bar == written.bar
-    and note.line == written.line
-}
-
-// Whether one string has both of a note's pitches, some octaves from where they're written.
-pub spec fn is_in_reach(violin: Machine, written: Note, octaves: Int) -> Bool {
-  low = min(written.from, written.to) + 12 * octaves
-  high = max(written.from, written.to) + 12 * octaves
-  any string in violin.strings { string.open <= low and high <= string.highest }
-}
-
-// No octave that's in reach is nearer, or as near and higher. If none is in reach, the note stays.
-spec fn is_nearest_octave(violin: Machine, written: Note, octaves: Int) -> Bool {
-  (octaves == 0 or is_in_reach(violin, written, octaves)) and every other: Int {
-    if is_in_reach(violin, written, other) {
-      is_in_reach(violin, written, octaves)
-        and (octaves.abs() < other.abs() or (octaves.abs() == other.abs() and octaves >= other))
-    }
-  }
+  octave.moved_by(@moved[index], -@outcomes[index].octaves)
 }
 
 // `is_promised` says whether a fit has given a figure for these notes that the violin meets. It's
@@ -151,7 +118,7 @@ pub fn make(
         or every outcome in result.outcomes { outcome.placement is not none })
   }
 
-  shifts = move_into_reach(violin, edit notes)
+  shifts = octave.move_into_reach(violin, edit notes)
   assignment = choose_strings(violin, notes, width, is_promised)
   prove if shifts.all(octaves => octaves == 0) { notes == old notes }
   prove every index in 0..shifts.size {
@@ -231,43 +198,4 @@ fn Plan.add(edit self, octaves: Octaves, string: StringIndex?) {
   }
 
   @outcomes.push(Outcome { octaves, placement })
-}
-
-// Returns how far each note was moved.
-pub fn move_into_reach(violin: Machine, edit notes: [Note]) -> List<Octaves> {
-  claim result.size == notes.size
-  claim every index, note in old notes {
-    is_moved(notes[index], note, result[index]) and is_nearest_octave(violin, note, result[index])
-  }
-
-  shifts = notes.map(note => octaves_to_reach(violin, note))
-  for index, octaves in shifts {
-    if octaves != 0 { notes[index] = moved_by(notes[index], octaves) }
-  }
-
-  shifts
-}
-
-fn moved_by(note: Note, octaves: Int) -> Note {
-  Note { ..note, from: note.from + 12 * octaves, to: note.to + 12 * octaves }
-}
-
-fn is_reached(violin: Machine, note: Note, octaves: Int) -> Bool {
-  claim result == is_in_reach(violin, note, octaves)
-
-  violin.strings.any(string => {
-    string.reaches(note.from + 12 * octaves) and string.reaches(note.to + 12 * octaves)
-  })
-}
-
-// Returns the smallest move that brings a note into a string's range, or 0 if none does.
-fn octaves_to_reach(violin: Machine, note: Note) -> Octaves {
-  claim is_nearest_octave(violin, note, result)
-
-  for distance in 0..=max_octaves {
-    if is_reached(violin, note, distance) { return i8(distance) }
-    if is_reached(violin, note, -distance) { return i8(-distance) }
-  }
-
-  0
 }

@@ -1,8 +1,9 @@
 // The verdict on a tune, and the list of its unplayable passages.
 import parallel
 import ./obstacles
+import ./octave { Octaves }
 import ./pitch
-import ./plan { Octaves, Plan, Verdict }
+import ./plan { Plan, Verdict }
 import ./score { Micros, Note }
 
 // A passage ends where this long goes by with nothing wrong.
