@@ -7,7 +7,7 @@ import ./machine { string_count }
 import ./pitch
 import ./plan { Plan }
 import ./report
-import ./score { Loudness, Micros, Note }
+import ./score { Loudness, Note }
 import ./track { Stroke, Track }
 
 const row_seconds = 6
@@ -51,8 +51,8 @@ const page_rows = 4
 const pages_at_once = 16
 
 // Passes on the file a page at a time.
-pub fn write<E>(made: Plan, end: Micros, add: fn([u8]) fails E) {
-  chart = Chart.new(made, end)
+pub fn write<E>(made: Plan, add: fn([u8]) fails E) {
+  chart = Chart.new(made)
   add(chart.opening())
   starts = chart.pages()
   for batch in starts.chunks(pages_at_once) {
@@ -64,8 +64,8 @@ pub fn write<E>(made: Plan, end: Micros, add: fn([u8]) fails E) {
 
 type Chart { made: read Plan, row_count: Int, reach: Int }
 
-fn Chart.new(made: Plan, end: Micros) -> Chart {
-  Chart { made, row_count: max(end.ceil_div(row_time), 1), reach: furthest_place(made) }
+fn Chart.new(made: Plan) -> Chart {
+  Chart { made, row_count: max(made.end.ceil_div(row_time), 1), reach: furthest_place(made) }
 }
 
 // How far the chart has got. `troubles` has the last row's notes that aren't played as written.

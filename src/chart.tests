@@ -1,18 +1,14 @@
 import random
 import ./plain_chart
 import ./samples
-import ./score
 
-fn svg_of(made: Plan, end: Micros) -> Text {
+fn svg_of(made: Plan) -> Text {
   var bytes = List<u8>()
-  write(made, end, piece => bytes.extend(piece))
+  write(made, piece => bytes.extend(piece))
   bytes.into_text() else panic("it's UTF-8")
 }
 
-fn drawn(text: Str) -> Text {
-  tune = score.parse(text)
-  svg_of(plan.make(samples.standard(), tune.notes, 100), tune.end)
-}
+fn drawn(text: Str) -> Text { svg_of(samples.plan_for(text)) }
 
 // The points of each shape of a class, apart from the one in the legend.
 fn shapes(svg: Str, class: Str) -> List<Text> {
@@ -48,8 +44,8 @@ test "every note is drawn in each row that it touches, and nothing leaves the pa
   var rng = random.new(seed)
   violin = samples.random_machine(edit rng)
   tune = samples.random_score(edit rng, 16)
-  made = plan.make(violin, tune.notes, 20)
-  svg = svg_of(made, tune.end)
+  made = tune.plan(violin, 20)
+  svg = svg_of(made)
   strokes = made.tracks.flat_map(played => samples.strokes_of(played))
   troubles = report.passages(made).flat_map(passage => passage.indexes)
   expect shapes(svg, "bow").size
@@ -71,10 +67,10 @@ test "the chart is the plain version's, in every byte" (seed: u32) {
 
   // At 960 many times lie halfway between two tenths of a pixel, and at 20 there are several pages.
   tune = samples.random_score(edit rng, 30, samples.pick(edit rng, [20, 97, 120, 960]))
-  made = plan.make(violin, tune.notes, 20)
+  made = tune.plan(violin, 20)
   var expected = List<u8>()
   plain_chart.write(made, tune.end, piece => expected.extend(piece))
-  expect svg_of(made, tune.end).bytes == expected
+  expect svg_of(made).bytes == expected
 }
 
 test "a height is rounded as floats round it, however far down the page" {

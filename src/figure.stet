@@ -184,9 +184,10 @@ fn highest_pace(tune: Tune, dial: Dial, width: Width) -> Int {
   slowest_pace
 }
 
-// Whether any fit gives the tune a figure that a trial meets. A narrow search may get through on a
-// slower violin, which forces its choices, and still be undecided on this one.
-pub fn is_promised(tune: Tune, base: Trial, width: Width) -> Bool {
+// Fits each setting in turn, on all the strings and on each, to see whether `base` meets any of the
+// tune's figures. A narrow search may get through on a slower violin, which forces its choices, and
+// still be undecided on this one.
+pub fn meets_any_fit(tune: Tune, base: Trial, width: Width) -> Bool {
   var dials = List<Dial>()
   for setting in Setting.all {
     dials.push(Dial { base, setting, string: none })

@@ -82,8 +82,9 @@ fn gets_through(dial: Dial, text: Str, value: Int, count: Size) -> Bool {
     file.add(words.map((word, number) => "{word} {number}").join(" ") + "\n")
   }
 
-  notes = score.parse(text, if dial.setting is :pace { value } else { dial.base.pace }).notes
-  made = plan.make(machine.parse(file), copy notes.first_items(count), 1_000_000)
+  pace = if dial.setting is :pace { value } else { dial.base.pace }
+  sheet = score.first_notes(score.read_sheet(text), count)
+  made = plan.make(machine.parse(file), sheet, 1_000_000, pace)
   made.outcomes.all(outcome => outcome.placement is not none)
 }
 

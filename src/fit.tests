@@ -74,16 +74,13 @@ test "a violin that's built to the figures plays each tune that got them all" (s
 
   for at, text in texts {
     if turns.any(turn => turn.figure_of(at) is none) { continue }
-    made = plan.make(violin, score.parse(text).notes, 1_000_000)
+    made = samples.plan_for(text, violin, 1_000_000)
     expect made.outcomes.all(outcome => outcome.placement is not none)
   }
 }
 
 fn leaves_none_out(tune: Tune, trial: Trial, width: Width, gap: score.Gap = 0) -> Bool {
-  made = plan.make(trial.violin, tune.sheet.at(trial.pace, gap).notes, width, () => {
-    figure.is_promised(tune, trial, width)
-  })
-
+  made = plan.make(trial.violin, tune.sheet, width, trial.pace, gap)
   made.outcomes.all(outcome => outcome.placement is not none)
 }
 

@@ -13,7 +13,7 @@ import ./fit_report
 import ./machine
 import ./plan { Plan, Verdict }
 import ./report
-import ./score { Micros, Score }
+import ./score
 import ./search
 import ./sound
 import ./wav
@@ -80,8 +80,8 @@ fn is_standard_output(file: cli.File) -> Bool {
   is_same and kind != :char_device
 }
 
-fn write_audio(file: cli.File, made: Plan, end: Micros) {
-  count = wav.SampleCount.of(sound.sample_count(made, end))
+fn write_audio(file: cli.File, made: Plan) {
+  count = wav.SampleCount.of(sound.sample_count(made))
     else fail Failure.bad_input("the tune is too long for a WAV file, which holds about 12 hours")
   if not is_standard_output(file) and save_audio(file, made, count) { return }
   io.save_or_print(file.path(), add => {
@@ -109,8 +109,8 @@ fn save_audio(file: cli.File, made: Plan, count: wav.SampleCount) -> Bool {
   has_begun
 }
 
-fn write_chart(file: cli.File, made: Plan, end: Micros) {
-  io.save_or_print(file.path(), add => chart.write(made, end, add)) catch e {
+fn write_chart(file: cli.File, made: Plan) {
+  io.save_or_print(file.path(), add => chart.write(made, add)) catch e {
     fail Failure.write_failed("{e.unquoted()}")
   }
 }
@@ -138,14 +138,16 @@ fn print_report(made: Plan, is_stdout_taken: Bool) {
 }
 
 fn run(options: Options) -> Verdict {
-  // The plan is for the very machine and notes that were read.
-  claim before plan.make(planned_for, _, _, _) {
+  // The plan is for the very machine and score that were read, at the pace and gap that were given.
+  claim before plan.make(planned_for, _, _, _, _) {
     last machine.parse returned found and identical(found, planned_for)
   }
 
-  claim before plan.make(_, planned, _, _) {
-    last score.read_sheet returned sheet
-      and identical(sheet.at(options.pace else 100, options.gap else 0).notes, planned)
+  claim before plan.make(_, planned, _, pace, gap) {
+    last score.read_sheet returned found
+      and identical(found, planned)
+      and pace == (options.pace else 100)
+      and gap == (options.gap else 0)
   }
 
   // There's one plan. It's reported, and its verdict is the one that's returned.
@@ -161,9 +163,7 @@ fn run(options: Options) -> Verdict {
   if options.string is not none { fail Failure.bad_input("--string needs --fit") }
   [score_file] = options.scores else fail Failure.bad_input("several scores need --fit")
   violin = read(options.machine, machine.parse)
-  tune = Tune { sheet: read(score_file, score.read_sheet), ranges: violin }
-  pace = options.pace else score.normal_pace
-  Score { notes, end } = take tune.sheet.at(pace, options.gap else 0)
+  sheet = read(score_file, score.read_sheet)
   for wanted in [options.audio, options.chart] {
     output = wanted else continue
     refuse_overwriting(output, options.machine)
@@ -175,15 +175,13 @@ fn run(options: Options) -> Verdict {
     wanted is some(output) and is_standard_output(output)
   })
 
-  made = plan.make(violin, notes, options.width, () => {
-    figure.is_promised(tune, Trial { violin, pace }, options.width)
-  })
-
-  if options.audio is some(file) { write_audio(file, made, end) }
+  pace = options.pace else score.normal_pace
+  made = plan.make(violin, sheet, options.width, pace, options.gap else 0)
+  if options.audio is some(file) { write_audio(file, made) }
   if options.chart is some(file) {
     // Only files that exist can be compared, and the audio's may be new.
     refuse_shared_output(options)
-    write_chart(file, made, end)
+    write_chart(file, made)
   }
 
   // The report comes last, so that a pipe that closes early doesn't cost the files.

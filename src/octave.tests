@@ -1,8 +1,7 @@
-import ./plan
 import ./samples
 
 fn octaves_for(text: Str, violin: Machine = samples.standard()) -> List<Int> {
-  plan.make(violin, score.parse(text).notes, 100).outcomes.map(outcome => Int(outcome.octaves))
+  samples.plan_for(text, violin).outcomes.map(outcome => Int(outcome.octaves))
 }
 
 test "a note that's out of range goes to the nearest octave that isn't" {

@@ -1,9 +1,9 @@
 // Turns a score into each string's strokes, and keeps a record of what became of every note.
+import ./choice
 import ./machine { Machine, string_count }
 import ./octave { Octaves, is_in_reach, is_moved, is_nearest_octave }
 import ./playable { is_playable }
-import ./retrace
-import ./score { Note }
+import ./score { Gap, Micros, Note, Pace, Score, Sheet }
 import ./search { Assignment, StringIndex, Width }
 import ./track { Track }
 import ./way
@@ -20,6 +20,7 @@ pub fn Outcome.is_as_written(self) -> Bool { @placement is not none and @octaves
 
 pub type Plan {
   pub readonly moved: Frozen<List<Note>>,  // the score's notes, each in its outcome's octave
+  pub readonly end: Micros,                // of the last note or rest
   pub readonly tracks: [Track; string_count],
   pub readonly outcomes: List<Outcome>,  // one for each note of the score, in its order
   pub readonly least_left_out: Int,      // by any plan
@@ -65,46 +66,45 @@ pub fn Plan.written(self, index: Size) -> Note {
   octave.moved_by(@moved[index], -@outcomes[index].octaves)
 }
 
-// `is_promised` says whether a fit has given a figure for these notes that the violin meets. It's
-// only asked if the width is too small to tell that they can be played.
 pub fn make(
   violin: Machine,
-  take notes: List<Note>,
+  sheet: Sheet,
   width: Width,
-  is_promised: fn() -> Bool = has_no_figure,
+  pace: Pace = score.normal_pace,
+  gap: Gap = 0,
 ) -> Plan {
-  require every index in 1..notes.size { notes[index - 1].start <= notes[index].start }
-
-  claim result.outcomes.size == (old notes).size and result.moved.size == (old notes).size
+  spec notes = sheet.at(pace, gap).notes
+  claim result.end == sheet.at(pace, gap).end
+  claim result.outcomes.size == notes.size and result.moved.size == notes.size
   claim every s in 0..string_count { result.tracks[s].string == violin.strings[s] }
 
   // The strings are given each note at its own time, and in the octave that's said.
-  claim every index, note in old notes {
+  claim every index, note in notes {
     is_moved(result.moved[index], note, result.outcomes[index].octaves)
   }
 
   // The report and the chart are given the score's own note.
-  claim every index, note in old notes { result.written(index) == note }
+  claim every index, note in notes { result.written(index) == note }
 
   // A note that some string reaches stays in its octave, and any other goes to the nearest.
-  claim every index, note in old notes {
+  claim every index, note in notes {
     if is_in_reach(violin, note, 0) { result.outcomes[index].octaves == 0 }
   }
 
-  claim every index, note in old notes {
+  claim every index, note in notes {
     is_nearest_octave(violin, note, result.outcomes[index].octaves)
   }
 
   // A tune is only called playable if each of its notes, just as it's written, is on a string.
   claim if result.verdict() is :playable {
-    every index, note in old notes {
+    every index, note in notes {
       result.outcomes[index].placement is some(place)
         and result.tracks[place.string].note(place.stroke) == note
     }
   }
 
   // A tune that the violin can play is never called unplayable.
-  claim if result.verdict() is :unplayable { not is_playable(violin, old notes) }
+  claim if result.verdict() is :unplayable { not is_playable(violin, notes) }
 
   // If a fit's search finds a way through the notes at this width, the plan leaves none out.
   claim if way.find(violin, result.moved, width) returns :played {
@@ -118,17 +118,25 @@ pub fn make(
         or every outcome in result.outcomes { outcome.placement is not none })
   }
 
-  shifts = octave.move_into_reach(violin, edit notes)
-  assignment = choose_strings(violin, notes, width, is_promised)
-  prove if shifts.all(octaves => octaves == 0) { notes == old notes }
+  var timed = sheet.at(pace, gap)
+  shifts = octave.move_into_reach(violin, edit timed.notes)
+  assignment = choice.choose_strings(violin, timed.notes, width, sheet, pace)
+  prove if shifts.all(octaves => octaves == 0) { timed.notes == notes }
   prove every index in 0..shifts.size {
-    if shifts[index] != 0 { not is_playable(violin, old notes) }
+    if shifts[index] != 0 { not is_playable(violin, notes) }
   }
 
+  Plan.new(violin, timed, shifts, assignment)
+}
+
+// The notes have already been moved by `shifts`.
+fn Plan.new(violin: Machine, take timed: Score, shifts: [Octaves], assignment: Assignment) -> Plan {
+  Score { notes, end } = take timed
   moved = Frozen.of(notes)
   [a, b, c, d] = violin.strings
   var plan = Plan {
     moved,
+    end,
     tracks: [Track.new(a, moved), Track.new(b, moved), Track.new(c, moved), Track.new(d, moved)],
     outcomes: [],
     least_left_out: assignment.least_left_out,
@@ -142,51 +150,6 @@ pub fn make(
   }
 
   plan
-}
-
-pub fn has_no_figure() -> Bool { false }
-
-fn choose_strings(
-  violin: Machine,
-  notes: [Note],
-  width: Width,
-  is_promised: fn() -> Bool,
-) -> Assignment {
-  require every index in 1..notes.size { notes[index - 1].start <= notes[index].start }
-
-  claim if result.least_left_out > 0 { not is_playable(violin, notes) }
-  claim if way.find(violin, notes, width) returns :played { not result.strings.has(none) }
-  claim if way.find(violin, notes, width) returns :stuck(_) {
-    result.least_left_out >= 1 or not result.strings.has(none)
-  }
-
-  best = search.assign(violin, notes, width)
-  if best.least_left_out > 0 {
-    suspect = best.strings.find(none) else panic("a note is left out")
-    if not way.is_unplayable(violin, notes, suspect, width) {
-      panic("the search missed a way to play the tune")
-    }
-  } else if best.strings.has(none) {
-    has_way = match way.find(violin, notes, width) {
-      :played => true
-      :stuck(_) => return Assignment { ..best, least_left_out: 1 }
-      :undecided => not is_plainly_stuck(violin, notes, width) and is_promised()
-    }
-
-    if has_way and retrace.assign(violin, notes) is some(strings) {
-      return Assignment { strings: strings.map(s => s), least_left_out: 0 }
-    }
-  }
-
-  best
-}
-
-// Most tunes that a narrow search leaves undecided can't be played. This width nearly always shows
-// that, in much less time than the fits take.
-const settling_width = 512
-
-fn is_plainly_stuck(violin: Machine, notes: [Note], width: Width) -> Bool {
-  width < settling_width and way.find(violin, notes, settling_width) is :stuck(_)
 }
 
 // The search isn't trusted: a track panics if it's given a note that it can't play.

@@ -1,10 +1,6 @@
-import ./plan
 import ./samples
-import ./score
 
-fn on_e_string(text: Str) -> Track {
-  plan.make(samples.standard(), score.parse(text).notes, 100).tracks[3]
-}
+fn on_e_string(text: Str) -> Track { samples.plan_for(text).tracks[3] }
 
 fn recorded_marks(text: Str) -> List<Int> {
   Recordings.of(on_e_string(text)).all.map(each => each.marks.size).filter(size => size > 0)

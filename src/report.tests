@@ -1,6 +1,5 @@
 import random
 import ./samples
-import ./score
 
 fn text(made: Plan) -> Text {
   var bytes = List<u8>()
@@ -8,9 +7,7 @@ fn text(made: Plan) -> Text {
   bytes.into_text() else panic("it's UTF-8")
 }
 
-fn report_on(tune: Str, width: Int = 1000) -> Text {
-  text(plan.make(samples.standard(), score.parse(tune).notes, width))
-}
+fn report_on(tune: Str, width: Int = 1000) -> Text { text(samples.plan_for(tune, width: width)) }
 
 test "each kind of trouble, in two passages" {
   expect report_on("G3/8 C#4 r/4 | F3 | A4/1 |\nF7/4 G3~G6 | C3 voice r/1 r r/4 G3/2") == """
@@ -39,7 +36,7 @@ test "a gap isn't cut short, but a microsecond more is" {
   (drop_time, cut) = each((50_000, 0), (50_001, 1))
   var violin = samples.standard()
   violin.strings[0].drop_time = drop_time
-  made = plan.make(violin, score.parse("G3 G3 G3~A3", gap: 50).notes, 100)
+  made = samples.plan_for("G3 G3 G3~A3", violin, gap: 50)
   expect text(made).contains("string 1 (G3): 3 notes, {cut} cut short")
 }
 
@@ -55,10 +52,10 @@ test "a narrowed search that may have missed a way doesn't call the tune unplaya
 test "the report has a line for each note that the strings don't sound as written" (seed: u32) {
   var rng = random.new(seed)
   violin = samples.random_machine(edit rng)
-  notes = samples.random_score(edit rng, 20).notes
-  made = plan.make(violin, notes, 100)
+  tune = samples.random_score(edit rng, 20)
+  made = tune.plan(violin)
   var expected = List<Text>()
-  for index, note in notes {
+  for index, note in tune.notes {
     strokes = made.tracks.flat_map(
       played => samples.strokes_of(played).filter(stroke => stroke.index == index)
     )

@@ -2,8 +2,9 @@
 import random
 import ./machine { Machine, Mechanism }
 import ./pitch
-import ./score { Note, Score }
-import ./search
+import ./plan { Plan }
+import ./score { Gap, Micros, Note, Sheet }
+import ./search { Width }
 import ./track { Stroke, Track }
 
 pub const standard_text: Str = embed "../examples/standard.machine"
@@ -13,6 +14,10 @@ pub fn standard() -> Machine { machine.parse(standard_text) }
 // The standard violin, with the same change to each line of its file.
 pub fn standard_but(was: Str, now: Str) -> Machine {
   machine.parse(standard_text.replace(was, now))
+}
+
+pub fn plan_for(text: Str, violin: Machine = standard(), width: Width = 100, gap: Gap = 0) -> Plan {
+  plan.make(violin, score.read_sheet(text), width, gap: gap)
 }
 
 pub fn pick<T: Copy>(edit rng: random.Rng, items: [T]) -> T { items[rng.below(items.size)] }
@@ -32,13 +37,22 @@ pub fn random_machine(edit rng: random.Rng) -> Machine {
   Machine { strings: [a, b, c, d] }
 }
 
-// Half of them are 0, and some are more than a note's hold leaves.
-fn random_gap(edit rng: random.Rng) -> score.Gap {
-  pick(edit rng, [0, 0, 0, 0, 1, 50, rng.below(200), rng.below(1001)])
+// A score, and its times with a gap.
+pub data Sample { sheet: Sheet, gap: Gap, notes: List<Note>, end: Micros }
+
+pub fn Sample.plan(self, violin: Machine, width: Width = 100) -> Plan {
+  plan.make(violin, @sheet, width, gap: @gap)
+}
+
+// Half of the gaps are 0, and some are more than a note's hold leaves.
+fn with_random_gap(edit rng: random.Rng, text: Str) -> Sample {
+  gap = pick(edit rng, [0, 0, 0, 0, 1, 50, rng.below(200), rng.below(1001)])
+  timed = score.parse(text, gap: gap)
+  Sample { sheet: score.read_sheet(text), gap, notes: timed.notes, end: timed.end }
 }
 
 // Has rests, slides, several voices, and now and then a note that's out of range.
-pub fn random_score(edit rng: random.Rng, note_count: Size, tempo: Int = 120) -> Score {
+pub fn random_score(edit rng: random.Rng, note_count: Size, tempo: Int = 120) -> Sample {
   var text = "tempo {tempo} ", last = 60
   for _ in 0..note_count {
     text.add(pick(edit rng, [
@@ -50,7 +64,7 @@ pub fn random_score(edit rng: random.Rng, note_count: Size, tempo: Int = 120) ->
     text.add("{pitch.name(last)}/{pick(edit rng, [1, 4, 8, 8, 16, 16])} ")
   }
 
-  score.parse(text, gap: random_gap(edit rng))
+  with_random_gap(edit rng, text)
 }
 
 // The strings are of any length and in any order, and their ranges may overlap or leave gaps.
@@ -79,9 +93,9 @@ pub fn pitch_on(edit rng: random.Rng, string: Mechanism) -> Int {
   string.open + rng.below(string.highest - string.open + 1)
 }
 
-pub fn score_for(edit rng: random.Rng, violin: Machine, note_count: Size) -> Score {
+pub fn score_for(edit rng: random.Rng, violin: Machine, note_count: Size) -> Sample {
   text = score_text_for(edit rng, violin, note_count)
-  score.parse(text, gap: random_gap(edit rng))
+  with_random_gap(edit rng, text)
 }
 
 // Up to three voices that go on together, on pitches that the violin has.

@@ -3,6 +3,10 @@ fn summary(text: Str) -> Text {
   parse(text).notes.map(note => "{note.name()} {note.start / 1000}-{note.end / 1000}").join(", ")
 }
 
+pub fn first_notes(sheet: Sheet, count: Size) -> Sheet {
+  Sheet { ..sheet, written: copy sheet.written.first_items(count) }
+}
+
 test "a length lasts until the next one, and a quarter note is the first" {
   expect summary("C4 D4/8 E4 r F4/2") == "C4 0-500, D4 500-750, E4 750-1000, F4 1250-2250"
 }

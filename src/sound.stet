@@ -9,16 +9,15 @@ import ./body { Body, MixedRow, row_bytes }
 import ./machine { string_count }
 import ./plan { Plan }
 import ./player { Part, Player, PlayerState }
-import ./score { Micros }
 import ./track { Track }
 import ./unison { Blend }
 import ./waveguide { Row, block_at, block_rows, block_size, row_samples }
 
 // The number of samples in a tune, with the time that its strings take to die away.
-pub fn sample_count(made: Plan, end: Micros) -> Int {
+pub fn sample_count(made: Plan) -> Int {
   var tail = 0
   for played in made.tracks { tail = max(tail, waveguide.ring_time(played.string)) }
-  block_at(end + tail) * block_size
+  block_at(made.end + tail) * block_size
 }
 
 // In blocks. The body takes a piece at a time, and a core takes a chunk.

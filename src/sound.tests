@@ -17,9 +17,8 @@ fn listen_to(made: Plan, count: Int, sizes: Sizes = Sizes {}) -> List<Int> {
 }
 
 fn listen(text: Str, violin: Machine = samples.standard()) -> List<Int> {
-  tune = score.parse(text)
-  made = plan.make(violin, tune.notes, 100)
-  listen_to(made, sample_count(made, tune.end))
+  made = samples.plan_for(text, violin)
+  listen_to(made, sample_count(made))
 }
 
 fn peak(heard: [Int]) -> Int { heard.map(sample => sample.abs()).max() else 0 }
@@ -97,13 +96,13 @@ fn violin_with(edit rng: random.Rng, wanted: Int) -> Machine {
 // Checks a tune of one pitch, wherever two or more strings have held it for 0.2 s.
 fn expect_true_unison(violin: Machine, notes: [Note]) {
   wanted = notes[0].to
-  made = plan.make(violin, notes, 100)
+  made = plan.of_timed_notes(violin, notes)
   count = ms((notes.map(note => note.end).max() else 0) / 1000)
   heard = listen_to(made, count)
   var voices = List<(Stroke, List<Int>)>(), tunings = List<F64>()
   for played in made.tracks {
     for stroke in samples.strokes_of(played) {
-      alone = plan.make(with_only(played.string), [stroke.note], 100)
+      alone = plan.of_timed_notes(with_only(played.string), [stroke.note])
       voices.push((stroke, listen_to(alone, count)))
     }
   }
@@ -185,7 +184,7 @@ test "the loudest chords don't clip" {
   unison = Machine { strings: [violin.strings[0]; 4] }
   for wanted in 55..=100 {
     name = pitch.name(wanted)
-    made = plan.make(unison, score.parse("ff {name}+{name}+{name}+{name}/8 {name}").notes, 100)
+    made = samples.plan_for("ff {name}+{name}+{name}+{name}/8 {name}", unison)
     expect peak(listen_to(made, ms(300))) < 32_767
   }
 }
@@ -208,7 +207,7 @@ test "nor do unisons whose strings come in one by one" {
       }
     })
 
-    expect peak(listen_to(plan.make(violin, notes, 100), ms(400))) < 32_767
+    expect peak(listen_to(plan.of_timed_notes(violin, notes), ms(400))) < 32_767
   }
 }
 
@@ -223,7 +222,8 @@ test "whatever came before on a string, each long enough note is in tune" (seed:
   violin = samples.random_machine(edit rng)
   only = with_only(violin.strings[0])
   tune = samples.random_score(edit rng, 5)
-  made = plan.make(only, tune.notes.filter(note => note.start < 1_000_000), 100)
+  sheet = score.first_notes(tune.sheet, tune.notes.count(note => note.start < 1_000_000))
+  made = plan.make(only, sheet, 100, gap: tune.gap)
   heard = listen_to(made, ms(1500))
   for stroke in samples.strokes_of(made.tracks[0]) {
     wanted = stroke.note.to
@@ -248,9 +248,8 @@ test "whatever came before on a string, a note settles into the tone that it has
     drop_time: 1000 * (1 + rng.below(10)),
   }
 
-  tune = score.parse(close_notes(edit rng, string, 12))
-  made = plan.make(with_only(string), tune.notes, 100)
-  heard = listen_to(made, sample_count(made, tune.end))
+  made = samples.plan_for(close_notes(edit rng, string, 12), with_only(string))
+  heard = listen_to(made, sample_count(made))
   for stroke in samples.strokes_of(made.tracks[0]) {
     Note { to, loudness, .. } = stroke.note
     at = ms(stroke.lifts / 1000) - periods(16, to)
@@ -284,7 +283,7 @@ fn rough_speed(string: Mechanism) -> Int {
 
 // Whether the last note's first two harmonics end up about as strong as they are alone.
 fn ends_in_usual_tone(string: Mechanism, notes: [Note]) -> Bool {
-  made = plan.make(with_only(string), notes, 100)
+  made = plan.of_timed_notes(with_only(string), notes)
   expect made.verdict() == :playable
   Note { to, end, .. } = notes[notes.size - 1]
   (heard, size) = (listen_to(made, ms(end / 1000)), periods(16, to))
@@ -353,7 +352,7 @@ fn listen_plainly(made: Plan, count: Int) -> List<Int> {
 test "the sound is the plain version's, in every bit" (seed: u32) {
   var rng = random.new(seed)
   violin = samples.random_machine(edit rng)
-  made = plan.make(violin, samples.random_score(edit rng, 8).notes, 100)
+  made = samples.random_score(edit rng, 8).plan(violin)
   expect listen_to(made, ms(1200)) == listen_plainly(made, ms(1200))
 }
 
@@ -363,16 +362,16 @@ test "so is that of the widest strings, and the quickest and slowest fingers" {
       4
     )
   )
-  tune = score.parse("ff C2/16 C8 C8~C2 C2~C8 pp G6+C2 G6~A6 r/4 C2 voice r/32 B7/8 C3 C7~B6")
-  made = plan.make(violin, tune.notes, 100)
+  tune = "ff C2/16 C8 C8~C2 C2~C8 pp G6+C2 G6~A6 r/4 C2 voice r/32 B7/8 C3 C7~B6"
+  made = samples.plan_for(tune, violin)
   expect listen_to(made, ms(2000)) == listen_plainly(made, ms(2000))
 }
 
 test "so is that of notes that come from recordings" {
   // A quick finger goes back to the nut before a recording's last waves have gone.
   violin = samples.standard_but("finger 1000", "finger {each(1000, 1_000_000)}")
-  tune = score.parse("tempo 200 " + "B6/16 C7 B6/8 E5/16 p A5+F6 mf ".repeat(9))
-  made = plan.make(violin, tune.notes, 100)
+  tune = "tempo 200 " + "B6/16 C7 B6/8 E5/16 p A5+F6 mf ".repeat(9)
+  made = samples.plan_for(tune, violin)
   expect listen_to(made, ms(4200)) == listen_plainly(made, ms(4200))
 }
 
@@ -381,7 +380,7 @@ test "so is that of unisons, in chunks of any size" (seed: u32) {
   wanted = machine.lowest_pitch + rng.below(73)
   violin = violin_with(edit rng, wanted)
   notes = unison_notes(edit rng, violin, wanted) + unison_notes(edit rng, violin, wanted)
-  made = plan.make(violin, notes.sorted_by(note => note.start), 100)
+  made = plan.of_timed_notes(violin, notes.sorted_by(note => note.start))
   piece = 1 + rng.below(300)
   sizes = Sizes { piece, chunk: piece + rng.below(900) }
   expect listen_to(made, ms(1500), sizes) == listen_plainly(made, ms(1500))
@@ -390,15 +389,14 @@ test "so is that of unisons, in chunks of any size" (seed: u32) {
 test "chunks of any size join up, whether their guesses are right or wrong" (seed: u32) {
   var rng = random.new(seed)
   violin = samples.random_machine(edit rng)
-  made = plan.make(violin, samples.random_score(edit rng, 12).notes, 100)
+  made = samples.random_score(edit rng, 12).plan(violin)
   piece = 1 + rng.below(300)
   sizes = Sizes { piece, chunk: piece + rng.below(900) }
   expect listen_to(made, ms(1500), sizes) == listen_plainly(made, ms(1500))
 }
 
 test "the guesses in an ordinary tune are right, and a pipe gets the same sound" {
-  tune = score.parse("r/16 " + "A5 E6 C6 F6 B5 G6 ".repeat(6))
-  made = plan.make(samples.standard(), tune.notes, 100)
+  made = samples.plan_for("r/16 " + "A5 E6 C6 F6 B5 G6 ".repeat(6))
   sizes = Sizes { piece: 700, chunk: 2100 }
   performance = Performance.new(made, ms(4200), sizes)
   drafts = performance.chunk_starts().map(first => performance.draft(first))
