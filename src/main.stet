@@ -1,5 +1,7 @@
 // The command: reads a machine and a score, plans the tune, and writes what was asked for. Or it
 // fits the machine to several scores.
+part options
+
 import cli
 import file_changes
 import file_details
@@ -18,28 +20,6 @@ import ./search
 import ./sound
 import ./wav
 import ./words { Mistake }
-
-// Finds out whether a mechanical violin can play a tune, and lists the passages that it can't.
-// Exits with 0 if the tune is played as written, and 1 if it isn't. With --fit, it takes several
-// tunes, and finds how slow a part may be, or how fast they may go.
-data Options {
-  machine: cli.File,
-  scores: Scores,
-  audio: cli.File?,            // write the sound to this WAV file
-  chart: cli.File?,            // write the movement chart to this SVG file
-  width: search.Width = 2000,  // how many part-made plans the search may keep
-  pace: score.Pace?,           // take every tempo at this percentage
-  gap: score.Gap?,             // lift the bow this many ms before each note's end
-  fit: List<Text>,             // fit pace, or any of finger,wheel,spin,drop in turn
-  string: StringNumber?,       // fit only this string
-}
-
-type Scores = List<cli.File> where it.size > 0
-type StringNumber = Int where 1 <= it <= machine.string_count
-
-Options is cli.Cli {
-  machine as "MACHINE", scores as "SCORE", fit as "--fit SETTING"
-}
 
 // Each case holds the message for the user.
 type Failure = bad_input(Text) | write_failed(Text)
@@ -160,8 +140,7 @@ fn run(options: Options) -> Verdict {
     any print_report(made, _) returned _ { result == made.verdict() }
   }
 
-  if options.string is not none { fail Failure.bad_input("--string needs --fit") }
-  [score_file] = options.scores else fail Failure.bad_input("several scores need --fit")
+  score_file = options.check_for_one_tune()
   violin = read(options.machine, machine.parse)
   sheet = read(score_file, score.read_sheet)
   for wanted in [options.audio, options.chart] {
@@ -189,39 +168,9 @@ fn run(options: Options) -> Verdict {
   made.verdict()
 }
 
-fn settings_to_fit(options: Options) -> List<Setting> {
-  if options.gap is not none { fail Failure.bad_input("--fit can't go with --gap") }
-  var settings = List<Setting>()
-  names = options.fit.join(",")
-  for name in names.split(',') {
-    setting = Setting.from_name(name)
-      else fail Failure.bad_input("--fit takes finger, wheel, spin, drop or pace, not '{name}'")
-    if settings.has(setting) { fail Failure.bad_input("--fit has {name} twice") }
-    settings.push(setting)
-  }
-
-  if options.audio is not none { fail Failure.bad_input("--fit can't go with --audio") }
-  if options.chart is not none { fail Failure.bad_input("--fit can't go with --chart") }
-  if settings.has(:pace) {
-    if settings.size > 1 {
-      fail Failure.bad_input("--fit pace can't go with another setting")
-    }
-
-    if options.pace is not none { fail Failure.bad_input("--fit pace can't go with --pace") }
-    if options.string is not none { fail Failure.bad_input("--fit pace can't go with --string") }
-  }
-
-  settings
-}
-
 // Returns whether every tune got every figure, with no note moved.
 fn run_fit(options: Options) -> Bool {
-  request = fit.Request {
-    settings: settings_to_fit(options),
-    string: options.string.map(number => u8(number - 1)),
-    width: options.width,
-  }
-
+  request = options.check_for_fit()
   violin = read(options.machine, machine.parse)
   tunes = options.scores.map(file => Tune { sheet: read(file, score.read_sheet), ranges: violin })
   turns = fit.in_turns(Trial { violin, pace: options.pace else score.normal_pace }, tunes, request)
