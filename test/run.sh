@@ -52,6 +52,10 @@ expect_exit 0 "$examples/standard.machine" "$examples/round.score" --audio pipe
 wait
 cmp real.wav piped.wav
 
+# So does standard error, though it looks like a plain file here.
+expect_exit 0 "$examples/standard.machine" "$examples/round.score" --audio /dev/stderr
+cmp real.wav err
+
 # Standard output gets just what a file would, whatever it's called and wherever it leads. The report
 # and the exit code are the same, but the report is on standard error.
 ln -s /dev/stdout link.out
