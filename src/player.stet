@@ -1,6 +1,7 @@
 // Drives one waveguide from one string's movements.
 part player_proofs
 
+import ./cue { Cue, is_cue_of }
 import ./machine { Mechanism }
 import ./recordings { Recording, Recordings, mark_blocks }
 import ./track { Stroke, Track, has_begun }
@@ -19,33 +20,6 @@ pub fn Part.new(played: Track) -> Part {
     recordings: Recordings.of(played),
     ring_time: waveguide.ring_time(played.string),
     at_rest: Waveguide.at_rest().waves(waveguide.period_of(played.string, 0)),
-  }
-}
-
-// The last stroke to have begun its approach, in the blocks from `from` until `until`.
-data Cue { begun: Size, stroke: Stroke?, from: Int, until: Int }
-
-spec fn is_cue_of(played: Track, cue: Cue) -> Bool {
-  cue.begun <= played.size()
-    and (if cue.stroke is some(stroke) {
-      cue.begun > 0
-        and stroke == played.stroke(cue.begun - 1)
-        and played.prepares(cue.begun - 1) <= cue.from * block_time
-    } else {
-      cue.begun == 0
-    })
-    and (cue.begun == played.size() or (cue.until - 1) * block_time < played.prepares(cue.begun))
-}
-
-fn Cue.at(played: Track, now: Int) -> Cue {
-  claim is_cue_of(played, result) and result.from == now
-
-  begun = played.begun_by(now * block_time)
-  Cue {
-    begun,
-    stroke: if begun > 0 { played.stroke(begun - 1) } else { none },
-    from: now,
-    until: if begun < played.size() { block_at(played.prepares(begun)) } else { Int.max_value() },
   }
 }
 

@@ -5,10 +5,11 @@
 // measures the phases of the strings in a unison, and turns over any that are too far out of step.
 // It goes on measuring, since no two strings are so exactly in tune that they stay in step.
 import math { tau }
+import ./cue { Cue }
 import ./machine { string_count }
 import ./pitch { Pitch }
 import ./track { Track }
-import ./waveguide { Row, block_at, block_rows, block_size, block_time, row_samples }
+import ./waveguide { Row, block_at, block_rows, block_size, row_samples }
 
 // Phases are in these parts of a period.
 pub const cycle = 128
@@ -37,11 +38,11 @@ const full_gain = 8
 // Phases are measured in windows, which are long enough for a string to finish turning over.
 const least_window_blocks = 2 * full_gain / block_rows + 1
 
-// The period of a pitch, in 65,536ths of a sample.
-fn period_of(pitch: Pitch) -> Int { waveguide.period_at(pitch) / 2 }
+// In 65,536ths of a sample, where a waveguide's periods are in steps, which are half as long.
+fn samples_per_period(pitch: Pitch) -> Int { waveguide.period_at(pitch) / 2 }
 
 fn blocks_in(periods: Int, pitch: Pitch) -> Int {
-  (periods * period_of(pitch)).ceil_div(block_size << 16)
+  (periods * samples_per_period(pitch)).ceil_div(block_size << 16)
 }
 
 // The last note that a string has begun to prepare. The times are in blocks.
@@ -56,10 +57,8 @@ data Tone {
 }
 
 fn Tone.at(played: Track, now: Int) -> Tone {
-  begun = played.begun_by(now * block_time)
-  until = if begun < played.size() { block_at(played.prepares(begun)) } else { Int.max_value() }
-  if begun == 0 { return Tone { until } }
-  stroke = played.stroke(begun - 1)
+  cue = Cue.at(played, now)
+  stroke = cue.stroke else return Tone { until: cue.until }
   pitch = stroke.note.to
   Tone {
     pitch,
@@ -68,7 +67,7 @@ fn Tone.at(played: Track, now: Int) -> Tone {
     lifts: block_at(stroke.lifts),
     fades: block_at(stroke.lifts) + blocks_in(ringing_periods, pitch),
     dies: block_at(stroke.lifts + waveguide.ring_time(played.string)),
-    until,
+    until: cue.until,
   }
 }
 
@@ -77,7 +76,7 @@ data Measure { blocks: Int = 0, across: Int = 0, up: Int = 0 }
 
 fn Measure.add(edit self, pitch: Pitch, window: Int, motion: [Row]) {
   // Only whole periods count, or the harmonics would leak in.
-  period = period_of(pitch)
+  period = samples_per_period(pitch)
   count = (((window * block_size) << 16) / period * period) >> 16
   (first, step) = (@blocks * block_size, (cycle << 32) / period)
   for at in 0..min(block_size, count - first) {
