@@ -128,17 +128,17 @@ pub fn render<E>(made: Plan, count: Int, emit: fn([i16; block_size]) fails E) {
   require count % block_size == 0
 
   var players = made.tracks.map(played => Player.new(played)), resonator = Body.new()
-  var voices = [Voice {}, Voice {}, Voice {}, Voice {}]
+  var channels = [Channel {}, Channel {}, Channel {}, Channel {}]
   for number in 0..count / block_size {
     var block = [0; block_size]
     for s in 0..string_count {
       var motion = [0; block_size]
       players[s].play(made.tracks[s], number * block_time, edit motion)
-      voices[s].stroke = players[s].strokes.get(players[s].begun - 1)
-      voices[s].mix(motion, number * block_time, players[s].ring_time, edit block)
+      channels[s].stroke = players[s].strokes.get(players[s].begun - 1)
+      channels[s].mix(motion, number * block_time, players[s].ring_time, edit block)
     }
 
-    keep_unisons_in_step(edit voices, number)
+    keep_unisons_in_step(edit channels, number)
     resonator.radiate(edit block)
     var samples = [i16(0); block_size]
     for at, sample in block { samples[at] = to_16_bits(sample) }
@@ -193,14 +193,14 @@ fn Player.play(edit self, played: Track, time: Int, edit mix: Block) {
 }
 
 // A string as the mix has it.
-type Voice {
+type Channel {
   stroke: Stroke? = none,
   sign: Int = 1,
   eighths: Int = 8,       // its gain
   heard: List<Int> = [],  // all of its motion since it joined a unison
 }
 
-fn Voice.mix(edit self, motion: Block, time: Int, ring_time: Int, edit block: Block) {
+fn Channel.mix(edit self, motion: Block, time: Int, ring_time: Int, edit block: Block) {
   stroke = @stroke else return
   has_landed = stroke.approach.starts < stroke.note.start <= time < stroke.note.start + block_time
   if has_landed or time >= stroke.lifts + ring_time { (@sign, @eighths) = (1, 8) }
@@ -222,7 +222,7 @@ fn block_after(time: Int, periods: Int, pitch: Int) -> Int {
 fn settles(stroke: Stroke) -> Int { block_after(stroke.slide.ends, 4, stroke.note.to) }
 
 // Whether a string has settled on a pitch, and hasn't been without its bow for some periods.
-fn Voice.sounds(self, pitch: Int, number: Int, periods: Int) -> Bool {
+fn Channel.sounds(self, pitch: Int, number: Int, periods: Int) -> Bool {
   @stroke is some(stroke)
     and stroke.note.to == pitch
     and settles(stroke) <= number < block_after(stroke.lifts, periods, pitch)
@@ -243,15 +243,15 @@ fn fundamental(motion: [Int], pitch: Int) -> (Int, Int) {
   (along[phase], phase)
 }
 
-fn keep_unisons_in_step(edit voices: [Voice; string_count], number: Int) {
+fn keep_unisons_in_step(edit channels: [Channel; string_count], number: Int) {
   var pitches = Set<Int>()
   for s in 0..string_count {
-    pitch = voices[s].stroke?.note.to else continue
-    bowed = voices.count(voice => voice.sounds(pitch, number, 0))
-    if bowed >= 2 and voices[s].sounds(pitch, number, 80) {
+    pitch = channels[s].stroke?.note.to else continue
+    bowed = channels.count(channel => channel.sounds(pitch, number, 0))
+    if bowed >= 2 and channels[s].sounds(pitch, number, 80) {
       pitches.add(pitch)
     } else {
-      voices[s].heard.clear()
+      channels[s].heard.clear()
     }
   }
 
@@ -259,11 +259,11 @@ fn keep_unisons_in_step(edit voices: [Voice; string_count], number: Int) {
     window = max(block_after(0, 1, pitch), 6)
     if (number + 1) % window != 0 { continue }
     var found = List<(Int, Int, Int)>(), last_settles = 0
-    for s, voice in voices {
-      stroke = voice.stroke else continue
-      if stroke.note.to != pitch or voice.heard.size < window * block_size { continue }
-      (strength, phase) = fundamental(voice.heard.last_items(window * block_size), pitch)
-      found.push((strength, s, phase + (1 - voice.sign) * cycle / 4))
+    for s, channel in channels {
+      stroke = channel.stroke else continue
+      if stroke.note.to != pitch or channel.heard.size < window * block_size { continue }
+      (strength, phase) = fundamental(channel.heard.last_items(window * block_size), pitch)
+      found.push((strength, s, phase + (1 - channel.sign) * cycle / 4))
       last_settles = max(last_settles, settles(stroke))
     }
 
@@ -273,7 +273,7 @@ fn keep_unisons_in_step(edit voices: [Voice; string_count], number: Int) {
     degrees = if number < last_settles + 300 { 120 } else { 135 }
     if offsets.all(one => offsets.all(other => 360 * (one - other) <= degrees * cycle)) { continue }
     for s, offset in unison.closest(offsets) {
-      if offset != offsets[s] { voices[s].sign = -voices[s].sign }
+      if offset != offsets[s] { channels[s].sign = -channels[s].sign }
     }
   }
 }

@@ -100,12 +100,13 @@ fn Measure.polar(self) -> (Int, Int) {
   (strength, found)
 }
 
-data Voice { is_turned: Bool = false, gain: Int = full_gain, measure: Measure = Measure {} }
+// One string's way into the mix.
+data Channel { is_turned: Bool = false, gain: Int = full_gain, measure: Measure = Measure {} }
 
 // Which way up each string is mixed, and all that it will depend on.
 pub data Blend {
   tones: [Tone; string_count] = [Tone {}; string_count],
-  voices: [Voice; string_count] = [Voice {}; string_count],
+  channels: [Channel; string_count] = [Channel {}; string_count],
 }
 
 // Turns over the strings' motion where that's needed, in the blocks from `first` until `end`.
@@ -140,7 +141,7 @@ pub fn Blend.apply<rows>(
 // Whether there's nothing to do until a string prepares another note.
 fn Blend.is_idle(self, now: Int) -> Bool {
   for s, tone in @tones {
-    if @voices[s] != Voice {} { return false }
+    if @channels[s] != Channel {} { return false }
     for other in @tones[..s] {
       if other.pitch == tone.pitch and now < min(other.lifts, tone.lifts) { return false }
     }
@@ -161,50 +162,80 @@ fn window_for(pitch: Pitch) -> Int { max(blocks_in(1, pitch), least_window_block
 // Measures a block of one string's motion, and then gives it the string's gain.
 fn Blend.follow(edit self, s: Size, now: Int, edit motion: [Row]) {
   (tone, is_heard) = (@tones[s], @is_in_unison(s, now))
-  edit voice = @voices[s]
-  if now == tone.lands or now >= tone.dies { voice = Voice {} }
+  edit channel = @channels[s]
+  if now == tone.lands or now >= tone.dies { channel = Channel {} }
   window = window_for(tone.pitch)
-  if is_heard and voice.measure.blocks == now % window {
-    voice.measure.add(tone.pitch, window, motion)
+  if is_heard and channel.measure.blocks == now % window {
+    channel.measure.add(tone.pitch, window, motion)
   } else {
-    voice.measure = Measure {}
+    channel.measure = Measure {}
   }
 
-  if voice.gain == full_gain and not voice.is_turned { return }
+  if channel.gain == full_gain and not channel.is_turned { return }
   for edit row in motion {
-    voice.gain += ((if voice.is_turned { -full_gain } else { full_gain }) - voice.gain).sign()
-    for edit sample in row { sample = i32(sample * voice.gain / full_gain) }
+    channel.gain += ((if channel.is_turned { -full_gain } else { full_gain }) - channel.gain).sign()
+    for edit sample in row { sample = i32(sample * channel.gain / full_gain) }
   }
 }
 
 // If a string has been measured for a whole window, this acts on it and the rest of its unison.
 fn Blend.keep_in_step(edit self, first: Size, now: Int) {
   pitch = @tones[first].pitch
+  if @channels[first].measure.blocks < window_for(pitch) { return }
+  for s, is_to_turn in strings_to_turn(@take_readings(pitch), now) {
+    if is_to_turn { @channels[s].is_turned = not @channels[s].is_turned }
+  }
+}
+
+// A string's fundamental as it's mixed, and the block at which its note settled.
+data Reading { strength: Int, phase: Int, settles: Int }
+
+// A string that isn't in the unison has none.
+type Readings = [Reading?; string_count]
+
+// Reads each string on a pitch that has been measured for a whole window, and starts its next.
+fn Blend.take_readings(edit self, pitch: Pitch) -> Readings {
   window = window_for(pitch)
-  if @voices[first].measure.blocks < window { return }
-
-  var phases: [Int?; string_count] = [none; string_count]
-  var strongest = 0, reference = 0, last_settles = 0
-  for s, edit voice in @voices {
-    if @tones[s].pitch != pitch or voice.measure.blocks < window { continue }
-    (strength, own_phase) = replace(edit voice.measure, Measure {}).polar()
-    phase = own_phase + if voice.is_turned { cycle / 2 } else { 0 }
-    phases[s] = phase
-    if strength >= strongest { (strongest, reference) = (strength, phase) }
-    last_settles = max(last_settles, @tones[s].settles)
+  var readings: Readings = [none; string_count]
+  for s, edit channel in @channels {
+    if @tones[s].pitch != pitch or channel.measure.blocks < window { continue }
+    (strength, own_phase) = replace(edit channel.measure, Measure {}).polar()
+    phase = own_phase + if channel.is_turned { cycle / 2 } else { 0 }
+    readings[s] = Reading { strength, phase, settles: @tones[s].settles }
   }
 
-  // The strongest is never turned, so the pitch doesn't dip while the others are.
+  readings
+}
+
+// None is turned while the unison is within the spread that it's allowed.
+fn strings_to_turn(readings: Readings, now: Int) -> [Bool; string_count] {
+  var turns = [false; string_count]
+  offsets = offsets_from_strongest(readings)
+  if spread(offsets) <= allowed_spread(readings, now) { return turns }
+  for s, offset in closest(offsets) { turns[s] = offset != offsets[s] }
+  turns
+}
+
+fn allowed_spread(readings: Readings, now: Int) -> Int {
+  is_opening =
+    readings.any(found => found is some(reading) and now < reading.settles + opening_blocks)
+  if is_opening { opening_spread } else { widest_spread }
+}
+
+// The strongest is never turned, so the pitch doesn't dip while the others are.
+fn offsets_from_strongest(readings: Readings) -> Offsets {
+  var strongest = 0, reference = 0
+  for found in readings {
+    reading = found else continue
+    if reading.strength >= strongest { (strongest, reference) = (reading.strength, reading.phase) }
+  }
+
   var offsets: Offsets = [0; string_count]
-  for s, phase in phases {
-    if phase is some(known) { offsets[s] = wrapped(known - reference) }
+  for s, found in readings {
+    if found is some(reading) { offsets[s] = wrapped(reading.phase - reference) }
   }
 
-  allowed = if now < last_settles + opening_blocks { opening_spread } else { widest_spread }
-  if spread(offsets) <= allowed { return }
-  for s, offset in closest(offsets) {
-    if offset != offsets[s] { @voices[s].is_turned = not @voices[s].is_turned }
-  }
+  offsets
 }
 
 // How far a string's phase is from the strongest's, or 0 if it isn't in the unison.
