@@ -11,7 +11,12 @@ import ./waveguide {
 }
 
 // What a string has to play.
-pub type Part { track: read Track, recordings: Recordings, ring_time: Size, at_rest: Waves }
+pub type Part {
+  pub readonly track: read Track,
+  recordings: Recordings,
+  ring_time: Size,
+  at_rest: Waves,
+}
   claim @recordings.string == @track.string
 
 pub fn Part.new(played: Track) -> Part {

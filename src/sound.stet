@@ -5,13 +5,11 @@
 // are then finished in order, and wherever a guess was wrong, the sound is worked out again.
 import cores
 import parallel
-import ./body { Body, MixedRow, row_bytes }
-import ./machine { string_count }
+import ./body { MixedRow, row_bytes }
+import ./instrument { Instrument, State }
 import ./plan { Plan }
-import ./player { Part, Player, PlayerState }
-import ./track { Track }
-import ./unison { Blend }
-import ./waveguide { Row, block_at, block_rows, block_size, row_samples }
+import ./player { Part }
+import ./waveguide { block_at, block_rows, block_size, row_samples }
 
 // The number of samples in a tune, with the time that its strings take to die away.
 pub fn sample_count(made: Plan) -> Int {
@@ -81,10 +79,7 @@ pub fn render_in_turns<E>(made: Plan, count: Int, emit: fn([u8]) fails E, sizes:
   }
 }
 
-type Performance { tracks: [Track], parts: List<Part>, blocks: Int, sizes: Sizes }
-
-// All that the sound from some block on depends on.
-data State { players: List<PlayerState>, blend: Blend, body: Body }
+type Performance { parts: List<Part>, blocks: Int, sizes: Sizes }
 
 // `states` has the state before each piece, and after the last.
 data Draft { first: Int, sound: List<u8>, states: List<State> }
@@ -95,7 +90,6 @@ fn Performance.new(made: Plan, count: Int, sizes: Sizes) -> Performance {
   require count % block_size == 0
 
   Performance {
-    tracks: made.tracks,
     parts: made.tracks.map(played => Part.new(played)),
     blocks: count / block_size,
     sizes,
@@ -106,13 +100,7 @@ fn Performance.chunk_starts(self) -> List<Int> {
   List.filled_by(@blocks.ceil_div(@sizes.chunk), number => number * @sizes.chunk)
 }
 
-fn Performance.opening(self) -> State {
-  State.of(@parts.map(part => Player.new(part)), Blend {}, Body {}, 0)
-}
-
-fn State.of(players: [Player], blend: Blend, resonator: Body, now: Int) -> State {
-  State { players: players.map(player => player.state(now)), blend, body: resonator }
-}
+fn Performance.opening(self) -> State { Instrument.new(@parts).state(0) }
 
 // The body forgets its past in about this many blocks.
 const body_lead_in = 256
@@ -120,24 +108,17 @@ const body_lead_in = 256
 fn Performance.draft(self, first: Int) -> Draft {
   blocks = min(@sizes.chunk, @blocks - first)
   lead_in = min(min(body_lead_in, first), min(blocks, @sizes.piece))
-  var players = @parts.map(part => Player.guess(part, first - lead_in, @sizes.chunk / 2))
-  var blend = Blend {}, resonator = Body {}, sound = List.filled(blocks * block_bytes, u8(0))
+  var instrument = Instrument.guess(@parts, first - lead_in, @sizes.chunk / 2)
+  var sound = List.filled(blocks * block_bytes, u8(0))
   var mix = List<MixedRow>.filled(min(blocks, @sizes.piece) * block_rows, [0; row_samples])
-  @play(
-    edit players,
-    edit blend,
-    edit resonator,
-    first - lead_in,
-    edit mix,
-    edit sound[..lead_in * block_bytes],
-  )
+  instrument.play(first - lead_in, edit mix, edit sound[..lead_in * block_bytes])
 
-  var states: List<State> = [State.of(players, blend, resonator, first)]
+  var states: List<State> = [instrument.state(first)]
   for number in 0..blocks.ceil_div(@sizes.piece) {
     now = first + number * @sizes.piece
     edit out = sound.chunk_up_to(number, @sizes.piece * block_bytes)
-    @play(edit players, edit blend, edit resonator, now, edit mix, edit out)
-    states.push(State.of(players, blend, resonator, now + out.size / block_bytes))
+    instrument.play(now, edit mix, edit out)
+    states.push(instrument.state(now + out.size / block_bytes))
   }
 
   Draft { first, sound, states }
@@ -156,67 +137,11 @@ fn Performance.finish(self, take draft: Draft, edit state: State) -> List<u8> {
 
     now = first + number * @sizes.piece
     edit out = mended.chunk_up_to(number, @sizes.piece * block_bytes)
-    var players = List.filled_by(string_count, s => Player.resume(@parts[s], state.players[s]))
-    var blend = copy state.blend, resonator = copy state.body
+    var instrument = Instrument.resume(@parts, state)
     var mix = List<MixedRow>.filled(out.size / row_bytes, [0; row_samples])
-    @play(edit players, edit blend, edit resonator, now, edit mix, edit out)
-    state = State.of(players, blend, resonator, now + out.size / block_bytes)
+    instrument.play(now, edit mix, edit out)
+    state = instrument.state(now + out.size / block_bytes)
   }
 
   mended
-}
-
-// Fills `out` with the sound from the block `now` on. `mix` is only room to work in.
-fn Performance.play(
-  self,
-  edit players: [Player],
-  edit blend: Blend,
-  edit resonator: Body,
-  now: Int,
-  edit mix: [MixedRow],
-  edit out: [u8],
-) {
-  claim never allocates
-
-  rows = out.size / row_bytes
-  @play_together(edit players, edit blend, now, edit mix[..rows])
-  resonator.radiate(mix[..rows], edit out)
-}
-
-// The strings take turns at a batch, which stays in the nearest cache.
-const batch_blocks = 64
-const batch_rows = batch_blocks * block_rows
-
-// Fills `mix` with the strings' motion, from the block numbered `first` on.
-fn Performance.play_together(
-  self,
-  edit players: [Player],
-  edit blend: Blend,
-  first: Int,
-  edit mix: [MixedRow],
-) {
-  claim never allocates
-
-  var motions: [[Row; batch_rows]; string_count] = [[[0; row_samples]; batch_rows]; string_count]
-  for batch in 0..mix.size.ceil_div(batch_rows) {
-    edit part = mix.chunk_up_to(batch, batch_rows)
-    now = first + batch * batch_blocks
-    for s in 0..string_count { players[s].play(now, edit motions[s][..part.size]) }
-    blend.apply(@tracks, now, now + part.size / block_rows, edit motions)
-
-    add_up(motions, edit part)
-  }
-}
-
-simd fn add_up(motions: [[Row; batch_rows]; string_count], edit mix: [MixedRow]) {
-  require mix.size <= batch_rows
-
-  for at, edit row in mix {
-    var sum: MixedRow = [0; row_samples]
-    for k in 0..row_samples {
-      sum[k] = motions[0][at][k] + motions[1][at][k] + motions[2][at][k] + motions[3][at][k]
-    }
-
-    row = sum
-  }
 }

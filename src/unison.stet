@@ -8,6 +8,7 @@ import math { tau }
 import ./cue { Cue }
 import ./machine { string_count }
 import ./pitch { Pitch }
+import ./player { Part }
 import ./track { Track }
 import ./waveguide { Row, block_at, block_rows, block_size, row_samples }
 
@@ -112,7 +113,7 @@ pub data Blend {
 // Turns over the strings' motion where that's needed, in the blocks from `first` until `end`.
 pub fn Blend.apply<rows>(
   edit self,
-  tracks: [Track],
+  parts: [Part],
   first: Int,
   end: Int,
   edit motions: [[Row; rows]; string_count],
@@ -121,7 +122,7 @@ pub fn Blend.apply<rows>(
   while now < end {
     var until = end
     for s, edit tone in @tones {
-      if now >= tone.until { tone = Tone.at(tracks[s], now) }
+      if now >= tone.until { tone = Tone.at(parts[s].track, now) }
       until = min(until, tone.until)
     }
 
