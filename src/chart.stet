@@ -301,7 +301,10 @@ fn add_point(row: Row, time: Int, scale: Scale, value: Int, edit out: Text) {
   out.push(' ')
 }
 
-// Coordinates have one decimal. Where one lies just halfway, floats say which way it goes.
+// Coordinates have one decimal, and are worked out in integers, which is much quicker than floats.
+// But every byte has to be as src/plain_chart.tests draws it, in floats. The two only differ where
+// a coordinate is just halfway between two tenths: a float is then a hair to one side or the other,
+// and rounds that way. So there this and `add_y` use the same floats.
 fn add_x(row: Row, time: Int, edit out: Text) {
   millionths = (row.clip(time) - row.start) * second_width
   if millionths % 100_000 == 50_000 {

@@ -41,7 +41,7 @@ fn first_clear_note(string: Mechanism, longest: Int, notes: [Note], index: Size)
   near = notes[index..].first_items(reach)
   for later in reverse 1..near.partition_point(each => each.start < note.end + longest) {
     if track.inability(string, near[later]) is none
-        and track.time_cut(string, note, near[later]) != 0 {
+        and track.net_time_lost(string, note, near[later]) != 0 {
       return index + later + 1
     }
   }

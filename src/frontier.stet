@@ -190,9 +190,9 @@ fn Frontier.work_out_effects(
     for at in 0..slots.in_use.size {
       slot = slots.in_use[at]
       if clear_from != unable {
-        cut = track.time_cut(string, problem.notes[slot.note], note)
+        loss = track.net_time_lost(string, problem.notes[slot.note], note)
         effects.added[s][slot.number] =
-          cut.map(micros => unhindered + (micros << silence_shift)) else blocked
+          loss.map(micros => unhindered + (micros << silence_shift)) else blocked
       }
 
       if slot.clear_from > index + 1 {
@@ -332,7 +332,7 @@ fn Frontier.hopeful(self, problem: Problem, index: Size, best: u64, fewest: Int,
     for s, string in problem.machine.strings {
       slot = last[s] else continue
       if later >= slot.clear_from or problem.clear_from[later][s] == unable { continue }
-      if track.time_cut(string, problem.notes[slot.note], problem.notes[later]) is none {
+      if track.net_time_lost(string, problem.notes[slot.note], problem.notes[later]) is none {
         hopeful += 1
         break
       }

@@ -42,18 +42,18 @@ fn slide_too_long(string: Mechanism, note: Note) -> Text {
 
 // `other` is whichever of the two notes is played.
 fn between(string: Mechanism, first: Note, second: Note, other: Note) -> List<Text> {
-  if track.time_cut(string, first, second) is not none { return [] }
-  gap = second.start - first.release
-  if gap < 0 { return ["it's busy with {other.name()}"] }
+  if track.net_time_lost(string, first, second) is not none { return [] }
+  time_between = second.start - first.release
+  if time_between < 0 { return ["it's busy with {other.name()}"] }
 
   step = "from {first.name()} to {second.name()}"
   travel = track.approach_time(string, first, second)
   spin = track.spin_time(string, first, second)
-  allowed = gap - string.drop_time
+  allowed = time_between - string.drop_time
   if allowed <= 0 {
     moving = if max(travel, spin) > 0 { ", with the movements before it," } else { "" }
     needed = track.preparation_time(string, first, second)
-    return ["{step}, the bow's drop{moving} {shortfall(needed, gap)}"]
+    return ["{step}, the bow's drop{moving} {shortfall(needed, time_between)}"]
   }
 
   var found = List<Text>()

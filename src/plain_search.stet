@@ -25,9 +25,9 @@ data Choice { string: StringIndex?, previous: u32 }
 data State { last: LastNotes, cost: Cost, choice: Choice }
 
 // What's known of a note on one string. No note from `clear_from` on is affected by it.
-data Fit { is_able: Bool, clear_from: u32 }
+data Prospect { is_able: Bool, clear_from: u32 }
 
-type Problem { machine: Machine, notes: [Note], fits: List<[Fit; string_count]> }
+type Problem { machine: Machine, notes: [Note], prospects: List<[Prospect; string_count]> }
 
 // The notes have to be in the order of their starts.
 pub fn assign(machine: Machine, notes: [Note], width: Width) -> Assignment {
@@ -62,7 +62,8 @@ fn cheapest(states: [State]) -> State {
 }
 
 fn Problem.new(machine: Machine, notes: [Note]) -> Problem {
-  var fits = List.filled(notes.size, [Fit { is_able: false, clear_from: 0 }; string_count])
+  var prospects =
+    List.filled(notes.size, [Prospect { is_able: false, clear_from: 0 }; string_count])
   for s, string in machine.strings {
     longest = longest_preparation(string)
     for index in reverse 0..notes.size {
@@ -71,15 +72,18 @@ fn Problem.new(machine: Machine, notes: [Note]) -> Problem {
       var clear_from = notes.partition_point(later => later.start < note.end + longest)
       while clear_from > index + 1 {
         later = clear_from - 1
-        if fits[later][s].is_able and track.time_cut(string, note, notes[later]) != 0 { break }
+        if prospects[later][s].is_able and track.net_time_lost(string, note, notes[later]) != 0 {
+          break
+        }
+
         clear_from = later
       }
 
-      fits[index][s] = Fit { is_able: true, clear_from: u32(clear_from) }
+      prospects[index][s] = Prospect { is_able: true, clear_from: u32(clear_from) }
     }
   }
 
-  Problem { machine, notes, fits }
+  Problem { machine, notes, prospects }
 }
 
 fn longest_preparation(string: Mechanism) -> Int {
@@ -96,13 +100,13 @@ fn Problem.successors(self, states: [State], first_choice: Size, index: Size) ->
     previous = u32(first_choice + at)
     Cost { left_out, silence, stops } = state.cost
     for s, string in @machine.strings {
-      if not @fits[index][s].is_able { continue }
-      cut = @time_cut(s, state.last[s], index) else continue
+      if not @prospects[index][s].is_able { continue }
+      loss = @net_time_lost(s, state.last[s], index) else continue
       var last = state.last
       last[s] = u32(index)
       next.offer(State {
         last: @still_in_the_way(last, index + 1),
-        cost: Cost { left_out, silence: silence + cut, stops: stops + note.to - string.open },
+        cost: Cost { left_out, silence: silence + loss, stops: stops + note.to - string.open },
         choice: Choice { string: u8(s), previous },
       })
     }
@@ -121,17 +125,17 @@ fn Problem.successors(self, states: [State], first_choice: Size, index: Size) ->
   next.states
 }
 
-fn Problem.time_cut(self, s: Size, last: u32, index: Size) -> Int? {
+fn Problem.net_time_lost(self, s: Size, last: u32, index: Size) -> Int? {
   if last == free {
     0
   } else {
-    track.time_cut(@machine.strings[s], @notes[last], @notes[index])
+    track.net_time_lost(@machine.strings[s], @notes[last], @notes[index])
   }
 }
 
 fn Problem.still_in_the_way(self, take last: LastNotes, next_index: Size) -> LastNotes {
   for s in 0..string_count {
-    if last[s] != free and @fits[last[s]][s].clear_from <= next_index { last[s] = free }
+    if last[s] != free and @prospects[last[s]][s].clear_from <= next_index { last[s] = free }
   }
 
   last
@@ -144,7 +148,7 @@ fn Problem.drop_hopeless(self, edit states: List<State>, index: Size) {
   var worst = 0, clear_from = 0
   for state in states { worst = max(worst, state.cost.left_out) }
   for s, last in best.last {
-    if last != free { clear_from = max(clear_from, @fits[last][s].clear_from) }
+    if last != free { clear_from = max(clear_from, @prospects[last][s].clear_from) }
   }
 
   var hopeful = best.cost.left_out
@@ -158,7 +162,7 @@ fn Problem.drop_hopeless(self, edit states: List<State>, index: Size) {
 
 fn Problem.is_blocked(self, last: LastNotes, index: Size) -> Bool {
   for s in 0..string_count {
-    if @fits[index][s].is_able and @time_cut(s, last[s], index) is none { return true }
+    if @prospects[index][s].is_able and @net_time_lost(s, last[s], index) is none { return true }
   }
 
   false

@@ -7,7 +7,7 @@ import ./plan { Plan, Verdict }
 import ./score { Micros, Note }
 
 // A passage ends where this long goes by with nothing wrong.
-const passage_gap = 1_000_000
+const passage_ends_after = 1_000_000
 
 // Notes that are close together, and aren't played as written.
 pub data Passage { indexes: List<Size>, end: Micros }
@@ -23,7 +23,7 @@ pub fn passages(made: Plan) -> List<Passage> {
   for index, outcome in made.outcomes {
     if outcome.is_as_written() { continue }
     note = made.moved[index]
-    if edit found.last() is some(last) and note.start < last.end + passage_gap {
+    if edit found.last() is some(last) and note.start < last.end + passage_ends_after {
       last.indexes.push(index)
       last.end = max(last.end, note.end)
     } else {

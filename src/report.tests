@@ -71,7 +71,7 @@ test "the report has a line for each note that the strings don't sound as writte
   lines = printed.lines().filter(line => line.contains(", line "))
   expect lines.size == expected.size
   for at, line in lines {
-    (head, some(tail)) = expected[at].cut_text("...") else panic("it has a gap")
+    (head, some(tail)) = expected[at].cut_text("...") else panic("it has dots")
     expect line.starts_with(head) and line.ends_with(tail)
   }
 

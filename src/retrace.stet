@@ -87,7 +87,7 @@ fn longer_endings(
     for at, ending in endings {
       var next = ending.next, silence = ending.silence
       if next[s] is some(later) {
-        silence += track.time_cut(string, note, notes[later]) else continue
+        silence += track.net_time_lost(string, note, notes[later]) else continue
       }
 
       next[s] = u32(index)

@@ -67,7 +67,7 @@ pub fn random_score(edit rng: random.Rng, note_count: Size, tempo: Int = 120) ->
   with_random_gap(edit rng, text)
 }
 
-// The strings are of any length and in any order, and their ranges may overlap or leave gaps.
+// The strings are of any length and in any order, and their ranges may overlap or not meet.
 pub fn retuned_machine(edit rng: random.Rng) -> Machine {
   lowest = machine.lowest_pitch + rng.below(50)
   spread = pick(edit rng, [1, 6, 12, 23])

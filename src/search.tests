@@ -57,9 +57,9 @@ fn model_rim_speed(note: Note) -> Int { [100, 160, 240, 320, 440, 600][Int(note.
 
 fn model_sounding_time(note: Note) -> Int { note.end - note.start - note.gap }
 
-// Returns the time that's cut from `before` beyond its gap, or none if the string can't play `note`
+// Returns the time that `before` loses beyond its gap, or none if the string can't play `note`
 // after it. A bow that stays down gains the gap.
-fn model_cut(string: Mechanism, before: Note?, note: Note) -> Int? {
+fn model_loss(string: Mechanism, before: Note?, note: Note) -> Int? {
   if min(note.from, note.to) < string.open or max(note.from, note.to) > string.highest {
     return none
   }
@@ -94,8 +94,8 @@ fn model_best(
     var next = last, cost: ModelCost = (1, model_sounding_time(note), 0)
     if choice < 4 {
       string = violin.strings[choice]
-      cut = model_cut(string, last[choice], note) else continue
-      cost = (0, cut, note.to - string.open)
+      loss = model_loss(string, last[choice], note) else continue
+      cost = (0, loss, note.to - string.open)
       next[choice] = note
     }
 
@@ -116,31 +116,31 @@ test "no assignment is better than the one that's found" (seed: u32) {
   expect found.least_left_out == best.0
 }
 
-// For each note, and then for a string that hasn't played, what each note would cut from it.
-fn model_cuts(string: Mechanism, notes: [Note]) -> List<List<Int?>> {
+// For each note, and then for a string that hasn't played, what it would lose to each note.
+fn model_losses(string: Mechanism, notes: [Note]) -> List<List<Int?>> {
   List.filled_by(notes.size + 1, at => {
     last: Note? = if at < notes.size { notes[at] } else { none }
-    if last is some(note) and model_cut(string, none, note) is none { return [] }
-    notes.map(note => model_cut(string, last, note))
+    if last is some(note) and model_loss(string, none, note) is none { return [] }
+    notes.map(note => model_loss(string, last, note))
   })
 }
 
 // The same answer as `model_best`, for longer tunes. It has no horizon and gives up on nothing. Two
-// last notes are only merged if every one of the notes to come would cut the same from both.
+// last notes are only merged if both would lose the same to every one of the notes to come.
 fn model_least(violin: Machine, notes: [Note]) -> ModelCost {
-  cuts = violin.strings.map(string => model_cuts(string, notes))
+  losses = violin.strings.map(string => model_losses(string, notes))
   unplayed = notes.size
   var costs = Map<[Int; 4], ModelCost>()
   costs[[unplayed; 4]] = (0, 0, 0)
   for index, note in notes {
-    stand_ins = cuts.map(rows => first_alike(rows, index + 1))
+    stand_ins = losses.map(rows => first_alike(rows, index + 1))
     var next = Map<[Int; 4], ModelCost>()
     for lasts, (left_out, silence, stops) in costs {
       for choice in 0..5 {
         var key = copy lasts, cost = (left_out + 1, silence + model_sounding_time(note), stops)
         if choice < 4 {
-          cut = cuts[choice][lasts[choice]][index] else continue
-          cost = (left_out, silence + cut, stops + note.to - violin.strings[choice].open)
+          loss = losses[choice][lasts[choice]][index] else continue
+          cost = (left_out, silence + loss, stops + note.to - violin.strings[choice].open)
           key[choice] = index
         }
 
@@ -215,7 +215,7 @@ fn playable_tune(edit rng: random.Rng, violin: Machine, notes_per_string: Size) 
       wanted = playable_note(edit rng, string, last)
       spare = samples.pick(edit rng, [0, 0, 0, rng.below(900_000)])
       note = starting_at(wanted, start_after(string, last, wanted, spare))
-      expect model_cut(string, last, note) is not none
+      expect model_loss(string, last, note) is not none
       notes.push(note)
       last = note
     }

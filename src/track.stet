@@ -127,7 +127,7 @@ fn lift_time(string: Mechanism, before: Note, note: Note) -> Int {
 
 // Returns how much of `before` is lost, beyond its gap, if `note` comes next on its string. That's
 // negative if the bow stays down through the gap, and none if it's more than the score allows.
-pub fn time_cut(string: Mechanism, before: Note, note: Note) -> Int? {
+pub fn net_time_lost(string: Mechanism, before: Note, note: Note) -> Int? {
   claim if can_play(string, before) and can_play(string, note) {
     (result is not none) == can_follow(string, before, note)
   }
@@ -145,7 +145,7 @@ pub type Track {
   claim every index in @indexes { index < @notes.size }
   claim every index in @indexes { inability(@string, @notes[index]) is none }
   claim every at in 1..@indexes.size {
-    time_cut(@string, @notes[@indexes[at - 1]], @notes[@indexes[at]]) is not none
+    net_time_lost(@string, @notes[@indexes[at - 1]], @notes[@indexes[at]]) is not none
   }
 
 pub fn Track.new(string: Mechanism, take notes: Frozen<List<Note>>) -> Track {
@@ -156,7 +156,7 @@ pub fn Track.accepts(self, index: Size) -> Bool {
   note = @notes[index]
   if inability(@string, note) is not none { return false }
   last = @indexes.last() else return true
-  time_cut(@string, @notes[last], note) is not none
+  net_time_lost(@string, @notes[last], note) is not none
 }
 
 // Adds a note after the others. The last of them is cut short if that's needed.
@@ -362,7 +362,7 @@ pub proof fn lifts_for_the_gap(track: Track, at: Size) {
   }
 
   claim if not is_last {
-    time_cut(track.string, note, track.note(at + 1)) == note.end - note.gap - lifts
+    net_time_lost(track.string, note, track.note(at + 1)) == note.end - note.gap - lifts
   }
 }
 

@@ -326,7 +326,7 @@ fn blocks(string: Mechanism, before: Note, note: Note) -> Bool {
     result == (can_play(string, note) and not can_follow(string, before, note))
   }
 
-  track.inability(string, note) is none and track.time_cut(string, before, note) is none
+  track.inability(string, note) is none and track.net_time_lost(string, before, note) is none
 }
 
 fn after(state: State, s: Size, played: Held) -> State {
