@@ -42,8 +42,8 @@ test "an empty tune has one empty row" {
 
 test "every note is drawn in each row that it touches, and nothing leaves the page" (seed: u32) {
   var rng = random.new(seed)
-  violin = samples.random_machine(edit rng)
-  tune = samples.random_score(edit rng, 16)
+  violin = samples.crowded_machine(edit rng)
+  tune = samples.crowded_score(edit rng, 16)
   made = tune.plan(violin, 20)
   svg = svg_of(made)
   strokes = made.tracks.flat_map(played => samples.strokes_of(played))
@@ -63,10 +63,10 @@ fn rows_touched(start: Int, end: Int) -> Int { (end - 1) / 6_000_000 - start / 6
 
 test "the chart is the plain version's, in every byte" (seed: u32) {
   var rng = random.new(seed)
-  violin = samples.random_machine(edit rng)
+  violin = samples.crowded_machine(edit rng)
 
   // At 960 many times lie halfway between two tenths of a pixel, and at 20 there are several pages.
-  tune = samples.random_score(edit rng, 30, samples.pick(edit rng, [20, 97, 120, 960]))
+  tune = samples.crowded_score(edit rng, 30, samples.pick(edit rng, [20, 97, 120, 960]))
   made = tune.plan(violin, 20)
   var expected = List<u8>()
   plain_chart.write(made, tune.end, piece => expected.extend(piece))

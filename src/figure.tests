@@ -96,9 +96,9 @@ test "the plan has every note at the figure, and one step beyond it stops at the
   seed: u32,
 ) {
   var rng = random.new(seed)
-  violin = samples.retuned_machine(edit rng)
+  violin = samples.any_machine(edit rng)
   count = 1 + rng.below(14)
-  text = samples.score_text_for(edit rng, violin, count)
+  text = samples.score_text_in_range(edit rng, violin, count)
   tune = Tune { sheet: score.read_sheet(text), ranges: violin }
   base = Trial { violin, pace: 10 + rng.below(200) }
   string = StringIndex.of(u8(rng.below(12)))

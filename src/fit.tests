@@ -52,8 +52,8 @@ test "the pace for all the tunes is never one that stops one of them" {
 
 test "a violin that's built to the figures plays each tune that got them all" (seed: u32) {
   var rng = random.new(seed)
-  var violin = samples.retuned_machine(edit rng), texts = List<Text>()
-  for _ in 0..1 + rng.below(4) { texts.push(samples.score_text_for(edit rng, violin, 8)) }
+  var violin = samples.any_machine(edit rng), texts = List<Text>()
+  for _ in 0..1 + rng.below(4) { texts.push(samples.score_text_in_range(edit rng, violin, 8)) }
   var settings: List<Setting> = [:finger, :wheel, :spin, :drop]
   rng.shuffle(edit settings)
   settings.truncate(1 + rng.below(4))
@@ -91,8 +91,8 @@ fn random_tune(edit rng: random.Rng) -> Tune {
     return Tune { sheet: score.read_sheet(text), ranges: samples.standard() }
   }
 
-  violin = samples.retuned_machine(edit rng)
-  text = samples.score_text_for(edit rng, violin, 1 + rng.below(20))
+  violin = samples.any_machine(edit rng)
+  text = samples.score_text_in_range(edit rng, violin, 1 + rng.below(20))
   Tune { sheet: score.read_sheet(text), ranges: violin }
 }
 

@@ -43,8 +43,8 @@ test "the setting that's asked for is the least that will do" {
 
 test "every string has a reason not to play a note that's left out" (seed: u32) {
   var rng = random.new(seed)
-  violin = samples.random_machine(edit rng)
-  made = samples.random_score(edit rng, 40).plan(violin, 1 + rng.below(50))
+  violin = samples.crowded_machine(edit rng)
+  made = samples.crowded_score(edit rng, 40).plan(violin, 1 + rng.below(50))
   for index, outcome in made.outcomes {
     if outcome.placement is not none { continue }
     for played in made.tracks { expect on_track(played, index) != [] }

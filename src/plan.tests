@@ -21,8 +21,8 @@ test "a width that's too small for the best plan is enough if it's enough for a 
 
 test "the tracks accept whatever the search proposes" (seed: u32) {
   var rng = random.new(seed)
-  violin = samples.random_machine(edit rng)
-  plan = samples.random_score(edit rng, 40).plan(violin, 1 + rng.below(50))
+  violin = samples.crowded_machine(edit rng)
+  plan = samples.crowded_score(edit rng, 40).plan(violin, 1 + rng.below(50))
   played = plan.outcomes.count(outcome => outcome.placement is not none)
   expect plan.tracks.sum(track => track.size()) == played
 }

@@ -51,8 +51,8 @@ test "a narrowed search that may have missed a way doesn't call the tune unplaya
 
 test "the report has a line for each note that the strings don't sound as written" (seed: u32) {
   var rng = random.new(seed)
-  violin = samples.random_machine(edit rng)
-  tune = samples.random_score(edit rng, 20)
+  violin = samples.crowded_machine(edit rng)
+  tune = samples.crowded_score(edit rng, 20)
   made = tune.plan(violin)
   var expected = List<Text>()
   for index, note in tune.notes {

@@ -34,8 +34,8 @@ test "the notes that a slow wheel leaves free still take the best strings, all t
 
 test "a tune has a plan just when it can be played, and the strings accept it" (seed: u32) {
   var rng = random.new(seed)
-  violin = samples.retuned_machine(edit rng)
-  notes = samples.score_for(edit rng, violin, 1 + rng.below(30)).notes
+  violin = samples.any_machine(edit rng)
+  notes = samples.score_in_range(edit rng, violin, 1 + rng.below(30)).notes
   found = assign(violin, notes)
   expect (found is not none) == samples.is_played(violin, notes)
   strings = found else return

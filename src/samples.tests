@@ -1,4 +1,8 @@
-// Machines and tunes that several modules' tests share.
+// Machines and tunes that several modules' tests share. The random ones come in two pairs:
+// - `crowded_machine` and `crowded_score`, for notes that compete for strings, and are often moved
+//   or left out.
+// - `any_machine` and `score_in_range`, for any tuning and length, and tunes that can often be
+//   played.
 import random
 import ./machine { Machine, Mechanism }
 import ./pitch
@@ -22,8 +26,8 @@ pub fn plan_for(text: Str, violin: Machine = standard(), width: Width = 100, gap
 
 pub fn pick<T: Copy>(edit rng: random.Rng, items: [T]) -> T { items[rng.below(items.size)] }
 
-// The strings' ranges overlap a lot, and the speeds are near what `random_score` needs.
-pub fn random_machine(edit rng: random.Rng) -> Machine {
+// The strings' ranges overlap a lot, and the speeds are near what `crowded_score` needs.
+pub fn crowded_machine(edit rng: random.Rng) -> Machine {
   [a, b, c, d] = [55, 57, 60, 62].map(open => Mechanism {
     open,
     highest: open + pick(edit rng, [0, 7, 12, 24, 24]),
@@ -52,7 +56,7 @@ fn with_random_gap(edit rng: random.Rng, text: Str) -> Sample {
 }
 
 // Has rests, slides, several voices, and now and then a note that's out of range.
-pub fn random_score(edit rng: random.Rng, note_count: Size, tempo: Int = 120) -> Sample {
+pub fn crowded_score(edit rng: random.Rng, note_count: Size, tempo: Int = 120) -> Sample {
   var text = "tempo {tempo} ", last = 60
   for _ in 0..note_count {
     text.add(pick(edit rng, [
@@ -68,7 +72,7 @@ pub fn random_score(edit rng: random.Rng, note_count: Size, tempo: Int = 120) ->
 }
 
 // The strings are of any length and in any order, and their ranges may overlap or not meet.
-pub fn retuned_machine(edit rng: random.Rng) -> Machine {
+pub fn any_machine(edit rng: random.Rng) -> Machine {
   lowest = machine.lowest_pitch + rng.below(50)
   spread = pick(edit rng, [1, 6, 12, 23])
   var strings = standard().strings
@@ -93,13 +97,13 @@ pub fn pitch_on(edit rng: random.Rng, string: Mechanism) -> Int {
   string.open + rng.below(string.highest - string.open + 1)
 }
 
-pub fn score_for(edit rng: random.Rng, violin: Machine, note_count: Size) -> Sample {
-  text = score_text_for(edit rng, violin, note_count)
+pub fn score_in_range(edit rng: random.Rng, violin: Machine, note_count: Size) -> Sample {
+  text = score_text_in_range(edit rng, violin, note_count)
   with_random_gap(edit rng, text)
 }
 
 // Up to three voices that go on together, on pitches that the violin has.
-pub fn score_text_for(edit rng: random.Rng, violin: Machine, note_count: Size) -> Text {
+pub fn score_text_in_range(edit rng: random.Rng, violin: Machine, note_count: Size) -> Text {
   var voices = List<Text>.filled(1 + rng.below(3), ""), last = List.filled(voices.size, 60)
   for number in 0..note_count {
     voice = number % voices.size

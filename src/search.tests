@@ -108,8 +108,8 @@ fn model_best(
 
 test "no assignment is better than the one that's found" (seed: u32) {
   var rng = random.new(seed)
-  violin = samples.random_machine(edit rng)
-  notes = samples.random_score(edit rng, 7).notes
+  violin = samples.crowded_machine(edit rng)
+  notes = samples.crowded_score(edit rng, 7).notes
   best = model_best(violin, notes, [none; 4], none) else panic("all can be left out")
   found = assign(violin, notes, any_width)
   expect model_best(violin, notes, [none; 4], found.strings[..]) == best
@@ -168,8 +168,8 @@ fn first_alike(rows: [List<Int?>], column: Size) -> List<Int> {
 
 test "nor is any on other tunings and lengths, where the two models agree" (seed: u32) {
   var rng = random.new(seed)
-  violin = samples.retuned_machine(edit rng)
-  notes = samples.score_for(edit rng, violin, 7).notes
+  violin = samples.any_machine(edit rng)
+  notes = samples.score_in_range(edit rng, violin, 7).notes
   best = model_best(violin, notes, [none; 4], none)
   expect model_least(violin, notes) == best
   expect model_best(violin, notes, [none; 4], assign(violin, notes, any_width).strings[..]) == best
@@ -177,8 +177,8 @@ test "nor is any on other tunings and lengths, where the two models agree" (seed
 
 test "nor on longer tunes, for either search, and a narrow one doesn't overstate" (seed: u32) {
   var rng = random.new(seed)
-  violin = samples.retuned_machine(edit rng)
-  notes = samples.score_for(edit rng, violin, 20 + rng.below(60)).notes
+  violin = samples.any_machine(edit rng)
+  notes = samples.score_in_range(edit rng, violin, 20 + rng.below(60)).notes
   sizes = Sizes { leg: 1 + rng.below(40), lead_in: rng.below(20) }
   best = model_least(violin, notes)
   quick = assign_quickly(violin, notes, any_width, sizes) else panic("it fits")
@@ -193,9 +193,9 @@ test "nor on longer tunes, for either search, and a narrow one doesn't overstate
 
 test "nor on tunes whose times are as large as a note can hold" (seed: u32) {
   var rng = random.new(seed)
-  violin = samples.retuned_machine(edit rng)
+  violin = samples.any_machine(edit rng)
   latest = 1 << samples.pick(edit rng, [30, 33, 45, 60])
-  var notes = samples.score_for(edit rng, violin, 20).notes
+  var notes = samples.score_in_range(edit rng, violin, 20).notes
   for edit note in notes {
     (start, end) = (rng.below(latest / 2), latest - rng.below(latest / 2))
     note = Note { ..note, start, release: end, end, gap: 0 }
@@ -252,7 +252,7 @@ test "a long tune that's made to be only just playable is played, and never call
   seed: u32,
 ) {
   var rng = random.new(seed)
-  violin = samples.retuned_machine(edit rng)
+  violin = samples.any_machine(edit rng)
 
   // One in eight is long enough for more than one leg of the real size.
   notes = playable_tune(edit rng, violin, if rng.below(8) == 0 { 300 } else { 30 })
@@ -267,7 +267,7 @@ fn retraced(violin: Machine, notes: [Note]) -> List<StringIndex?>? {
 
 test "a retraced plan plays a long tune that's only just playable" (seed: u32) {
   var rng = random.new(seed)
-  violin = samples.retuned_machine(edit rng)
+  violin = samples.any_machine(edit rng)
   notes = playable_tune(edit rng, violin, 30)
   strings = retraced(violin, notes) else panic("it's playable")
   expect model_best(violin, notes, [none; 4], strings[..])?.0 == 0
@@ -275,8 +275,8 @@ test "a retraced plan plays a long tune that's only just playable" (seed: u32) {
 
 test "and is the very best for three notes" (seed: u32) {
   var rng = random.new(seed)
-  violin = samples.retuned_machine(edit rng)
-  notes = samples.score_for(edit rng, violin, 3).notes
+  violin = samples.any_machine(edit rng)
+  notes = samples.score_in_range(edit rng, violin, 3).notes
   strings = retraced(violin, notes) else return
   expect model_best(violin, notes, [none; 4], strings[..])
     == model_best(violin, notes, [none; 4], none)
@@ -299,8 +299,8 @@ test "a narrow search is still playable, and doesn't overstate what has to be le
   seed: u32,
 ) {
   var rng = random.new(seed)
-  violin = samples.random_machine(edit rng)
-  notes = samples.random_score(edit rng, 40).notes
+  violin = samples.crowded_machine(edit rng)
+  notes = samples.crowded_score(edit rng, 40).notes
   exact = assign(violin, notes, any_width)
   narrow = assign(violin, notes, 1 + rng.below(4))
   expect model_best(violin, notes, [none; 4], exact.strings[..])?.0 == exact.least_left_out
@@ -312,8 +312,8 @@ test "the packed states give the plain search's very assignment, at any width an
   seed: u32,
 ) {
   var rng = random.new(seed)
-  violin = samples.random_machine(edit rng)
-  notes = samples.random_score(edit rng, 1 + rng.below(150)).notes
+  violin = samples.crowded_machine(edit rng)
+  notes = samples.crowded_score(edit rng, 1 + rng.below(150)).notes
   width = samples.pick(edit rng, [1, 2, 7, 30, 200])
   sizes = Sizes { leg: 1 + rng.below(100), lead_in: rng.below(40) }
   expect assign_quickly(violin, notes, width, sizes) == plain_search.assign(violin, notes, width)

@@ -219,9 +219,9 @@ test "nor do chords straight after another" {
 
 test "whatever came before on a string, each long enough note is in tune" (seed: u32) {
   var rng = random.new(seed)
-  violin = samples.random_machine(edit rng)
+  violin = samples.crowded_machine(edit rng)
   only = with_only(violin.strings[0])
-  tune = samples.random_score(edit rng, 5)
+  tune = samples.crowded_score(edit rng, 5)
   sheet = score.first_notes(tune.sheet, tune.notes.count(note => note.start < 1_000_000))
   made = plan.make(only, sheet, 100, gap: tune.gap)
   heard = listen_to(made, ms(1500))
@@ -241,7 +241,7 @@ test "whatever came before on a string, a note settles into the tone that it has
   set_time_limit(120s)
   var rng = random.new(seed)
   string = Mechanism {
-    ..samples.retuned_machine(edit rng).strings[0],
+    ..samples.any_machine(edit rng).strings[0],
     finger_speed: samples.pick(edit rng, [3000, 20_000, 1_000_000]),
     wheel_speed: 600,
     wheel_acceleration: 1_000_000,
@@ -351,8 +351,8 @@ fn listen_plainly(made: Plan, count: Int) -> List<Int> {
 
 test "the sound is the plain version's, in every bit" (seed: u32) {
   var rng = random.new(seed)
-  violin = samples.random_machine(edit rng)
-  made = samples.random_score(edit rng, 8).plan(violin)
+  violin = samples.crowded_machine(edit rng)
+  made = samples.crowded_score(edit rng, 8).plan(violin)
   expect listen_to(made, ms(1200)) == listen_plainly(made, ms(1200))
 }
 
@@ -388,8 +388,8 @@ test "so is that of unisons, in chunks of any size" (seed: u32) {
 
 test "chunks of any size join up, whether their guesses are right or wrong" (seed: u32) {
   var rng = random.new(seed)
-  violin = samples.random_machine(edit rng)
-  made = samples.random_score(edit rng, 12).plan(violin)
+  violin = samples.crowded_machine(edit rng)
+  made = samples.crowded_score(edit rng, 12).plan(violin)
   piece = 1 + rng.below(300)
   sizes = Sizes { piece, chunk: piece + rng.below(900) }
   expect listen_to(made, ms(1500), sizes) == listen_plainly(made, ms(1500))

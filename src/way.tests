@@ -42,8 +42,8 @@ test "repeated notes on slow carriages need few states" {
 
 test "at any width, what's found is what the search for the best plan finds" (seed: u32) {
   var rng = random.new(seed)
-  violin = samples.retuned_machine(edit rng)
-  notes = samples.score_for(edit rng, violin, 1 + rng.below(30)).notes
+  violin = samples.any_machine(edit rng)
+  notes = samples.score_in_range(edit rng, violin, 1 + rng.below(30)).notes
   found = find(violin, notes, 1_000_000)
   expect found != :undecided
   played = if found is :stuck(index) { index } else { notes.size }
@@ -55,8 +55,8 @@ test "at any width, what's found is what the search for the best plan finds" (se
 
 test "a gap changes nothing that's found, or how many notes have to be left out" (seed: u32) {
   var rng = random.new(seed)
-  violin = samples.retuned_machine(edit rng)
-  text = samples.score_text_for(edit rng, violin, 1 + rng.below(30))
+  violin = samples.any_machine(edit rng)
+  text = samples.score_text_in_range(edit rng, violin, 1 + rng.below(30))
   (plain, parted) = (score.parse(text).notes, score.parse(text, gap: 1 + rng.below(1000)).notes)
   for width in [1, 3, 2000] {
     expect find(violin, parted, width) == find(violin, plain, width)
@@ -89,8 +89,8 @@ test "a tune is shown to be unplayable just when a full search has to leave a no
   seed: u32,
 ) {
   var rng = random.new(seed)
-  violin = samples.retuned_machine(edit rng)
-  notes = samples.score_for(edit rng, violin, 1 + rng.below(30)).notes
+  violin = samples.any_machine(edit rng)
+  notes = samples.score_in_range(edit rng, violin, 1 + rng.below(30)).notes
   expect is_unplayable(violin, notes, rng.below(notes.size), 1 + rng.below(50))
     == search.assign(violin, notes, 1_000_000).strings.has(none)
 }
