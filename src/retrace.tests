@@ -1,6 +1,7 @@
 import random
 import ./samples
 import ./score
+import ./search_model { model_best, model_least, playable_tune }
 
 // Names each note's string in the usual tuning.
 fn strings_for(text: Str, violin: Machine = samples.standard(), gap: score.Gap = 0) -> Text? {
@@ -45,4 +46,38 @@ test "a tune has a plan just when it can be played, and the strings accept it" (
     expect tracks[s].accepts(index)
     tracks[s].add(index)
   }
+}
+
+fn retraced(violin: Machine, notes: [Note]) -> List<StringIndex?>? {
+  (try assign(violin, notes)).map(s => StringIndex.of(s))
+}
+
+test "a retraced plan plays a long tune that's only just playable" (seed: u32) {
+  var rng = random.new(seed)
+  violin = samples.any_machine(edit rng)
+  notes = playable_tune(edit rng, violin, 30)
+  strings = retraced(violin, notes) else panic("it's playable")
+  expect model_best(violin, notes, [none; 4], strings[..])?.0 == 0
+}
+
+test "a retraced plan of three notes is the very best" (seed: u32) {
+  var rng = random.new(seed)
+  violin = samples.any_machine(edit rng)
+  notes = samples.score_in_range(edit rng, violin, 3).notes
+  strings = retraced(violin, notes) else return
+  expect model_best(violin, notes, [none; 4], strings[..])
+    == model_best(violin, notes, [none; 4], none)
+}
+
+test "a retraced plan of a longer tune on slow wheels is nearly always the very best" {
+  var rng = random.new(1), playable = 0, best = 0
+  while playable < 100 {
+    violin = samples.standard_but("spin 4000", "spin {samples.pick(edit rng, [1, 15, 200])}")
+    notes = score.parse(samples.phrases(edit rng, 14)).notes
+    strings = retraced(violin, notes) else continue
+    playable += 1
+    best += Int(model_best(violin, notes, [none; 4], strings[..]) == model_least(violin, notes))
+  }
+
+  expect best >= 98
 }
