@@ -2,8 +2,16 @@
 import server/scenarios { CommandResult, read_file, read_file_bytes, run_command, write_file }
 import ./samples
 
-fn with_tune(tune: Str, scene: fn()) {
-  scenarios.run(main, autostart: false, files: [("m", samples.standard_text), ("s", tune)], scene)
+// The scene starts with the score in the file s, and the violin in m.
+fn with_files(
+  tune: Str = "",
+  violin: Str = samples.standard_text,
+  others: [(Text, Text)] = [],
+  scene: fn(),
+) {
+  var files: List<(Str, [u8])> = [("m", violin.bytes), ("s", tune.bytes)]
+  for other in others { files.push((other.0, other.1.bytes)) }
+  scenarios.run(main, autostart: false, files: files, scene)
 }
 
 fn refusal(message: Str) -> CommandResult {
@@ -11,7 +19,7 @@ fn refusal(message: Str) -> CommandResult {
 }
 
 test "a playable tune exits with 0" with scenarios {
-  with_tune("G3 A3 E5", () => {
+  with_files("G3 A3 E5", () => {
     expect run_command("m s") == CommandResult {
       stdout: """
         Playable as written: 3 notes, 0 in another octave, 0 left out
@@ -26,14 +34,14 @@ test "a playable tune exits with 0" with scenarios {
 }
 
 test "a note that's moved or left out exits with 1" with scenarios {
-  with_tune(each("F3", "G3+A3"), () => {
+  with_files(each("F3", "G3+A3"), () => {
     result = run_command("m s")
     expect result.exit_code == 1 and result.stdout.starts_with("Not playable as written")
   })
 }
 
 test "an undecided tune exits with 1, and says that the search was narrowed" with scenarios {
-  with_tune(samples.undecided_at_1.replace(" voice", "\nvoice"), () => {
+  with_files(samples.undecided_at_1.replace(" voice", "\nvoice"), () => {
     expect run_command("m s --width 1") == CommandResult {
       exit_code: 1,
       stdout: """
@@ -54,7 +62,7 @@ test "an undecided tune exits with 1, and says that the search was narrowed" wit
 }
 
 test "an empty score is playable" with scenarios {
-  with_tune("", () => {
+  with_files("", () => {
     expect run_command("m s").stdout.starts_with("Playable as written: 0 notes")
   })
 }
@@ -68,7 +76,7 @@ test "the report lists notes that are moved, out of reach, or moved and left out
     voice r/1 | r | r/4 Bb2 r/2 |
 
     """
-  with_tune(tune, () => {
+  with_files(tune, () => {
     expect run_command("m s") == CommandResult {
       exit_code: 1,
       stdout: """
@@ -94,7 +102,8 @@ test "the report lists notes that are moved, out of reach, or moved and left out
 
 test "the report says where the wheel, a slide or the bow's drop is too slow" with scenarios {
   tune = "f A3/4 r/2. |\nmf G3~G4/8 r/8 r/2. |\nhold 100 G3/2 G3/4 r |\n"
-  with_built("wheel 600", "wheel 400", tune, () => {
+  violin = samples.standard_text_but("wheel 600", "wheel 400")
+  with_files(tune, violin, () => {
     expect run_command("m s") == CommandResult {
       exit_code: 1,
       stdout: """
@@ -128,8 +137,7 @@ test "a viola plays a score with CR LF, and a tempo mark in its second voice" wi
   viola = ["C3 to C5", "G3 to G5", "D4 to D6", "A4 to A6"]
     .map(range => "string {range} length 370 finger 1000 wheel 600 spin 4000 drop 10\n")
     .join("")
-  with_tune(tune, () => {
-    write_file("m", viola)
+  with_files(tune, viola, () => {
     expect run_command("m s") == CommandResult {
       stdout: """
         Playable as written: 9 notes, 0 in another octave, 0 left out
@@ -144,7 +152,7 @@ test "a viola plays a score with CR LF, and a tempo mark in its second voice" wi
 }
 
 test "input that can't be used exits with 2" with scenarios {
-  with_tune("C4\nC4/11", () => {
+  with_files("C4\nC4/11", () => {
     expect run_command("m s") == refusal("s:2: '/11' isn't a length, such as /4, /8. or /2+8")
     expect run_command("m x") == refusal("x: no such file or folder")
     expect run_command("m s --width 0").exit_code == 2
@@ -154,7 +162,7 @@ test "input that can't be used exits with 2" with scenarios {
 }
 
 test "writes audio, even of a tune that isn't played as written" with scenarios {
-  with_tune("F3/8", () => {
+  with_files("F3/8", () => {
     expect run_command("m s --audio a.wav").exit_code == 1
     saved = read_file_bytes("a.wav") else panic("it was written")
     expect saved.starts_with("RIFF") and saved.le32(40) == u32(saved.size - 44)
@@ -162,7 +170,7 @@ test "writes audio, even of a tune that isn't played as written" with scenarios 
 }
 
 test "an output never replaces an input" with scenarios {
-  with_tune("A4", () => {
+  with_files("A4", () => {
     expect run_command("m s --audio ./s") == refusal("writing ./s would overwrite s")
     expect run_command("m s --audio m") == refusal("writing m would overwrite m")
     expect run_command("m s --chart s") == refusal("writing s would overwrite s")
@@ -171,7 +179,7 @@ test "an output never replaces an input" with scenarios {
 }
 
 test "the audio isn't written if the chart would replace an input" with scenarios {
-  with_tune("G3 D4\n", () => {
+  with_files("G3 D4\n", () => {
     expect run_command("m s --audio a.wav --chart ./s") == refusal("writing ./s would overwrite s")
     expect read_file_bytes("a.wav") is none
     expect read_file("m") == samples.standard_text and read_file("s") == "G3 D4\n"
@@ -179,18 +187,18 @@ test "the audio isn't written if the chart would replace an input" with scenario
 }
 
 test "a chart in a missing folder exits with 3, and there's no report" with scenarios {
-  with_tune("G3 D4\n", () => {
+  with_files("G3 D4\n", () => {
     result = run_command("m s --chart missing/c.svg")
     expect result.exit_code == 3 and result.stdout == "" and result.stderr.contains("missing")
   })
 }
 
 test "an output that can't be written exits with 3" with scenarios {
-  with_tune("A4/8", () => { expect run_command("m s --audio no/a.wav").exit_code == 3 })
+  with_files("A4/8", () => { expect run_command("m s --audio no/a.wav").exit_code == 3 })
 }
 
 test "a tune that's too long for a WAV file is refused" with scenarios {
-  with_tune("tempo 1" + " A4/1".repeat(200), () => {
+  with_files("tempo 1" + " A4/1".repeat(200), () => {
     expect run_command("m s --audio a.wav")
       == refusal("the tune is too long for a WAV file, which holds about 12 hours")
     expect read_file("a.wav") is none
@@ -199,7 +207,7 @@ test "a tune that's too long for a WAV file is refused" with scenarios {
 }
 
 test "writes a chart, but not over the audio" with scenarios {
-  with_tune("A4/8", () => {
+  with_files("A4/8", () => {
     expect run_command("m s --chart c.svg").exit_code == 0
     expect (read_file("c.svg") else "").starts_with("<svg")
     expect run_command("m s --audio x --chart x") == refusal("writing x would overwrite x")
@@ -207,7 +215,7 @@ test "writes a chart, but not over the audio" with scenarios {
 }
 
 test "standard output gets a chart alone, and the report goes to standard error" with scenarios {
-  with_tune(each("C5\n", "F3\n"), () => {
+  with_files(each("C5\n", "F3\n"), () => {
     saved = run_command("m s --chart x")
     printed = run_command("m s --chart /dev/stdout")
     expect printed.exit_code == saved.exit_code and printed.stderr == saved.stdout
@@ -216,7 +224,7 @@ test "standard output gets a chart alone, and the report goes to standard error"
 }
 
 test "a file that's named for both outputs is left as it was" with scenarios {
-  with_tune("A4/8", () => {
+  with_files("A4/8", () => {
     write_file("x", "kept")
     expect run_command("m s --audio x --chart x") == refusal("writing x would overwrite x")
     expect read_file("x") == "kept"
@@ -225,7 +233,7 @@ test "a file that's named for both outputs is left as it was" with scenarios {
 
 test "whatever the outputs are called, both are written or no file is harmed" with scenarios {
   (audio, chart) = (each("m", "s", "x", "./x", "new"), each("m", "./s", "x", "new", "other"))
-  with_tune("A4/32", () => {
+  with_files("A4/32", () => {
     write_file("x", "kept")
     exit_code = run_command("m s --audio {audio} --chart {chart}").exit_code
     expect read_file("m") == samples.standard_text and read_file("s") == "A4/32"
@@ -240,7 +248,7 @@ test "whatever the outputs are called, both are written or no file is harmed" wi
 }
 
 test "the report follows the pace" with scenarios {
-  with_tune(samples.leaps, () => {
+  with_files(samples.leaps, () => {
     expect run_command("m s --pace 50") == CommandResult {
       exit_code: 1,
       stdout: """
@@ -262,7 +270,7 @@ test "the report follows the pace" with scenarios {
 }
 
 test "so do the audio and the chart" with scenarios {
-  with_tune("G3/32 A3~B3 F3", () => {
+  with_files("G3/32 A3~B3 F3", () => {
     write_file("slow", "tempo 60 G3/32 A3~B3 F3")
     expect run_command("m s --pace 50 --audio a --chart c")
       == run_command("m slow --audio slow-a --chart slow-c")
@@ -272,39 +280,33 @@ test "so do the audio and the chart" with scenarios {
 }
 
 test "a pace that's out of range is refused" with scenarios {
-  with_tune("A4", () => {
+  with_files("A4", () => {
     result = run_command("m s --pace {each("9", "401", "50.5")}")
     expect result.exit_code == 2 and result.stdout == "" and result.stderr.contains("--pace")
   })
 }
 
 test "joined slides that are shorter than the audio's half millisecond are played" with scenarios {
-  with_tune("tempo 1000 G3/128" + " G3~G#3 G#3~G3".repeat(40), () => {
-    write_file("m", samples.standard_text.replace("finger 1000", "finger 1000000"))
+  violin = samples.standard_text_but("finger 1000", "finger 1000000")
+  with_files("tempo 1000 G3/128" + " G3~G#3 G#3~G3".repeat(40), violin, () => {
     expect run_command("m s --pace 400 --audio a --chart c").exit_code == 0
   })
 }
 
-fn with_scores(scene: fn()) {
-  files: List<(Text, Text)> = [
-    ("m", samples.standard_text),
-    ("quick", samples.standard_text.replace("finger 1000", "finger 3000")),
-    ("leaps.score", samples.leaps),
-    ("ode.score", samples.ode),
-    ("open.score", "G3 D4 A4 E5\n"),
-    ("chord.score", "A3/2 D4 |\nB3+G3/1 | D3\n"),
-    ("low.score", "tempo 100\nG3/8 B3 D3 C3 |\ntempo 150 A3 C4 G3/4\n"),
-    ("accents.score", "tempo 132\nG3/16 C4 A3 C4 D4/4 |\nff G3/8 pp A3 ff B3/4\n"),
-    ("swell.score", "p A3/4 f B3 p A3~C#4/2\n"),
-    ("stops.score", "tempo 144\nG3+E4/8 A3+G4 B3+D4 A3+F#4 | G3+G4/2\n"),
-    ("bad.score", "C4 D4\nH4\n"),
-  ]
-
-  scenarios.run(main, autostart: false, files: files.map(file => (file.0[..], file.1.bytes)), scene)
-}
+const scores: List<(Text, Text)> = [
+  ("leaps.score", samples.leaps),
+  ("ode.score", samples.ode),
+  ("open.score", "G3 D4 A4 E5\n"),
+  ("chord.score", "A3/2 D4 |\nB3+G3/1 | D3\n"),
+  ("low.score", "tempo 100\nG3/8 B3 D3 C3 |\ntempo 150 A3 C4 G3/4\n"),
+  ("accents.score", "tempo 132\nG3/16 C4 A3 C4 D4/4 |\nff G3/8 pp A3 ff B3/4\n"),
+  ("swell.score", "p A3/4 f B3 p A3~C#4/2\n"),
+  ("stops.score", "tempo 144\nG3+E4/8 A3+G4 B3+D4 A3+F#4 | G3+G4/2\n"),
+  ("bad.score", "C4 D4\nH4\n"),
+]
 
 test "a fit prints a tune's figure, and the note that sets it" with scenarios {
-  with_scores(() => {
+  with_files(others: scores, () => {
     expect run_command("m leaps.score --fit finger") == CommandResult {
       stdout: """
         leaps.score: finger 2710, set by C#4 at 0:00.681, bar 1, line 2
@@ -315,7 +317,7 @@ test "a fit prints a tune's figure, and the note that sets it" with scenarios {
 }
 
 test "each score has a line and its moved notes, and the last line counts them" with scenarios {
-  with_scores(() => {
+  with_files(others: scores, () => {
     expect run_command("m ode.score open.score chord.score low.score --fit finger")
       == CommandResult {
         exit_code: 1,
@@ -335,7 +337,7 @@ test "each score has a line and its moved notes, and the last line counts them" 
 }
 
 test "a fitted pace shows the times at 100" with scenarios {
-  with_scores(() => {
+  with_files(others: scores, () => {
     expect run_command("m leaps.score ode.score --fit pace") == CommandResult {
       stdout: """
         leaps.score: pace 42, set by C#4 at 0:00.681, bar 1, line 2
@@ -348,7 +350,7 @@ test "a fitted pace shows the times at 100" with scenarios {
 }
 
 test "several settings are fitted in turn" with scenarios {
-  with_scores(() => {
+  with_files(others: scores, () => {
     expect run_command("m accents.score chord.score swell.score --fit finger,spin")
       == CommandResult {
         exit_code: 1,
@@ -368,8 +370,9 @@ test "several settings are fitted in turn" with scenarios {
 }
 
 test "one string is fitted by itself" with scenarios {
-  with_scores(() => {
-    expect run_command("quick stops.score --fit finger --string 2") == CommandResult {
+  violin = samples.standard_text_but("finger 1000", "finger 3000")
+  with_files(violin: violin, others: scores, () => {
+    expect run_command("m stops.score --fit finger --string 2") == CommandResult {
       stdout: """
         stops.score: finger 1122, set by D4 at 0:00.416, bar 1, line 2
 
@@ -379,7 +382,7 @@ test "one string is fitted by itself" with scenarios {
 }
 
 test "a fit is at the pace that's given" with scenarios {
-  with_scores(() => {
+  with_files(others: scores, () => {
     expect run_command("m leaps.score swell.score --fit drop --pace 40") == CommandResult {
       stdout: """
         leaps.score: drop 17, set by C#4 at 0:01.704, bar 1, line 2
@@ -392,7 +395,7 @@ test "a fit is at the pace that's given" with scenarios {
 }
 
 test "a fit ends when no tune is left" with scenarios {
-  with_tune("G3+A3", () => {
+  with_files("G3+A3", () => {
     line = "s: no spin will do, stopped by A3 at 0:00.000, bar 1, line 1\n"
     expect run_command("m s --fit spin,drop") == CommandResult { exit_code: 1, stdout: line }
     expect run_command("m s ./s --fit spin --fit drop")
@@ -401,7 +404,7 @@ test "a fit ends when no tune is left" with scenarios {
 }
 
 test "a moved note is named as written, and only the first turn lists it" with scenarios {
-  with_tune("r F7", () => {
+  with_files("r F7", () => {
     expect run_command("m s --fit wheel,drop --pace 50") == CommandResult {
       exit_code: 1,
       stdout: """
@@ -415,15 +418,14 @@ test "a moved note is named as written, and only the first turn lists it" with s
 }
 
 test "a fit that the width keeps from being settled is undecided" with scenarios {
-  with_tune(samples.needs_width, () => {
+  with_files(samples.needs_width, () => {
     expect run_command("m s --fit wheel,drop --width 1")
       == CommandResult { exit_code: 1, stdout: "s: undecided at this --width\n" }
   })
 }
 
 test "no pace is given for all the tunes if each would stop one" with scenarios {
-  with_scores(() => {
-    write_file("s", samples.joined_by_rounding)
+  with_files(samples.joined_by_rounding, others: scores, () => {
     expect run_command("m s leaps.score --fit pace").stdout
       .ends_with("\n2 of 2 tunes: no pace serves them all\n")
   })
@@ -451,23 +453,16 @@ test "what a fit can't use exits with 2, and only the fault is printed" with sce
     ("--string 1 --chart x", "--string needs --fit"),
     ("open.score --chart x", "several scores need --fit"),
   )
-  with_scores(() => {
+  with_files(others: scores, () => {
     result = run_command("m ode.score {rest}")
     expect result.exit_code == 2 and result.stdout == "" and result.stderr.contains(fault)
     expect read_file("x") is none
   })
 }
 
-// The machine is the standard violin, with the same change to each string.
-fn with_built(was: Str, now: Str, tune: Str, scene: fn()) {
-  with_tune(tune, () => {
-    write_file("m", samples.standard_text.replace(was, now))
-    scene()
-  })
-}
-
 test "a violin that's built to its figure, or better, plays the whole tune" with scenarios {
-  with_built("spin 4000", "spin {each(1, 15)}", samples.twinkle, () => {
+  violin = samples.standard_text_but("spin 4000", "spin {each(1, 15)}")
+  with_files(samples.twinkle, violin, () => {
     expect run_command("m s --fit spin") == CommandResult { stdout: "s: spin 1\n" }
     result = run_command("m s --chart c")
     expect result.exit_code == 0
@@ -479,10 +474,10 @@ test "a violin that's built to its figure, or better, plays the whole tune" with
 }
 
 test "the study is fitted for spin, and played at its figure at each pace" with scenarios {
-  with_tune(samples.study, () => {
+  with_files(samples.study, () => {
     expect run_command("m s --fit spin") == CommandResult { stdout: "s: spin 1\n" }
     (spin, options) = each((1, ""), (2, " --pace 150"))
-    write_file("m", samples.standard_text.replace("spin 4000", "spin {spin}"))
+    write_file("m", samples.standard_text_but("spin 4000", "spin {spin}"))
     expect run_command("m s{options}") == CommandResult {
       stdout: """
         Playable as written: 48 notes, 0 in another octave, 0 left out
@@ -497,7 +492,8 @@ test "the study is fitted for spin, and played at its figure at each pace" with 
 }
 
 test "so are 25 of it in a row" with scenarios {
-  with_built("spin 4000", "spin 1", samples.study.repeat(25), () => {
+  violin = samples.standard_text_but("spin 4000", "spin 1")
+  with_files(samples.study.repeat(25), violin, () => {
     expect run_command("m s") == CommandResult {
       stdout: """
         Playable as written: 1,200 notes, 0 in another octave, 0 left out
@@ -512,7 +508,8 @@ test "so are 25 of it in a row" with scenarios {
 }
 
 test "at its figure, a tune's moved note is listed, and none is left out" with scenarios {
-  with_built("spin 4000", "spin 1", samples.study.replace("G3/2", "G2/2"), () => {
+  violin = samples.standard_text_but("spin 4000", "spin 1")
+  with_files(samples.study.replace("G3/2", "G2/2"), violin, () => {
     expect run_command("m s") == CommandResult {
       exit_code: 1,
       stdout: """
@@ -532,7 +529,8 @@ test "at its figure, a tune's moved note is listed, and none is left out" with s
 
 test "a width that's enough for a fit is enough for slow wheels" with scenarios {
   tune = "f E5/4 G5 F#5 E5 | F#5 G5 E5/2 |\nmf A4/2 mp D4 | p G3/1 |\n"
-  with_built("spin 4000", "spin 1", tune, () => {
+  violin = samples.standard_text_but("spin 4000", "spin 1")
+  with_files(tune, violin, () => {
     expect run_command("m s --width 50") == CommandResult {
       stdout: """
         Playable as written: 10 notes, 0 in another octave, 0 left out
@@ -547,7 +545,8 @@ test "a width that's enough for a fit is enough for slow wheels" with scenarios 
 }
 
 test "and for slow fingers" with scenarios {
-  with_built("finger 1000", "finger 1", "E5/8 E5 E5 E5 E5 E5 E5 E5 |\nB4/2 F4 | A3/1 |\n", () => {
+  violin = samples.standard_text_but("finger 1000", "finger 1")
+  with_files("E5/8 E5 E5 E5 E5 E5 E5 E5 |\nB4/2 F4 | A3/1 |\n", violin, () => {
     expect run_command("m s --width 10") == CommandResult {
       stdout: """
         Playable as written: 11 notes, 0 in another octave, 0 left out
@@ -566,7 +565,7 @@ test "a tune is played at the figure for several, even if that's undecided for i
     ("drop", 10, "G3/8 f A3/4 D4/8 hold 100 Ab4/4 C4/16 C6/8"),
     ("pace", 100, "Eb5/2 voice F5/4 p C4/4 voice D4/16 A5/8"),
   )
-  with_tune(tune, () => {
+  with_files(tune, () => {
     // This sets the figure to what the standard violin has.
     write_file("hard", "G3/80 G3")
     fitted = run_command("m s hard --fit {setting} --width 1")
@@ -576,7 +575,7 @@ test "a tune is played at the figure for several, even if that's undecided for i
 }
 
 test "a tune that only a fit on a slower violin gets through is played at width 1" with scenarios {
-  with_tune("G3/8 f A3/4 D4/8 hold 100 Ab4/4 C4/16 C6/8\n", () => {
+  with_files("G3/8 f A3/4 D4/8 hold 100 Ab4/4 C4/16 C6/8\n", () => {
     expect run_command("m s --width 1") == CommandResult {
       stdout: """
         Playable as written: 6 notes, 0 in another octave, 0 left out
@@ -593,7 +592,7 @@ test "a tune that only a fit on a slower violin gets through is played at width 
 test "with a gap, the Ode mostly stays on one string" with scenarios {
   (gap, on_g, on_d, on_a) =
     each((50, 0, 13, "2 notes"), (30, 3, 10, "2 notes"), (0, 6, 8, "1 note"))
-  with_tune(samples.ode, () => {
+  with_files(samples.ode, () => {
     expect run_command("m s --gap {gap}") == CommandResult {
       stdout: """
         Playable as written: 15 notes, 0 in another octave, 0 left out
@@ -612,7 +611,7 @@ const slide_and_rest: Str = "G3/4 G3~B3 B3/2 | B3/4 C4 r/2\n"
 test "only a note that loses more than its gap is cut short, at any pace" with scenarios {
   (tune, options) =
     each(("G3/4 G3 A3 B3 | C4/2\n", "--gap 42 --pace 200"), (slide_and_rest, "--gap 10"))
-  with_tune(tune, () => {
+  with_files(tune, () => {
     expect run_command("m s {options}") == CommandResult {
       stdout: """
         Playable as written: 5 notes, 0 in another octave, 0 left out
@@ -627,7 +626,7 @@ test "only a note that loses more than its gap is cut short, at any pace" with s
 }
 
 test "with a gap, a passage keeps its written times" with scenarios {
-  with_tune("G3/4 G3 | G3 D3/2 |\n", () => {
+  with_files("G3/4 G3 | G3 D3/2 |\n", () => {
     expect run_command("m s --gap 100") == CommandResult {
       exit_code: 1,
       stdout: """
@@ -646,7 +645,7 @@ test "with a gap, a passage keeps its written times" with scenarios {
 }
 
 test "a gap that's out of range is refused" with scenarios {
-  with_tune(samples.ode, () => {
+  with_files(samples.ode, () => {
     result = run_command("m s --gap {each("1001", "-1", "2.5", "50ms", "")}")
     expect result.exit_code == 2 and result.stdout == "" and result.stderr.contains("--gap")
   })
@@ -659,7 +658,7 @@ fn bowings(chart: Str) -> List<Text> {
 }
 
 test "the audio and the chart are those of shorter notes with rests between them" with scenarios {
-  with_tune(samples.ode, () => {
+  with_files(samples.ode, () => {
     // A fortieth is 50 ms, and a quarter note less that is a fifth and a fortieth.
     bars = ["F#4 F#4 G4 A4", "A4 G4 F#4 E4", "D4 D4 E4 F#4"].map(
       bar => "{bar} ".replace(" ", "/5+40 r/40 ")
@@ -676,7 +675,7 @@ test "the audio and the chart are those of shorter notes with rests between them
 }
 
 test "the bow stays down into a slide, in the chart and the audio" with scenarios {
-  with_tune(slide_and_rest, () => {
+  with_files(slide_and_rest, () => {
     expect run_command("m s --gap 10 --audio a --chart c").exit_code == 0
     expect bowings(read_file("c") else "") == [
       "0:00.000 to 0:00.500",
@@ -696,7 +695,7 @@ test "the bow stays down into a slide, in the chart and the audio" with scenario
 }
 
 test "a gap doesn't part a slide from the note before it" with scenarios {
-  with_tune("E5 E5 E5~D5\n", () => {
+  with_files("E5 E5 E5~D5\n", () => {
     expect run_command("m s --gap 50 --chart c") == CommandResult {
       stdout: """
         Playable as written: 3 notes, 0 in another octave, 0 left out
@@ -714,7 +713,7 @@ test "a gap doesn't part a slide from the note before it" with scenarios {
 }
 
 test "even if the note before could have an open string" with scenarios {
-  with_tune("A4/4 A4~G4 G4/2\n", () => {
+  with_files("A4/4 A4~G4 G4/2\n", () => {
     expect run_command("m s --gap 50") == CommandResult {
       stdout: """
         Playable as written: 3 notes, 0 in another octave, 0 left out
@@ -729,14 +728,15 @@ test "even if the note before could have an open string" with scenarios {
 }
 
 test "nor in bar 8 of the round" with scenarios {
-  with_tune(samples.round, () => {
+  with_files(samples.round, () => {
     expect run_command("m s --gap 50 --chart c").exit_code == 0
     expect (read_file("c") else "").contains("D5 mp, bar 8, 0:15.535 to 0:16.071")
   })
 }
 
 test "a tune that no spin will do for isn't undecided" with scenarios {
-  with_built("spin 4000", "spin 20", samples.twinkle + "G3+A3\n", () => {
+  violin = samples.standard_text_but("spin 4000", "spin 20")
+  with_files(samples.twinkle + "G3+A3\n", violin, () => {
     expect run_command("m s") == CommandResult {
       exit_code: 1,
       stdout: """
@@ -756,7 +756,8 @@ test "a tune that no spin will do for isn't undecided" with scenarios {
 }
 
 test "nor is the round, on wheels that are slower than its figure" with scenarios {
-  with_built("spin 4000", "spin 10", samples.round, () => {
+  violin = samples.standard_text_but("spin 4000", "spin 10")
+  with_files(samples.round, violin, () => {
     expect run_command("m s") == CommandResult {
       exit_code: 1,
       stdout: """

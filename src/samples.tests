@@ -15,10 +15,10 @@ pub const standard_text: Str = embed "../examples/standard.machine"
 
 pub fn standard() -> Machine { machine.parse(standard_text) }
 
-// The standard violin, with the same change to each line of its file.
-pub fn standard_but(was: Str, now: Str) -> Machine {
-  machine.parse(standard_text.replace(was, now))
-}
+// The standard violin's file, with the same change to each line.
+pub fn standard_text_but(was: Str, now: Str) -> Text { standard_text.replace(was, now) }
+
+pub fn standard_but(was: Str, now: Str) -> Machine { machine.parse(standard_text_but(was, now)) }
 
 pub fn plan_for(text: Str, violin: Machine = standard(), width: Width = 100, gap: Gap = 0) -> Plan {
   plan.make(violin, score.read_sheet(text), width, gap: gap)
