@@ -41,7 +41,7 @@ test "lanes give the plain sound, even if it clips or is too loud for them" {
   expect radiate_in_lanes(Body {}, mix, edit noted, edit out) == fits
 }
 
-test "so do lanes that begin in silence, where a filter doesn't forget" {
+test "lanes give the plain sound if they begin in silence, where a filter doesn't forget" {
   rest = each(0, -120)
   expect_plain_sound(mixed(at => if at % 17_000 < 2000 {
     sawtooth(at, 97, 9_000_000)
@@ -50,6 +50,6 @@ test "so do lanes that begin in silence, where a filter doesn't forget" {
   }))
 }
 
-test "so does a mix that's longer than the lanes take at once" {
+test "a mix that's longer than the lanes take at once has the plain sound" {
   expect_plain_sound(mixed(at => sawtooth(at, 191, 5_000_000), max_rows + row_count))
 }

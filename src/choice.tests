@@ -34,7 +34,7 @@ test "the study is fitted for spin, and played at its figure at each pace" with 
   })
 }
 
-test "so are 25 of it in a row" with scenarios {
+test "25 of the study in a row are played at its figure for spin" with scenarios {
   violin = samples.standard_text_but("spin 4000", "spin 1")
   with_files(samples.study.repeat(25), violin, () => {
     expect run_command("m s") == CommandResult {
@@ -70,7 +70,7 @@ test "at its figure, a tune's moved note is listed, and none is left out" with s
   })
 }
 
-test "a width that's enough for a fit is enough for slow wheels" with scenarios {
+test "a width that's enough for a fit plays every note on slow wheels" with scenarios {
   tune = "f E5/4 G5 F#5 E5 | F#5 G5 E5/2 |\nmf A4/2 mp D4 | p G3/1 |\n"
   violin = samples.standard_text_but("spin 4000", "spin 1")
   with_files(tune, violin, () => {
@@ -87,7 +87,7 @@ test "a width that's enough for a fit is enough for slow wheels" with scenarios 
   })
 }
 
-test "and for slow fingers" with scenarios {
+test "a width that's enough for a fit plays every note with slow fingers" with scenarios {
   violin = samples.standard_text_but("finger 1000", "finger 1")
   with_files("E5/8 E5 E5 E5 E5 E5 E5 E5 |\nB4/2 F4 | A3/1 |\n", violin, () => {
     expect run_command("m s --width 10") == CommandResult {
@@ -153,7 +153,7 @@ test "a tune that no spin will do for isn't undecided" with scenarios {
   })
 }
 
-test "nor is the round, on wheels that are slower than its figure" with scenarios {
+test "the round isn't undecided on wheels that are slower than its figure" with scenarios {
   violin = samples.standard_text_but("spin 4000", "spin 10")
   with_files(samples.round, violin, () => {
     expect run_command("m s") == CommandResult {

@@ -24,7 +24,7 @@ test "a fit prints a tune's figure, and the note that sets it" with scenarios {
   })
 }
 
-test "each score has a line and its moved notes, and the last line counts them" with scenarios {
+test "a fit gives each score a line and its moved notes, and then counts them" with scenarios {
   with_files(others: scores, () => {
     expect run_command("m ode.score open.score chord.score low.score --fit finger")
       == CommandResult {
@@ -44,7 +44,7 @@ test "each score has a line and its moved notes, and the last line counts them" 
   })
 }
 
-test "a moved note is named as written, and only the first turn lists it" with scenarios {
+test "a fit names a moved note as written, and only its first turn lists it" with scenarios {
   with_files("r F7", () => {
     expect run_command("m s --fit wheel,drop --pace 50") == CommandResult {
       exit_code: 1,

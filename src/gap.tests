@@ -64,7 +64,7 @@ fn bowings(chart: Str) -> List<Text> {
   titles[..titles.size - 1].map(title => "{title.last_bytes(20)}").sorted()
 }
 
-test "the audio and the chart are those of shorter notes with rests between them" with scenarios {
+test "a gap's audio and chart are those of shorter notes with rests between" with scenarios {
   with_files(samples.ode, () => {
     // A fortieth is 50 ms, and a quarter note less that is a fifth and a fortieth.
     bars = ["F#4 F#4 G4 A4", "A4 G4 F#4 E4", "D4 D4 E4 F#4"].map(
@@ -81,7 +81,7 @@ test "the audio and the chart are those of shorter notes with rests between them
   })
 }
 
-test "the bow stays down into a slide, in the chart and the audio" with scenarios {
+test "with a gap, the bow stays down into a slide in the chart and the audio" with scenarios {
   with_files(slide_and_rest, () => {
     expect run_command("m s --gap 10 --audio a --chart c").exit_code == 0
     expect bowings(read_file("c") else "") == [
@@ -119,7 +119,7 @@ test "a gap doesn't part a slide from the note before it" with scenarios {
   })
 }
 
-test "even if the note before could have an open string" with scenarios {
+test "a gap doesn't part a slide from a note that could have an open string" with scenarios {
   with_files("A4/4 A4~G4 G4/2\n", () => {
     expect run_command("m s --gap 50") == CommandResult {
       stdout: """
@@ -134,7 +134,7 @@ test "even if the note before could have an open string" with scenarios {
   })
 }
 
-test "nor in bar 8 of the round" with scenarios {
+test "a gap doesn't part the slide in bar 8 of the round from the note before" with scenarios {
   with_files(samples.round, () => {
     expect run_command("m s --gap 50 --chart c").exit_code == 0
     expect (read_file("c") else "").contains("D5 mp, bar 8, 0:15.535 to 0:16.071")

@@ -1,6 +1,6 @@
 const standard: Str = embed "../examples/standard.machine"
 
-test "reads the standard violin" {
+test "the standard violin's file is read" {
   strings = parse(standard).strings
   expect strings.map(string => string.open) == [55, 62, 69, 76]
   expect strings[0] == Mechanism {

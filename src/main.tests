@@ -163,7 +163,7 @@ test "the report follows the pace" with scenarios {
   })
 }
 
-test "so do the audio and the chart" with scenarios {
+test "the audio and the chart follow the pace" with scenarios {
   with_files("G3/32 A3~B3 F3", () => {
     write_file("slow", "tempo 60 G3/32 A3~B3 F3")
     expect run_command("m s --pace 50 --audio a --chart c")

@@ -21,7 +21,7 @@ test "a note between two strings' ranges goes up, if down is no nearer" {
   expect octaves_for("C4 E4", violin) == [1, 0]
 }
 
-test "the furthest moves that a machine file allows" {
+test "a note is moved as many octaves as the highest or lowest string needs" {
   (range, text, octaves) = each(("C8 to C8", "C0", 8), ("B2 to B2", "B9", -7))
   violin = machine.parse("string {range} length 50 finger 1 wheel 600 spin 1 drop 1\n".repeat(4))
   expect octaves_for(text, violin) == [octaves]

@@ -1,7 +1,7 @@
 import server/scenarios { read_file, read_file_bytes, run_command, write_file }
 import ./samples
 
-test "writes audio, even of a tune that isn't played as written" with scenarios {
+test "audio is written even of a tune that isn't played as written" with scenarios {
   with_files("F3/8", () => {
     expect run_command("m s --audio a.wav").exit_code == 1
     saved = read_file_bytes("a.wav") else panic("it was written")
@@ -25,7 +25,7 @@ test "a tune that's too long for a WAV file is refused" with scenarios {
   })
 }
 
-test "writes a chart, but not over the audio" with scenarios {
+test "a chart is written, but not over the audio" with scenarios {
   with_files("A4/8", () => {
     expect run_command("m s --chart c.svg").exit_code == 0
     expect (read_file("c.svg") else "").starts_with("<svg")

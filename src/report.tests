@@ -9,7 +9,7 @@ fn text(made: Plan) -> Text {
 
 fn report_on(tune: Str, width: Int = 1000) -> Text { text(samples.plan_for(tune, width: width)) }
 
-test "each kind of trouble, in two passages" {
+test "the report lists each kind of trouble, grouped into passages" {
   expect report_on("G3/8 C#4 r/4 | F3 | A4/1 |\nF7/4 G3~G6 | C3 voice r/1 r r/4 G3/2") == """
     Not playable as written: 8 notes, 2 in another octave, 3 left out
       string 1 (G3): 2 notes, 0 cut short

@@ -19,9 +19,13 @@ test "with time to spare, each note takes the lowest position" {
 
 test "sounding time comes before a low position" { expect strings_for("A5 B5") == "AE" }
 
-test "but a gap isn't sounding time" { expect strings_for("A5 B5", gap: 50) == "EE" }
+test "a gap doesn't count as sounding time, so a low position wins" {
+  expect strings_for("A5 B5", gap: 50) == "EE"
+}
 
-test "unless the bow stays down through it" { expect strings_for("A4 A4~G4", gap: 50) == "DD" }
+test "a gap counts as sounding time if the bow stays down through it" {
+  expect strings_for("A4 A4~G4", gap: 50) == "DD"
+}
 
 test "a string is kept for a later note that has no other" {
   expect strings_for(samples.needs_width) == "DGE"

@@ -11,12 +11,12 @@ test "a length lasts until the next one, and a quarter note is the first" {
   expect summary("C4 D4/8 E4 r F4/2") == "C4 0-500, D4 500-750, E4 750-1000, F4 1250-2250"
 }
 
-test "dots, ties and triplets" {
+test "dotted, tied and triplet lengths are timed as written" {
   expect summary("C4/4. D4/4.. E4/2+8") == "C4 0-750, D4 750-1625, E4 1625-2875"
   expect summary("C4/12 D4 E4 F4/4") == "C4 0-166, D4 166-333, E4 333-500, F4 500-1000"
 }
 
-test "chords and slides" {
+test "chords and slides are read as their notes" {
   expect summary("G3+D4~E4/2 A4") == "G3 0-1000, D4~E4 0-1000, A4 1000-2000"
 }
 
@@ -47,7 +47,7 @@ test "a score may be empty, or end with a rest" {
   expect parse("C4 r/1 voice D4").end == 2_500_000
 }
 
-test "the shortest and the longest notes" {
+test "the shortest and the longest notes are timed" {
   expect parse("tempo 1000 C4/128").end == 1875
   expect parse("tempo 1 C4/1..").end == 420_000_000
 }

@@ -22,7 +22,7 @@ test "a chord takes a string for each note, and a fifth note is left out" {
   expect strings_for("E5+F5+F#5+G5+G#5").count("-") == 1
 }
 
-test "it looks ahead, and keeps a string for the note that has no other" {
+test "the search looks ahead, and keeps a string for the note that has no other" {
   expect strings_for("E5/1 voice r E7") == "AE"
 }
 
@@ -56,7 +56,7 @@ test "no assignment is better than the one that's found" (seed: u32) {
   expect found.least_left_out == best.0
 }
 
-test "nor is any on other tunings and lengths, where the two models agree" (seed: u32) {
+test "the best plan is found on any tuning and length, and the two models agree" (seed: u32) {
   var rng = random.new(seed)
   violin = samples.any_machine(edit rng)
   notes = samples.score_in_range(edit rng, violin, 7).notes
@@ -65,7 +65,9 @@ test "nor is any on other tunings and lengths, where the two models agree" (seed
   expect model_best(violin, notes, [none; 4], assign(violin, notes, any_width).strings[..]) == best
 }
 
-test "nor on longer tunes, for either search, and a narrow one doesn't overstate" (seed: u32) {
+test "both searches find a longer tune's best plan, and a narrow one doesn't overstate" (
+  seed: u32,
+) {
   var rng = random.new(seed)
   violin = samples.any_machine(edit rng)
   notes = samples.score_in_range(edit rng, violin, 20 + rng.below(60)).notes
@@ -81,7 +83,7 @@ test "nor on longer tunes, for either search, and a narrow one doesn't overstate
   expect narrow.least_left_out <= best.0
 }
 
-test "nor on tunes whose times are as large as a note can hold" (seed: u32) {
+test "the best plan is found when times are as large as a note can hold" (seed: u32) {
   var rng = random.new(seed)
   violin = samples.any_machine(edit rng)
   latest = 1 << samples.pick(edit rng, [30, 33, 45, 60])
@@ -133,7 +135,7 @@ test "the packed states give the plain search's very assignment, at any width an
   expect assign_quickly(violin, notes, width, sizes) == plain_search.assign(violin, notes, width)
 }
 
-test "so do they on the slowest carriages, which keep many notes in the way" {
+test "the packed states match the plain search on slow carriages, with many notes in the way" {
   violin = samples.standard_but("finger 1000", "finger {each(1, 20)}")
   var rng = random.new(1)
   notes = score.parse(samples.wander(edit rng, 300, "/16")).notes
@@ -149,12 +151,12 @@ test "the plain search takes over from a note of hours, or costs that are hours 
   expect assign(samples.standard(), notes, 20) == plain_search.assign(samples.standard(), notes, 20)
 }
 
-test "even if the notes that are left out would last for 300,000 years" {
+test "the plain search copes with leaving out notes that would last for 300,000 years" {
   notes = score.parse("tempo 1 {"G3+".repeat(40_000)}G3/1{"+1".repeat(1_000_000)}").notes
   expect assign(samples.standard(), notes, 1).strings.count(string => string is none) == 40_000
 }
 
-test "and from more notes in one string's way than there are slots" {
+test "the plain search takes over if more notes are in a string's way than there are slots" {
   notes = score.parse("G3+".repeat(300) + "G3").notes
   expect assign_quickly(samples.standard(), notes, 1000, one_leg) is none
   expect assign_quickly(samples.standard(), notes, 20, one_leg)

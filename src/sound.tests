@@ -68,7 +68,7 @@ test "the loudest chords don't clip" {
   }
 }
 
-test "nor do chords straight after another" {
+test "the loudest chords don't clip when they come straight after one another" {
   unison = Machine { strings: [samples.standard().strings[0]; 4] }
   chords = ["A4", "A4~Eb4", "Eb4", "A4"].map(sound => "{sound}+{sound}+{sound}+{sound}/2")
   expect peak(listen("ff {chords.join(" ")}", unison)) < 32_767
@@ -198,7 +198,7 @@ test "the sound is the plain version's, in every bit" (seed: u32) {
   expect listen_to(made, ms(1200)) == listen_plainly(made, ms(1200))
 }
 
-test "so is that of the widest strings, and the quickest and slowest fingers" {
+test "the sound is the plain version's on the widest strings, with quick or slow fingers" {
   violin = machine.parse(
     "string C2 to C8 length 2000 finger {each(1_000_000, 30_000, 1)} wheel 600 spin 9999 drop 1\n".repeat(
       4
@@ -209,7 +209,7 @@ test "so is that of the widest strings, and the quickest and slowest fingers" {
   expect listen_to(made, ms(2000)) == listen_plainly(made, ms(2000))
 }
 
-test "so is that of notes that come from recordings" {
+test "the sound is the plain version's where notes come from recordings" {
   // A quick finger goes back to the nut before a recording's last waves have gone.
   violin = samples.standard_but("finger 1000", "finger {each(1000, 1_000_000)}")
   tune = "tempo 200 " + "B6/16 C7 B6/8 E5/16 p A5+F6 mf ".repeat(9)

@@ -50,7 +50,7 @@ test "the wheel changes speed while the finger moves" {
   expect played("pp A3 mf A3") is none
 }
 
-test "what a string can never play" {
+test "a string refuses a note that's out of range, too loud or too long a slide" {
   (text, wanted) = each(
     ("G#3", Inability.out_of_range),
     ("A#5", Inability.out_of_range),
@@ -62,7 +62,7 @@ test "what a string can never play" {
   expect inability(a3_string, score.parse(text).notes[0]) == wanted
 }
 
-test "it never plays two notes at once" {
+test "a string never plays two notes at once" {
   expect played(each("A3+A3", "A3+B3", "A3/1 voice r A3~B3")) is none
 }
 

@@ -43,7 +43,7 @@ test "every pitch soon settles into a sawtooth that's in tune" {
   }
 }
 
-test "so it is on the shortest strings, where a micrometer is up to two cents" {
+test "the shortest strings are in tune, though a micrometer is up to two cents" {
   string = Mechanism { ..widest_string(), length: each(50..70) }
   for pitch in highest_pitch - 12..=highest_pitch {
     var guide = Waveguide.new()

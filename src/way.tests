@@ -7,7 +7,7 @@ fn find_in(text: Str, width: Width = 2000, violin: Machine = samples.standard())
   find(violin, score.parse(text).notes, width)
 }
 
-test "a tune that can be played is" {
+test "a way is found through a tune that can be played" {
   expect find_in(each("", "G3", "G3+D4+B4+G5", "E5/1 voice r E7")) == :played
 }
 
