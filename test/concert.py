@@ -3,13 +3,13 @@
 # digests of what the plain versions (src/plain_*) write. It fits the machine to that hour.
 # Then it tries other numbers of cores, also on a tune that only a fit's search gets through.
 import hashlib
+import math
 import os
 import re
-import subprocess
-import time
 from pathlib import Path
 
-STANDARD = (Path(__file__).resolve().parent.parent / "examples/standard.machine").read_text()
+from program import STANDARD, run
+
 NAMES = "C C# D Eb E F F# G Ab A Bb B".split()
 BEATS = [[4]] * 4 + [[8, 8]] * 4 + [[16, 16, 16, 16]] + [[8, 16, 16]] * 2
 STEPS = [-5, -4, -3, -2, -2, -2, -1, -1, 1, 1, 2, 2, 2, 3, 4, 5]
@@ -55,19 +55,10 @@ def digest(path):
     return total.hexdigest()[:16]
 
 
-def run(cores, finger, *options):
-    """Returns the digest of the report."""
-    Path("machine").write_text(STANDARD.replace("finger 1000", f"finger {finger}"))
-    with open("report", "wb") as report:
-        start = time.monotonic()
-        done = subprocess.run(
-            [os.environ["PROGRAM"], "machine", "score", *options],
-            stdout=report,
-            env={**os.environ, "STET_CORES": str(cores)},
-        )
-    print(f"{cores} cores, finger {finger}", *options, f"took {time.monotonic() - start:.3f} s")
-    assert done.returncode == 1, done.returncode
-    return digest("report")
+def report_digest(cores, finger, *options):
+    machine = STANDARD.replace("finger 1000", f"finger {finger}")
+    report = run(machine, "score", *options, exit_code=1, cores=cores, time_limit=math.inf)
+    return hashlib.sha256(report.encode()).hexdigest()[:16]
 
 
 def write_duets(bar_count):
@@ -76,63 +67,54 @@ def write_duets(bar_count):
 
 
 def all_digests(cores):
-    found = [run(cores, 1000, "--audio", "a.wav", "--chart", "c.svg")]
-    found += [run(cores, 300), run(cores, 100), digest("a.wav"), digest("c.svg")]
+    found = [report_digest(cores, 1000, "--audio", "a.wav", "--chart", "c.svg")]
+    found += [report_digest(cores, 300), report_digest(cores, 100)]
+    found += [digest("a.wav"), digest("c.svg")]
     os.remove("a.wav")
     return found
 
 
-def printed(machine, *arguments, cores=os.cpu_count()):
-    Path("machine").write_text(machine)
-    start = time.monotonic()
-    done = subprocess.run(
-        [os.environ["PROGRAM"], "machine", *arguments],
-        stdout=subprocess.PIPE,
-        env={**os.environ, "STET_CORES": str(cores)},
-    )
-    seconds = time.monotonic() - start
-    print(*arguments, f"took {seconds:.3f} s")
-    assert done.returncode < 2 and seconds < 20
-    return done.stdout.decode()
-
-
-def is_playable(finger, spin, pace):
+def check_verdict(finger, spin, pace, is_playable):
     machine = STANDARD.replace("finger 1000", f"finger {finger}").replace("spin 4000", f"spin {spin}")
-    verdict = printed(machine, "plain", "--pace", str(pace)).split(":")[0]
-    return {"Playable as written": True, "Not playable as written": False}[verdict]
+    report = run(machine, "plain", "--pace", str(pace), exit_code=0 if is_playable else 1)
+    assert report.startswith("Playable as written:" if is_playable else "Not playable as written:")
 
 
 def check_fits():
     """One of the hour's chords stops it, so it's also fitted without them."""
     Path("plain").write_text(re.sub(r"\+[A-G][#b]?\d", "", Path("score").read_text()))
-    lines = printed(STANDARD, "score", "plain", "--fit", "finger,spin").splitlines()
+    lines = run(STANDARD, "score", "plain", "--fit", "finger,spin", exit_code=1).splitlines()
     assert lines[0] == "score: no finger will do, stopped by Bb3 at 0:25.250, bar 13, line 1815"
     finger = int(lines[2].removeprefix("1 of 2 tunes: finger "))
     spin = int(lines[4].removeprefix("1 of 2 tunes: spin "))
-    assert is_playable(finger, spin, 100)
-    assert not is_playable(finger - 1, 1_000_000, 100) and not is_playable(finger, spin - 1, 100)
-    pace = int(re.match(r"plain: pace (\d+), set by", printed(STANDARD, "plain", "--fit", "pace"))[1])
-    assert is_playable(1000, 4000, pace) and not is_playable(1000, 4000, pace + 1)
+    check_verdict(finger, spin, 100, is_playable=True)
+    check_verdict(finger - 1, 1_000_000, 100, is_playable=False)
+    check_verdict(finger, spin - 1, 100, is_playable=False)
+    line = run(STANDARD, "plain", "--fit", "pace", exit_code=0)
+    pace = int(re.match(r"plain: pace (\d+), set by", line)[1])
+    check_verdict(1000, 4000, pace, is_playable=True)
+    check_verdict(1000, 4000, pace + 1, is_playable=False)
 
 
 def play_study(count, cores, *options):
     """At this spin, the search for the best plan leaves notes out by itself."""
     Path("study").write_text(STUDY * count)
-    report = printed(STANDARD.replace("spin 4000", "spin 1"), "study", *options, cores=cores)
+    report = run(STANDARD.replace("spin 4000", "spin 1"), "study", *options, exit_code=0, cores=cores)
     assert report.startswith(f"Playable as written: {36 * count:,} notes"), report[:100]
     return report
 
 
 def gap_digests(cores):
-    report = run(cores, 1000, "--gap", "40", "--audio", "a.wav", "--chart", "c.svg")
+    report = report_digest(cores, 1000, "--gap", "40", "--audio", "a.wav", "--chart", "c.svg")
     return report, digest("a.wav"), digest("c.svg")
 
 
 def check_gap():
     """No gap changes how many notes are left out, and a gap of 0 changes nothing."""
-    verdicts = {printed(STANDARD, "score", "--gap", gap).splitlines()[0] for gap in ("0", "40", "1000")}
+    reports = [run(STANDARD, "score", "--gap", gap, exit_code=1) for gap in ("0", "40", "1000")]
+    verdicts = {report.splitlines()[0] for report in reports}
     assert len(verdicts) == 1, verdicts
-    assert run(os.cpu_count(), 300, "--gap", "0") == run(os.cpu_count(), 300)
+    assert report_digest(os.cpu_count(), 300, "--gap", "0") == report_digest(os.cpu_count(), 300)
 
 
 def study_digests(cores):

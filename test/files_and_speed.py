@@ -4,27 +4,13 @@ import array
 import cmath
 import os
 import random
-import subprocess
-import time
 import wave
 from pathlib import Path
 from xml.etree import ElementTree
 
-EXAMPLES = Path(__file__).resolve().parent.parent / "examples"
-STANDARD = (EXAMPLES / "standard.machine").read_text()
+from program import STANDARD, run
+
 NAMES = "C C# D Eb E F F# G Ab A Bb B".split()
-
-
-def run(machine, score, exit_code, *options):
-    """Returns the report, and the seconds that it took."""
-    Path("machine").write_text(machine)
-    Path("score").write_text(score)
-    start = time.monotonic()
-    done = subprocess.run(
-        [os.environ["PROGRAM"], "machine", "score", *options], capture_output=True, text=True
-    )
-    assert (done.returncode, done.stderr) == (exit_code, ""), (done.returncode, done.stderr)
-    return done.stdout, time.monotonic() - start
 
 
 def wander(count, low, high):
@@ -45,7 +31,8 @@ def strongest_hertz(samples, rate):
 
 random.seed(1)
 
-run(STANDARD, "A4/2", 0, "--audio", "a.wav")
+Path("note").write_text("A4/2")
+run(STANDARD, "note", "--audio", "a.wav", exit_code=0)
 with wave.open("a.wav") as audio:
     assert (audio.getnchannels(), audio.getsampwidth(), audio.getframerate()) == (1, 2, 48000)
     samples = array.array("h", audio.readframes(audio.getnframes()))
@@ -53,10 +40,9 @@ with wave.open("a.wav") as audio:
 assert strongest_hertz(samples[24000:28800], 48000) == 440
 
 # Ten minutes in which all four strings are always sounding, which is the most work there can be.
-quartet = " voice ".join(wander(1200, low, low + 12) for low in (55, 62, 69, 76))
-_, seconds = run(STANDARD, quartet, 0, "--audio", "a.wav", "--chart", "c.svg")
-print(f"ten minutes of four strings took {seconds:.1f} s")
-assert seconds < 60, "the sound should be made at least ten times as fast as it plays"
+# The sound should be made at least ten times as fast as it plays.
+Path("quartet").write_text(" voice ".join(wander(1200, low, low + 12) for low in (55, 62, 69, 76)))
+run(STANDARD, "quartet", "--audio", "a.wav", "--chart", "c.svg", exit_code=0, time_limit=60)
 with wave.open("a.wav") as audio:
     assert 600 < audio.getnframes() / 48000 < 602
 bows = [shape for shape in ElementTree.parse("c.svg").iter() if shape.get("class") == "bow"]
@@ -64,11 +50,11 @@ assert len(bows) == 4800 + 1  # The legend has one too.
 
 # Slow carriages make the search keep many plans at once.
 slow = STANDARD.replace("finger 1000", "finger 100")
-report, seconds = run(slow, "tempo 150 r/16 " + wander(100_000, 55, 95), 1)
-print(f"100,000 notes on a slow violin took {seconds:.1f} s")
-assert report.startswith("Not playable as written: 100,000 notes") and seconds < 60
+Path("wandering").write_text("tempo 150 r/16 " + wander(100_000, 55, 95))
+report = run(slow, "wandering", exit_code=1, time_limit=60)
+assert report.startswith("Not playable as written: 100,000 notes")
 
 # At the slowest speeds, each note is in the way of thousands.
-report, seconds = run(STANDARD, "E5/16 F#5 " * 50_000, 0, "--fit", "finger,spin,drop,wheel")
-print(f"fitting a trill of 100,000 notes took {seconds:.1f} s")
-assert report.startswith("score: finger 1\nscore: spin 1\n") and seconds < 60
+Path("trill").write_text("E5/16 F#5 " * 50_000)
+report = run(STANDARD, "trill", "--fit", "finger,spin,drop,wheel", exit_code=0, time_limit=60)
+assert report.startswith("trill: finger 1\ntrill: spin 1\n")
