@@ -26,6 +26,11 @@ expect_exit 1 "$examples/standard.machine" "$examples/hurdles.score"
 expect_text out 'D3 is out of range, and is moved up 1 octave to D4'
 expect_text out 'the finger takes 83 ms but has 35 (needs finger 2321)'
 
+# README.md shows that very report.
+sed 's/^./    &/' out > indented
+grep -F -A "$(wc -l < out)" '$ tmp/violin examples/standard.machine examples/hurdles.score' \
+  "$examples/../README.md" | tail -n +2 | cmp indented -
+
 # The speed that the report asks for leaves only the chord that one string would have to play.
 sed 's/finger 1000/finger 2321/' "$examples/standard.machine" > quick.machine
 expect_exit 1 quick.machine "$examples/hurdles.score"
