@@ -213,10 +213,10 @@ fn Channel.mix(edit self, motion: Block, time: Int, ring_time: Int, edit block: 
 }
 
 // In 65,536ths of a sample.
-fn period_at(pitch: Int) -> Int { waveguide.period_at(pitch) / 2 }
+fn samples_per_period(pitch: Int) -> Int { waveguide.period_at(pitch) / 2 }
 
 fn block_after(time: Int, periods: Int, pitch: Int) -> Int {
-  time.ceil_div(block_time) + (periods * period_at(pitch)).ceil_div(block_size << 16)
+  time.ceil_div(block_time) + (periods * samples_per_period(pitch)).ceil_div(block_size << 16)
 }
 
 fn settles(stroke: Stroke) -> Int { block_after(stroke.slide.ends, 4, stroke.note.to) }
@@ -230,7 +230,7 @@ fn Channel.sounds(self, pitch: Int, number: Int, periods: Int) -> Bool {
 
 // Returns the strength and the phase of the whole periods at the start of some motion.
 fn fundamental(motion: [Int], pitch: Int) -> (Int, Int) {
-  period = period_at(pitch)
+  period = samples_per_period(pitch)
   var across = 0, up = 0
   for at, sample in motion[..((motion.size << 16) / period * period) >> 16] {
     phase = (at * ((cycle << 32) / period)) >> 16
