@@ -1,13 +1,16 @@
 // Chooses each note's string. The search for the best plan nearly always settles that, but a small
 // width can crowd out every plan that plays all the notes, and a fit may have said that there is
-// one. So these are asked in turn, from the quickest to the slowest, until one settles it:
+// one. So these are asked in turn, until one settles it:
 //
 // 1. The search for the best plan. It isn't proved, so if it says that notes have to be left out,
 //    the fit's search has to confirm that.
 // 2. The fit's search, at the same width. It needs far fewer states, so it often gets through the
 //    tune, or finds a note that nothing gets through.
 // 3. Every fit of one setting, in case one gives a figure that this violin meets. The builder may
-//    have built to that figure, and is owed every note.
+//    have built to that figure, and is owed every note. It's last, since it's by far the slowest.
+//
+// The second and third only show that there's a way, so the plan is then made by `retrace`, and may
+// not be the very best.
 import ./figure { Trial, Tune }
 import ./machine { Machine }
 import ./playable { is_playable }
